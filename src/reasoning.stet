@@ -1,0 +1,192 @@
+// What a chain of holdings proves. This works on ranges of days alone, in the chain's order.
+import time { DayNumber }
+import ./fuzzy { Range }
+
+// When one holding may have begun and ended.
+pub data Tenure { acquired: Range, transferred: Range }
+
+// A holding can't begin after it ends, so "after 1905" with a transfer in 1930 began by 1930.
+fn Tenure.latest_start(self) -> DayNumber { min(@acquired.latest, @transferred.latest) }
+
+fn surely_overlaps(earlier: Tenure, later: Tenure) -> Bool {
+  later.latest_start() < earlier.transferred.earliest
+}
+
+// ## Chains that can't be true
+
+// The position of the holding at fault.
+pub type Contradiction = ends_before_it_begins(Size) | out_of_order(Size)
+
+// Anything would follow from a chain that no history fits, so nothing should be found from one.
+pub fn contradiction(chain: [Tenure]) -> Contradiction? {
+  claim (result is none) == every later in 0..chain.size {
+    every earlier in 0..=later {
+      chain[earlier].acquired.earliest <= chain[later].acquired.latest
+        and chain[earlier].acquired.earliest <= chain[later].transferred.latest
+    }
+  }
+
+  for at, tenure in chain {
+    if tenure.transferred.latest < tenure.acquired.earliest { return :ends_before_it_begins(at) }
+    if chain[..at].any(earlier => tenure.latest_start() < earlier.acquired.earliest) {
+      return :out_of_order(at)
+    }
+  }
+
+  none
+}
+
+// ## Gaps and overlaps
+
+pub type Kind = gap | overlap
+
+// `earlier` and `later` are the positions of the two holdings whose dates prove it.
+pub data Finding { kind: Kind, earlier: Size, later: Size, from: DayNumber, to: DayNumber }
+  where from <= to
+
+// The least that it can have lasted.
+pub fn Finding.days(self) -> Int { @to - @from }
+
+pub fn findings(chain: [Tenure]) -> List<Finding> {
+  // Nothing is added to what's found at each handover, and nothing is dropped.
+  claim every found in result {
+    1 <= found.later < chain.size and at_handover(chain, found.later) == found
+  }
+
+  claim every later in 1..chain.size {
+    if at_handover(chain, later) is some(found) { result.has(found) }
+  }
+
+  var all = List<Finding>()
+  for later in 1..chain.size {
+    if at_handover(chain, later) is some(found) { all.push(found) }
+  }
+
+  all
+}
+
+// Returns what's proved about the handover to the holding at `later`.
+fn at_handover(chain: [Tenure], later: Size) -> Finding? {
+  require 1 <= later < chain.size
+
+  (giver, taker) = (chain[later - 1], chain[later])
+  if surely_overlaps(giver, taker) {
+    from = taker.latest_start()
+    until = min(giver.transferred.earliest, taker.transferred.earliest)
+
+    // If the taker may have passed it on at once, no whole day of the overlap is certain.
+    return Finding { kind: :overlap, earlier: later - 1, later, from, to: max(from, until) }
+  }
+
+  earlier = last_to_let_go(chain, later - 1)
+  (from, to) = (chain[earlier].transferred.latest, taker.acquired.earliest)
+  if from < to { Finding { kind: :gap, earlier, later, from, to } } else { none }
+}
+
+// That's normally the giver. But an owner who surely still had the work when the giver acquired it
+// didn't let go in their turn, and may have kept it for as long as their own dates allow.
+fn last_to_let_go(chain: [Tenure], giver: Size) -> Size {
+  require giver < chain.size
+
+  claim result == giver or (result < giver and surely_overlaps(chain[result], chain[giver]))
+  claim chain[giver].transferred.latest <= chain[result].transferred.latest
+  claim every at in 0..giver {
+    if surely_overlaps(chain[at], chain[giver]) {
+      chain[at].transferred.latest <= chain[result].transferred.latest
+    }
+  }
+
+  var last = giver
+  for at, tenure in chain[..giver] {
+    if surely_overlaps(tenure, chain[giver])
+        and tenure.transferred.latest > chain[last].transferred.latest {
+      last = at
+    }
+  }
+
+  last
+}
+
+// ## The spec's rules
+
+pub proof fn gaps_follow_the_spec(chain: [Tenure], later: Size) {
+  require 1 <= later < chain.size
+
+  spec end = chain[later - 1].transferred.latest
+  spec start = chain[later].acquired.earliest
+
+  claim if at_handover(chain, later) is some(found) and found.kind is :gap {
+    end < start
+      and found.earlier < later
+      and found.days() == start - chain[found.earlier].transferred.latest
+  }
+
+  // The rule is all there is to it, unless an earlier holding overlaps the one before the gap.
+  claim if end < start
+      and contradiction(chain) is none
+      and every at in 0..later - 1 { not must_overlap(chain[at], chain[later - 1]) } {
+    at_handover(chain, later) is some(found)
+      and found.kind is :gap
+      and found.from == end
+      and found.to == start
+  }
+}
+
+pub proof fn overlaps_follow_the_spec(chain: [Tenure], later: Size) {
+  require 1 <= later < chain.size
+
+  claim (at_handover(chain, later) is some(found) and found.kind is :overlap)
+    == must_overlap(chain[later - 1], chain[later])
+}
+
+spec fn must_overlap(earlier: Tenure, later: Tenure) -> Bool {
+  later.acquired.latest < earlier.transferred.earliest
+    or later.transferred.latest < earlier.transferred.earliest
+}
+
+// ## No false flags
+// These are about what really happened: any exact dates that agree with the records.
+
+pub data Held { start: Int, end: Int }
+
+spec fn is_possible(history: [Held], chain: [Tenure]) -> Bool {
+  history.size == chain.size and every at in 0..chain.size {
+    chain[at].acquired.earliest <= history[at].start <= chain[at].acquired.latest
+      and chain[at].transferred.earliest <= history[at].end <= chain[at].transferred.latest
+      and history[at].start <= history[at].end
+      and every before in 0..at { history[before].start <= history[at].start }
+  }
+}
+
+pub proof fn nobody_held_it_in_a_gap(chain: [Tenure], history: [Held], later: Size, owner: Size) {
+  require 1 <= later < chain.size and owner < chain.size and is_possible(history, chain)
+
+  // The chain says that each owner let go in their turn, and we believe it if the dates allow that.
+  require if owner < later - 1 and not must_overlap(chain[owner], chain[later - 1]) {
+    history[owner].end <= history[later - 1].start
+  }
+
+  claim if at_handover(chain, later) is some(found) and found.kind is :gap {
+    if owner < later { history[owner].end <= found.from } else { found.to <= history[owner].start }
+  }
+}
+
+// This needs no belief about turns.
+pub proof fn no_record_contradicts_a_gap(chain: [Tenure], later: Size, owner: Size) {
+  require 1 <= later < chain.size and owner < later
+
+  claim if at_handover(chain, later) is some(found) and found.kind is :gap {
+    chain[owner].transferred.earliest <= found.from
+  }
+}
+
+pub proof fn both_held_it_in_an_overlap(chain: [Tenure], history: [Held], later: Size) {
+  require 1 <= later < chain.size and is_possible(history, chain)
+
+  claim if at_handover(chain, later) is some(found) and found.kind is :overlap {
+    found.earlier == later - 1
+      and history[later - 1].start <= history[later].start < history[later - 1].end
+      and history[later].start <= found.from
+      and (found.days() == 0 or found.to <= min(history[later - 1].end, history[later].end))
+  }
+}

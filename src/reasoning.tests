@@ -1,0 +1,134 @@
+import time { Date }
+import ./fuzzy { FuzzyDate }
+
+fn range(text: Str) -> Range {
+  (FuzzyDate.read(text) else panic("that isn't a date")).range(5)
+}
+
+// Each holding is written as "acquired / transferred".
+fn chain_of(holdings: [Str]) -> List<Tenure> {
+  holdings.map(holding => {
+    (acquired, transferred) = holding.cut('/')
+    Tenure { acquired: range(acquired), transferred: range(transferred else "") }
+  })
+}
+
+fn found_in(holdings: [Str]) -> Text {
+  chain = chain_of(holdings)
+  expect contradiction(chain) is none
+  findings(chain)
+    .map(found => {
+      (from, to) = (Date.from_day_number(found.from), Date.from_day_number(found.to))
+      "{found.kind.name} {found.earlier}-{found.later} {from} {to} {found.days()}"
+    })
+    .join("; ")
+}
+
+test "a gap is the shortest that the dates allow" {
+  expect found_in(["1900 / 1933", "1946 / 1960"]) == "gap 0-1 1933-12-31 1946-01-01 4384"
+  expect found_in(["1900 / circa 1933", "circa 1946 / 1960"]) == "gap 0-1 1938-12-31 1941-01-01 732"
+  expect found_in(["1900 / before 1933", "after 1933 / 1960"])
+    == "gap 0-1 1932-12-31 1934-01-01 366"
+}
+
+test "a handover on one day is no gap or overlap, and a day either way is" {
+  expect found_in(["1900 / 1940-05-14", "1940-05-14 / 1960"]) == ""
+  expect found_in(["1900 / 1940-05-14", "1940-05-15 / 1960"]) == "gap 0-1 1940-05-14 1940-05-15 1"
+  expect found_in(["1900 / 1940-05-14", "1940-05-13 / 1960"])
+    == "overlap 0-1 1940-05-13 1940-05-14 1"
+}
+
+test "what uncertainty could explain isn't flagged" {
+  expect found_in(["1900 / circa 1935", "circa 1945 / 1960"]) == ""
+  expect found_in(["1900 / circa 1945", "circa 1935 / 1960"]) == ""
+  expect found_in(["1900 / after 1910", "1950 / 1960"]) == ""
+  expect found_in(["1900 / 1910", "before 1950 / 1960"]) == ""
+  expect found_in(["1900 / 1940", "1940 / 1960"]) == ""
+  expect found_in(["1900 / 1940"]) == "" and found_in([]) == ""
+}
+
+test "an owner who outlasts the next one shortens the gap after them, or removes it" {
+  expect found_in(["1900 / 1960", "1910 / 1920", "1950 / 1970"])
+    == "overlap 0-1 1910-12-31 1920-01-01 3288"
+  expect found_in(["1900 / 1930", "1910 / 1920", "1950 / 1970"])
+    == "overlap 0-1 1910-12-31 1920-01-01 3288; gap 0-2 1930-12-31 1950-01-01 6941"
+}
+
+test "a holding's transfer limits how late it began" {
+  expect found_in(["1900 / 1950", "after 1905 / 1930", "1940 / 1970"])
+    == "overlap 0-1 1930-12-31 1930-12-31 0"
+}
+
+test "open dates elsewhere in the chain don't hide a gap" {
+  expect found_in(["1890 / after 1900", "1910 / 1920", "1950 / 1960", "before 1980 / 1990"])
+    == "gap 1-2 1920-12-31 1950-01-01 10593"
+}
+
+test "a chain that can't be true says which holding is at fault" {
+  expect contradiction(chain_of(["1900 / 1910", "1950 / 1940"])) == :ends_before_it_begins(1)
+  expect contradiction(chain_of(["1950 / 1960", "1930 / 1940"])) == :out_of_order(1)
+  expect contradiction(chain_of(["1950 / 1960", "before 1970 / 1980", "1930 / 1990"]))
+    == :out_of_order(2)
+}
+
+// ## Against every history
+// The model tries all exact dates of a small chain, and knows nothing of earliest and latest days.
+
+type SmallDay = Int where 0 <= it <= 5
+data SmallTenure { acquired: (SmallDay, SmallDay), transferred: (SmallDay, SmallDay) }
+
+fn small_range(ends: (SmallDay, SmallDay), shift: Int) -> Range {
+  Range { earliest: min(ends.0, ends.1) + shift, latest: max(ends.0, ends.1) + shift }
+}
+
+fn histories(chain: [Tenure]) -> List<List<Held>> {
+  var all: List<List<Held>> = [[]]
+  for tenure in chain {
+    var longer = List<List<Held>>()
+    for history in all {
+      for start in tenure.acquired.earliest..=tenure.acquired.latest {
+        for end in tenure.transferred.earliest..=tenure.transferred.latest {
+          if start <= end and history.all(held => held.start <= start) {
+            longer.push(history + [Held { start, end }])
+          }
+        }
+      }
+    }
+
+    all = longer
+  }
+
+  all
+}
+
+// How long nobody held the work before the holding at `later` began. It's 0 or less if there was no
+// such time.
+fn days_unheld(history: [Held], later: Size) -> Int {
+  history[later].start - (history[..later].map(held => held.end).max() else panic("later > 0"))
+}
+
+test "three holdings have the findings that all of their histories agree on" (
+  small: [SmallTenure; 3],
+) {
+  // The shifts make most chains run forward in time.
+  chain = List.filled_by(3, at => Tenure {
+    acquired: small_range(small[at].acquired, 2 * at),
+    transferred: small_range(small[at].transferred, 2 * at + 1),
+  })
+
+  possible = histories(chain)
+  expect possible.is_empty() == (contradiction(chain) is not none)
+  if possible.is_empty() { return }
+
+  // The first owner let go in their turn, if they can have.
+  in_turn = possible.filter(history => history[0].end <= history[1].start)
+  for later in 1..3 {
+    believed = if later == 2 and not in_turn.is_empty() { copy in_turn } else { copy possible }
+    shortest = believed.map(history => days_unheld(history, later)).min() else panic("it has one")
+    found = findings(chain).first_where(finding => finding.later == later)
+    expect (if found?.kind == :gap { found?.days() else 0 } else { 0 }) == max(shortest, 0)
+
+    pairs = histories(chain[later - 1..later + 1])
+    expect (found?.kind == :overlap) == pairs.all(pair => pair[1].start < pair[0].end)
+  }
+}
