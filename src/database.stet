@@ -14,5 +14,14 @@ pub Migrations is db.Schema {
     idempotency_sql.create_table,
     members_sql.create_table,
     session_sql.create_table,
+    db.step(
+      "create_museum",
+      """
+        create table museum (
+          id bigserial primary key,
+          name text not null unique,
+          circa_years int not null check (circa_years between 0 and 9999))
+        """,
+    ),
   ]
 }

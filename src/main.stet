@@ -11,9 +11,11 @@ import server/session { Sessions }
 import server/session_sql
 import ./accounts
 import ./database
+import ./museums
 
 fn add_routes(edit router: http.Router<Text>) {
   accounts.add_routes(edit router)
+  museums.add_routes(edit router)
   router.health("/healthz", () => true)
 }
 

@@ -30,3 +30,26 @@ test "the first admin signs in, but only with their password" {
     expect not log_in("admin", "admin's password").text_at("token").is_empty()
   })
 }
+
+fn signed_in(name: Str) -> TestClient {
+  as_user(name).with_login(log_in(name, "{name}'s password"))
+}
+
+// ## Museums
+
+fn add_museum(admin: TestClient, name: Str, circa_years: Int = 5) -> Reply {
+  admin.post("/museums", json.object().text("name", name).int("circa_years", circa_years).finish())
+}
+
+test "the admin adds museums, each with its own name and circa years" {
+  with_server(() => {
+    admin = signed_in("admin")
+    expect add_museum(admin, "Belvedere", 10).status() == 201
+    expect add_museum(admin, "Belvedere").status() == 409
+    expect add_museum(admin, " ").status() == 400
+    expect add_museum(admin, "Louvre", -1).status() == 400
+    expect admin.get("/museums").json_at("items")
+      == `[{"id":1,"name":"Belvedere","circa_years":10}]`
+    expect anonymous().get("/museums").status() == 401
+  })
+}

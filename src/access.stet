@@ -1,0 +1,24 @@
+// Who is calling, and which rows they may reach. A statement takes each table from one of these
+// functions, so a handler can't forget the rule.
+//
+// Whoever is signed in is a researcher, and reads every museum's records. A curator also changes
+// one museum's. The admin, who is the library's staff, adds museums and accounts.
+
+import sql
+import server/http { SignedIn, Staff }
+import server/row_ids
+import server/tables
+
+// ## Museums
+
+pub type Museums {}
+Museums is tables.Shared { name = "museum" }
+
+pub Museums is row_ids.Table {
+  Key = Int
+  fn column() -> row_ids.Column { Museums.whole().ids_in("id") }
+}
+
+pub fn museums() -> sql.Rows<Museums> { Museums.rows().read_only() }
+
+pub fn museums_for_admin(_: Staff<Text>) -> sql.Writable<Museums, sql.Everyone> { Museums.rows() }

@@ -1,0 +1,33 @@
+// Museums, each of which says how far "circa" reaches in its own records.
+import error
+import json { Json }
+import sql { Row }
+import server/db { Page, Tx }
+import server/http { Created, SignedIn, Staff }
+import server/owned
+import server/row_ids { Id }
+import server/verbs { Verbs }
+import ./access { Museums }
+import ./fuzzy { CircaYears }
+import ./words { Name }
+
+pub fn add_routes(edit router: http.Router<Text>) {
+  router.change("POST /museums", add)
+  router.read("GET /museums", list)
+}
+
+data Museum is Json, Row { id: Id<Museums>, name: Text, circa_years: CircaYears }
+data NewMuseum is Json { name: Name, circa_years: CircaYears }
+
+fn add(admin: Staff<Text>, edit tx: Tx, new: NewMuseum) -> Created<Museum> {
+  added = tx.execute_one<Museum>("""
+    insert into {access.museums_for_admin(admin)} (name, circa_years)
+    values ({new.name}, {new.circa_years})
+    on conflict (name) do nothing returning *
+    """)
+  Created(added else fail error.conflict("a museum already has that name", code: "taken"))
+}
+
+fn list(_: SignedIn<Text>, paging: owned.Wanted<100>) -> Page<Museum> {
+  db.page<Museum>(access.museums(), "id", paging.page())
+}
