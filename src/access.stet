@@ -6,6 +6,8 @@
 
 import sql
 import server/http { SignedIn, Staff }
+import server/members
+import server/members_sql
 import server/row_ids
 import server/tables
 
@@ -22,3 +24,24 @@ pub Museums is row_ids.Table {
 pub fn museums() -> sql.Rows<Museums> { Museums.rows().read_only() }
 
 pub fn museums_for_admin(_: Staff<Text>) -> sql.Writable<Museums, sql.Everyone> { Museums.rows() }
+
+// ## Curators
+
+pub type Curators {}
+
+Curators is tables.OfMember {
+  name = "curator"
+  member_column = "member_id"
+}
+
+pub fn appoint_curator(_: Staff<Text>, member: members.NewMember, museum_id: Int) -> sql.Statement {
+  "insert into {Curators.writable(member.owner())} (museum_id) values ({museum_id})"
+}
+
+pub fn curators(admin: Staff<Text>) -> sql.Rows<Curators> {
+  Curators.whole().for_staff(admin).read_only()
+}
+
+pub fn member_names(_: Staff<Text>) -> sql.Rows<members_sql.MemberName> {
+  members_sql.member_names()
+}

@@ -1,10 +1,17 @@
-// Signing in. The library keeps the accounts and their sessions in the database, so a session
-// outlasts a restart and works on every copy of the server.
+// Accounts and signing in. The library keeps the accounts and their sessions in the database, so a
+// session outlasts a restart and works on every copy of the server.
+import error
+import json { Json }
+import sql
+import server/account { Password }
 import server/auth
-import server/http { Anyone, NoLimit, Request, Response }
+import server/db { Tx }
+import server/http { Anyone, NoLimit, Request, Response, SignedIn, Staff }
 import server/members
 import server/members_sql
+import server/owned
 import server/verbs { Verbs }
+import ./access
 
 // Research goes on for weeks, so a session does too.
 const accounts = members_sql.Accounts {
@@ -12,7 +19,15 @@ const accounts = members_sql.Accounts {
 }
 
 pub fn add_routes(edit router: http.Router<Text>) {
-  router.with(members.slow, group => group.write("POST /session", log_in))
+  router.with(members.slow, group => {
+    group.write("POST /session", log_in)
+    group.write("PUT /password", change_password)
+    group.write("POST /accounts", add)
+  })
+
+  router.write("DELETE /session", log_out)
+  router.query("GET /accounts", list)
+  router.change("DELETE /accounts/:id", remove)
 }
 
 pub fn identify(request: http.SignInRequest) -> auth.SignIn<Text> {
@@ -23,6 +38,67 @@ pub fn add_first_admin() {
   members.add_admin_from_env("ADMIN_NAME", "ADMIN_PASSWORD", accounts)
 }
 
+// ## Your own account
+
 fn log_in(_: Anyone<NoLimit>, request: Request) -> Response {
-  members.log_in_by_name(request, accounts)
+  members.log_in(request, members.login_in(request, "name"), accounts, (_, member) => {
+    http.json(200, json.object().put("id", member.id).finish())
+  })
+}
+
+fn log_out(user: SignedIn<Text>, request: Request) -> Response {
+  members.log_out(request, user, accounts)
+}
+
+data PasswordChange is Json { old_password: Password, new_password: Password }
+
+// This ends all of their sessions, and replies with a new token.
+fn change_password(user: SignedIn<Text>, request: Request, change: PasswordChange) -> Response {
+  members.new_password(
+    request,
+    user,
+    change.old_password,
+    change.new_password,
+    accounts,
+    (_, _) => http.json(200, "\{}"),
+  )
+}
+
+// ## The admin's routes
+
+// An account with a museum is a curator's, and one with none is a researcher's.
+data NewAccount is Json { name: Text, password: Password, museum_id: Int? }
+data Account is Json, sql.Row { id: Text, name: Text, museum_id: Int? }
+
+fn add(admin: Staff<Text>, request: Request, new: NewAccount) -> Response {
+  members.sign_up(request, members.Login(new.name, new.password), accounts, (tx, member) => {
+    if new.museum_id is some(museum_id) {
+      found = tx.one<Int>("select id from {access.museums()} where id = {museum_id}")
+      _ = error.check_field("museum_id", found, "must be a museum's id")
+      tx.execute(access.appoint_curator(admin, member, museum_id))
+    }
+
+    http.json(201, json.encode(Account {
+      id: member.id,
+      name: member.name,
+      museum_id: new.museum_id,
+    }))
+  })
+}
+
+fn list(admin: Staff<Text>, edit tx: Tx, paging: owned.Wanted<100>) -> db.Page<Account> {
+  rows: sql.Rows<Account> = """
+    select member.id, member.name, curator.museum_id
+    from {access.member_names(admin)} member
+    left join {access.curators(admin)} on curator.member_id = member.id
+    """
+  tx.page<Account>(rows, "name, id", paging.page())
+}
+
+fn remove(admin: Staff<Text>, edit tx: Tx, id: Str) {
+  if id == admin.id {
+    fail error.conflict("an admin can't remove their own account")
+  }
+
+  members.remove_account(edit tx, id, members.as_staff(admin), accounts)
 }

@@ -23,5 +23,13 @@ pub Migrations is db.Schema {
           circa_years int not null check (circa_years between 0 and 9999))
         """,
     ),
+    db.step(
+      "create_curator",
+      """
+        create table curator (
+          member_id text primary key references st_member on delete cascade,
+          museum_id bigint not null references museum)
+        """,
+    ),
   ]
 }

@@ -2,7 +2,7 @@
 import json
 import keys { FakeKeys }
 import server/db { Schema }
-import server/scenarios { Reply, TestClient, anonymous, as_user }
+import server/scenarios { Reply, TestClient, anonymous, as_user, day, kill, start, wait }
 import server/test_db
 
 with scenarios
@@ -51,5 +51,70 @@ test "the admin adds museums, each with its own name and circa years" {
     expect admin.get("/museums").json_at("items")
       == `[{"id":1,"name":"Belvedere","circa_years":10}]`
     expect anonymous().get("/museums").status() == 401
+  })
+}
+
+// ## Accounts
+
+fn add_account(admin: TestClient, name: Str, museum_id: Int? = none) -> Reply {
+  var body = json.object().text("name", name).text("password", "{name}'s password")
+  if museum_id is some(id) { body = body.int("museum_id", id) }
+  admin.post("/accounts", body.finish())
+}
+
+fn new_researcher(name: Str) -> TestClient {
+  expect add_account(signed_in("admin"), name).status() == 201
+  signed_in(name)
+}
+
+test "only the admin adds and lists accounts" {
+  with_server(() => {
+    (admin, rita) = (signed_in("admin"), new_researcher("rita"))
+    expect add_account(admin, "cora", 1).status() == 400
+    expect add_account(admin, "cora", add_museum(admin, "Belvedere").int_at("id")).status() == 201
+    expect add_account(admin, "Cora").status() == 409
+
+    listed = admin.get("/accounts")
+    expect listed.int_at("items.size") == 3
+    expect listed.text_at("items.1.name") == "cora" and listed.int_at("items.1.museum_id") == 1
+
+    expect add_account(rita, "rex").status() == 403 and rita.get("/accounts").status() == 403
+    expect add_museum(rita, "Louvre").status() == 403
+  })
+}
+
+test "a session outlasts a restart and a week away, but not a month" {
+  with_server(() => {
+    rita = new_researcher("rita")
+    for (days_away, status) in [(7, 200), (30, 401)] {
+      kill()
+      wait(day * days_away)
+      start([])
+      expect rita.get("/museums").status() == status
+    }
+  })
+}
+
+test "signing out, a new password and removal each end a session" {
+  with_server(() => {
+    (laptop, phone, desk) = (new_researcher("rita"), signed_in("rita"), signed_in("rita"))
+    expect laptop.delete("/session").status() == 204
+    expect laptop.get("/museums").status() == 401 and phone.get("/museums").status() == 200
+
+    change = `{"old_password":"rita's password","new_password":"only rita knows"}`
+    renewed = as_user("rita").with_login(phone.put("/password", change))
+    expect desk.get("/museums").status() == 401 and renewed.get("/museums").status() == 200
+
+    id = log_in("rita", "only rita knows").text_at("id")
+    expect signed_in("admin").delete("/accounts/{id}").status() == 204
+    expect renewed.get("/museums").status() == 401
+  })
+}
+
+test "the admin can't remove their own account" {
+  with_server(() => {
+    id = log_in("admin", "admin's password").text_at("id")
+    expect signed_in("admin").delete("/accounts/{id}").status() == 409
+    expect signed_in("admin").delete("/accounts/nobody").status() == 404
   })
 }
