@@ -4,12 +4,15 @@
 // Whoever is signed in is a researcher, and reads every museum's records. A curator also changes
 // one museum's. The admin, who is the library's staff, adds museums and accounts.
 
+import error
 import sql
+import server/db { Tx }
 import server/http { SignedIn, Staff }
 import server/members
 import server/members_sql
 import server/row_ids
 import server/tables
+import server/verbs
 
 // ## Museums
 
@@ -34,6 +37,19 @@ Curators is tables.OfMember {
   member_column = "member_id"
 }
 
+// A handler that takes one runs only for a curator.
+pub check Curator { pub readonly museum_id: Int }
+
+pub Curator is verbs.Caller<Text> {
+  checks = ["curator"]
+
+  fn admit(take by: SignedIn<Text>, _given: (), edit tx: Tx) -> Curator {
+    museum_id = tx.one<Int>("select museum_id from {Curators.readable(by.owner())}")
+      else fail error.forbidden("only a curator may do that")
+    Curator { museum_id }
+  }
+}
+
 pub fn appoint_curator(_: Staff<Text>, member: members.NewMember, museum_id: Int) -> sql.Statement {
   "insert into {Curators.writable(member.owner())} (museum_id) values ({museum_id})"
 }
@@ -44,4 +60,24 @@ pub fn curators(admin: Staff<Text>) -> sql.Rows<Curators> {
 
 pub fn member_names(_: Staff<Text>) -> sql.Rows<members_sql.MemberName> {
   members_sql.member_names()
+}
+
+// ## Artworks
+
+pub type Artworks {}
+
+Artworks is tables.Shared {
+  name = "artwork"
+  fixed = ["museum_id"]
+}
+
+pub Artworks is row_ids.Table {
+  Key = Int
+  fn column() -> row_ids.Column { Artworks.whole().ids_in("id") }
+}
+
+pub fn artworks() -> sql.Rows<Artworks> { Artworks.rows().read_only() }
+
+pub fn own_artworks(curator: Curator) -> sql.Writable<Artworks, sql.Everyone> {
+  Artworks.rows().restrict_to("museum_id = {curator.museum_id}")
 }

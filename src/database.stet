@@ -31,5 +31,17 @@ pub Migrations is db.Schema {
           museum_id bigint not null references museum)
         """,
     ),
+    db.step(
+      "create_artwork",
+      """
+        create table artwork (
+          id bigserial primary key,
+          museum_id bigint not null references museum,
+          accession_number text not null,
+          title text not null,
+          artist text not null,
+          unique (museum_id, accession_number))
+        """,
+    ),
   ]
 }

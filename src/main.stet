@@ -10,12 +10,14 @@ import server/http
 import server/session { Sessions }
 import server/session_sql
 import ./accounts
+import ./artworks
 import ./database
 import ./museums
 
 fn add_routes(edit router: http.Router<Text>) {
   accounts.add_routes(edit router)
   museums.add_routes(edit router)
+  artworks.add_routes(edit router)
   router.health("/healthz", () => true)
 }
 

@@ -118,3 +118,60 @@ test "the admin can't remove their own account" {
     expect signed_in("admin").delete("/accounts/nobody").status() == 404
   })
 }
+
+// ## Artworks
+
+// Each gets a museum of their own, whose circa reaches 5 years.
+fn new_curator(name: Str) -> TestClient {
+  admin = signed_in("admin")
+  expect add_account(admin, name, add_museum(admin, "{name}'s museum").int_at("id")).status() == 201
+  signed_in(name)
+}
+
+fn details(title: Str, artist: Str = "Gustav Klimt") -> Text {
+  json.object()
+    .text("accession_number", "no. of {title}")
+    .text("title", title)
+    .text("artist", artist)
+    .finish()
+}
+
+test "a curator adds, corrects and removes an artwork" {
+  with_server(() => {
+    cora = new_curator("cora")
+    path = "/artworks/{cora.post("/artworks", details("Adel")).int_at("id")}"
+    expect cora.put(path, details("Adele")).status() == 200
+    expect cora.get(path).text_at("title") == "Adele"
+
+    expect cora.post("/artworks", details("Adele")).status() == 409
+    expect cora.post("/artworks", details("Birches")).status() == 201
+    expect cora.put(path, details("Birches")).status() == 409
+
+    expect cora.delete(path).status() == 204 and cora.get(path).status() == 404
+  })
+}
+
+test "everyone who is signed in reads an artwork, and only its museum changes it" {
+  with_server(() => {
+    (cora, carl, rita) = (new_curator("cora"), new_curator("carl"), new_researcher("rita"))
+    path = "/artworks/{cora.post("/artworks", details("Adele")).int_at("id")}"
+    for (other, refusal) in [(carl, 404), (rita, 403), (signed_in("admin"), 403)] {
+      expect other.put(path, details("Forged")).status() == refusal
+      expect other.delete(path).status() == refusal
+      expect other.get(path).text_at("title") == "Adele"
+    }
+
+    expect rita.post("/artworks", details("Birches")).status() == 403
+    expect carl.post("/artworks", details("Adele")).status() == 201
+    expect anonymous().get(path).status() == 401
+  })
+}
+
+test "a retry doesn't add an artwork twice, even if a reply is lost" {
+  with_server(() => {
+    cora = new_curator("cora").with_header("idempotency-key", "k")
+    _ = simulate(only: [:lost_reply], () => cora.post("/artworks", details("Adele")))
+    expect cora.post("/artworks", details("Adele")).status() == 201
+    expect test_db.rows("select id from artwork").size == 1
+  })
+}

@@ -1,0 +1,52 @@
+// Each museum's catalogue of artworks.
+import error
+import json { Json }
+import sql { Row }
+import server/db { Tx }
+import server/http { Created, SignedIn }
+import server/row_ids { Id }
+import server/verbs { Verbs }
+import ./access { Artworks, Curator }
+import ./words { Name }
+
+pub fn add_routes(edit router: http.Router<Text>) {
+  router.change("POST /artworks", add)
+  router.query("GET /artworks/:id", show)
+  router.change("PUT /artworks/:id", correct)
+  router.change("DELETE /artworks/:id", remove)
+}
+
+pub data Artwork is Json, Row {
+  id: Id<Artworks>,
+  museum_id: Int,
+  accession_number: Text,
+  title: Text,
+  artist: Text,
+}
+
+data Details is Json { accession_number: Name, title: Name, artist: Name }
+
+fn add(curator: Curator, edit tx: Tx, new: Details) -> Created<Artwork> {
+  added = tx.execute_one<Artwork>("""
+    insert into {access.own_artworks(curator)} (museum_id, accession_number, title, artist)
+    values ({curator.museum_id}, {new.accession_number}, {new.title}, {new.artist})
+    on conflict (museum_id, accession_number) do nothing returning *
+    """)
+  Created(added else fail error.conflict("that accession number is in use", code: "taken"))
+}
+
+fn show(_: SignedIn<Text>, edit tx: Tx, id: Int) -> Artwork {
+  error.found(tx.find<Artwork>(access.artworks(), id))
+}
+
+fn correct(curator: Curator, edit tx: Tx, id: Int, new: Details) -> Artwork {
+  error.found(tx.execute_one<Artwork>("""
+    update {access.own_artworks(curator)}
+    set accession_number = {new.accession_number}, title = {new.title}, artist = {new.artist}
+    where id = {id} returning *
+    """))
+}
+
+fn remove(curator: Curator, edit tx: Tx, id: Int) {
+  tx.must_change("delete from {access.own_artworks(curator)} where id = {id}")
+}
