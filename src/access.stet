@@ -81,3 +81,16 @@ pub fn artworks() -> sql.Rows<Artworks> { Artworks.rows().read_only() }
 pub fn own_artworks(curator: Curator) -> sql.Writable<Artworks, sql.Everyone> {
   Artworks.rows().restrict_to("museum_id = {curator.museum_id}")
 }
+
+// ## Holdings
+
+pub type Holdings {}
+Holdings is tables.Shared { name = "holding" }
+
+pub fn holdings() -> sql.Rows<Holdings> { Holdings.rows().read_only() }
+
+pub fn own_holdings(curator: Curator) -> sql.Writable<Holdings, sql.Everyone> {
+  Holdings.rows().restrict_to(
+    "exists (select 1 from {own_artworks(curator)} where artwork.id = holding.artwork_id)"
+  )
+}

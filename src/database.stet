@@ -43,5 +43,19 @@ pub Migrations is db.Schema {
           unique (museum_id, accession_number))
         """,
     ),
+    db.step(
+      "create_holding",
+      """
+        alter table artwork add column chain_version bigint not null default 0;
+        create table holding (
+          artwork_id bigint not null references artwork on delete cascade,
+          position int not null,
+          owner text not null,
+          acquired text not null,
+          transferred text,
+          sources text[] not null,
+          primary key (artwork_id, position))
+        """,
+    ),
   ]
 }

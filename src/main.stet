@@ -11,6 +11,7 @@ import server/session { Sessions }
 import server/session_sql
 import ./accounts
 import ./artworks
+import ./chains
 import ./database
 import ./museums
 
@@ -18,6 +19,7 @@ fn add_routes(edit router: http.Router<Text>) {
   accounts.add_routes(edit router)
   museums.add_routes(edit router)
   artworks.add_routes(edit router)
+  chains.add_routes(edit router)
   router.health("/healthz", () => true)
 }
 

@@ -1,6 +1,7 @@
 // These tests run the real server beside an empty database, on a simulated network and clock.
 import json
 import keys { FakeKeys }
+import tasks
 import server/db { Schema }
 import server/scenarios { Reply, TestClient, anonymous, as_user, day, kill, start, wait }
 import server/test_db
@@ -173,5 +174,100 @@ test "a retry doesn't add an artwork twice, even if a reply is lost" {
     _ = simulate(only: [:lost_reply], () => cora.post("/artworks", details("Adele")))
     expect cora.post("/artworks", details("Adele")).status() == 201
     expect test_db.rows("select id from artwork").size == 1
+  })
+}
+
+// ## Chains
+
+data SentHolding is json.Json {
+  owner: Text,
+  acquired: Text,
+  transferred: Text?,
+  sources: List<Text>,
+}
+
+// Each holding is written as "owner / acquired / transferred", and cites its owner's papers.
+fn chain(holdings: [Str], version: Int = 0) -> Text {
+  sent = holdings.map(holding => {
+    parts = holding.split('/').map(part => copy part.trim())
+    SentHolding {
+      owner: parts[0],
+      acquired: parts[1],
+      transferred: parts.get(2),
+      sources: ["{parts[0]} papers"],
+    }
+  })
+
+  json.object().int("version", version).put("holdings", sent).finish()
+}
+
+// Returns the artwork's path.
+fn add_work(
+  curator: TestClient,
+  title: Str,
+  holdings: [Str],
+  artist: Str = "Gustav Klimt",
+) -> Text {
+  path = "/artworks/{curator.post("/artworks", details(title, artist)).int_at("id")}"
+  expect curator.put("{path}/chain", chain(holdings)).status() == 200
+  path
+}
+
+test "a chain shows its ranges, and what they prove" {
+  with_server(() => {
+    holdings = ["Bloch / 1907 / circa 1933", "Führer / after 1940 / 1948-06", "Belvedere / 1943"]
+    path = add_work(new_curator("cora"), "Adele", holdings)
+    shown = new_researcher("rita").get("{path}/chain")
+    expect shown.json_at("holdings.0")
+      == `{"owner":"Bloch","acquired":"1907","transferred":"circa 1933","sources":["Bloch papers"]}`
+    expect shown.json_at("ranges.0.transferred")
+      == `{"earliest":"1928-01-01","latest":"1938-12-31"}`
+    expect shown.int_at("findings.size") == 2
+    expect shown.json_at("findings.0")
+      == `{"kind":"gap","earlier":0,"later":1,"starts_on":"1938-12-31","ends_on":"1941-01-01","days":732}`
+    expect shown.json_at("findings.1")
+      == `{"kind":"overlap","earlier":1,"later":2,"starts_on":"1943-12-31","ends_on":"1948-06-01","days":1614}`
+  })
+}
+
+test "a chain that can't be true is refused, and the old one is kept" {
+  with_server(() => {
+    cora = new_curator("cora")
+    path = "{add_work(cora, "Adele", ["Bloch / 1907"])}/chain"
+    for (second, field) in [
+      ("B / 1950 / 1940", "holdings[1]"),
+      ("B / 1890 / 1940", "holdings[1]"),
+      ("B / 1940", "holdings[1]"),
+      ("B / 1940-02-30 / 1950", "holdings[1].acquired"),
+      (" / 1940 / 1950", "holdings[1].owner"),
+    ] {
+      refusal = cora.put(path, chain(["A / 1900 / 1910", second, "C / 1960"], 1))
+      expect refusal.status() == 400 and refusal.text_at("field") == field
+    }
+
+    expect cora.get(path).text_at("holdings.0.owner") == "Bloch"
+  })
+}
+
+test "only the artwork's museum changes its chain" {
+  with_server(() => {
+    cora = new_curator("cora")
+    path = "{add_work(cora, "Adele", ["Bloch / 1907"])}/chain"
+    expect new_curator("carl").put(path, chain([], 1)).status() == 404
+    expect new_researcher("rita").put(path, chain([], 1)).status() == 403
+    expect cora.put(path, chain([], 1)).int_at("version") == 2
+    expect cora.get(path).int_at("holdings.size") == 0
+  })
+}
+
+test "when two curators edit a chain at once, one is told to read it again" {
+  with_server(() => {
+    cora = new_curator("cora")
+    expect add_account(signed_in("admin"), "cleo", 1).status() == 201
+    (curators, path) = ([cora, signed_in("cleo")], "{add_work(cora, "Adele", [])}/chain")
+    statuses =
+      tasks.map_index(2, i => curators[i].put(path, chain(["owner {i} / 1907"], 1)).status())
+    expect statuses.sorted() == [200, 409]
+    expect cora.get(path).text_at("holdings.0.owner") == "owner {statuses.find(200) else -1}"
   })
 }

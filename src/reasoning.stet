@@ -1,4 +1,5 @@
 // What a chain of holdings proves. This works on ranges of days alone, in the chain's order.
+import json { Json }
 import time { DayNumber }
 import ./fuzzy { Range }
 
@@ -39,6 +40,7 @@ pub fn contradiction(chain: [Tenure]) -> Contradiction? {
 // ## Gaps and overlaps
 
 pub type Kind = gap | overlap
+pub Kind is Json
 
 // `earlier` and `later` are the positions of the two holdings whose dates prove it.
 pub data Finding { kind: Kind, earlier: Size, later: Size, from: DayNumber, to: DayNumber }

@@ -1,0 +1,156 @@
+// Recording an artwork's chain of owners.
+import error
+import json { Json }
+import sql { Row }
+import time { Date }
+import server/db { Tx }
+import server/http { SignedIn }
+import server/row
+import server/verbs { Verbs }
+import ./access { Curator }
+import ./fuzzy { CircaYears, FuzzyDate, Range }
+import ./reasoning { Finding, Kind, Tenure }
+import ./words { Citation, Name }
+
+pub fn add_routes(edit router: http.Router<Text>) {
+  router.query("GET /artworks/:id/chain", show)
+  router.with(http.Options { max_body: 1 << 20 }, group => {
+    group.change("PUT /artworks/:id/chain", record)
+  })
+}
+
+type Sources = List<Citation> where it.size <= 100
+
+// A holding with no transfer is the present owner's.
+data Holding is Json, Row {
+  owner: Name,
+  acquired: FuzzyDate,
+  transferred: FuzzyDate?,
+  sources: Sources = [],
+}
+
+fn tenure(acquired: FuzzyDate, transferred: FuzzyDate?, circa_years: CircaYears) -> Tenure {
+  still_held = Range { earliest: fuzzy.last_day, latest: fuzzy.last_day }
+  Tenure {
+    acquired: acquired.range(circa_years),
+    transferred: transferred?.range(circa_years) else still_held,
+  }
+}
+
+fn tenures(holdings: [Holding], circa_years: CircaYears) -> List<Tenure> {
+  holdings.map(holding => tenure(holding.acquired, holding.transferred, circa_years))
+}
+
+fn circa_years_of(edit tx: Tx, museum_id: Int) -> CircaYears {
+  row.required(
+    tx.one<CircaYears>("select circa_years from {access.museums()} where id = {museum_id}")
+  )
+}
+
+data ChainHead is Row { id: Int, museum_id: Int, chain_version: Int }
+
+// ## Writing a chain
+
+type Holdings = List<Holding> where it.size <= 500
+
+// `version` is that of the chain which the curator read, and is 0 for a new artwork.
+data NewChain is Json { version: Int, holdings: Holdings }
+data HoldingRow is Row { artwork_id: Int, position: Int, holding: Holding }
+data Recorded is Json { version: Int, findings: List<FindingView> }
+
+fn record(curator: Curator, edit tx: Tx, id: Int, new: NewChain) -> Recorded {
+  artworks = access.own_artworks(curator)
+  head = error.found(tx.find_for_update<ChainHead>(artworks, id))
+  if new.version != head.chain_version {
+    fail error.conflict("the chain has changed since it was read", code: "stale")
+  }
+
+  check_one_present_owner(new.holdings)
+  chain = tenures(new.holdings, circa_years_of(edit tx, curator.museum_id))
+  check_possible(chain)
+
+  holdings = access.own_holdings(curator)
+  tx.execute("delete from {holdings} where artwork_id = {id}")
+  _ = tx.insert_all(holdings, List.filled_by(new.holdings.size, position => {
+    HoldingRow { artwork_id: id, position, holding: new.holdings[position] }
+  }))
+
+  version = head.chain_version + 1
+  tx.must_change("update {artworks} set chain_version = {version} where id = {id}")
+  Recorded { version, findings: finding_views(chain) }
+}
+
+fn check_one_present_owner(holdings: [Holding]) {
+  if holdings.find_where(holding => holding.transferred is none) is some(at)
+      and at < holdings.size - 1 {
+    fail bad_holding(at, "needs a transfer, since it isn't the last")
+  }
+}
+
+fn check_possible(chain: [Tenure]) {
+  match reasoning.contradiction(chain) else return {
+    :ends_before_it_begins(at) => fail bad_holding(at, "was transferred before it was acquired")
+    :out_of_order(at) => fail bad_holding(at, "was acquired before a holding that's listed earlier")
+  }
+}
+
+fn bad_holding(at: Size, take why: error.Sentence) -> error.Error {
+  error.with_field(error.bad_request(why), "holdings[{at}]")
+}
+
+// ## Reading a chain
+
+data RangeView is Json { earliest: Date, latest: Date }
+data TenureView is Json { acquired: RangeView, transferred: RangeView? }
+
+// `earlier` and `later` count the holdings from 0.
+data FindingView is Json {
+  kind: Kind,
+  earlier: Int,
+  later: Int,
+  starts_on: Date,
+  ends_on: Date,
+  days: Int,
+}
+
+// `holdings` can be edited and sent back as it is, so each one's ranges are kept apart.
+data ChainView is Json {
+  version: Int,
+  circa_years: CircaYears,
+  holdings: List<Holding>,
+  ranges: List<TenureView>,
+  findings: List<FindingView>,
+}
+
+fn show(_: SignedIn<Text>, edit tx: Tx, id: Int) -> ChainView {
+  head = error.found(tx.find<ChainHead>(access.artworks(), id))
+  circa_years = circa_years_of(edit tx, head.museum_id)
+  holdings =
+    tx.all<Holding>("select * from {access.holdings()} where artwork_id = {id} order by position")
+  ranges = holdings.map(holding => TenureView {
+    acquired: range_view(holding.acquired, circa_years),
+    transferred: holding.transferred.map(date => range_view(date, circa_years)),
+  })
+
+  findings = finding_views(tenures(holdings, circa_years))
+  ChainView { version: head.chain_version, circa_years, holdings, ranges, findings }
+}
+
+fn range_view(date: FuzzyDate, circa_years: CircaYears) -> RangeView {
+  range = date.range(circa_years)
+  RangeView {
+    earliest: Date.from_day_number(range.earliest),
+    latest: Date.from_day_number(range.latest),
+  }
+}
+
+fn finding_views(chain: [Tenure]) -> List<FindingView> {
+  reasoning.findings(chain).map(found => FindingView {
+    kind: found.kind,
+    earlier: found.earlier,
+    later: found.later,
+    starts_on: Date.from_day_number(found.from),
+    ends_on: Date.from_day_number(found.to),
+    days: found.days(),
+  })
+}
