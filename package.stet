@@ -8,3 +8,6 @@ limits src/main.stet
   // One file says which rows a statement can reach. Plain SQL could reach any.
   only src/access may use server/tables
   nobody may use db.unchecked
+
+  // One file writes chains, and keeps their findings in step with them.
+  only src/chains may use src/access.own_holdings, src/access.own_findings

@@ -94,3 +94,16 @@ pub fn own_holdings(curator: Curator) -> sql.Writable<Holdings, sql.Everyone> {
     "exists (select 1 from {own_artworks(curator)} where artwork.id = holding.artwork_id)"
   )
 }
+
+// ## Findings
+
+pub type Findings {}
+Findings is tables.Shared { name = "finding" }
+
+pub fn findings() -> sql.Rows<Findings> { Findings.rows().read_only() }
+
+pub fn own_findings(curator: Curator) -> sql.Writable<Findings, sql.Everyone> {
+  Findings.rows().restrict_to(
+    "exists (select 1 from {own_artworks(curator)} where artwork.id = finding.artwork_id)"
+  )
+}

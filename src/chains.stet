@@ -1,4 +1,5 @@
-// Recording an artwork's chain of owners.
+// Recording an artwork's chain of owners. What a chain proves is saved with it, in the same
+// transaction, so that searches can be run in SQL.
 import error
 import json { Json }
 import sql { Row }
@@ -56,6 +57,7 @@ type Holdings = List<Holding> where it.size <= 500
 // `version` is that of the chain which the curator read, and is 0 for a new artwork.
 data NewChain is Json { version: Int, holdings: Holdings }
 data HoldingRow is Row { artwork_id: Int, position: Int, holding: Holding }
+data FindingRow is Row { artwork_id: Int, finding: FindingView }
 data Recorded is Json { version: Int, findings: List<FindingView> }
 
 fn record(curator: Curator, edit tx: Tx, id: Int, new: NewChain) -> Recorded {
@@ -69,15 +71,22 @@ fn record(curator: Curator, edit tx: Tx, id: Int, new: NewChain) -> Recorded {
   chain = tenures(new.holdings, circa_years_of(edit tx, curator.museum_id))
   check_possible(chain)
 
+  // Deleting the old holdings deletes their findings too.
   holdings = access.own_holdings(curator)
   tx.execute("delete from {holdings} where artwork_id = {id}")
   _ = tx.insert_all(holdings, List.filled_by(new.holdings.size, position => {
     HoldingRow { artwork_id: id, position, holding: new.holdings[position] }
   }))
 
+  findings = finding_views(chain)
+  _ = tx.insert_all(
+    access.own_findings(curator),
+    findings.map(finding => FindingRow { artwork_id: id, finding }),
+  )
+
   version = head.chain_version + 1
   tx.must_change("update {artworks} set chain_version = {version} where id = {id}")
-  Recorded { version, findings: finding_views(chain) }
+  Recorded { version, findings }
 }
 
 fn check_one_present_owner(holdings: [Holding]) {
@@ -104,7 +113,7 @@ data RangeView is Json { earliest: Date, latest: Date }
 data TenureView is Json { acquired: RangeView, transferred: RangeView? }
 
 // `earlier` and `later` count the holdings from 0.
-data FindingView is Json {
+data FindingView is Json, Row {
   kind: Kind,
   earlier: Int,
   later: Int,

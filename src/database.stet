@@ -57,5 +57,22 @@ pub Migrations is db.Schema {
           primary key (artwork_id, position))
         """,
     ),
+    db.step(
+      "create_finding",
+      """
+        create table finding (
+          artwork_id bigint not null,
+          later int not null,
+          earlier int not null,
+          kind text not null check (kind in ('gap', 'overlap')),
+          starts_on date not null,
+          ends_on date not null,
+          days int not null check (days = ends_on - starts_on),
+          primary key (artwork_id, later),
+          foreign key (artwork_id, later) references holding on delete cascade,
+          foreign key (artwork_id, earlier) references holding on delete cascade);
+        create index finding_by_days on finding (days, artwork_id, later)
+        """,
+    ),
   ]
 }

@@ -14,12 +14,14 @@ import ./artworks
 import ./chains
 import ./database
 import ./museums
+import ./search
 
 fn add_routes(edit router: http.Router<Text>) {
   accounts.add_routes(edit router)
   museums.add_routes(edit router)
   artworks.add_routes(edit router)
   chains.add_routes(edit router)
+  search.add_routes(edit router)
   router.health("/healthz", () => true)
 }
 

@@ -271,3 +271,71 @@ test "when two curators edit a chain at once, one is told to read it again" {
     expect cora.get(path).text_at("holdings.0.owner") == "owner {statuses.find(200) else -1}"
   })
 }
+
+// ## Searching
+
+// Returns each finding as its title, its kind and its days.
+fn found(client: TestClient, path: Str = "/findings") -> Text {
+  page = client.get(path)
+  List
+    .filled_by(page.int_at("items.size"), i => {
+      "{page.text_at("items.{i}.title")} {page.text_at("items.{i}.kind")} {page.int_at("items.{i}.days")}"
+    })
+    .join(", ")
+}
+
+// Two museums' works, with three gaps and an overlap among them. It returns a researcher.
+fn with_collection() -> TestClient {
+  (cora, carl) = (new_curator("cora"), new_curator("carl"))
+  _ = add_work(cora, "Adele", [
+    "Bloch / 1907 / 1938",
+    "Führer / 1941 / 1948-06",
+    "Belvedere / 1943",
+  ])
+  _ = add_work(cora, "Birches", ["Bloch / 1903 / circa 1940", "Belvedere / 1944"])
+  _ = add_work(
+    carl,
+    "Bathers",
+    ["Vollard / 1899 / 1910", "Cassirer / 1912 / 1932", "Bührle / 1951"],
+    artist: "Paul Cézanne",
+  )
+  new_researcher("rita")
+}
+
+test "findings are listed across museums, in any order and a page at a time" {
+  with_server(() => {
+    rita = with_collection()
+    expect found(rita) == "Adele gap 732, Adele overlap 1614, Bathers gap 366, Bathers gap 6575"
+    first = rita.get("/findings?sort=-days&limit=3")
+    expect first.text_at("items.0.earlier_owner") == "Cassirer"
+    expect first.text_at("items.0.later_owner") == "Bührle"
+    expect found(rita, "/findings?sort=-days&after={first.text_at("next")}") == "Bathers gap 366"
+    expect rita.get("/findings?sort=colour").status() == 400
+    expect anonymous().get("/findings").status() == 401
+  })
+}
+
+test "findings follow a chain as it's corrected, and go with its artwork" {
+  with_server(() => {
+    cora = new_curator("cora")
+    path = add_work(cora, "Adele", ["Bloch / 1907 / 1938", "Belvedere / 1941"])
+    _ = cora.put(
+      "{path}/chain",
+      chain(["Bloch / 1907 / 1938", "Führer / 1938", "Belvedere / 1941"], 1),
+    )
+    expect found(cora) == "Adele gap 732"  // That one was refused.
+    _ = cora.put("{path}/chain", chain(["Bloch / 1907 / 1939", "Belvedere / 1941"], 1))
+    expect found(cora) == "Adele gap 367"
+    _ = cora.delete(path)
+    expect found(cora) == ""
+  })
+}
+
+test "the calendar's first and last days can be saved and searched" {
+  with_server(() => {
+    cora = new_curator("cora")
+    _ = add_work(cora, "Venus", ["A / 0001 / before 0001-01-02", "B / after 9999-12-30"])
+    expect found(cora) == "Venus gap 3652058"
+    expect cora.get("/findings").text_at("items.0.starts_on") == "0001-01-01"
+  })
+}

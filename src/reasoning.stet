@@ -1,5 +1,6 @@
 // What a chain of holdings proves. This works on ranges of days alone, in the chain's order.
 import json { Json }
+import sql { Row }
 import time { DayNumber }
 import ./fuzzy { Range }
 
@@ -41,6 +42,7 @@ pub fn contradiction(chain: [Tenure]) -> Contradiction? {
 
 pub type Kind = gap | overlap
 pub Kind is Json
+pub Kind is Row
 
 // `earlier` and `later` are the positions of the two holdings whose dates prove it.
 pub data Finding { kind: Kind, earlier: Size, later: Size, from: DayNumber, to: DayNumber }
