@@ -28,6 +28,10 @@ pub fn museums() -> sql.Rows<Museums> { Museums.rows().read_only() }
 
 pub fn museums_for_admin(_: Staff<Text>) -> sql.Writable<Museums, sql.Everyone> { Museums.rows() }
 
+pub fn own_museum(curator: Curator) -> sql.Writable<Museums, sql.Everyone> {
+  Museums.rows().restrict_to("id = {curator.museum_id}")
+}
+
 // ## Curators
 
 pub type Curators {}

@@ -107,6 +107,43 @@ fn bad_holding(at: Size, take why: error.Sentence) -> error.Error {
   error.with_field(error.bad_request(why), "holdings[{at}]")
 }
 
+// ## When a museum's circa years change
+
+data HoldingDates is Row { artwork_id: Int, acquired: FuzzyDate, transferred: FuzzyDate? }
+
+// Works out the findings of all the museum's chains again. It fails with 409 if a narrower circa
+// has left a chain that can't be true.
+pub fn reconsider_all(edit tx: Tx, curator: Curator) {
+  circa_years = circa_years_of(edit tx, curator.museum_id)
+  artwork_ids = tx.all<Int>("select id from {access.own_artworks(curator)} order by id")
+  for batch in artwork_ids.chunks(200) { reconsider(edit tx, curator, batch, circa_years) }
+}
+
+fn reconsider(edit tx: Tx, curator: Curator, artwork_ids: [Int], circa_years: CircaYears) {
+  dates = tx.all<HoldingDates>("""
+    select artwork_id, acquired, transferred from {access.holdings()}
+    where artwork_id = any({artwork_ids}) order by artwork_id, position
+    """)
+
+  var rows = List<FindingRow>()
+  for holdings in dates.chunks_by(holding => holding.artwork_id) {
+    artwork_id = holdings[0].artwork_id
+    chain = holdings.map(holding => tenure(holding.acquired, holding.transferred, circa_years))
+    if reasoning.contradiction(chain) is not none {
+      fail error.conflict(
+        "the chain of artwork {artwork_id} couldn't then be true",
+        code: "impossible_chain",
+      )
+    }
+
+    for finding in finding_views(chain) { rows.push(FindingRow { artwork_id, finding }) }
+  }
+
+  findings = access.own_findings(curator)
+  tx.execute("delete from {findings} where artwork_id = any({artwork_ids})")
+  _ = tx.insert_all(findings, rows)
+}
+
 // ## Reading a chain
 
 data RangeView is Json { earliest: Date, latest: Date }

@@ -339,3 +339,54 @@ test "the calendar's first and last days can be saved and searched" {
     expect cora.get("/findings").text_at("items.0.starts_on") == "0001-01-01"
   })
 }
+
+// ## Changing the circa years
+
+fn set_circa(curator: TestClient, years: Int, museum_id: Int = 1) -> Reply {
+  curator.put("/museums/{museum_id}/circa_years", json.object().int("circa_years", years).finish())
+}
+
+const circa_chain: [Str; 2] = ["Bloch / 1903 / circa 1940", "Belvedere / 1944"]
+
+test "new circa years change that museum's findings, and no other's" {
+  with_server(() => {
+    (cora, carl) = (new_curator("cora"), new_curator("carl"))
+    _ = add_work(cora, "Birches", circa_chain)
+    _ = add_work(carl, "Poppies", circa_chain)
+    expect set_circa(cora, 2).int_at("circa_years") == 2 and found(cora) == "Birches gap 366"
+    expect set_circa(carl, 0, 2).status() == 200
+    expect found(cora) == "Birches gap 366, Poppies gap 1096"
+    expect set_circa(cora, 4).status() == 200 and found(cora) == "Poppies gap 1096"
+
+    expect set_circa(carl, 0).status() == 404
+    expect set_circa(new_researcher("rita"), 0).status() == 403
+  })
+}
+
+test "circa years that would make a chain impossible are refused, and nothing changes" {
+  with_server(() => {
+    cora = new_curator("cora")
+    _ = add_work(cora, "Birches", circa_chain)
+    _ = add_work(cora, "Adele", ["Bloch / circa 1945 / 1942"])
+    refusal = set_circa(cora, 2)
+    expect refusal.status() == 409 and refusal.contains("artwork 2")
+    expect found(cora) == "" and cora.get("/museums").int_at("items.0.circa_years") == 5
+    expect set_circa(cora, 3).status() == 200 and found(cora) == "Birches gap 1"
+  })
+}
+
+test "a chain that's saved while the circa years change ends up with the new findings" {
+  with_server(() => {
+    cora = new_curator("cora")
+    path = "{add_work(cora, "Birches", [])}/chain"
+    statuses = simulate(only: [], () => tasks.map_index(2, i => {
+      if i == 0 {
+        cora.put(path, chain(circa_chain, 1)).status()
+      } else {
+        set_circa(cora, 2).status()
+      }
+    }))
+
+    expect statuses == [200, 200] and found(cora) == "Birches gap 366"
+  })
+}

@@ -7,13 +7,17 @@ import server/http { Created, SignedIn, Staff }
 import server/owned
 import server/row_ids { Id }
 import server/verbs { Verbs }
-import ./access { Museums }
+import ./access { Curator, Museums }
+import ./chains
 import ./fuzzy { CircaYears }
 import ./words { Name }
 
 pub fn add_routes(edit router: http.Router<Text>) {
   router.change("POST /museums", add)
   router.read("GET /museums", list)
+  router.with(http.Options { time_limit: 10m }, group => {
+    group.change("PUT /museums/:id/circa_years", set_circa_years)
+  })
 }
 
 data Museum is Json, Row { id: Id<Museums>, name: Text, circa_years: CircaYears }
@@ -30,4 +34,15 @@ fn add(admin: Staff<Text>, edit tx: Tx, new: NewMuseum) -> Created<Museum> {
 
 fn list(_: SignedIn<Text>, paging: owned.Wanted<100>) -> Page<Museum> {
   db.page<Museum>(access.museums(), "id", paging.page())
+}
+
+data NewCirca is Json { circa_years: CircaYears }
+
+fn set_circa_years(curator: Curator, edit tx: Tx, id: Int, new: NewCirca) -> Museum {
+  museum = error.found(tx.execute_one<Museum>("""
+    update {access.own_museum(curator)} set circa_years = {new.circa_years}
+    where id = {id} returning *
+    """))
+  chains.reconsider_all(edit tx, curator)
+  museum
 }
