@@ -7,7 +7,7 @@ import server/http { Created, SignedIn }
 import server/row_ids { Id }
 import server/verbs { Verbs }
 import ./access { Artworks, Curator }
-import ./words { Name }
+import ./words { Name, search_key }
 
 pub fn add_routes(edit router: http.Router<Text>) {
   router.change("POST /artworks", add)
@@ -28,8 +28,10 @@ data Details is Json { accession_number: Name, title: Name, artist: Name }
 
 fn add(curator: Curator, edit tx: Tx, new: Details) -> Created<Artwork> {
   added = tx.execute_one<Artwork>("""
-    insert into {access.own_artworks(curator)} (museum_id, accession_number, title, artist)
-    values ({curator.museum_id}, {new.accession_number}, {new.title}, {new.artist})
+    insert into {access.own_artworks(curator)}
+      (museum_id, accession_number, title, title_key, artist, artist_key)
+    values ({curator.museum_id}, {new.accession_number}, {new.title}, {search_key(new.title)},
+      {new.artist}, {search_key(new.artist)})
     on conflict (museum_id, accession_number) do nothing returning *
     """)
   Created(added else fail error.conflict("that accession number is in use", code: "taken"))
@@ -42,7 +44,9 @@ fn show(_: SignedIn<Text>, edit tx: Tx, id: Int) -> Artwork {
 fn correct(curator: Curator, edit tx: Tx, id: Int, new: Details) -> Artwork {
   error.found(tx.execute_one<Artwork>("""
     update {access.own_artworks(curator)}
-    set accession_number = {new.accession_number}, title = {new.title}, artist = {new.artist}
+    set accession_number = {new.accession_number},
+      title = {new.title}, title_key = {search_key(new.title)},
+      artist = {new.artist}, artist_key = {search_key(new.artist)}
     where id = {id} returning *
     """))
 }

@@ -39,7 +39,9 @@ pub Migrations is db.Schema {
           museum_id bigint not null references museum,
           accession_number text not null,
           title text not null,
+          title_key text not null,
           artist text not null,
+          artist_key text not null,
           unique (museum_id, accession_number))
         """,
     ),

@@ -340,6 +340,62 @@ test "the calendar's first and last days can be saved and searched" {
   })
 }
 
+test "findings are searched by artist, period and length" {
+  with_server(() => {
+    rita = with_collection()
+    for (query, expected) in [
+      ("artist=CEZANNE", "Bathers gap 366, Bathers gap 6575"),
+      ("artist=%25", ""),
+      ("title=del&kind=overlap", "Adele overlap 1614"),
+      ("museum_id=1&kind=gap", "Adele gap 732"),
+      ("kind=gap&from=1933&to=1945", "Adele gap 732, Bathers gap 6575"),
+      ("to=1910", "Bathers gap 366"),
+      ("to=1910-12-30", ""),
+      ("from=1951-01", "Bathers gap 6575"),
+      ("from=1951-01-02", ""),
+      ("min_days=732&max_days=1614", "Adele gap 732, Adele overlap 1614"),
+      ("min_days=733&max_days=1613", ""),
+      (
+        "kind=gap&filter={`later_owner = "Führer" or days < 400`.percent_encode()}",
+        "Adele gap 732, Bathers gap 366",
+      ),
+    ] {
+      expect found(rita, "/findings?{query}") == expected
+    }
+  })
+}
+
+fn titles(client: TestClient, path: Str) -> Text {
+  page = client.get(path)
+  List.filled_by(page.int_at("items.size"), i => page.text_at("items.{i}.title")).join(", ")
+}
+
+test "an artwork is found once, if one of its findings matches the whole search" {
+  with_server(() => {
+    rita = with_collection()
+    expect titles(rita, "/artworks?sort=title") == "Adele, Bathers, Birches"
+    expect titles(rita, "/artworks?artist=klimt") == "Adele, Birches"
+    expect titles(rita, "/artworks?kind=gap") == "Adele, Bathers"
+    expect titles(rita, "/artworks?kind=gap&min_days=1000") == "Bathers"
+
+    expect signed_in("cora").put("/artworks/2", details("Birches", "Egon Schiele")).status() == 200
+    expect titles(rita, "/artworks?artist=schiele") == "Birches"
+  })
+}
+
+test "a search that makes no sense is refused" {
+  with_server(() => {
+    rita = new_researcher("rita")
+    for query in [
+      "from=1945&to=1933", "from=circa+1933", "min_days=-1", "min_days=2&max_days=1", "kind=hole",
+      "filter=days+%3E", "filter=colour", "filter=days%3D%22x%22", "artist=%00",
+    ] {
+      expect rita.get("/findings?{query}").status() == 400
+      expect rita.get("/artworks?{query}").status() == 400
+    }
+  })
+}
+
 // ## Changing the circa years
 
 fn set_circa(curator: TestClient, years: Int, museum_id: Int = 1) -> Reply {

@@ -1,4 +1,4 @@
-// Searching the gaps and overlaps of every museum.
+// Searching the artworks, gaps and overlaps of every museum.
 import error
 import filters { Filter }
 import json { Json }
@@ -9,10 +9,100 @@ import server/db_query { column }
 import server/http { SignedIn }
 import server/owned
 import server/verbs { Verbs }
-import ./access
+import ./access { Artworks }
+import ./artworks { Artwork }
+import ./fuzzy { Period }
 import ./reasoning { Kind }
+import ./words { Name }
 
-pub fn add_routes(edit router: http.Router<Text>) { router.query("GET /findings", list_findings) }
+pub fn add_routes(edit router: http.Router<Text>) {
+  router.query("GET /findings", list_findings)
+  router.query("GET /artworks", list_artworks)
+}
+
+// ## What a researcher asks for
+
+type Days = Int where it >= 0
+type FilterText = Text where it.size <= 8000
+
+// Whatever is given has to match. The first three are about the artwork, and the rest are about one
+// of its findings.
+pub data Search is Json, http.Query {
+  artist: Name?,
+  title: Name?,
+  museum_id: Int?,
+  kind: Kind?,
+  from: Period?,
+  to: Period?,
+  min_days: Days?,
+  max_days: Days?,
+  filter: FilterText?,
+}
+
+fn Search.artwork_terms(self) -> List<Filter> {
+  var terms = List<Filter>()
+  if @artist is some(artist) {
+    terms.push(filters.compare("artist", :contains, :text(artist)))
+  }
+
+  if @title is some(title) {
+    terms.push(filters.compare("title", :contains, :text(title)))
+  }
+
+  if @museum_id is some(id) { terms.push(filters.compare("museum_id", :equal, :int(id))) }
+  terms
+}
+
+fn Search.finding_terms(self) -> List<Filter> {
+  if @from is some(from) and @to is some(to) {
+    error.check(from.first <= to.last(), "the period ends before it begins")
+  }
+
+  if @min_days is some(least) and @max_days is some(most) {
+    error.check(least <= most, "min_days is more than max_days")
+  }
+
+  var terms = List<Filter>()
+  if @kind is some(kind) {
+    terms.push(filters.compare("kind", :equal, :text(kind.name)))
+  }
+
+  // A finding only has to touch the period, since a gap of 1920 to 1960 covers all of the war.
+  if @from is some(from) {
+    terms.push(filters.compare("ends_on", :at_least, :date(from.first)))
+  }
+
+  if @to is some(to) {
+    terms.push(filters.compare("starts_on", :at_most, :date(to.last())))
+  }
+
+  if @min_days is some(days) { terms.push(filters.compare("days", :at_least, :int(days))) }
+  if @max_days is some(days) { terms.push(filters.compare("days", :at_most, :int(days))) }
+  if @filter is some(text) { terms.push(filters.parse(text)) }
+  terms
+}
+
+// Fails with 400 if the search can't be run.
+pub fn Search.findings(self, sort: Str = "") -> db_query.Query {
+  from constants
+
+  filter: Filter = :all_of(@artwork_terms() + @finding_terms())
+  db_query.build("findings", filter, filters.parse_sort(sort), table_for)
+}
+
+fn Search.artworks(self, sort: Str) -> db_query.Query {
+  from constants
+
+  var terms = @artwork_terms()
+  of_finding = @finding_terms()
+  if not of_finding.is_empty() {
+    terms.push(:exists(filters.Name { text: "findings" }, :all_of(of_finding)))
+  }
+
+  db_query.build("artworks", :all_of(terms), filters.parse_sort(sort), table_for)
+}
+
+// ## What can be searched
 
 // A gap or an overlap, with its artwork and the two owners whose dates prove it.
 pub data Found is Json, Row {
@@ -31,11 +121,14 @@ pub data Found is Json, Row {
   later_owner: Text,
 }
 
+data KeyedFound is Row { found: Found, title_key: Text, artist_key: Text }
+
 fn findings_table() -> db_query.Table {
   from constants
 
-  rows: sql.Rows<Found> = """
+  rows: sql.Rows<KeyedFound> = """
     select finding.*, artwork.museum_id, artwork.accession_number, artwork.title, artwork.artist,
+      artwork.title_key, artwork.artist_key,
       giver.owner as earlier_owner, taker.owner as later_owner
     from {access.findings()}
     join {access.artworks()} on artwork.id = finding.artwork_id
@@ -50,8 +143,8 @@ fn findings_table() -> db_query.Table {
       column("artwork_id", :int),
       column("museum_id", :int),
       column("accession_number", :text),
-      column("title", :text),
-      column("artist", :text),
+      column<KeyedFound>("title", :text).compared_by(column("title_key", :text), key_of),
+      column<KeyedFound>("artist", :text).compared_by(column("artist_key", :text), key_of),
       column("kind", :text),
       column("starts_on", :date),
       column("ends_on", :date),
@@ -66,20 +159,58 @@ fn findings_table() -> db_query.Table {
   )
 }
 
+fn artworks_table() -> db_query.Table {
+  from constants
+
+  db_query.table(
+    access.artworks(),
+    fields: [
+      column("id", :int),
+      column("museum_id", :int),
+      column("accession_number", :text),
+      column<Artworks>("title", :text).compared_by(column("title_key", :text), key_of),
+      column<Artworks>("artist", :text).compared_by(column("artist_key", :text), key_of),
+    ],
+    rule: filters.everything(),
+    relations: [db_query.relation("findings", "id", "findings", "artwork_id")],
+  )
+}
+
+fn key_of(value: filters.Value) -> filters.Value {
+  if value is :text(text) { :text(words.search_key(text)) } else { value }
+}
+
 fn table_for(name: Str) -> db_query.Table {
   from constants
 
   match name {
+    "artworks" => artworks_table()
     "findings" => findings_table()
-    else => fail error.not_found()
+    else => panic("only those two tables are named")
   }
 }
+
+// ## Results
 
 pub data Sorting is http.Query { sort: Text = "" }
 pub type Paging = owned.Wanted<100>
 
-fn list_findings(_: SignedIn<Text>, edit tx: Tx, sorting: Sorting, paging: Paging) -> Page<Found> {
-  query =
-    db_query.build("findings", filters.everything(), filters.parse_sort(sorting.sort), table_for)
-  query.page_in<Found>(edit tx, paging.page())
+pub fn list_findings(
+  _: SignedIn<Text>,
+  edit tx: Tx,
+  search: Search,
+  sorting: Sorting,
+  paging: Paging,
+) -> Page<Found> {
+  search.findings(sorting.sort).page_in<Found>(edit tx, paging.page())
+}
+
+pub fn list_artworks(
+  _: SignedIn<Text>,
+  edit tx: Tx,
+  search: Search,
+  sorting: Sorting,
+  paging: Paging,
+) -> Page<Artwork> {
+  search.artworks(sorting.sort).page_in<Artwork>(edit tx, paging.page())
 }
