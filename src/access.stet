@@ -111,3 +111,21 @@ pub fn own_findings(curator: Curator) -> sql.Writable<Findings, sql.Everyone> {
     "exists (select 1 from {own_artworks(curator)} where artwork.id = finding.artwork_id)"
   )
 }
+
+// ## Saved searches
+
+pub type SavedSearches {}
+
+SavedSearches is tables.OfMember {
+  name = "saved_search"
+  member_column = "member_id"
+}
+
+pub SavedSearches is row_ids.Table {
+  Key = Int
+  fn column() -> row_ids.Column { SavedSearches.whole().ids_in("id") }
+}
+
+pub fn own_searches(user: SignedIn<Text>) -> sql.Writable<SavedSearches> {
+  SavedSearches.writable(user.owner())
+}

@@ -76,5 +76,16 @@ pub Migrations is db.Schema {
         create index finding_by_days on finding (days, artwork_id, later)
         """,
     ),
+    db.step(
+      "create_saved_search",
+      """
+        create table saved_search (
+          id bigserial primary key,
+          member_id text not null references st_member on delete cascade,
+          name text not null,
+          search jsonb not null);
+        create index saved_search_by_member on saved_search (member_id, id)
+        """,
+    ),
   ]
 }

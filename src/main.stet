@@ -14,6 +14,7 @@ import ./artworks
 import ./chains
 import ./database
 import ./museums
+import ./saved_searches
 import ./search
 
 fn add_routes(edit router: http.Router<Text>) {
@@ -22,6 +23,7 @@ fn add_routes(edit router: http.Router<Text>) {
   artworks.add_routes(edit router)
   chains.add_routes(edit router)
   search.add_routes(edit router)
+  saved_searches.add_routes(edit router)
   router.health("/healthz", () => true)
 }
 

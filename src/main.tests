@@ -446,3 +446,67 @@ test "a chain that's saved while the circa years change ends up with the new fin
     expect statuses == [200, 200] and found(cora) == "Birches gap 366"
   })
 }
+
+// ## Saved searches
+
+const war_gaps: Str = `{"kind":"gap","from":"1933","to":"1945","min_days":700}`
+
+fn named(name: Str, search: Str) -> Text {
+  `{"name":` + json.quote(name) + `,"search":` + search + "}"
+}
+
+test "a saved search follows the records, and can be changed or deleted" {
+  with_server(() => {
+    rita = with_collection()
+    path = "/searches/{rita.post("/searches", named("War", war_gaps)).int_at("id")}"
+    expect rita.get(path).json_at("search") == war_gaps
+    expect found(rita, "{path}/findings") == "Adele gap 732, Bathers gap 6575"
+
+    expect signed_in("cora").put("/artworks/1/chain", chain([], 1)).status() == 200
+    expect titles(rita, "{path}/artworks") == "Bathers"
+
+    expect rita.put(path, named("Klimt", `{"artist":"klimt"}`)).status() == 200
+    expect titles(rita, "{path}/artworks") == "Adele, Birches"
+    expect rita.get("/searches").text_at("items.0.name") == "Klimt"
+    expect rita.delete(path).status() == 204 and rita.get(path).status() == 404
+  })
+}
+
+test "a search that couldn't be run isn't saved" {
+  with_server(() => {
+    rita = new_researcher("rita")
+    expect rita.post("/searches", named("War", war_gaps)).status() == 201
+    for search in [`{"filter":"colour = 1"}`, `{"from":"1945","to":"1933"}`, `{"artsit":"x"}`] {
+      expect rita.post("/searches", named("Bad", search)).status() == 400
+      expect rita.put("/searches/1", named("Bad", search)).status() == 400
+    }
+  })
+}
+
+test "nobody else sees or changes a saved search, not even the admin" {
+  with_server(() => {
+    rita = new_researcher("rita")
+    path = "/searches/{rita.post("/searches", named("War", war_gaps)).int_at("id")}"
+    for other in [new_researcher("rex"), signed_in("admin")] {
+      expect other.get("/searches").int_at("items.size") == 0
+      for part in ["", "/findings", "/artworks"] { expect other.get(path + part).status() == 404 }
+      expect other.put(path, named("Mine", war_gaps)).status() == 404
+      expect other.delete(path).status() == 404
+    }
+  })
+}
+
+test "two requests can't both take a person's last place for a search" {
+  with_server(() => {
+    rita = new_researcher("rita")
+    with db.Pool = db.new_pool(), db.Db = test_db.of_scene() {
+      _ = db.execute("""
+        insert into saved_search (member_id, name, search)
+        select id, 'All', '\{}' from st_member, generate_series(1, 999) where name = 'rita'
+        """)
+    }
+
+    statuses = tasks.map_index(2, _ => rita.post("/searches", named("War", war_gaps)).status())
+    expect statuses.sorted() == [201, 409]
+  })
+}

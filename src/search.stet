@@ -82,7 +82,6 @@ fn Search.finding_terms(self) -> List<Filter> {
   terms
 }
 
-// Fails with 400 if the search can't be run.
 pub fn Search.findings(self, sort: Str = "") -> db_query.Query {
   from constants
 
@@ -100,6 +99,12 @@ fn Search.artworks(self, sort: Str) -> db_query.Query {
   }
 
   db_query.build("artworks", :all_of(terms), filters.parse_sort(sort), table_for)
+}
+
+// Fails with 400 if the search can't be run.
+pub fn Search.check(self) {
+  _ = @findings()
+  _ = @artworks("")
 }
 
 // ## What can be searched
