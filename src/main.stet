@@ -14,6 +14,7 @@ import ./artworks
 import ./chains
 import ./database
 import ./museums
+import ./reports
 import ./saved_searches
 import ./search
 
@@ -24,6 +25,7 @@ fn add_routes(edit router: http.Router<Text>) {
   chains.add_routes(edit router)
   search.add_routes(edit router)
   saved_searches.add_routes(edit router)
+  reports.add_routes(edit router)
   router.health("/healthz", () => true)
 }
 

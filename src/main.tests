@@ -1,4 +1,5 @@
 // These tests run the real server beside an empty database, on a simulated network and clock.
+import csv
 import json
 import keys { FakeKeys }
 import tasks
@@ -508,5 +509,50 @@ test "two requests can't both take a person's last place for a search" {
 
     statuses = tasks.map_index(2, _ => rita.post("/searches", named("War", war_gaps)).status())
     expect statuses.sorted() == [201, 409]
+  })
+}
+
+// ## Reports
+
+// Returns the report's rows after its header, each with its cells joined by bars.
+fn report_rows(reply: Reply) -> List<Text> {
+  expect reply.status() == 200 and reply.header("content-type") == "text/csv; charset=utf-8"
+  csv.rows(reply.body, ',')[1..].map(cells => cells.join("|"))
+}
+
+test "a report has each finding of a search, with both holdings' dates and sources" {
+  with_server(() => {
+    rita = with_collection()
+    expect report_rows(rita.get("/findings/report.csv?artist=klimt")) == [
+      "1|cora's museum|no. of Adele|Adele|Gustav Klimt|gap|1938-12-31|1941-01-01|732|Bloch|1907|1938|Bloch papers|Führer|1941|'1948-06|Führer papers|5",
+      "1|cora's museum|no. of Adele|Adele|Gustav Klimt|overlap|1943-12-31|1948-06-01|1614|Führer|1941|'1948-06|Führer papers|Belvedere|1943||Belvedere papers|5",
+    ]
+    expect report_rows(rita.get("/findings/report.csv?artist=nobody")).is_empty()
+
+    path = "/searches/{rita.post("/searches", named("War", war_gaps)).int_at("id")}/report.csv"
+    expect report_rows(rita.get(path)).size == 2
+    expect signed_in("cora").get(path).status() == 404
+    expect anonymous().get("/findings/report.csv").status() == 401
+  })
+}
+
+test "a report cites the owner whose transfer bounds the gap" {
+  with_server(() => {
+    cora = new_curator("cora")
+    _ = add_work(cora, "Adele", ["A / 1900 / 1930", "B / 1910 / 1920", "C / 1950"])
+    [gap] = report_rows(cora.get("/findings/report.csv?kind=gap")) else panic("it has one gap")
+    expect gap.contains("|1930-12-31|1950-01-01|6941|A|1900|1930|A papers|C|")
+  })
+}
+
+test "a report keeps every source whole, and no cell can run as a formula" {
+  with_server(() => {
+    cora = new_curator("cora")
+    path = add_work(cora, "Adele", [])
+    first = `{"owner":"=1+1","acquired":"1900","transferred":"1910","sources":["Sale, \"lot 4\"","{a}\\"]}`
+    body = `{"version":1,"holdings":[` + first + `,{"owner":"B","acquired":"1920"}]}`
+    expect cora.put("{path}/chain", body).status() == 200
+    [gap] = report_rows(cora.get("/findings/report.csv")) else panic("it has one gap")
+    expect gap.ends_with("|'=1+1|1900|1910|Sale, \"lot 4\"\n\{a}\\|B|1920|||5")
   })
 }
