@@ -3,6 +3,7 @@ import csv
 import json
 import keys { FakeKeys }
 import tasks
+import server/access_test { Customer }
 import server/db { Schema }
 import server/scenarios { Reply, TestClient, anonymous, as_user, day, kill, start, wait }
 import server/test_db
@@ -555,4 +556,54 @@ test "a report keeps every source whole, and no cell can run as a formula" {
     [gap] = report_rows(cora.get("/findings/report.csv")) else panic("it has one gap")
     expect gap.ends_with("|'=1+1|1900|1910|Sale, \"lot 4\"\n\{a}\\|B|1920|||5")
   })
+}
+
+// ## Every route
+
+fn set_up_museum(name: Str) -> Customer {
+  (curator, researcher) = (new_curator(name), new_researcher("{name}-reader"))
+  for title in ["{name}'s portrait", "{name}'s landscape"] {
+    _ = add_work(curator, title, ["{name} / 1907 / 1938", "{name}'s heir / 1941"])
+    _ = curator.post("/searches", named(title, war_gaps))
+  }
+
+  museum_id = curator.get("/artworks?title={name}").int_at("items.0.museum_id")
+  _ = set_circa(curator, 3, museum_id)
+  search_id = curator.get("/searches").int_at("items.0.id")
+  for list in [
+    "/artworks",
+    "/findings",
+    "/searches/{search_id}/artworks",
+    "/searches/{search_id}/findings",
+  ] {
+    first = curator.get("{list}?sort=title&filter=days%3E1&limit=1")
+    _ = curator.get("{list}?sort=title&after={first.text_at("next")}")
+  }
+
+  _ = curator.get("/findings/report.csv?filter=days%3E1")
+  Customer {
+    people: [curator, researcher],
+    staff: [signed_in("admin")],
+    staff_only: ["/accounts/*", "POST /museums"],
+    never_changes: [
+      ([researcher], "select * from museum"),
+      ([researcher], "select * from artwork"),
+      ([researcher], "select * from holding"),
+      ([researcher], "select * from finding"),
+    ],
+  }
+}
+
+// This finds each route by itself, including any that are added later.
+test "no route changes another museum's records, or shows another person's searches" {
+  set_time_limit(10m)
+  access_test.run(with_server, set_up_museum, read_rows: test_db.rows, [
+    :untested("PUT /password"),  // It would end the session. A scene above tests it.
+    :shared("GET /museums"),
+    :shared("GET /artworks/*"),
+    :shared("GET /findings/*"),
+    :shared_reply("GET /searches/:id/findings"),
+    :shared_reply("GET /searches/:id/artworks"),
+    :shared_reply("GET /searches/:id/report.csv"),
+  ])
 }
