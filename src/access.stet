@@ -6,10 +6,12 @@
 
 import error
 import sql
+import server/auth
 import server/db { Tx }
 import server/http { SignedIn, Staff }
 import server/members
 import server/members_sql
+import server/owned
 import server/row_ids
 import server/tables
 import server/verbs
@@ -18,6 +20,7 @@ import server/verbs
 
 pub type Museums {}
 Museums is tables.Shared { name = "museum" }
+Museums is auth.TenantKind { name = "museum" }  // so that one can be locked
 
 pub Museums is row_ids.Table {
   Key = Int
@@ -41,7 +44,9 @@ Curators is tables.OfMember {
   member_column = "member_id"
 }
 
-// A handler that takes one runs only for a curator.
+// A handler that takes one runs only for a curator, and has their museum locked until it commits.
+// So what it reads of that museum's records stays true, and its findings use the latest circa
+// years.
 pub check Curator { pub readonly museum_id: Int }
 
 pub Curator is verbs.Caller<Text> {
@@ -50,6 +55,7 @@ pub Curator is verbs.Caller<Text> {
   fn admit(take by: SignedIn<Text>, _given: (), edit tx: Tx) -> Curator {
     museum_id = tx.one<Int>("select museum_id from {Curators.readable(by.owner())}")
       else fail error.forbidden("only a curator may do that")
+    tx.lock(owned.any_tenant<Museums>("{museum_id}"))
     Curator { museum_id }
   }
 }

@@ -62,7 +62,7 @@ data Recorded is Json { version: Int, findings: List<FindingView> }
 
 fn record(curator: Curator, edit tx: Tx, id: Int, new: NewChain) -> Recorded {
   artworks = access.own_artworks(curator)
-  head = error.found(tx.find_for_update<ChainHead>(artworks, id))
+  head = error.found(tx.find<ChainHead>(artworks, id))
   if new.version != head.chain_version {
     fail error.conflict("the chain has changed since it was read", code: "stale")
   }
@@ -116,7 +116,9 @@ data HoldingDates is Row { artwork_id: Int, acquired: FuzzyDate, transferred: Fu
 pub fn reconsider_all(edit tx: Tx, curator: Curator) {
   circa_years = circa_years_of(edit tx, curator.museum_id)
   artwork_ids = tx.all<Int>("select id from {access.own_artworks(curator)} order by id")
-  for batch in artwork_ids.chunks(200) { reconsider(edit tx, curator, batch, circa_years) }
+
+  // A batch is small enough that even the longest chains don't hold up other requests.
+  for batch in artwork_ids.chunks(25) { reconsider(edit tx, curator, batch, circa_years) }
 }
 
 fn reconsider(edit tx: Tx, curator: Curator, artwork_ids: [Int], circa_years: CircaYears) {

@@ -39,9 +39,9 @@ fn main() {
   // Check the settings first, since a migration can't be undone.
   http_config.validate(host)
 
-  // Transactions behave as if they ran one at a time, across all copies of the server. So what a
-  // handler has checked is still true when it commits.
-  var opened = db.open_from_settings(db.all_serializable())
+  // A museum's writes take turns, by the lock in `Curator.admit`. Serializable transactions would
+  // need no lock, but a long change of circa years could then lose to other writes every time.
+  var opened = db.open_from_settings(db.all_read_committed())
   opened.migrate<database.Migrations>()
 
   with Db = opened, Sessions = session_sql.in_db() { accounts.add_first_admin() }

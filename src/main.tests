@@ -564,7 +564,8 @@ fn set_up_museum(name: Str) -> Customer {
   (curator, researcher) = (new_curator(name), new_researcher("{name}-reader"))
   for title in ["{name}'s portrait", "{name}'s landscape"] {
     _ = add_work(curator, title, ["{name} / 1907 / 1938", "{name}'s heir / 1941"])
-    _ = curator.post("/searches", named(title, war_gaps))
+    search = named(title, `{"filter":"days > 1"}`)
+    _ = curator.put("/searches/{curator.post("/searches", search).int_at("id")}", search)
   }
 
   museum_id = curator.get("/artworks?title={name}").int_at("items.0.museum_id")

@@ -28,11 +28,15 @@ pub fn contradiction(chain: [Tenure]) -> Contradiction? {
     }
   }
 
+  var not_before = Int.min_value()  // The earliest that the holdings so far can all have begun.
   for at, tenure in chain {
+    invariant every earlier in 0..at { chain[earlier].acquired.earliest <= not_before }
+    invariant not_before == Int.min_value()
+      or any earlier in 0..at { chain[earlier].acquired.earliest == not_before }
+
     if tenure.transferred.latest < tenure.acquired.earliest { return :ends_before_it_begins(at) }
-    if chain[..at].any(earlier => tenure.latest_start() < earlier.acquired.earliest) {
-      return :out_of_order(at)
-    }
+    if tenure.latest_start() < not_before { return :out_of_order(at) }
+    not_before = max(not_before, tenure.acquired.earliest)
   }
 
   none

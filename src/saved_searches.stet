@@ -31,6 +31,7 @@ data NewSaved is Json { name: Name, search: Search }
 
 fn add(user: SignedIn<Text>, edit tx: Tx, new: NewSaved) -> Created<Saved> {
   new.search.check()
+  tx.lock(user.owner())  // so that the count stays true
   searches = access.own_searches(user)
   if row.required(tx.one<Int>("select count(*) from {searches}")) >= max_saved_searches {
     fail error.conflict("you already have {max_saved_searches} saved searches", code: "too_many")

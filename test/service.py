@@ -44,12 +44,13 @@ def sign_in(name):
     return call(None, "POST", "/session", {"name": name, "password": f"{name}'s password"})["token"]
 
 
-def new_curator():
-    """Adds museum 1, whose circa reaches 5 years, and returns its curator's token."""
+def new_curator(name="cora"):
+    """Adds a museum whose circa reaches 5 years, and returns its curator's token."""
     admin = sign_in("admin")
-    call(admin, "POST", "/museums", {"name": "Belvedere", "circa_years": 5}, 201)
-    call(admin, "POST", "/accounts", {"name": "cora", "password": "cora's password", "museum_id": 1}, 201)
-    return sign_in("cora")
+    museum = call(admin, "POST", "/museums", {"name": f"{name}'s museum", "circa_years": 5}, 201)
+    account = {"name": name, "password": f"{name}'s password", "museum_id": museum["id"]}
+    call(admin, "POST", "/accounts", account, 201)
+    return sign_in(name)
 
 
 def add_work(curator, title, holdings, status=200):
