@@ -99,9 +99,10 @@ Holdings is tables.Shared { name = "holding" }
 
 pub fn holdings() -> sql.Rows<Holdings> { Holdings.rows().read_only() }
 
+// With `exists` or `in`, Postgres would read all of the museum's artworks for each statement.
 pub fn own_holdings(curator: Curator) -> sql.Writable<Holdings, sql.Everyone> {
   Holdings.rows().restrict_to(
-    "exists (select 1 from {own_artworks(curator)} where artwork.id = holding.artwork_id)"
+    "{curator.museum_id} = (select museum_id from {artworks()} where id = holding.artwork_id)"
   )
 }
 
@@ -114,7 +115,7 @@ pub fn findings() -> sql.Rows<Findings> { Findings.rows().read_only() }
 
 pub fn own_findings(curator: Curator) -> sql.Writable<Findings, sql.Everyone> {
   Findings.rows().restrict_to(
-    "exists (select 1 from {own_artworks(curator)} where artwork.id = finding.artwork_id)"
+    "{curator.museum_id} = (select museum_id from {artworks()} where id = finding.artwork_id)"
   )
 }
 

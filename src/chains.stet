@@ -116,12 +116,17 @@ data HoldingDates is Row { artwork_id: Int, acquired: FuzzyDate, transferred: Fu
 pub fn reconsider_all(edit tx: Tx, curator: Curator) {
   circa_years = circa_years_of(edit tx, curator.museum_id)
   artwork_ids = tx.all<Int>("select id from {access.own_artworks(curator)} order by id")
+  findings = access.own_findings(curator)
+  tx.execute("delete from {findings} where artwork_id = any({artwork_ids})")
 
   // A batch is small enough that even the longest chains don't hold up other requests.
-  for batch in artwork_ids.chunks(25) { reconsider(edit tx, curator, batch, circa_years) }
+  for batch in artwork_ids.chunks(25) {
+    rows = findings_of(edit tx, batch, circa_years)
+    _ = tx.insert_all(findings, rows)
+  }
 }
 
-fn reconsider(edit tx: Tx, curator: Curator, artwork_ids: [Int], circa_years: CircaYears) {
+fn findings_of(edit tx: Tx, artwork_ids: [Int], circa_years: CircaYears) -> List<FindingRow> {
   dates = tx.all<HoldingDates>("""
     select artwork_id, acquired, transferred from {access.holdings()}
     where artwork_id = any({artwork_ids}) order by artwork_id, position
@@ -141,9 +146,7 @@ fn reconsider(edit tx: Tx, curator: Curator, artwork_ids: [Int], circa_years: Ci
     for finding in finding_views(chain) { rows.push(FindingRow { artwork_id, finding }) }
   }
 
-  findings = access.own_findings(curator)
-  tx.execute("delete from {findings} where artwork_id = any({artwork_ids})")
-  _ = tx.insert_all(findings, rows)
+  rows
 }
 
 // ## Reading a chain
