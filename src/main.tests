@@ -608,3 +608,21 @@ test "no route changes another museum's records, or shows another person's searc
     :shared_reply("GET /searches/:id/report.csv"),
   ])
 }
+
+test "the longest names can be saved, searched and paged, and a NUL is refused" {
+  with_server(() => {
+    cora = new_curator("cora")
+    for letter in ["ﷺ", "𠀀"] {
+      name = letter.repeat(500)
+      body = json.object().text("accession_number", name).text("title", name).text("artist", name)
+      expect cora.post("/artworks", body.finish()).status() == 201
+    }
+
+    next = cora.get("/artworks?sort=artist&limit=1").text_at("next")
+    expect cora.get("/artworks?sort=artist&after={next}").int_at("items.size") == 1
+    expect cora.post("/artworks", details("x".repeat(501))).status() == 400
+
+    expect cora.put("/artworks/1/chain", chain(["A\u{0} / 1900"])).status() == 400
+    expect cora.post("/searches", named("NUL", `{"artist":"a\u0000"}`)).status() == 400
+  })
+}
