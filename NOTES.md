@@ -13,7 +13,9 @@
    one before a gap shortens the gap, or removes it. Any other earlier holding is taken to have ended
    in its turn, as the chain says, even if its transfer is as open as "after 1900".
 4. **Can holdings that aren't neighbours overlap?** The spec speaks only of "the next holding", so
-   only neighbours are reported.
+   an overlap is reported only if two neighbours' own dates prove it. We take a holding's "latest
+   possible start" to be no later than its transfer, so one of "after 1905" to "1930" overlaps an
+   earlier one that ended in 1950.
 5. **One museum or many?** Many, each with its own circa years and its own curators. Whoever is
    signed in reads every museum's records, since a researcher's work crosses collections.
 
@@ -22,7 +24,29 @@
 1. A date's range has every day that the curator's words allow, and no other.
 2. No gap or overlap is reported that the uncertainty in the dates could explain.
 3. A gap is never shorter than its reported length, and the dates allow it to be just that long.
-4. A gap or an overlap that the records prove is reported.
+4. A gap or an overlap that neighbouring holdings prove is reported.
 5. Searches and reports always agree with the chains and the circa years as they are now.
 6. Only a museum's curators change its records, and none overwrites a chain that they haven't seen.
 7. A saved search is seen only by the person who saved it.
+
+## Other rules
+
+- A year has four digits, from 0001 to 9999, in the Gregorian calendar. `before`, `after` and
+  `between` take days, months and years, but not `circa`.
+- A chain that no exact dates could fit gets 400, with the holding at fault. So does one in which a
+  holding other than the last has no transfer.
+- Circa years that would make a saved chain impossible get 409, which names the artwork.
+- While a museum's circa years are being changed, its curators' other writes wait.
+- An overlap's `days` is 0 if the later owner may have passed the work on the day they got it. Its
+  two dates are then the last day on which it can have begun.
+- A curator who tries to change another museum's records gets 404, and a researcher or the admin 403.
+- Museums' names are unique, and so are accession numbers within a museum. A museum can't be removed.
+- Nobody signs up by themselves. The admin chooses an account's first password, and can't reset it.
+- Removing an account deletes its saved searches. An admin can't remove their own.
+- A session lasts 30 days, or 14 without use. A new password ends the account's other sessions.
+- A report is in order of artwork and then of chain. A holding's sources share a cell, one to a line,
+  and a cell that a spreadsheet would run or convert begins with '.
+- A name or a title has up to 500 characters, and a source 2,000. A holding has up to 100 sources,
+  and a chain up to 500 holdings, in a request of up to 1 MiB.
+- A person has up to 1,000 saved searches, and a `filter` up to 8,000 bytes. A report of over 64 MiB
+  gets 422, and is never cut short.
