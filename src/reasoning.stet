@@ -177,6 +177,10 @@ pub proof fn nobody_held_it_in_a_gap(chain: [Tenure], history: [Held], later: Si
   claim if at_handover(chain, later) is some(found) and found.kind is :gap {
     if owner < later { history[owner].end <= found.from } else { found.to <= history[owner].start }
   }
+
+  claim if at_handover(chain, later) is some(found) and found.kind is :gap and owner < later {
+    history[later].start - history[owner].end >= found.days()
+  }
 }
 
 // This needs no belief about turns.
@@ -196,5 +200,9 @@ pub proof fn both_held_it_in_an_overlap(chain: [Tenure], history: [Held], later:
       and history[later - 1].start <= history[later].start < history[later - 1].end
       and history[later].start <= found.from
       and (found.days() == 0 or found.to <= min(history[later - 1].end, history[later].end))
+  }
+
+  claim if at_handover(chain, later) is some(found) and found.kind is :overlap {
+    min(history[later - 1].end, history[later].end) - history[later].start >= found.days()
   }
 }
