@@ -65,6 +65,11 @@ pub fn findings(chain: [Tenure]) -> List<Finding> {
     if at_handover(chain, later) is some(found) { result.has(found) }
   }
 
+  // They're in the chain's order, and no handover has two.
+  claim every second in 0..result.size {
+    every first in 0..second { result[first].later < result[second].later }
+  }
+
   var all = List<Finding>()
   for later in 1..chain.size {
     if at_handover(chain, later) is some(found) { all.push(found) }
@@ -138,13 +143,45 @@ pub proof fn gaps_follow_the_spec(chain: [Tenure], later: Size) {
       and found.from == end
       and found.to == start
   }
+
+  // If any does, there's still a gap just when they all surely ended before `start` too.
+  claim if contradiction(chain) is none {
+    (at_handover(chain, later) is some(found) and found.kind is :gap) == every owner in 0..later {
+      if may_be_last_before(chain, owner, later) { chain[owner].transferred.latest < start }
+    }
+  }
+
+  // It runs from the latest of those ends, and cites the holding that has it.
+  claim if at_handover(chain, later) is some(found) and found.kind is :gap {
+    may_be_last_before(chain, found.earlier, later)
+      and found.from == chain[found.earlier].transferred.latest
+      and found.to == start
+      and every owner in 0..later {
+        if may_be_last_before(chain, owner, later) { chain[owner].transferred.latest <= found.from }
+      }
+  }
 }
 
 pub proof fn overlaps_follow_the_spec(chain: [Tenure], later: Size) {
   require 1 <= later < chain.size
 
+  spec giver = chain[later - 1]
+  spec taker = chain[later]
+
   claim (at_handover(chain, later) is some(found) and found.kind is :overlap)
-    == must_overlap(chain[later - 1], chain[later])
+    == must_overlap(giver, taker)
+
+  // It runs from the last day on which it can have begun to the first on which it can have ended.
+  claim if at_handover(chain, later) is some(found) and found.kind is :overlap {
+    found.from == min(taker.acquired.latest, taker.transferred.latest)
+      and found.to == max(found.from, min(giver.transferred.earliest, taker.transferred.earliest))
+  }
+}
+
+// The owners who may have been the last to let go before `later` (NOTES.md, question 3).
+spec fn may_be_last_before(chain: [Tenure], owner: Int, later: Int) -> Bool {
+  0 <= owner < later <= chain.size
+    and (owner == later - 1 or must_overlap(chain[owner], chain[later - 1]))
 }
 
 spec fn must_overlap(earlier: Tenure, later: Tenure) -> Bool {
