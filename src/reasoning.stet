@@ -243,3 +243,93 @@ pub proof fn both_held_it_in_an_overlap(chain: [Tenure], history: [Held], later:
     min(history[later - 1].end, history[later].end) - history[later].start >= found.days()
   }
 }
+
+// ## Nothing is understated
+// Each of these gives a history that agrees with the records, so no more could have been reported.
+
+// The earliest that the holding at `at` can have begun, given those before it.
+spec fn earliest_start(chain: [Tenure], at: Int) -> Int {
+  require 0 <= at < chain.size
+  decreases at
+
+  claim every before in 0..=at { chain[before].acquired.earliest <= result }
+  claim any before in 0..=at { chain[before].acquired.earliest == result }
+
+  if at == 0 { return chain[0].acquired.earliest }
+  max(earliest_start(chain, at - 1), chain[at].acquired.earliest)
+}
+
+// Everyone had the work for as long as they can have.
+spec fn fullest_history(chain: [Tenure]) -> [Held] {
+  range_list(0, chain.size)
+    .map(at => Held { start: earliest_start(chain, at), end: chain[at].transferred.latest })
+}
+
+pub proof fn impossible_means_no_history_fits(chain: [Tenure], history: [Held]) {
+  claim if contradiction(chain) is none { is_possible(fullest_history(chain), chain) }
+  claim if is_possible(history, chain) { contradiction(chain) is none }
+}
+
+pub proof fn no_gap_is_missed(chain: [Tenure], later: Size) {
+  require 1 <= later < chain.size and contradiction(chain) is none
+
+  spec history = fullest_history(chain)
+
+  claim if not (at_handover(chain, later) is some(found) and found.kind is :gap) {
+    any owner in 0..later {
+      may_be_last_before(chain, owner, later) and history[later].start <= history[owner].end
+    }
+  }
+}
+
+// The same, but the owners before a gap let go in their turn wherever their dates allow it.
+spec fn history_in_turn(chain: [Tenure], later: Int) -> [Held] {
+  require 1 <= later < chain.size
+
+  giver = chain[later - 1]
+  turn = min(giver.acquired.latest, giver.transferred.latest)
+  range_list(0, chain.size).map(at => Held {
+    start: if at == later - 1 { turn } else { earliest_start(chain, at) },
+    end: if at < later and not may_be_last_before(chain, at, later) {
+      min(chain[at].transferred.latest, turn)
+    } else {
+      chain[at].transferred.latest
+    },
+  })
+}
+
+pub proof fn a_gap_can_be_that_short(chain: [Tenure], later: Size) {
+  require 1 <= later < chain.size and contradiction(chain) is none
+
+  spec history = history_in_turn(chain, later)
+
+  claim if at_handover(chain, later) is some(found) and found.kind is :gap {
+    is_possible(history, chain)
+      and (every owner in 0..later {
+        may_be_last_before(chain, owner, later) or history[owner].end <= history[later - 1].start
+      })
+      and history[later].start - history[found.earlier].end == found.days()
+  }
+}
+
+// This goes by the two holdings' own dates, as the overlap does (NOTES.md, question 4).
+pub proof fn an_overlap_can_be_that_short(chain: [Tenure], later: Size) {
+  require 1 <= later < chain.size and contradiction(chain) is none
+
+  spec giver = chain[later - 1]
+  spec taker = chain[later]
+  spec start = min(taker.acquired.latest, taker.transferred.latest)
+  spec first = Held {
+    start: giver.acquired.earliest,
+    end: max(giver.acquired.earliest, giver.transferred.earliest),
+  }
+
+  spec second = Held { start, end: max(start, taker.transferred.earliest) }
+
+  claim is_possible([first, second], [giver, taker])
+  claim if at_handover(chain, later) is some(found) and found.kind is :overlap {
+    min(first.end, second.end) - second.start == found.days()
+  } else {
+    first.end <= second.start
+  }
+}
