@@ -1,3 +1,4 @@
+import random
 import time { Date }
 import ./fuzzy { FuzzyDate }
 
@@ -54,6 +55,13 @@ test "an owner who outlasts the next one shortens the gap after them, or removes
     == "overlap 0-1 1910-12-31 1920-01-01 3288; gap 0-2 1930-12-31 1950-01-01 6941"
 }
 
+test "of several owners who outlast the giver, the gap runs from the last to let go" {
+  expect found_in(["1900 / 1940", "1905 / 1930", "1910 / 1920", "1950 / 1970"])
+    .ends_with("; gap 0-3 1940-12-31 1950-01-01 3288")
+  expect found_in(["1900 / 1930", "1905 / 1940", "1910 / 1920", "1950 / 1970"])
+    .ends_with("; gap 1-3 1940-12-31 1950-01-01 3288")
+}
+
 test "a holding's transfer limits how late it began" {
   expect found_in(["1900 / 1950", "after 1905 / 1930", "1940 / 1970"])
     == "overlap 0-1 1930-12-31 1930-12-31 0"
@@ -107,28 +115,73 @@ fn days_unheld(history: [Held], later: Size) -> Int {
   history[later].start - (history[..later].map(held => held.end).max() else panic("later > 0"))
 }
 
-test "three holdings have the findings that all of their histories agree on" (
-  small: [SmallTenure; 3],
-) {
-  // The shifts make most chains run forward in time.
-  chain = List.filled_by(3, at => Tenure {
-    acquired: small_range(small[at].acquired, 2 * at),
-    transferred: small_range(small[at].transferred, 2 * at + 1),
-  })
+// An owner is believed to have let go before the giver acquired the work, if the two of them can
+// have.
+fn believed_histories(chain: [Tenure], possible: [List<Held>], giver: Size) -> List<List<Held>> {
+  var believed = copy possible
+  for owner in 0..giver {
+    if histories([chain[owner], chain[giver]]).any(pair => pair[0].end <= pair[1].start) {
+      believed.retain(history => history[owner].end <= history[giver].start)
+    }
+  }
 
+  // The holdings further on can rule out what those two allow.
+  if believed.is_empty() { copy possible } else { believed }
+}
+
+fn least(days: [Int]) -> Int { days.min() else panic("there's a history") }
+fn most(days: [Int]) -> Int { days.max() else panic("there's a history") }
+
+// Returns the kind, the first day and the length of what all the histories have at this handover.
+fn agreed_on(chain: [Tenure], possible: [List<Held>], later: Size) -> (Kind, Int, Int)? {
+  pairs = histories(chain[later - 1..later + 1])
+  if pairs.all(pair => pair[1].start < pair[0].end) {
+    days = least(pairs.map(pair => min(pair[0].end, pair[1].end) - pair[1].start))
+    return (:overlap, most(pairs.map(pair => pair[1].start)), days)
+  }
+
+  believed = believed_histories(chain, possible, later - 1)
+  days = least(believed.map(history => days_unheld(history, later)))
+  if days <= 0 { return none }
+  (:gap, least(believed.map(history => history[later].start)) - days, days)
+}
+
+fn check_against_histories(chain: [Tenure]) {
   possible = histories(chain)
   expect possible.is_empty() == (contradiction(chain) is not none)
   if possible.is_empty() { return }
 
-  // The first owner let go in their turn, if they can have.
-  in_turn = possible.filter(history => history[0].end <= history[1].start)
-  for later in 1..3 {
-    believed = if later == 2 and not in_turn.is_empty() { copy in_turn } else { copy possible }
-    shortest = believed.map(history => days_unheld(history, later)).min() else panic("it has one")
-    found = findings(chain).first_where(finding => finding.later == later)
-    expect (if found?.kind == :gap { found?.days() else 0 } else { 0 }) == max(shortest, 0)
-
-    pairs = histories(chain[later - 1..later + 1])
-    expect (found?.kind == :overlap) == pairs.all(pair => pair[1].start < pair[0].end)
+  var expected = List<(Int, (Kind, Int, Int))>()
+  for later in 1..chain.size {
+    if agreed_on(chain, possible, later) is some(agreed) { expected.push((later, agreed)) }
   }
+
+  expect findings(chain)
+      .map(found => (Int(found.later), (found.kind, Int(found.from), found.days())))
+    == expected
+}
+
+test "three holdings have the findings that all of their histories agree on" (
+  small: [SmallTenure; 3],
+) {
+  // The shifts make most chains run forward in time.
+  check_against_histories(List.filled_by(3, at => Tenure {
+    acquired: small_range(small[at].acquired, 2 * at),
+    transferred: small_range(small[at].transferred, 2 * at + 1),
+  }))
+}
+
+// The ranges are narrower, to keep the histories few, and a holding may outlast several others.
+test "so do chains of up to six" (seed: u64) {
+  var rng = random.new(seed), chain = List<Tenure>(), start = 0
+  for _ in 0..rng.below(7) {
+    start += rng.below(5)
+    end = start + rng.below(if rng.below(3) == 0 { 12 } else { 3 })
+    chain.push(Tenure {
+      acquired: Range { earliest: start - rng.below(2), latest: start + rng.below(2) },
+      transferred: Range { earliest: end - rng.below(2), latest: end + rng.below(2) },
+    })
+  }
+
+  check_against_histories(chain)
 }
