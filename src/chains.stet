@@ -4,14 +4,13 @@
 import error
 import json { Json }
 import sql { Row }
-import time { Date }
 import server/db { Tx }
 import server/http { SignedIn }
 import server/row
 import server/verbs { Verbs }
 import ./access { Curator }
-import ./fuzzy { CircaYears, FuzzyDate, Range }
-import ./reasoning { Finding, Kind, Tenure }
+import ./fuzzy { CircaYears, FuzzyDate }
+import ./holdings { Dates, FindingView, TenureView }
 import ./words { Citation, Name }
 
 pub fn add_routes(edit router: http.Router<Text>) {
@@ -23,7 +22,6 @@ pub fn add_routes(edit router: http.Router<Text>) {
 
 type Sources = List<Citation> where it.size <= 100
 
-// A holding with no transfer is the present owner's.
 data Holding is Json, Row {
   owner: Name,
   acquired: FuzzyDate,
@@ -31,16 +29,13 @@ data Holding is Json, Row {
   sources: Sources = [],
 }
 
-fn tenure(acquired: FuzzyDate, transferred: FuzzyDate?, circa_years: CircaYears) -> Tenure {
-  still_held = Range { earliest: fuzzy.last_day, latest: fuzzy.last_day }
-  Tenure {
-    acquired: acquired.range(circa_years),
-    transferred: transferred?.range(circa_years) else still_held,
+fn dates_of(chain: [Holding]) -> List<Dates> {
+  claim result.size == chain.size
+  claim every at, holding in chain {
+    result[at].acquired == holding.acquired and result[at].transferred == holding.transferred
   }
-}
 
-fn tenures(holdings: [Holding], circa_years: CircaYears) -> List<Tenure> {
-  holdings.map(holding => tenure(holding.acquired, holding.transferred, circa_years))
+  chain.map(holding => Dates { acquired: holding.acquired, transferred: holding.transferred })
 }
 
 fn circa_years_of(edit tx: Tx, museum_id: Int) -> CircaYears {
@@ -68,18 +63,18 @@ fn record(curator: Curator, edit tx: Tx, id: Int, new: NewChain) -> Recorded {
     fail error.conflict("the chain has changed since it was read", code: "stale")
   }
 
-  check_one_present_owner(new.holdings)
-  chain = tenures(new.holdings, circa_years_of(edit tx, curator.museum_id))
-  check_possible(chain)
+  chain = dates_of(new.holdings)
+  circa_years = circa_years_of(edit tx, curator.museum_id)
+  check_chain(chain, circa_years)
 
   // Deleting the old holdings deletes their findings too.
-  holdings = access.own_holdings(curator)
-  tx.execute("delete from {holdings} where artwork_id = {id}")
-  _ = tx.insert_all(holdings, List.filled_by(new.holdings.size, position => {
+  own_holdings = access.own_holdings(curator)
+  tx.execute("delete from {own_holdings} where artwork_id = {id}")
+  _ = tx.insert_all(own_holdings, List.filled_by(new.holdings.size, position => {
     HoldingRow { artwork_id: id, position, holding: new.holdings[position] }
   }))
 
-  findings = finding_views(chain)
+  findings = holdings.findings(chain, circa_years)
   _ = tx.insert_all(
     access.own_findings(curator),
     findings.map(finding => FindingRow { artwork_id: id, finding }),
@@ -90,15 +85,16 @@ fn record(curator: Curator, edit tx: Tx, id: Int, new: NewChain) -> Recorded {
   Recorded { version, findings }
 }
 
-fn check_one_present_owner(holdings: [Holding]) {
-  if holdings.find_where(holding => holding.transferred is none) is some(at)
-      and at < holdings.size - 1 {
+fn check_chain(chain: [Dates], circa_years: CircaYears) {
+  claim succeeds
+    == (holdings.missing_transfer(chain) is none
+      and holdings.contradiction(chain, circa_years) is none)
+
+  if holdings.missing_transfer(chain) is some(at) {
     fail bad_holding(at, "needs a transfer, since it isn't the last")
   }
-}
 
-fn check_possible(chain: [Tenure]) {
-  match reasoning.contradiction(chain) else return {
+  match holdings.contradiction(chain, circa_years) else return {
     :ends_before_it_begins(at) => fail bad_holding(at, "was transferred before it was acquired")
     :out_of_order(at) => fail bad_holding(at, "was acquired before a holding that's listed earlier")
   }
@@ -110,7 +106,7 @@ fn bad_holding(at: Size, take why: error.Sentence) -> error.Error {
 
 // ## When a museum's circa years change
 
-data HoldingDates is Row { artwork_id: Int, acquired: FuzzyDate, transferred: FuzzyDate? }
+data HoldingDates is Row { artwork_id: Int, dates: Dates }
 
 // Works out the findings of all the museum's chains again. It fails with 409 if a narrower circa
 // has left a chain that can't be true.
@@ -128,42 +124,31 @@ pub fn reconsider_all(edit tx: Tx, curator: Curator) {
 }
 
 fn findings_of(edit tx: Tx, artwork_ids: [Int], circa_years: CircaYears) -> List<FindingRow> {
-  dates = tx.all<HoldingDates>("""
+  saved = tx.all<HoldingDates>("""
     select artwork_id, acquired, transferred from {access.holdings()}
     where artwork_id = any({artwork_ids}) order by artwork_id, position
     """)
 
   var rows = List<FindingRow>()
-  for holdings in dates.chunks_by(holding => holding.artwork_id) {
-    artwork_id = holdings[0].artwork_id
-    chain = holdings.map(holding => tenure(holding.acquired, holding.transferred, circa_years))
-    if reasoning.contradiction(chain) is not none {
+  for of_artwork in saved.chunks_by(holding => holding.artwork_id) {
+    artwork_id = of_artwork[0].artwork_id
+    chain = of_artwork.map(holding => holding.dates)
+    if holdings.contradiction(chain, circa_years) is not none {
       fail error.conflict(
         "the chain of artwork {artwork_id} couldn't then be true",
         code: "impossible_chain",
       )
     }
 
-    for finding in finding_views(chain) { rows.push(FindingRow { artwork_id, finding }) }
+    for finding in holdings.findings(chain, circa_years) {
+      rows.push(FindingRow { artwork_id, finding })
+    }
   }
 
   rows
 }
 
 // ## Reading a chain
-
-data RangeView is Json { earliest: Date, latest: Date }
-data TenureView is Json { acquired: RangeView, transferred: RangeView? }
-
-// `earlier` and `later` count the holdings from 0.
-data FindingView is Json, Row {
-  kind: Kind,
-  earlier: Int,
-  later: Int,
-  starts_on: Date,
-  ends_on: Date,
-  days: Int,
-}
 
 // `holdings` can be edited and sent back as it is, so each one's ranges are kept apart.
 data ChainView is Json {
@@ -177,32 +162,14 @@ data ChainView is Json {
 fn show(_: SignedIn<Text>, edit tx: Tx, id: Int) -> ChainView {
   head = error.found(tx.find<ChainHead>(access.artworks(), id))
   circa_years = circa_years_of(edit tx, head.museum_id)
-  holdings =
+  saved =
     tx.all<Holding>("select * from {access.holdings()} where artwork_id = {id} order by position")
-  ranges = holdings.map(holding => TenureView {
-    acquired: range_view(holding.acquired, circa_years),
-    transferred: holding.transferred.map(date => range_view(date, circa_years)),
-  })
-
-  findings = finding_views(tenures(holdings, circa_years))
-  ChainView { version: head.chain_version, circa_years, holdings, ranges, findings }
-}
-
-fn range_view(date: FuzzyDate, circa_years: CircaYears) -> RangeView {
-  range = date.range(circa_years)
-  RangeView {
-    earliest: Date.from_day_number(range.earliest),
-    latest: Date.from_day_number(range.latest),
+  chain = dates_of(saved)
+  ChainView {
+    version: head.chain_version,
+    circa_years,
+    holdings: saved,
+    ranges: holdings.ranges(chain, circa_years),
+    findings: holdings.findings(chain, circa_years),
   }
-}
-
-fn finding_views(chain: [Tenure]) -> List<FindingView> {
-  reasoning.findings(chain).map(found => FindingView {
-    kind: found.kind,
-    earlier: found.earlier,
-    later: found.later,
-    starts_on: Date.from_day_number(found.from),
-    ends_on: Date.from_day_number(found.to),
-    days: found.days(),
-  })
 }

@@ -13,6 +13,8 @@ pub type CircaYears = Int where 0 <= it <= 9999
 // A closed range, so both ends are in it.
 pub data Range { earliest: DayNumber, latest: DayNumber } where earliest <= latest
 
+pub spec fn Range.has(self, date: Date) -> Bool { @earliest <= date.day_number() <= @latest }
+
 // ## A day, a month or a year
 
 type Precision = day | month | year
@@ -82,9 +84,7 @@ fn Wording.allows_some_day(self) -> Bool {
 
 pub fn FuzzyDate.range(self, circa_years: CircaYears) -> Range {
   claim every date: Date {
-    if date.year >= 1 {
-      @wording.allows(date, circa_years) == (result.earliest <= date.day_number() <= result.latest)
-    }
+    if date.year >= 1 { @allows(date, circa_years) == result.has(date) }
   }
 
   match @wording {
@@ -136,8 +136,8 @@ pub FuzzyDate is FromText {
 // ## What the words mean
 // These speak only of the calendar's years, months and days, and share nothing with the ranges.
 
-spec fn Wording.allows(self, date: Date, circa_years: Int) -> Bool {
-  match self {
+pub spec fn FuzzyDate.allows(self, date: Date, circa_years: Int) -> Bool {
+  match @wording {
     :during(period) => period.place_of(date) == 0
     :circa(year) => year - circa_years <= date.year <= year + circa_years
     :before(period) => period.place_of(date) < 0

@@ -1,0 +1,132 @@
+// From the dates that a curator wrote to the ranges and findings that are saved and shown.
+import json { Json }
+import sql { Row }
+import time { Date }
+import ./fuzzy { CircaYears, FuzzyDate, Range }
+import ./reasoning { Contradiction, Finding, Kind, Tenure }
+
+// A holding with no transfer is the present owner's.
+pub data Dates is Row { acquired: FuzzyDate, transferred: FuzzyDate? }
+
+// The present owner is taken to keep the work to the end of the calendar.
+spec fn Dates.allows_end(self, date: Date, circa_years: Int) -> Bool {
+  match @transferred {
+    some(transferred) => transferred.allows(date, circa_years)
+    none => date.year == 9999 and date.month == 12 and date.day == 31
+  }
+}
+
+fn Dates.tenure(self, circa_years: CircaYears) -> Tenure {
+  claim every date: Date {
+    if date.year >= 1 {
+      result.acquired.has(date) == @acquired.allows(date, circa_years)
+        and result.transferred.has(date) == @allows_end(date, circa_years)
+    }
+  }
+
+  still_held = Range { earliest: fuzzy.last_day, latest: fuzzy.last_day }
+  Tenure {
+    acquired: @acquired.range(circa_years),
+    transferred: @transferred?.range(circa_years) else still_held,
+  }
+}
+
+fn tenures(chain: [Dates], circa_years: CircaYears) -> List<Tenure> {
+  claim result.size == chain.size
+  claim every at in 0..chain.size { result[at] == chain[at].tenure(circa_years) }
+
+  chain.map(dates => dates.tenure(circa_years))
+}
+
+// ## Chains that are refused
+
+// Returns the first holding that has no transfer and isn't the last.
+pub fn missing_transfer(chain: [Dates]) -> Size? {
+  claim (result is none) == every at in 0..chain.size - 1 { chain[at].transferred is not none }
+  claim if result is some(at) { at < chain.size - 1 and chain[at].transferred is none }
+
+  at = try chain.find_where(dates => dates.transferred is none)
+  if at < chain.size - 1 { at } else { none }
+}
+
+pub fn contradiction(chain: [Dates], circa_years: CircaYears) -> Contradiction? {
+  claim result == reasoning.contradiction(tenures(chain, circa_years))
+
+  reasoning.contradiction(tenures(chain, circa_years))
+}
+
+// ## Ranges
+
+data RangeView is Json { earliest: Date, latest: Date }
+pub data TenureView is Json { acquired: RangeView, transferred: RangeView? }
+
+spec fn RangeView.shows(self, written: FuzzyDate, circa_years: Int) -> Bool {
+  every date: Date {
+    if date.year >= 1 {
+      written.allows(date, circa_years)
+        == (@earliest.day_number() <= date.day_number() <= @latest.day_number())
+    }
+  }
+}
+
+pub fn ranges(chain: [Dates], circa_years: CircaYears) -> List<TenureView> {
+  claim result.size == chain.size
+  claim every at, dates in chain {
+    result[at].acquired.shows(dates.acquired, circa_years) and match dates.transferred {
+      some(date) => result[at].transferred is some(range) and range.shows(date, circa_years)
+      none => result[at].transferred is none
+    }
+  }
+
+  chain.map(dates => TenureView {
+    acquired: range_view(dates.acquired, circa_years),
+    transferred: dates.transferred.map(date => range_view(date, circa_years)),
+  })
+}
+
+fn range_view(date: FuzzyDate, circa_years: CircaYears) -> RangeView {
+  claim result.shows(date, circa_years)
+
+  range = date.range(circa_years)
+  RangeView {
+    earliest: Date.from_day_number(range.earliest),
+    latest: Date.from_day_number(range.latest),
+  }
+}
+
+// ## Findings
+
+// `earlier` and `later` count the holdings from 0.
+pub data FindingView is Json, Row {
+  kind: Kind,
+  earlier: Int,
+  later: Int,
+  starts_on: Date,
+  ends_on: Date,
+  days: Int,
+}
+
+spec fn FindingView.shows(self, found: Finding) -> Bool {
+  @kind == found.kind
+    and @earlier == found.earlier
+    and @later == found.later
+    and @starts_on.day_number() == found.from
+    and @ends_on.day_number() == found.to
+    and @days == found.to - found.from
+}
+
+pub fn findings(chain: [Dates], circa_years: CircaYears) -> List<FindingView> {
+  spec proved = reasoning.findings(tenures(chain, circa_years))
+
+  claim result.size == proved.size
+  claim every at in 0..proved.size { result[at].shows(proved[at]) }
+
+  reasoning.findings(tenures(chain, circa_years)).map(found => FindingView {
+    kind: found.kind,
+    earlier: found.earlier,
+    later: found.later,
+    starts_on: Date.from_day_number(found.from),
+    ends_on: Date.from_day_number(found.to),
+    days: found.days(),
+  })
+}
