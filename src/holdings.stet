@@ -3,7 +3,7 @@ import json { Json }
 import sql { Row }
 import time { Date }
 import ./fuzzy { CircaYears, FuzzyDate, Range }
-import ./reasoning { Contradiction, Finding, Kind, Tenure }
+import ./reasoning { Contradiction, Finding, Held, Kind, Tenure }
 
 // A holding with no transfer is the present owner's.
 pub data Dates is Row { acquired: FuzzyDate, transferred: FuzzyDate? }
@@ -129,4 +129,50 @@ pub fn findings(chain: [Dates], circa_years: CircaYears) -> List<FindingView> {
     ends_on: Date.from_day_number(found.to),
     days: found.days(),
   })
+}
+
+// ## No false flags, in the curator's own words
+// These go from the words to what's shown, and say nothing of ranges.
+
+// The days on which an owner really got the work and passed it on.
+pub data Ownership { from: Date, to: Date }
+
+spec fn fits(history: [Ownership], chain: [Dates], circa_years: Int) -> Bool {
+  history.size == chain.size and every at, owned in history {
+    owned.from.year >= 1
+      and owned.to.year >= 1
+      and chain[at].acquired.allows(owned.from, circa_years)
+      and chain[at].allows_end(owned.to, circa_years)
+      and owned.from.day_number() <= owned.to.day_number()
+      and every before in 0..at { history[before].from.day_number() <= owned.from.day_number() }
+  }
+}
+
+spec fn in_days(history: [Ownership]) -> [Held] {
+  history.map(owned => Held { start: owned.from.day_number(), end: owned.to.day_number() })
+}
+
+spec fn FindingView.is_true_of(self, history: [Held]) -> Bool {
+  if not (0 <= @earlier < @later < history.size) { return false }
+  (earlier, giver, taker) = (history[@earlier], history[@later - 1], history[@later])
+  (starts_on, ends_on) = (@starts_on.day_number(), @ends_on.day_number())
+  @days == ends_on - starts_on and match @kind {
+    :gap => max(earlier.end, giver.end) <= starts_on < ends_on <= taker.start
+    :overlap => @earlier == @later - 1
+      and taker.start <= starts_on < giver.end
+      and (@days == 0 or ends_on <= min(giver.end, taker.end))
+  }
+}
+
+pub proof fn what_happened_bears_it_out(
+  chain: [Dates],
+  circa_years: CircaYears,
+  history: [Ownership],
+) {
+  require fits(history, chain, circa_years)
+
+  claim contradiction(chain, circa_years) is none
+  claim every shown in findings(chain, circa_years) { shown.is_true_of(in_days(history)) }
+
+  prove reasoning.is_possible(in_days(history), tenures(chain, circa_years))
 }

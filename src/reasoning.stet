@@ -194,7 +194,7 @@ spec fn must_overlap(earlier: Tenure, later: Tenure) -> Bool {
 
 pub data Held { start: Int, end: Int }
 
-spec fn is_possible(history: [Held], chain: [Tenure]) -> Bool {
+pub spec fn is_possible(history: [Held], chain: [Tenure]) -> Bool {
   history.size == chain.size and every at in 0..chain.size {
     chain[at].acquired.earliest <= history[at].start <= chain[at].acquired.latest
       and chain[at].transferred.earliest <= history[at].end <= chain[at].transferred.latest
