@@ -56,7 +56,36 @@ data HoldingRow is Row { artwork_id: Int, position: Int, holding: Holding }
 data FindingRow is Row { artwork_id: Int, finding: FindingView }
 data Recorded is Json { version: Int, findings: List<FindingView> }
 
+spec fn are_rows_of(rows: [FindingRow], artwork_id: Int, findings: [FindingView]) -> Bool {
+  rows.size == findings.size
+    and every at, row in rows { row.artwork_id == artwork_id and row.finding == findings[at] }
+}
+
 fn record(curator: Curator, edit tx: Tx, id: Int, new: NewChain) -> Recorded {
+  // It saves the chain that was sent, and no other.
+  claim before Tx.insert_all<access.Holdings, sql.Everyone, HoldingRow>(_, _, items, _) {
+    items.size == new.holdings.size and every at, item in items {
+      item.artwork_id == id and item.position == at and item.holding == new.holdings[at]
+    }
+  }
+
+  // It saves that chain's findings, by the circa years that it read for the curator's museum.
+  claim before Tx.insert_all<access.Findings, sql.Everyone, FindingRow>(_, _, items, _) {
+    any circa_years_of(_, museum_id) returned years {
+      museum_id == curator.museum_id
+        and check_chain(dates_of(new.holdings), years) succeeds
+        and are_rows_of(items, id, holdings.findings(dates_of(new.holdings), years))
+    }
+  }
+
+  // It leaves neither out, and replies with the findings that it saved.
+  claim if succeeds {
+    Tx.insert_all<access.Holdings, sql.Everyone, HoldingRow> returned _
+      and any Tx.insert_all<access.Findings, sql.Everyone, FindingRow>(_, _, items, _) returned _ {
+        are_rows_of(items, id, result.findings)
+      }
+  }
+
   artworks = access.own_artworks(curator)
   head = error.found(tx.find<ChainHead>(artworks, id))
   if new.version != head.chain_version {
@@ -111,6 +140,30 @@ data HoldingDates is Row { artwork_id: Int, dates: Dates }
 // Works out the findings of all the museum's chains again. It fails with 409 if a narrower circa
 // has left a chain that can't be true.
 pub fn reconsider_all(edit tx: Tx, curator: Curator) {
+  // Each batch goes by the museum's circa years, and what's saved is what was just worked out.
+  claim before findings_of(_, _, years) {
+    any circa_years_of(_, museum_id) returned read {
+      museum_id == curator.museum_id and read == years
+    }
+  }
+
+  claim before Tx.insert_all<access.Findings, sql.Everyone, FindingRow>(_, _, items, _) {
+    last findings_of returned rows and identical(rows, items)
+  }
+
+  // No artwork is left out, and no batch is left unsaved.
+  claim if succeeds {
+    any Tx.all<Int>(_, _) returned ids {
+      every id in ids {
+        any findings_of(_, batch, _) returned _ { batch.has(id) }
+      }
+    }
+  }
+
+  claim if succeeds {
+    Tx.insert_all<access.Findings, sql.Everyone, FindingRow>.calls.size == findings_of.calls.size
+  }
+
   circa_years = circa_years_of(edit tx, curator.museum_id)
   artwork_ids = tx.all<Int>("select id from {access.own_artworks(curator)} order by id")
   findings = access.own_findings(curator)
@@ -118,34 +171,56 @@ pub fn reconsider_all(edit tx: Tx, curator: Curator) {
 
   // A batch is small enough that even the longest chains don't hold up other requests.
   for batch in artwork_ids.chunks(25) {
+    invariant every id in artwork_ids {
+      (any findings_of(_, done, _) returned _ { done.has(id) })
+        or any left in _rest.remaining() { left.has(id) }
+    }
+
     rows = findings_of(edit tx, batch, circa_years)
     _ = tx.insert_all(findings, rows)
   }
 }
 
 fn findings_of(edit tx: Tx, artwork_ids: [Int], circa_years: CircaYears) -> List<FindingRow> {
+  // It has the rows of each chain that it read, and no others, and those chains can all be true.
+  claim if succeeds {
+    any Tx.all<HoldingDates>(_, _) returned found {
+      spec chains = found.chunks_by(holding => holding.artwork_id)
+      result == chains.flat_map(chain => rows_of(chain, circa_years)) and every chain in chains {
+        holdings.contradiction(chain.map(holding => holding.dates), circa_years) is none
+      }
+    }
+  }
+
   saved = tx.all<HoldingDates>("""
     select artwork_id, acquired, transferred from {access.holdings()}
     where artwork_id = any({artwork_ids}) order by artwork_id, position
     """)
-
-  var rows = List<FindingRow>()
-  for of_artwork in saved.chunks_by(holding => holding.artwork_id) {
-    artwork_id = of_artwork[0].artwork_id
-    chain = of_artwork.map(holding => holding.dates)
-    if holdings.contradiction(chain, circa_years) is not none {
-      fail error.conflict(
-        "the chain of artwork {artwork_id} couldn't then be true",
-        code: "impossible_chain",
-      )
-    }
-
-    for finding in holdings.findings(chain, circa_years) {
-      rows.push(FindingRow { artwork_id, finding })
-    }
+  by_artwork = saved.chunks_by(holding => holding.artwork_id)
+  if by_artwork.first_where(chain => not is_possible(chain, circa_years)) is some(chain) {
+    fail error.conflict(
+      "the chain of artwork {chain[0].artwork_id} couldn't then be true",
+      code: "impossible_chain",
+    )
   }
 
-  rows
+  by_artwork.flat_map(chain => rows_of(chain, circa_years))
+}
+
+// These two take one artwork's holdings, in their order.
+fn is_possible(chain: [HoldingDates], circa_years: CircaYears) -> Bool {
+  holdings.contradiction(chain.map(holding => holding.dates), circa_years) is none
+}
+
+fn rows_of(chain: [HoldingDates], circa_years: CircaYears) -> List<FindingRow> {
+  spec dates = chain.map(holding => holding.dates)
+
+  claim if chain.first() is some(first) {
+    are_rows_of(result, first.artwork_id, holdings.findings(dates, circa_years))
+  }
+
+  holdings.findings(chain.map(holding => holding.dates), circa_years)
+    .map(finding => FindingRow { artwork_id: chain[0].artwork_id, finding })
 }
 
 // ## Reading a chain
@@ -160,6 +235,22 @@ data ChainView is Json {
 }
 
 fn show(_: SignedIn<Text>, edit tx: Tx, id: Int) -> ChainView {
+  // It shows the holdings that it read, with their ranges and findings.
+  claim if succeeds {
+    (any Tx.all<Holding>(_, _) returned found { result.holdings == found })
+      and result.ranges == holdings.ranges(dates_of(result.holdings), result.circa_years)
+      and result.findings == holdings.findings(dates_of(result.holdings), result.circa_years)
+  }
+
+  // It goes by the circa years of the artwork's museum, whoever is asking.
+  claim if succeeds {
+    any Tx.find<ChainHead>(_, _, _) returned some(head) {
+      result.version == head.chain_version and any circa_years_of(_, museum_id) returned years {
+        museum_id == head.museum_id and years == result.circa_years
+      }
+    }
+  }
+
   head = error.found(tx.find<ChainHead>(access.artworks(), id))
   circa_years = circa_years_of(edit tx, head.museum_id)
   saved =

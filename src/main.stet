@@ -9,6 +9,7 @@ import server/db { Db }
 import server/http
 import server/session { Sessions }
 import server/session_sql
+import ./access
 import ./accounts
 import ./artworks
 import ./chains
@@ -17,6 +18,13 @@ import ./museums
 import ./reports
 import ./saved_searches
 import ./search
+
+// Whatever changes a chain or the circa years keeps the findings in step. Each of these functions
+// has claims of its own for that.
+claim never uses access.own_holdings except [chains.record]
+claim never uses access.own_findings except [chains.record, chains.reconsider_all]
+claim never uses access.own_museum except [museums.set_circa_years]
+claim never uses access.museums_for_admin except [museums.add]
 
 fn add_routes(edit router: http.Router<Text>) {
   accounts.add_routes(edit router)

@@ -39,6 +39,11 @@ fn list(_: SignedIn<Text>, paging: owned.Wanted<100>) -> Page<Museum> {
 data NewCirca is Json { circa_years: CircaYears }
 
 fn set_circa_years(curator: Curator, edit tx: Tx, id: Int, new: NewCirca) -> Museum {
+  // The findings are worked out again, once the new years are there to be read.
+  claim if succeeds {
+    after Tx.execute_one<Museum> returned _ { chains.reconsider_all returned _ }
+  }
+
   museum = error.found(tx.execute_one<Museum>("""
     update {access.own_museum(curator)} set circa_years = {new.circa_years}
     where id = {id} returning *
