@@ -53,6 +53,15 @@ pub Curator is verbs.Caller<Text> {
   checks = ["curator"]
 
   fn admit(take by: SignedIn<Text>, _given: (), edit tx: Tx) -> Curator {
+    // The museum is the one that was looked up for the caller, and it's the one that's locked.
+    claim if succeeds {
+      (any Tx.one<Int>(_, _) returned some(id) { id == result.museum_id })
+        and any owned.any_tenant<Museums>(id) returned museum {
+          id == "{result.museum_id}"
+            and any Tx.lock<Museums>(_, locked) returned _ { identical(locked, museum) }
+        }
+    }
+
     museum_id = tx.one<Int>("select museum_id from {Curators.readable(by.owner())}")
       else fail error.forbidden("only a curator may do that")
     tx.lock(owned.any_tenant<Museums>("{museum_id}"))
@@ -134,5 +143,10 @@ pub SavedSearches is row_ids.Table {
 }
 
 pub fn own_searches(user: SignedIn<Text>) -> sql.Writable<SavedSearches> {
+  // The rows are asked for as this user's, and as nobody else's.
+  claim before tables.OfMember.writable<SavedSearches>(member, _) {
+    any SignedIn<Text>.owner(who) returned owner { who.id == user.id and owner.id == member.id }
+  }
+
   SavedSearches.writable(user.owner())
 }

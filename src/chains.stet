@@ -62,6 +62,20 @@ spec fn are_rows_of(rows: [FindingRow], artwork_id: Int, findings: [FindingView]
 }
 
 fn record(curator: Curator, edit tx: Tx, id: Int, new: NewChain) -> Recorded {
+  // It doesn't touch the chain unless the curator sent the version that it has just read.
+  claim before access.own_holdings(_) {
+    last Tx.find<ChainHead> returned some(head) and head.chain_version == new.version
+  }
+
+  claim if succeeds { result.version == new.version + 1 }
+
+  // Unless the database fails, it only refuses a missing artwork, a stale version or a bad chain.
+  claim if fails
+      and not (Tx.find<ChainHead> failed _ or circa_years_of failed _ or Tx.insert_all failed _) {
+    (any Tx.find<ChainHead>(_, _, _) returned head { head?.chain_version != new.version })
+      or any check_chain(dates, _) failed _ { dates == dates_of(new.holdings) }
+  }
+
   // It saves the chain that was sent, and no other.
   claim before Tx.insert_all<access.Holdings, sql.Everyone, HoldingRow>(_, _, items, _) {
     items.size == new.holdings.size and every at, item in items {

@@ -9,6 +9,8 @@ import server/db { Db }
 import server/http
 import server/session { Sessions }
 import server/session_sql
+import server/tables
+import server/verbs
 import ./access
 import ./accounts
 import ./artworks
@@ -25,6 +27,40 @@ claim never uses access.own_holdings except [chains.record]
 claim never uses access.own_findings except [chains.record, chains.reconsider_all]
 claim never uses access.own_museum except [museums.set_circa_years]
 claim never uses access.museums_for_admin except [museums.add]
+
+// A museum's rows are only opened for writing for a curator of that museum, who was let in during
+// the same request's change, and so has taken its lock.
+spec fn was_let_in(curator: access.Curator) -> Bool {
+  any access.Curator.admit(_, _, _) returned admitted { admitted.museum_id == curator.museum_id }
+}
+
+claim before access.own_museum(curator) inside verbs.change_once { was_let_in(curator) }
+claim before access.own_artworks(curator) inside verbs.change_once { was_let_in(curator) }
+claim before access.own_holdings(curator) inside verbs.change_once { was_let_in(curator) }
+claim before access.own_findings(curator) inside verbs.change_once { was_let_in(curator) }
+
+// There's no other way to those tables. The first four of these only read, and the last adds
+// museums.
+claim never uses tables.Shared.rows except [
+  access.museums,
+  access.artworks,
+  access.holdings,
+  access.findings,
+  access.own_museum,
+  access.own_artworks,
+  access.own_holdings,
+  access.own_findings,
+  access.museums_for_admin,
+]
+
+claim never uses tables.Shared.whole except [access.Museums.column, access.Artworks.column]
+
+// Saved searches are only reached as the caller's own, even by the admin.
+claim never uses tables.OfMember.writable except [access.own_searches, access.appoint_curator]
+claim never uses tables.OfMember.readable except [access.Curator.admit]
+claim never uses tables.OfMember.whole except [access.curators, access.SavedSearches.column]
+claim never uses tables.OfMember.as_parents
+claim never uses tables.OfMember.readable_of_members
 
 fn add_routes(edit router: http.Router<Text>) {
   accounts.add_routes(edit router)
