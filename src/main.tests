@@ -2,11 +2,14 @@
 import csv
 import json
 import keys { FakeKeys }
+import random { Rng }
 import tasks
+import time { Date }
 import server/access_test { Customer }
 import server/db { Schema }
 import server/scenarios { Reply, TestClient, anonymous, as_user, day, kill, start, wait }
 import server/test_db
+import ./model
 
 with scenarios
 
@@ -624,5 +627,196 @@ test "the longest names can be saved, searched and paged, and a NUL is refused" 
 
     expect cora.put("/artworks/1/chain", chain(["A\u{0} / 1900"])).status() == 400
     expect cora.post("/searches", named("NUL", `{"artist":"a\u0000"}`)).status() == 400
+  })
+}
+
+// ## Against a plain model
+
+// What the server should have. `circa_years` is by museum, and `saved` is the researcher's search.
+data Records { circa_years: List<Int>, works: List<model.Work>, saved: model.Search }
+
+fn Records.circa_of(self, work: model.Work) -> Int { @circa_years[work.museum_id - 1] }
+
+fn chain_body(holdings: [model.Holding], version: Int) -> Text {
+  lines: List<Text> = holdings.map(holding => {
+    transfer = holding.transferred.map(date => " / {date.text}") else ""
+    "{holding.owner} / {holding.acquired.text}{transfer}"
+  })
+
+  chain(lines.map(line => line[..]), version)
+}
+
+data SentSearch is json.Json {
+  artist: Text?,
+  museum_id: Int?,
+  kind: Text?,
+  from: Text?,
+  to: Text?,
+  min_days: Int?,
+  max_days: Int?,
+}
+
+fn search_body(wanted: model.Search) -> Text {
+  named("Drawn", json.encode(SentSearch {
+    artist: wanted.artist,
+    museum_id: wanted.museum_id,
+    kind: wanted.kind,
+    from: wanted.from?.text,
+    to: wanted.to?.text,
+    min_days: wanted.min_days,
+    max_days: wanted.max_days,
+  }))
+}
+
+// Has a curator of either museum try a drawn change, and makes it in the model if it should work.
+fn take_step(edit rng: Rng, edit records: Records, curators: [TestClient]) {
+  at = rng.below(max(records.works.size, 1))
+  home = records.works.get(at)?.museum_id else 1
+  museum_id = if rng.below(6) == 0 { 3 - home } else { home }
+  (curator, is_theirs) = (curators[museum_id - 1], museum_id == home)
+  (title, artist) = ("Work {rng.below(1 << 40)}", model.artists[rng.below(2)])
+  action = if records.works.size < 3 { 0 } else { rng.below(12) }
+  match action {
+    0 => {
+      adder = rng.below(2)
+      id = curators[adder].post("/artworks", details(title, artist)).int_at("id")
+      records.works.push(model.Work { id, museum_id: adder + 1, title, artist })
+    }
+    1 => {
+      edit work = records.works[at]
+      status = curator.put("/artworks/{work.id}", details(title, artist)).status()
+      expect status == if is_theirs { 200 } else { 404 }
+      if is_theirs { (work.title, work.artist) = (title, artist) }
+    }
+    2 => {
+      status = curator.delete("/artworks/{records.works[at].id}").status()
+      expect status == if is_theirs { 204 } else { 404 }
+      if is_theirs { records.works.remove(at) }
+    }
+    3..=5 => {
+      years = rng.below(6)
+      fits =
+        records.works.all(work => work.museum_id != home or model.can_be_true(work.chain, years))
+      expected = if not is_theirs { 404 } else if not fits { 409 } else { 200 }
+      expect set_circa(curator, years, home).status() == expected
+      if expected == 200 { records.circa_years[home - 1] = years }
+    }
+    else => {
+      holdings = model.draw_chain(edit rng)
+      fits = model.can_be_true(holdings, records.circa_years[home - 1])
+      edit work = records.works[at]
+      version = work.version + [-1, 1, 0][min(rng.below(12), 2)]
+      expected = if not is_theirs {
+        404
+      } else if version != work.version {
+        409
+      } else if not fits {
+        400
+      } else {
+        200
+      }
+
+      reply = curator.put("/artworks/{work.id}/chain", chain_body(holdings, version))
+      expect reply.status() == expected
+      if expected == 200 {
+        (work.chain, work.version) = (holdings, version + 1)
+        expect reply.int_at("version") == work.version
+        expect fields(reply, "findings", finding_fields)
+          == model.findings(work.chain, records.circa_years[home - 1]).map(finding_cells)
+      }
+    }
+  }
+}
+
+const finding_fields: [Str; 6] = ["kind", "starts_on", "ends_on", "days", "earlier", "later"]
+
+fn finding_cells(found: model.Finding) -> List<Text> {
+  (from, to) = (Date.from_day_number(found.from), Date.from_day_number(found.to))
+  [found.kind, "{from}", "{to}", "{found.to - found.from}", "{found.earlier}", "{found.later}"]
+}
+
+// Returns these fields of each item in one of a reply's lists.
+fn fields(reply: Reply, list: Str, names: [Str]) -> List<List<Text>> {
+  expect reply.status() == 200
+  body = json.parse(reply.body)
+  body.at(list)
+    .list(f: item => names.map(name => item.at(name).as_text() else item.at(name).json()))
+}
+
+fn check_chains(reader: TestClient, records: Records) {
+  for work in records.works {
+    shown = reader.get("/artworks/{work.id}/chain")
+    expect shown.int_at("version") == work.version
+      and shown.int_at("circa_years") == records.circa_of(work)
+    expect fields(shown, "holdings", ["owner", "acquired"]).map(cells => cells.join("|"))
+      == work.chain.map(holding => "{holding.owner}|{holding.acquired.text}")
+    expect fields(shown, "findings", finding_fields)
+      == model.findings(work.chain, records.circa_of(work)).map(finding_cells)
+  }
+}
+
+// A holding's cells in a report. A spreadsheet would convert a day or a month, so those begin with
+// '.
+fn holding_cells(holding: model.Holding) -> List<Text> {
+  dates: List<Text> = [holding.acquired.text, holding.transferred?.text else ""]
+  [holding.owner]
+    + dates.map(date => if date.find('-') == 4 { "'{date}" } else { date })
+    + ["{holding.owner} papers"]
+}
+
+// `paths` are those of the search's findings, its artworks and its report.
+fn check_search(reader: TestClient, records: Records, wanted: model.Search, paths: [Str; 3]) {
+  var listed = List<List<Text>>(), works = List<List<Text>>(), report = List<Text>()
+  for work in records.works.filter(work => wanted.fits_work(work)) {
+    matches =
+      model.findings(work.chain, records.circa_of(work)).filter(found => wanted.fits_finding(found))
+    about: List<Text> = ["no. of {work.title}", work.title, work.artist]
+    if not matches.is_empty() or not wanted.is_about_findings() {
+      works.push(["{work.id}"] + about)
+    }
+
+    for found in matches {
+      (earlier, later) = (work.chain[found.earlier], work.chain[found.later])
+      listed.push(["{work.id}"] + about + finding_cells(found) + [earlier.owner, later.owner])
+      cells = ["{work.id}", "{["cora", "carl"][work.museum_id - 1]}'s museum"]
+        + about
+        + finding_cells(found)[..4]
+        + holding_cells(earlier)
+        + holding_cells(later)
+      report.push("{cells.join("|")}|{records.circa_of(work)}")
+    }
+  }
+
+  work_fields: List<Str> = ["accession_number", "title", "artist"]
+  names = ["artwork_id"] + work_fields + finding_fields + ["earlier_owner", "later_owner"]
+  expect fields(reader.get(paths[0]), "items", names) == listed
+  expect fields(reader.get(paths[1]), "items", ["id"] + work_fields) == works
+  expect report_rows(reader.get(paths[2])) == report
+}
+
+test "chains, searches and reports agree with a model after each drawn change" (seed: u64) {
+  set_time_limit(120s)
+  with_server(() => {
+    (curators, rita) = ([new_curator("cora"), new_curator("carl")], new_researcher("rita"))
+    var rng = random.new(seed)
+    var records = Records { circa_years: [5, 5], works: [], saved: model.Search {} }
+    saved = "/searches/{rita.post("/searches", search_body(records.saved)).int_at("id")}"
+    for _ in 0..40 {
+      if rng.below(2) == 0 {
+        records.saved = model.draw_search(edit rng)
+        expect rita.put(saved, search_body(records.saved)).status() == 200
+      }
+
+      take_step(edit rng, edit records, curators)
+      check_chains(rita, records)
+      check_search(rita, records, model.Search {}, [
+        "/findings", "/artworks", "/findings/report.csv",
+      ])
+      check_search(rita, records, records.saved, [
+        "{saved}/findings",
+        "{saved}/artworks",
+        "{saved}/report.csv",
+      ])
+    }
   })
 }

@@ -1,0 +1,174 @@
+// A plain model of the records, which main.tests compares with the server. It's written from
+// SPEC.md, NOTES.md and README.md, saves no findings, and calls none of the service's code.
+import random { Rng }
+import time { Date }
+
+// ## Dates
+
+// A date as it's sent. Only a circa date has a `circa_year`, and its days depend on the museum.
+pub data Written { text: Text, first: Int, last: Int, circa_year: Int? = none }
+
+fn day(year: Int, month: Int, day_of_month: Int) -> Int {
+  (Date.of(year, month, day_of_month) else panic("that isn't a date")).day_number()
+}
+
+fn Written.earliest(self, circa: Int) -> Int {
+  if @circa_year is some(year) { day(year - circa, 1, 1) } else { @first }
+}
+
+fn Written.latest(self, circa: Int) -> Int {
+  if @circa_year is some(year) { day(year + circa, 12, 31) } else { @last }
+}
+
+fn draw_period(edit rng: Rng, year: Int) -> Written {
+  match rng.below(4) {
+    0 => Written { text: "{year}-06-15", first: day(year, 6, 15), last: day(year, 6, 15) }
+    1 => Written { text: "{year}-06", first: day(year, 6, 1), last: day(year, 6, 30) }
+    else => Written { text: "{year}", first: day(year, 1, 1), last: day(year, 12, 31) }
+  }
+}
+
+fn draw_date(edit rng: Rng, year: Int) -> Written {
+  period = draw_period(edit rng, year)
+  match rng.below(10) {
+    0 => Written { text: "before {period.text}", first: day(1, 1, 1), last: period.first - 1 }
+    1 => Written { text: "after {period.text}", first: period.last + 1, last: day(9999, 12, 31) }
+    2 => Written {
+      ..period,
+      text: "between {period.text} and {year + 2}",
+      last: day(year + 2, 12, 31),
+    }
+    3..=6 => Written { ..period, text: "circa {year}", circa_year: year }
+    else => period
+  }
+}
+
+// ## Chains
+
+pub data Holding { owner: Text, acquired: Written, transferred: Written? }
+
+// Most of these can be true, though some only while the circa years are wide enough.
+pub fn draw_chain(edit rng: Rng) -> List<Holding> {
+  var chain = List<Holding>(), year = 1900
+  size = rng.below(6)
+  for at in 0..size {
+    acquired = draw_date(edit rng, year)
+    transferred = draw_date(edit rng, year + rng.below(if rng.below(3) == 0 { 30 } else { 8 }) - 1)
+    still_has_it = rng.below(if at == size - 1 { 2 } else { 30 }) == 0
+    chain.push(Holding {
+      owner: "Owner {rng.below(100)}",
+      acquired,
+      transferred: if still_has_it { none } else { transferred },
+    })
+
+    year += rng.below(14)
+  }
+
+  chain
+}
+
+fn Holding.earliest_end(self, circa: Int) -> Int {
+  @transferred?.earliest(circa) else day(9999, 12, 31)
+}
+
+fn Holding.latest_end(self, circa: Int) -> Int {
+  @transferred?.latest(circa) else day(9999, 12, 31)
+}
+
+fn Holding.latest_start(self, circa: Int) -> Int {
+  min(@acquired.latest(circa), @latest_end(circa))
+}
+
+pub fn can_be_true(chain: [Holding], circa: Int) -> Bool {
+  for at, holding in chain {
+    if holding.transferred is none and at < chain.size - 1 { return false }
+    if chain[at..].any(later => later.latest_start(circa) < holding.acquired.earliest(circa)) {
+      return false
+    }
+  }
+
+  true
+}
+
+pub data Finding { kind: Text, earlier: Int, later: Int, from: Int, to: Int }
+
+pub fn findings(chain: [Holding], circa: Int) -> List<Finding> {
+  var all = List<Finding>()
+  for later in 1..chain.size {
+    (giver, taker) = (chain[later - 1], chain[later])
+    begun = taker.latest_start(circa)
+    if begun < giver.earliest_end(circa) {
+      to = max(begun, min(giver.earliest_end(circa), taker.earliest_end(circa)))
+      all.push(Finding { kind: "overlap", earlier: later - 1, later, from: begun, to })
+      continue
+    }
+
+    // Of those who let go equally late, it cites the giver, or else the first.
+    var candidates: List<Int> = [later - 1]
+    for at in 0..later - 1 {
+      if giver.latest_start(circa) < chain[at].earliest_end(circa) { candidates.push(at) }
+    }
+
+    candidates.sort_by(at => -chain[at].latest_end(circa))
+    (from, to) = (chain[candidates[0]].latest_end(circa), taker.acquired.earliest(circa))
+    if from < to {
+      all.push(Finding { kind: "gap", earlier: candidates[0], later, from, to })
+    }
+  }
+
+  all
+}
+
+// ## Artworks and searches
+
+pub const artists: [Str; 2] = ["Gustav Klimt", "Egon Schiele"]
+
+pub data Work {
+  id: Int,
+  museum_id: Int,
+  title: Text,
+  artist: Text,
+  version: Int = 0,
+  chain: List<Holding> = [],
+}
+
+pub data Search {
+  artist: Text? = none,
+  museum_id: Int? = none,
+  kind: Text? = none,
+  from: Written? = none,
+  to: Written? = none,
+  min_days: Int? = none,
+  max_days: Int? = none,
+}
+
+// The lengths are those of whole years, so that a finding is often right at a limit.
+pub fn draw_search(edit rng: Rng) -> Search {
+  var search = Search {}
+  (year, days) = (1900 + rng.below(30), [0, 1, 366, 367, 731][rng.below(5)])
+  if rng.below(4) == 0 { search.artist = ["KLIMT", "egon"][rng.below(2)] }
+  if rng.below(4) == 0 { search.museum_id = 1 + rng.below(2) }
+  if rng.below(3) == 0 { search.kind = ["gap", "overlap"][rng.below(2)] }
+  if rng.below(3) == 0 { search.from = draw_period(edit rng, year) }
+  if rng.below(3) == 0 { search.to = draw_period(edit rng, year + 1 + rng.below(5)) }
+  if rng.below(3) == 0 { search.min_days = days }
+  if rng.below(3) == 0 { search.max_days = days + 365 * rng.below(4) }
+  search
+}
+
+pub fn Search.fits_work(self, work: Work) -> Bool {
+  work.artist.lower_ascii().contains(@artist?.lower_ascii() else "")
+    and work.museum_id == (@museum_id else work.museum_id)
+}
+
+pub fn Search.fits_finding(self, found: Finding) -> Bool {
+  days = found.to - found.from
+  (@kind is none or @kind == found.kind)
+    and (@from?.first else found.to) <= found.to
+    and found.from <= (@to?.last else found.from)
+    and (@min_days else days) <= days <= (@max_days else days)
+}
+
+pub fn Search.is_about_findings(self) -> Bool {
+  Search { ..self, artist: none, museum_id: none } != Search {}
+}
