@@ -452,6 +452,56 @@ test "a chain that's saved while the circa years change ends up with the new fin
   })
 }
 
+test "of a chain and circa years that rule each other out, just one is saved" {
+  with_server(() => {
+    cora = new_curator("cora")
+    path = "{add_work(cora, "Adele", [])}/chain"
+    statuses = simulate(only: [], () => tasks.map_index(2, i => match i {
+      0 => cora.put(path, chain(["Bloch / circa 1945 / 1942"], 1)).status()
+      else => set_circa(cora, 2).status()
+    }))
+
+    shown = cora.get(path)
+    saved = (shown.int_at("holdings.size"), shown.int_at("circa_years"))
+    expect (statuses == [200, 409] and saved == (1, 5))
+      or (statuses == [400, 200] and saved == (0, 2))
+  })
+}
+
+test "two edits, a removal and new circa years at once leave just the winner's findings" {
+  with_server(() => {
+    cora = new_curator("cora")
+    (kept, removed) = (add_work(cora, "Birches", circa_chain), add_work(cora, "Adele", circa_chain))
+    edits = [["A / 1903 / circa 1930", "B / 1944"], ["C / 1903 / circa 1920", "D / 1944"]]
+    statuses = simulate(only: [], () => tasks.map_index(4, i => match i {
+      0 | 1 => cora.put("{kept}/chain", chain(edits[i], 1)).status()
+      2 => cora.delete(removed).status()
+      else => set_circa(cora, 2).status()
+    }))
+
+    expect statuses[..2].sorted() == [200, 409] and statuses[2..] == [204, 200]
+    expect found(cora) == if statuses[0] == 200 { "Birches gap 4018" } else { "Birches gap 7671" }
+    expect cora.get("{kept}/chain").int_at("version") == 2
+  })
+}
+
+test "a search during a change of circa years has all the old findings, or all the new" {
+  with_server(() => {
+    cora = new_curator("cora")
+    for title in ["Adele", "Birches"] {
+      _ = add_work(cora, title, ["A / 1903 / circa 1930", "B / 1944"])
+    }
+
+    seen = simulate(only: [], () => tasks.map_index(2, i => match i {
+      0 => found(cora)
+      else => "{set_circa(cora, 2).status()}"
+    }))
+
+    expect seen[0] is "Adele gap 2923, Birches gap 2923" | "Adele gap 4018, Birches gap 4018"
+    expect seen[1] == "200"
+  })
+}
+
 // ## Saved searches
 
 const war_gaps: Str = `{"kind":"gap","from":"1933","to":"1945","min_days":700}`
