@@ -117,6 +117,20 @@ test "signing out, a new password and removal each end a session" {
   })
 }
 
+test "a new password takes the caller's old one, and changes nobody else's" {
+  with_server(() => {
+    (rita, rex) = (new_researcher("rita"), new_researcher("rex"))
+    change = `{"old_password":"rita's password","new_password":"only rita knows"}`
+    expect rex.put("/password", change).status() == 403
+    expect anonymous().put("/password", change).status() == 401
+    expect rita.put("/password", change).status() == 200
+
+    expect log_in("rita", "rita's password").status() == 401
+    expect log_in("rex", "only rita knows").status() == 401
+    expect log_in("rex", "rex's password").status() == 200 and rex.get("/museums").status() == 200
+  })
+}
+
 test "the admin can't remove their own account" {
   with_server(() => {
     id = log_in("admin", "admin's password").text_at("id")
@@ -613,8 +627,16 @@ test "a report keeps every source whole, and no cell can run as a formula" {
 
 // ## Every route
 
+// Sets the password that they already have, and returns them with the session that follows.
+fn with_password_set(person: TestClient) -> TestClient {
+  password = "{person.name}'s password"
+  change = json.object().text("old_password", password).text("new_password", password)
+  as_user(person.name).with_login(person.put("/password", change.finish()))
+}
+
 fn set_up_museum(name: Str) -> Customer {
-  (curator, researcher) = (new_curator(name), new_researcher("{name}-reader"))
+  curator = with_password_set(new_curator(name))
+  researcher = with_password_set(new_researcher("{name}-reader"))
   for title in ["{name}'s portrait", "{name}'s landscape"] {
     _ = add_work(curator, title, ["{name} / 1907 / 1938", "{name}'s heir / 1941"])
     search = named(title, `{"filter":"days > 1"}`)
@@ -635,15 +657,17 @@ fn set_up_museum(name: Str) -> Customer {
   }
 
   _ = curator.get("/findings/report.csv?filter=days%3E1")
+  admin = signed_in("admin")
   Customer {
     people: [curator, researcher],
-    staff: [signed_in("admin")],
+    staff: [admin],
     staff_only: ["/accounts/*", "POST /museums"],
     never_changes: [
       ([researcher], "select * from museum"),
-      ([researcher], "select * from artwork"),
-      ([researcher], "select * from holding"),
-      ([researcher], "select * from finding"),
+      ([researcher, admin], "select * from artwork"),
+      ([researcher, admin], "select * from holding"),
+      ([researcher, admin], "select * from finding"),
+      ([researcher, curator], "select * from curator"),
     ],
   }
 }
@@ -652,7 +676,6 @@ fn set_up_museum(name: Str) -> Customer {
 test "no route changes another museum's records, or shows another person's searches" {
   set_time_limit(10m)
   access_test.run(with_server, set_up_museum, read_rows: test_db.rows, [
-    :untested("PUT /password"),  // It would end the session. A scene above tests it.
     :shared("GET /museums"),
     :shared("GET /artworks/*"),
     :shared("GET /findings/*"),
