@@ -27,7 +27,7 @@
 4. A gap or an overlap that neighbouring holdings prove is reported.
 5. Searches and reports always agree with the chains and the circa years as they are now.
 6. Only a museum's curators change its records, and none overwrites a chain that they haven't seen.
-7. A saved search is seen only by the person who saved it.
+7. A saved search is seen only by the person who saved it. No reply tells anyone else that it exists.
 
 ## Other rules
 
@@ -42,6 +42,7 @@
 - A curator who tries to change another museum's records gets 404, and a researcher or the admin 403.
 - Museums' names are unique, and so are accession numbers within a museum. A museum can't be removed.
 - Nobody signs up by themselves. The admin chooses an account's first password, and can't reset it.
+- A new saved search gets a random id below 2^52. A person's are listed in order of `saved_at`.
 - Removing an account deletes its saved searches. An admin can't remove their own.
 - A session lasts 30 days, or 14 without use. A new password ends the account's other sessions.
 - A report is in order of artwork and then of chain. A holding's sources share a cell, one to a line,

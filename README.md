@@ -24,8 +24,9 @@ It listens on 127.0.0.1:8080, unless HOST and PORT say otherwise. In another she
       {"owner": "A. Bloch", "acquired": "1907", "transferred": "circa 1933", "sources": ["Family letters"]},
       {"owner": "Belvedere", "acquired": "after 1940", "sources": ["Accession book, p. 12"]}]}'
 
-    api /searches --json '{"name": "War", "search": {"artist": "klimt", "from": "1933", "to": "1945", "min_days": 365}}'
-    api /searches/1/report.csv
+    ID=$(api /searches --json '{"name": "War", "search": {"artist": "klimt", "from": "1933", "to": "1945", "min_days": 365}}' |
+      sed 's/.*"id":\([0-9]*\).*/\1/')
+    api /searches/$ID/report.csv
 
 The report has one gap, of at least 732 days, from 1938-12-31 to 1941-01-01.
 

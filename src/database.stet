@@ -87,5 +87,15 @@ pub Migrations is db.Schema {
         create index saved_search_by_member on saved_search (member_id, id)
         """,
     ),
+    // Ids from one counter would tell each person how many searches the others have saved. These
+    // have 52 bits, so that JavaScript reads them exactly.
+    db.step(
+      "random_search_ids",
+      """
+        alter table saved_search
+          alter column id set default ('x' || left(md5(gen_random_uuid()::text), 13))::bit(52)::bigint,
+          add column saved_at timestamptz not null default now()
+        """,
+    ).ignorable(),
   ]
 }

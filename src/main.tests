@@ -9,6 +9,7 @@ import server/access_test { Customer }
 import server/db { Schema }
 import server/scenarios { Reply, TestClient, anonymous, as_user, day, kill, start, wait }
 import server/test_db
+import server/two_worlds
 import ./model
 
 with scenarios
@@ -544,10 +545,10 @@ test "a saved search follows the records, and can be changed or deleted" {
 test "a search that couldn't be run isn't saved" {
   with_server(() => {
     rita = new_researcher("rita")
-    expect rita.post("/searches", named("War", war_gaps)).status() == 201
+    path = "/searches/{rita.post("/searches", named("War", war_gaps)).int_at("id")}"
     for search in [`{"filter":"colour = 1"}`, `{"from":"1945","to":"1933"}`, `{"artsit":"x"}`] {
       expect rita.post("/searches", named("Bad", search)).status() == 400
-      expect rita.put("/searches/1", named("Bad", search)).status() == 400
+      expect rita.put(path, named("Bad", search)).status() == 400
     }
   })
 }
@@ -563,6 +564,61 @@ test "nobody else sees or changes a saved search, not even the admin" {
       expect other.delete(path).status() == 404
     }
   })
+}
+
+test "nobody else can tell that a search was saved" {
+  set_time_limit(5m)
+  two_worlds.run(with_server, worlds => {
+    (rita, rex, cora) = (new_researcher("rita"), new_researcher("rex"), new_curator("cora"))
+    _ = add_work(cora, "Adele", ["Bloch / 1907 / 1938", "Belvedere / 1941"])
+    expect rex.post("/searches", named("First", war_gaps)).status() == 201
+    _ = worlds.secretly(
+      owner: rita,
+      outsiders: [rex, cora, signed_in("admin"), anonymous()],
+      () => rita.with_header("idempotency-key", "k").post("/searches", named("War", war_gaps)),
+    )
+
+    // Neither the same name and key, nor a later search's id or place in a page, gives it away.
+    expect rex.with_header("idempotency-key", "k")
+        .post("/searches", named("War", war_gaps))
+        .status()
+      == 201
+    expect rex.post("/searches", named("Last", war_gaps)).status() == 201
+    worlds.also_get(["/searches?limit=2"])
+  })
+}
+
+test "searches are listed in the order they were saved, and those with counted ids keep them" {
+  steps = database.Migrations.steps
+  test_db.run(
+    main,
+    steps[..10],
+    settings: ["ADMIN_NAME=admin", "ADMIN_PASSWORD=admin's password"],
+    inserts: [
+      "insert into st_member (id, name, login_name, stamp) values ('m', 'rita', 'rita', '')",
+      "insert into saved_search (member_id, name, search) values ('m', 'A', '\{}'), ('m', 'B', '\{}')",
+    ],
+    () => {
+      admin = signed_in("admin")
+      with db.Pool = db.new_pool(), db.Db = test_db.of_scene() {
+        _ = db.execute(
+          "update saved_search set member_id = (select id from st_member where name = 'admin')"
+        )
+      }
+
+      for name in ["C", "D", "E", "F"] {
+        expect admin.post("/searches", named(name, war_gaps)).status() == 201
+      }
+
+      first = admin.get("/searches?limit=4")
+      rest = admin.get("/searches?after={first.text_at("next")}")
+      expect (fields(first, "items", ["name"]) + fields(rest, "items", ["name"]))
+          .map(cells => cells[0])
+          .join("")
+        == "ABCDEF"
+      expect admin.get("/searches/2").text_at("name") == "B"
+    },
+  )
 }
 
 test "two requests can't both take a person's last place for a search" {

@@ -24,7 +24,13 @@ pub fn add_routes(edit router: http.Router<Text>) {
 
 const max_saved_searches = 1000
 
-data Saved is Json, Row { id: Id<SavedSearches>, name: Text, search: json.AsText<Search> }
+data Saved is Json, Row {
+  id: Id<SavedSearches>,
+  name: Text,
+  search: json.AsText<Search>,
+  saved_at: Moment,
+}
+
 Saved is row_ids.Searchable { skip search }  // Its text is part of this same row.
 
 data NewSaved is Json { name: Name, search: Search }
@@ -43,7 +49,7 @@ fn add(user: SignedIn<Text>, edit tx: Tx, new: NewSaved) -> Created<Saved> {
 }
 
 fn list(user: SignedIn<Text>, edit tx: Tx, paging: Paging) -> Page<Saved> {
-  tx.page<Saved>(access.own_searches(user), "id", paging.page())
+  tx.page<Saved>(access.own_searches(user), "saved_at, id", paging.page())
 }
 
 fn show(user: SignedIn<Text>, edit tx: Tx, id: Int) -> Saved {
