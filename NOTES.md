@@ -11,23 +11,28 @@
    holdings of 1900-1960, 1910-1920 and 1950-1970, the rule alone gives a gap of 1920-1950, which
    isn't "a period when nobody can have held" it. So an earlier holding that provably overlaps the
    one before a gap shortens the gap, or removes it. Any other earlier holding is taken to have ended
-   in its turn, as the chain says, even if its transfer is as open as "after 1900".
+   in its turn, as the chain says, even if its transfer is as open as "after 1900", or it
+   overlaps some other holding. So 1900 to "between 1915 and 1960", 1910-1920, 1920-1925 and
+   1950-1970 have a gap of 1925-1950, though the first owner's dates would let them cover it.
 4. **Can holdings that aren't neighbours overlap?** The spec speaks only of "the next holding", so
    an overlap is reported only if two neighbours' own dates prove it. We take a holding's "latest
    possible start" to be no later than its transfer, so one of "after 1905" to "1930" overlaps an
-   earlier one that ended in 1950.
+   earlier one that ended in 1950. Its `days` goes by those two holdings alone too, even if the
+   order of the others proves that it was longer.
 5. **One museum or many?** Many, each with its own circa years and its own curators. Whoever is
    signed in reads every museum's records, since a researcher's work crosses collections.
+6. **Should removing an artwork take its chain's `version`?** It doesn't, so a curator can remove a
+   work whose chain a colleague has just changed. We read rule 6 as being about edits.
 
 ## Rules that must always hold
 
 1. A date's range has every day that the curator's words allow, and no other.
 2. No gap or overlap is reported that the uncertainty in the dates could explain.
 3. A gap is never shorter than its reported length, and the dates allow it to be just that long.
-4. A gap or an overlap that neighbouring holdings prove is reported.
+4. A gap or an overlap that neighbouring holdings prove is reported, once and in the chain's order.
 5. Searches and reports always agree with the chains and the circa years as they are now.
 6. Only a museum's curators change its records, and none overwrites a chain that they haven't seen.
-7. A saved search is seen only by the person who saved it. No reply tells anyone else that it exists.
+7. A saved search is seen only by the person who saved it. No reply tells anyone else of it.
 
 ## Other rules
 
