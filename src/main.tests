@@ -451,6 +451,23 @@ test "circa years that would make a chain impossible are refused, and nothing ch
   })
 }
 
+test "a chain keeps its order, however Postgres has stored its rows" {
+  with_server(() => {
+    cora = new_curator("cora")
+    path = add_work(cora, "Birches", circa_chain)
+
+    // This writes the first holding again, after the second.
+    with db.Pool = db.new_pool(), db.Db = test_db.of_scene() {
+      _ = db.execute(
+        "with first as (delete from holding where position = 0 returning *) insert into holding select * from first"
+      )
+    }
+
+    expect cora.get("{path}/chain").text_at("holdings.0.owner") == "Bloch"
+    expect set_circa(cora, 2).status() == 200 and found(cora) == "Birches gap 366"
+  })
+}
+
 test "a chain that's saved while the circa years change ends up with the new findings" {
   with_server(() => {
     cora = new_curator("cora")

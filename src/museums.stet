@@ -41,7 +41,8 @@ data NewCirca is Json { circa_years: CircaYears }
 fn set_circa_years(curator: Curator, edit tx: Tx, id: Int, new: NewCirca) -> Museum {
   // The findings are worked out again, once the new years are there to be read.
   claim if succeeds {
-    after Tx.execute_one<Museum> returned _ { chains.reconsider_all returned _ }
+    Tx.execute_one<Museum> returned some(_)
+      and after Tx.execute_one<Museum> returned _ { chains.reconsider_all returned _ }
   }
 
   museum = error.found(tx.execute_one<Museum>("""
