@@ -89,27 +89,62 @@ search's results also take a `sort`, as in `sort=-days,artist`.
 
 ## What's proved, and what's tested
 
-Proved, for every date and every chain:
-- A date's range has exactly the days that its wording allows, from the year 1 to 9999.
-- Whatever the exact dates were, nobody in the chain held the work during a gap, so the gap lasted
-  at least its `days`. That takes the chain's word that owners acquired the work in the order
-  listed, and that earlier owners let go in their turn, unless the dates show that they didn't.
-- Whatever the exact dates were, an overlap's later owner acquired the work while the earlier still
-  had it, and they both had it for at least its `days`. That too takes the listed order as true.
-- Neighbours have an overlap just when the later one surely began before the earlier one ended.
-- Neighbours have a gap only if the earlier one surely ended before the later one began. Then they
-  do have one, from that latest end to that earliest start, unless the chain is impossible or a
-  holding further back surely overlaps the earlier one (NOTES.md, question 3).
-- A chain counts as impossible just when some holding surely began after it ended, or surely began
-  or ended before one that's listed earlier began.
+### Dates and findings
 
-Only tested:
-- Reading a date from its text, and printing it.
-- That the dates really allow a gap to be as short as its `days`. A model tries every exact history
-  of small chains.
-- All that's between the reasoning and the caller: saving chains and findings, keeping them in step
-  with the circa years, searches, reports, signing in and who may do what. That includes curators
-  who write at the same time, and the largest chain and report.
+These are proved for every date and every chain, from the dates as they were read to the ranges and
+findings in a reply. A *history* is any exact dates that the records allow, with the owners
+acquiring the work in the order listed, and a present owner keeping it to the end of 9999.
+- A date's range has exactly the days that its wording allows, from the year 1 to 9999.
+- A chain is refused as impossible just when no history fits it. It's also refused if a holding
+  other than the last has no transfer.
+- In every history, nobody in the chain held the work during a gap, so it lasted at least its
+  `days`. That takes the chain's word that each owner further back had let go when the one before
+  the gap acquired it, unless those two surely overlap (NOTES.md, question 3). In one such history,
+  the gap lasted exactly its `days`.
+- A possible chain has a gap just when the holding before it, and each earlier one that surely
+  overlaps that one, surely ended before the next began. It runs from the latest of those ends to
+  the earliest start. Where there's none, some history has one of them keep the work until then.
+- In every history, an overlap's later owner acquired the work while the earlier still had it, and
+  they both had it for at least its `days`. Their own two holdings allow it to be exactly that long.
+- Neighbours have an overlap just when the later one surely began before the earlier one ended. It
+  runs from the last day on which it can have begun.
+- A chain's findings are in its order, with at most one for each handover.
+
+### Saving, and who may do what
+
+These are proved of the calls that the code makes, or checked by the compiler, for every route. A
+proof can't see what a SQL statement does, so each stops where a statement is sent.
+- Short of removing the artwork, only `PUT /artworks/:id/chain` can change its holdings, and only if
+  the curator sent the version that it has just read. It inserts the chain that was sent, and that
+  chain's findings by the circa years that it read for the museum. Once a curator's request has been
+  read, it refuses only a missing artwork, a stale version or a bad chain, unless Postgres fails.
+- Only `PUT /museums/:id/circa_years` can change a museum. It then works out and inserts the
+  findings of each artwork that its query lists, by the circa years that it reads back, and doesn't
+  succeed if one of those chains is impossible. No other code can insert findings.
+- `GET /artworks/:id/chain` shows the ranges and findings of the holdings that it read.
+- A museum's rows are only opened for writing for a curator who was let in during that request, and
+  took that museum's lock. The admin's route for adding museums is the one exception.
+- Saved searches are only opened as the signed-in caller's own, apart from the library's check that
+  an id still exists.
+
+### Only tested
+
+- Reading a date from its text, and printing it, which is also how it's saved.
+- Every SQL statement. That includes the conditions that keep a curator to their museum and a person
+  to their searches, raising a chain's version, and deleting old findings.
+- That searches, saved searches and reports agree with the chains. They're compared with a plain
+  model after each of 40 drawn additions, edits, removals and changes of circa years, in many runs.
+  A `filter`, sorting, paging and a search in a query string have only examples.
+- That the lock keeps curators who write at the same time apart, in a few orders of each race.
+- That no route lets another museum, a researcher or the admin change a museum's artworks and
+  chains. The test finds each route by itself.
+- That no reply tells anyone else of a saved search. A scene is played with it and without it, and
+  others have to get the same replies. That doesn't compare how long they take.
+- Signing in, accounts, and the largest chain and report.
+
+The reasoning is also compared with a model that tries every history, on chains of up to six
+holdings. At run time, Postgres checks that a saved finding's `days` fits its dates and that its
+holdings exist.
 
 slow/collection.py times a museum of 50,000 works with ten holdings each. On four cores a search
-took up to a second, a report of 250,000 gaps 2 seconds, and a change of circa years up to 13.
+took up to 1.5 seconds, a report of 250,000 gaps 2, and a change of circa years up to 18.
