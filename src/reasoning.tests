@@ -62,10 +62,11 @@ test "of several owners who outlast the giver, the gap runs from the last to let
     .ends_with("; gap 1-3 1940-12-31 1950-01-01 3288")
 }
 
-// NOTES.md, question 3.
-test "an owner who overlaps some other holding, but not the giver's, is taken to have let go" {
+test "an owner who outlasts the next one may still have the work several owners later" {
   expect found_in(["1900 / between 1915 and 1960", "1910 / 1920", "1920 / 1925", "1950 / 1970"])
-    == "overlap 0-1 1910-12-31 1915-01-01 1462; gap 2-3 1925-12-31 1950-01-01 8767"
+    == "overlap 0-1 1910-12-31 1915-01-01 1462"
+  expect found_in(["1900 / between 1915 and 1940", "1910 / 1920", "1920 / 1925", "1950 / 1970"])
+    == "overlap 0-1 1910-12-31 1915-01-01 1462; gap 0-3 1940-12-31 1950-01-01 3288"
 }
 
 test "a holding's transfer limits how late it began" {
