@@ -206,9 +206,11 @@ pub spec fn is_possible(history: [Held], chain: [Tenure]) -> Bool {
 pub proof fn nobody_held_it_in_a_gap(chain: [Tenure], history: [Held], later: Size, owner: Size) {
   require 1 <= later < chain.size and owner < chain.size and is_possible(history, chain)
 
-  // The chain says that each owner let go in their turn, and we believe it if the dates allow that.
-  require if owner < later - 1 and not must_overlap(chain[owner], chain[later - 1]) {
-    history[owner].end <= history[later - 1].start
+  // The chain says that each owner let go by the time the next one acquired the work. We believe it
+  // unless their dates prove that they still had it when someone after them did.
+  require if owner < later - 1
+      and every after in owner + 1..chain.size { not must_overlap(chain[owner], chain[after]) } {
+    history[owner].end <= history[owner + 1].start
   }
 
   claim if at_handover(chain, later) is some(found) and found.kind is :gap {

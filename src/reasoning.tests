@@ -122,18 +122,16 @@ fn days_unheld(history: [Held], later: Size) -> Int {
   history[later].start - (history[..later].map(held => held.end).max() else panic("later > 0"))
 }
 
-// An owner is believed to have let go before the giver acquired the work, if the two of them can
-// have.
-fn believed_histories(chain: [Tenure], possible: [List<Held>], giver: Size) -> List<List<Held>> {
+// An owner is believed to have let go by the time the next one acquired the work, if they can have.
+fn believed_histories(possible: [List<Held>], giver: Size) -> List<List<Held>> {
   var believed = copy possible
   for owner in 0..giver {
-    if histories([chain[owner], chain[giver]]).any(pair => pair[0].end <= pair[1].start) {
-      believed.retain(history => history[owner].end <= history[giver].start)
+    if possible.any(history => history[owner].end <= history[owner + 1].start) {
+      believed.retain(history => history[owner].end <= history[owner + 1].start)
     }
   }
 
-  // The holdings further on can rule out what those two allow.
-  if believed.is_empty() { copy possible } else { believed }
+  believed
 }
 
 fn least(days: [Int]) -> Int { days.min() else panic("there's a history") }
@@ -147,7 +145,7 @@ fn agreed_on(chain: [Tenure], possible: [List<Held>], later: Size) -> (Kind, Int
     return (:overlap, most(pairs.map(pair => pair[1].start)), days)
   }
 
-  believed = believed_histories(chain, possible, later - 1)
+  believed = believed_histories(possible, later - 1)
   days = least(believed.map(history => days_unheld(history, later)))
   if days <= 0 { return none }
   (:gap, least(believed.map(history => history[later].start)) - days, days)
@@ -178,17 +176,25 @@ test "three holdings have the findings that all of their histories agree on" (
   }))
 }
 
-// The ranges are narrower, to keep the histories few, and a holding may outlast several others.
-test "so do chains of up to six" (seed: u64) {
-  var rng = random.new(seed), chain = List<Tenure>(), start = 0
-  for _ in 0..rng.below(7) {
+// The ranges are narrower, to keep the histories few, and a holding may outlast several others. One
+// transfer is vague enough that it may or may not have.
+fn draw_chain(edit rng: random.Rng) -> List<Tenure> {
+  var chain = List<Tenure>(), start = 0
+  (size, vague) = (rng.below(7), rng.below(4))
+  for at in 0..size {
     start += rng.below(5)
     end = start + rng.below(if rng.below(3) == 0 { 12 } else { 3 })
+    leeway = rng.below(if at == vague { 16 } else { 2 })
     chain.push(Tenure {
       acquired: Range { earliest: start - rng.below(2), latest: start + rng.below(2) },
-      transferred: Range { earliest: end - rng.below(2), latest: end + rng.below(2) },
+      transferred: Range { earliest: end - rng.below(2), latest: end + leeway },
     })
   }
 
-  check_against_histories(chain)
+  chain
+}
+
+test "so do chains of up to six" (seed: u64) {
+  var rng = random.new(seed)
+  for _ in 0..10 { check_against_histories(draw_chain(edit rng)) }
 }
