@@ -9,11 +9,12 @@
    1939-12-31, and "after 1940" begins on 1941-01-01. A source's "by 1940" is "before 1941".
 3. **What if the spec's rule finds a gap while an earlier owner may still have had the work?** With
    holdings of 1900-1960, 1910-1920 and 1950-1970, the rule alone gives a gap of 1920-1950, which
-   isn't "a period when nobody can have held" it. So an earlier holding that provably overlaps the
-   one before a gap shortens the gap, or removes it. Any other earlier holding is taken to have ended
-   in its turn, as the chain says, even if its transfer is as open as "after 1900", or it
-   overlaps some other holding. So 1900 to "between 1915 and 1960", 1910-1920, 1920-1925 and
-   1950-1970 have a gap of 1925-1950, though the first owner's dates would let them cover it.
+   isn't "a period when nobody can have held" it. So an owner who provably overlaps a later holding
+   may have kept the work for as long as their own dates allow, which shortens or removes any gap in
+   that time. If their transfer is as open as "after 1915", that's every later gap, until a curator
+   settles the overlap. Any other owner is taken to have let go in their turn, as the chain says. So
+   1900 to "between 1905 and 1960", 1910-1925 and 1950-1970 have a gap of 1925-1950, though the first
+   owner's dates alone would let them cover it. Otherwise one "after" would hide every later gap.
 4. **Can holdings that aren't neighbours overlap?** The spec speaks only of "the next holding", so
    an overlap is reported only if two neighbours' own dates prove it. We take a holding's "latest
    possible start" to be no later than its transfer, so one of "after 1905" to "1930" overlaps an

@@ -106,7 +106,8 @@ pub fn findings(chain: [Holding], circa: Int) -> List<Finding> {
     // Of those who let go equally late, it cites the giver, or else the first.
     var candidates: List<Int> = [later - 1]
     for at in 0..later - 1 {
-      if giver.latest_start(circa) < chain[at].earliest_end(circa) { candidates.push(at) }
+      end = chain[at].earliest_end(circa)
+      if chain[at + 1..later].any(after => after.latest_start(circa) < end) { candidates.push(at) }
     }
 
     candidates.sort_by(at => -chain[at].latest_end(circa))

@@ -96,25 +96,34 @@ fn at_handover(chain: [Tenure], later: Size) -> Finding? {
   if from < to { Finding { kind: :gap, earlier, later, from, to } } else { none }
 }
 
-// That's normally the giver. But an owner who surely still had the work when the giver acquired it
-// didn't let go in their turn, and may have kept it for as long as their own dates allow.
+// That's normally the giver. But an owner who surely still had the work when a later one acquired
+// it didn't let go in their turn, and may have kept it for as long as their own dates allow.
 fn last_to_let_go(chain: [Tenure], giver: Size) -> Size {
   require giver < chain.size
 
-  claim result == giver or (result < giver and surely_overlaps(chain[result], chain[giver]))
-  claim chain[giver].transferred.latest <= chain[result].transferred.latest
-  claim every at in 0..giver {
-    if surely_overlaps(chain[at], chain[giver]) {
-      chain[at].transferred.latest <= chain[result].transferred.latest
+  claim may_be_last_before(chain, result, giver + 1)
+  claim every owner in 0..=giver {
+    if may_be_last_before(chain, owner, giver + 1) {
+      chain[owner].transferred.latest <= chain[result].transferred.latest
     }
   }
 
   var last = giver
-  for at, tenure in chain[..giver] {
-    if surely_overlaps(tenure, chain[giver])
-        and tenure.transferred.latest > chain[last].transferred.latest {
+  var surely_first = giver  // Of the holdings after `at`, the one whose latest start is earliest.
+  for at in reverse 0..giver {
+    invariant at <= surely_first <= giver and every after in at..=giver {
+      chain[surely_first].latest_start() <= chain[after].latest_start()
+    }
+
+    // On a tie it cites the giver, or else the first in the chain.
+    end = chain[at].transferred.latest
+    if surely_overlaps(chain[at], chain[surely_first])
+        and end > chain[giver].transferred.latest
+        and end >= chain[last].transferred.latest {
       last = at
     }
+
+    if chain[at].latest_start() < chain[surely_first].latest_start() { surely_first = at }
   }
 
   last
@@ -134,17 +143,17 @@ pub proof fn gaps_follow_the_spec(chain: [Tenure], later: Size) {
       and found.days() == start - chain[found.earlier].transferred.latest
   }
 
-  // The rule is all there is to it, unless an earlier holding overlaps the one before the gap.
-  claim if end < start
-      and contradiction(chain) is none
-      and every at in 0..later - 1 { not must_overlap(chain[at], chain[later - 1]) } {
+  // The rule is all there is to it, unless two of the holdings before the gap overlap.
+  claim if end < start and contradiction(chain) is none and every second in 0..later {
+    every first in 0..second { not must_overlap(chain[first], chain[second]) }
+  } {
     at_handover(chain, later) is some(found)
       and found.kind is :gap
       and found.from == end
       and found.to == start
   }
 
-  // If any does, there's still a gap just when they all surely ended before `start` too.
+  // If any do, there's still a gap just when they all surely ended before `start` too.
   claim if contradiction(chain) is none {
     (at_handover(chain, later) is some(found) and found.kind is :gap) == every owner in 0..later {
       if may_be_last_before(chain, owner, later) { chain[owner].transferred.latest < start }
@@ -181,7 +190,8 @@ pub proof fn overlaps_follow_the_spec(chain: [Tenure], later: Size) {
 // The owners who may have been the last to let go before `later` (NOTES.md, question 3).
 spec fn may_be_last_before(chain: [Tenure], owner: Int, later: Int) -> Bool {
   0 <= owner < later <= chain.size
-    and (owner == later - 1 or must_overlap(chain[owner], chain[later - 1]))
+    and (owner == later - 1
+      or any after in owner + 1..later { must_overlap(chain[owner], chain[after]) })
 }
 
 spec fn must_overlap(earlier: Tenure, later: Tenure) -> Bool {
