@@ -30,6 +30,9 @@ It listens on 127.0.0.1:8080, unless HOST and PORT say otherwise. In another she
 
 The report has one gap, of at least 732 days, from 1938-12-31 to 1941-01-01.
 
+To upgrade, stop the old build first. If the new one reasons differently, it works out what's saved
+again before it listens.
+
 ## Dates
 
 | Written | Earliest day | Latest day |
@@ -118,12 +121,13 @@ proof can't see what a SQL statement does, so each stops where a statement is se
   the curator sent the version that it has just read. It inserts the chain that was sent, and that
   chain's findings by the circa years that it read for the museum. Once a curator's request has been
   read, it refuses only a missing artwork, a stale version or a bad chain, unless Postgres fails.
-- Only `PUT /museums/:id/circa_years` can change a museum. It then works out and inserts the
+- No route but `PUT /museums/:id/circa_years` can change a museum. It then works out and inserts the
   findings of each artwork that its query lists, by the circa years that it reads back, and doesn't
-  succeed if one of those chains is impossible. No other code can insert findings.
+  succeed if one of those chains is impossible. No other route can insert findings.
 - `GET /artworks/:id/chain` shows the ranges and findings of the holdings that it read.
 - A museum's rows are only opened for writing for a curator who was let in during that request, and
-  took that museum's lock. The admin's route for adding museums is the one exception.
+  took that museum's lock. The exceptions are the admin's route for adding museums, and the first
+  start after an upgrade, which takes the lock too.
 - Saved searches are only opened as the signed-in caller's own, apart from the library's check that
   an id still exists.
 
@@ -135,6 +139,7 @@ proof can't see what a SQL statement does, so each stops where a statement is se
 - That searches, saved searches and reports agree with the chains. They're compared with a plain
   model after each of 40 drawn additions, edits, removals and changes of circa years, in many runs.
   A `filter`, sorting, paging and a search in a query string have only examples.
+- That the first start after an upgrade brings what's saved up to date.
 - That the lock keeps curators who write at the same time apart, in a few orders of each race.
 - That no route lets another museum, a researcher or the admin change a museum's artworks and
   chains. The test finds each route by itself.

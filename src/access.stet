@@ -56,17 +56,36 @@ pub Curator is verbs.Caller<Text> {
     // The museum is the one that was looked up for the caller, and it's the one that's locked.
     claim if succeeds {
       (any Tx.one<Int>(_, _) returned some(id) { id == result.museum_id })
-        and any owned.any_tenant<Museums>(id) returned museum {
-          id == "{result.museum_id}"
-            and any Tx.lock<Museums>(_, locked) returned _ { identical(locked, museum) }
-        }
+        and lock_museum(museum_id: result.museum_id) returned _
     }
 
     museum_id = tx.one<Int>("select museum_id from {Curators.readable(by.owner())}")
       else fail error.forbidden("only a curator may do that")
-    tx.lock(owned.any_tenant<Museums>("{museum_id}"))
+    lock_museum(edit tx, museum_id)
     Curator { museum_id }
   }
+}
+
+// Lets the server do a curator's work as it starts. It's none if another copy has just done it.
+pub fn stand_in_if_outdated(edit tx: Tx, museum_id: Int) -> Curator? {
+  claim if succeeds and result is some(curator) {
+    curator.museum_id == museum_id and lock_museum(museum_id: museum_id) returned _
+  }
+
+  lock_museum(edit tx, museum_id)
+  _ = try tx.one<Int>("select id from {museums()} where id = {museum_id} and is_outdated")
+  Curator { museum_id }
+}
+
+fn lock_museum(edit tx: Tx, museum_id: Int) {
+  claim if succeeds {
+    any owned.any_tenant<Museums>(id) returned museum {
+      id == "{museum_id}"
+        and any Tx.lock<Museums>(_, locked) returned _ { identical(locked, museum) }
+    }
+  }
+
+  tx.lock(owned.any_tenant<Museums>("{museum_id}"))
 }
 
 pub fn appoint_curator(_: Staff<Text>, member: members.NewMember, museum_id: Int) -> sql.Statement {

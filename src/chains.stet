@@ -1,6 +1,6 @@
 // Recording an artwork's chain of owners. What a chain proves is saved with it, in the same
-// transaction, so that searches can be run in SQL. If the reasoning ever changes, the saved
-// findings have to be worked out again.
+// transaction, so that searches can be run in SQL. If the reasoning ever changes, outdated.stet
+// has to work the saved findings out again.
 import error
 import json { Json }
 import sql { Row }

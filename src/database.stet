@@ -97,5 +97,11 @@ pub Migrations is db.Schema {
           add column saved_at timestamptz not null default now()
         """,
     ).ignorable(),
+    db.step(
+      "add_museum_is_outdated",
+      "alter table museum add column is_outdated boolean not null default false",
+    ).ignorable(),
+    // An older build would save gaps that an earlier owner's dates could cover.
+    db.step("outdate_gaps", "update museum set is_outdated = true").block_rollback(),
   ]
 }

@@ -17,6 +17,7 @@ import ./artworks
 import ./chains
 import ./database
 import ./museums
+import ./outdated
 import ./reports
 import ./saved_searches
 import ./search
@@ -25,19 +26,33 @@ import ./search
 // has claims of its own for that.
 claim never uses access.own_holdings except [chains.record]
 claim never uses access.own_findings except [chains.record, chains.reconsider_all]
-claim never uses access.own_museum except [museums.set_circa_years]
+claim never uses access.own_museum except [museums.set_circa_years, outdated.update_museum]
 claim never uses access.museums_for_admin except [museums.add]
 
 // A museum's rows are only opened for writing for a curator of that museum, who was let in during
-// the same request's change, and so has taken its lock.
+// the same request's change, and so has taken its lock. As it starts, the server stands in for one.
 spec fn was_let_in(curator: access.Curator) -> Bool {
-  any access.Curator.admit(_, _, _) returned admitted { admitted.museum_id == curator.museum_id }
+  (any access.Curator.admit(_, _, _) returned admitted { admitted.museum_id == curator.museum_id })
+    or any access.stand_in_if_outdated(_, _) returned some(stand_in) {
+      stand_in.museum_id == curator.museum_id
+    }
 }
 
-claim before access.own_museum(curator) inside verbs.change_once { was_let_in(curator) }
-claim before access.own_artworks(curator) inside verbs.change_once { was_let_in(curator) }
-claim before access.own_holdings(curator) inside verbs.change_once { was_let_in(curator) }
-claim before access.own_findings(curator) inside verbs.change_once { was_let_in(curator) }
+claim before access.own_museum(curator) inside verbs.change_once, outdated.update_museum {
+  was_let_in(curator)
+}
+
+claim before access.own_artworks(curator) inside verbs.change_once, outdated.update_museum {
+  was_let_in(curator)
+}
+
+claim before access.own_holdings(curator) inside verbs.change_once, outdated.update_museum {
+  was_let_in(curator)
+}
+
+claim before access.own_findings(curator) inside verbs.change_once, outdated.update_museum {
+  was_let_in(curator)
+}
 
 // There's no other way to those tables. The first four of these only read, and the last adds
 // museums.
@@ -63,6 +78,8 @@ claim never uses tables.OfMember.as_parents
 claim never uses tables.OfMember.readable_of_members
 
 fn add_routes(edit router: http.Router<Text>) {
+  claim never uses access.stand_in_if_outdated
+
   accounts.add_routes(edit router)
   museums.add_routes(edit router)
   artworks.add_routes(edit router)
@@ -88,7 +105,10 @@ fn main() {
   var opened = db.open_from_settings(db.all_read_committed())
   opened.migrate<database.Migrations>()
 
-  with Db = opened, Sessions = session_sql.in_db() { accounts.add_first_admin() }
+  with Db = opened, Sessions = session_sql.in_db() {
+    accounts.add_first_admin()
+    outdated.update_all()
+  }
 
   cores.each(config.core_count(port), _ => {
     with Db = opened, Sessions = session_sql.in_db() {

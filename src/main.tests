@@ -534,6 +534,64 @@ test "a search during a change of circa years has all the old findings, or all t
   })
 }
 
+// ## Records that an older build saved
+
+// It starts the server on two museums' works, as they were before any museum was outdated. Each has
+// a gap after C, which A's dates cover if circa reaches 20 years.
+fn with_old_records(scene: fn()) {
+  test_db.run(
+    main,
+    database.Migrations.steps[..11],
+    settings: ["ADMIN_NAME=admin", "ADMIN_PASSWORD=admin's password"],
+    inserts: [
+      "insert into museum (name, circa_years) values ('Belvedere', 5), ('Louvre', 20)",
+      """
+        insert into artwork (museum_id, accession_number, title, title_key, artist, artist_key)
+        values (1, '1', 'Adele', 'adele', 'Gustav Klimt', 'gustav klimt'),
+          (2, '1', 'Birches', 'birches', 'Gustav Klimt', 'gustav klimt')
+        """,
+      """
+        insert into holding (artwork_id, position, owner, acquired, transferred, sources)
+        select id, chain.*, '\{}' from artwork, (values
+          (0, 'A', '1900', 'circa 1935'), (1, 'B', '1910', '1920'),
+          (2, 'C', '1940', '1941'), (3, 'D', '1950', null)) chain
+        """,
+      """
+        insert into finding (artwork_id, later, earlier, kind, starts_on, ends_on, days)
+        select id, 3, 2, 'gap', '1941-12-31', '1950-01-01', 2923 from artwork
+        """,
+    ],
+    scene,
+  )
+}
+
+test "every museum's findings are worked out again at the first start" {
+  with_old_records(() => {
+    expect found(signed_in("admin"), "/findings?kind=gap") == "Adele gap 2923"
+    expect found(signed_in("admin"), "/findings?kind=overlap")
+      == "Adele overlap 3288, Birches overlap 1462"
+    expect test_db.rows("select id from museum where is_outdated").is_empty()
+  })
+}
+
+test "two copies that start at once don't undo a curator's edit, or save a finding twice" {
+  with_server(() => {
+    cora = new_curator("cora")
+    path = add_work(cora, "Birches", ["A / 1903 / 1920", "B / 1944"])
+    with db.Pool = db.new_pool(), db.Db = test_db.of_scene() {
+      _ = db.execute("update museum set is_outdated = true")
+      _ = simulate(only: [], () => tasks.map_index(3, i => match i {
+        0 => {
+          expect cora.put("{path}/chain", chain(["A / 1903 / 1942", "B / 1944"], 1)).status() == 200
+        }
+        else => outdated.update_all()
+      }))
+    }
+
+    expect found(cora) == "Birches gap 366"
+  })
+}
+
 // ## Saved searches
 
 const war_gaps: Str = `{"kind":"gap","from":"1933","to":"1945","min_days":700}`

@@ -1,0 +1,21 @@
+// Findings are saved, so they go out of date when a release changes how they're worked out. Such a
+// release needs a migration that sets every museum's `is_outdated`.
+import server/db
+import ./access
+import ./chains
+
+// Call this before serving. If it's cut short, the next start does the museums that are left.
+pub fn update_all() {
+  for id in db.all<Int>("select id from {access.museums()} where is_outdated order by id") {
+    update_museum(id)
+  }
+}
+
+pub fn update_museum(id: Int) {
+  db.transaction(tx => {
+    curator = access.stand_in_if_outdated(edit tx, id) else return
+    chains.reconsider_all(edit tx, curator)
+    tx.must_change("update {access.own_museum(curator)} set is_outdated = false")
+    tx.log_after_commit("brought museum {id} up to date")
+  })
+}
