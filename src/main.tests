@@ -385,6 +385,24 @@ test "findings are searched by artist, period and length" {
   })
 }
 
+test "an artist or a title is found from a plain keyboard" {
+  with_server(() => {
+    cora = new_curator("cora")
+    for (name, typed) in [
+      ("Vilhelm Hammershøi", "hammershoi"),
+      ("Tamara de Łempicka", "lempicka"),
+      ("Fikret Muallâ Saygı", "SAYGI"),
+      ("Georgia O’Keeffe", "o'keeffe"),
+      ("Rem\u{ad}brandt", "rembrandt"),
+    ] {
+      expect cora.post("/artworks", details(name, name)).status() == 201
+      for field in ["artist", "title"] {
+        expect titles(cora, "/artworks?{field}={typed.percent_encode()}") == name
+      }
+    }
+  })
+}
+
 fn titles(client: TestClient, path: Str) -> Text {
   page = client.get(path)
   List.filled_by(page.int_at("items.size"), i => page.text_at("items.{i}.title")).join(", ")
