@@ -54,3 +54,15 @@ fn correct(curator: Curator, edit tx: Tx, id: Int, new: Details) -> Artwork {
 fn remove(curator: Curator, edit tx: Tx, id: Int) {
   tx.must_change("delete from {access.own_artworks(curator)} where id = {id}")
 }
+
+// Works out these artworks' search keys again.
+pub fn renew_keys(edit tx: Tx, curator: Curator, ids: [Int]) {
+  artworks = access.own_artworks(curator)
+  for artwork in tx.all<Artwork>("select * from {artworks} where id = any({ids})") {
+    tx.must_change("""
+      update {artworks}
+      set title_key = {search_key(artwork.title)}, artist_key = {search_key(artwork.artist)}
+      where id = {artwork.id}
+      """)
+  }
+}

@@ -103,5 +103,7 @@ pub Migrations is db.Schema {
     ).ignorable(),
     // An older build would save gaps that an earlier owner's dates could cover.
     db.step("outdate_gaps", "update museum set is_outdated = true").block_rollback(),
+    // An older build would save keys that still have letters such as ø.
+    db.step("outdate_search_keys", "update museum set is_outdated = true").block_rollback(),
   ]
 }

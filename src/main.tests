@@ -566,7 +566,7 @@ fn with_old_records(scene: fn()) {
       """
         insert into artwork (museum_id, accession_number, title, title_key, artist, artist_key)
         values (1, '1', 'Adele', 'adele', 'Gustav Klimt', 'gustav klimt'),
-          (2, '1', 'Birches', 'birches', 'Gustav Klimt', 'gustav klimt')
+          (2, '1', 'Sø', 'sø', 'Hammershøi', 'hammershøi')
         """,
       """
         insert into holding (artwork_id, position, owner, acquired, transferred, sources)
@@ -583,11 +583,12 @@ fn with_old_records(scene: fn()) {
   )
 }
 
-test "every museum's findings are worked out again at the first start" {
+test "every museum's findings and keys are worked out again at the first start" {
   with_old_records(() => {
     expect found(signed_in("admin"), "/findings?kind=gap") == "Adele gap 2923"
     expect found(signed_in("admin"), "/findings?kind=overlap")
-      == "Adele overlap 3288, Birches overlap 1462"
+      == "Adele overlap 3288, Sø overlap 1462"
+    expect titles(signed_in("admin"), "/artworks?artist=hammershoi&title=so") == "Sø"
     expect test_db.rows("select id from museum where is_outdated").is_empty()
   })
 }

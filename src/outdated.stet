@@ -1,7 +1,8 @@
-// Findings are saved, so they go out of date when a release changes how they're worked out. Such a
-// release needs a migration that sets every museum's `is_outdated`.
+// Findings and search keys are saved, so they go out of date when a release changes how they're
+// worked out. Such a release needs a migration that sets every museum's `is_outdated`.
 import server/db
 import ./access
+import ./artworks
 import ./chains
 
 // Call this before serving. If it's cut short, the next start does the museums that are left.
@@ -14,6 +15,9 @@ pub fn update_all() {
 pub fn update_museum(id: Int) {
   db.transaction(tx => {
     curator = access.stand_in_if_outdated(edit tx, id) else return
+    artwork_ids = tx.all<Int>("select id from {access.own_artworks(curator)} order by id")
+    for batch in artwork_ids.chunks(100) { artworks.renew_keys(edit tx, curator, batch) }
+
     chains.reconsider_all(edit tx, curator)
     tx.must_change("update {access.own_museum(curator)} set is_outdated = false")
     tx.log_after_commit("brought museum {id} up to date")

@@ -1,4 +1,5 @@
 // Text that people write.
+import text_search
 import unicode
 
 // A title, or the name of a person, a museum or a search.
@@ -11,15 +12,10 @@ pub type Citation = Text
   where not unicode.trim(it).is_empty() and it.char_count() <= 2000,
     "must have 1 to 2000 characters, and not be blank"
 
-// What a search compares, so that "cezanne" finds "Cézanne". Artworks are saved with their keys, so
-// a change here needs a migration.
+// What a search compares, so that "cezanne" finds "Cézanne". Keys are saved, so a change here or in
+// `text_search.fold` needs a migration (see outdated.stet).
 pub fn search_key(text: Str) -> Text {
-  var key = ""
-  for c in unicode.fold_full(unicode.nfkd(unicode.trim(text))).chars {
-    if unicode.category(c) is not :nonspacing_mark { key.push_char(c) }
-  }
-
-  key
+  text_search.fold(unicode.fold_full(unicode.nfkc(unicode.trim(text))))
 }
 
 expect search_key(" CÉZANNE ") == "cezanne" and search_key("Weiß") == "weiss"
