@@ -403,6 +403,18 @@ test "an artist or a title is found from a plain keyboard" {
   })
 }
 
+test "the spaces in a filter's text count" {
+  with_server(() => {
+    cora = new_curator("cora")
+    for artist in ["Jan van Eyck", "Ivan Aivazovsky"] {
+      _ = add_work(cora, artist, ["A / 1900 / 1910", "B / 1920"], artist)
+    }
+
+    expect titles(cora, "/artworks?filter={`artist contains " van "`.percent_encode()}")
+      == "Jan van Eyck"
+  })
+}
+
 fn titles(client: TestClient, path: Str) -> Text {
   page = client.get(path)
   List.filled_by(page.int_at("items.size"), i => page.text_at("items.{i}.title")).join(", ")
