@@ -1055,3 +1055,69 @@ test "chains, searches and reports agree with a model after each drawn change" (
     }
   })
 }
+
+// ## However a name is spelled
+
+// Each row is a letter as it's typed on a plain keyboard, and then other ways to write it.
+const spellings: List<List<Text>> = [
+  ["o", "O", "ö", "Ö", "o\u{308}", "ø"],
+  ["l", "L", "ł", "Ł"],
+  ["'", "’"],
+  [" ", "\u{a0}"],
+]
+
+data Spelled { plain: Text, written: Text }
+
+fn draw_spelled(edit rng: Rng, most_letters: Int) -> Spelled {
+  var spelled = Spelled { plain: "", written: "" }
+  for _ in 0..=rng.below(most_letters) {
+    ways = spellings[rng.below(spellings.size)]
+    spelled.plain.add(ways[0])
+    spelled.written.add(ways[rng.below(ways.size)])
+  }
+
+  spelled
+}
+
+test "a search finds just the names that have its letters, however either is spelled" (seed: u64) {
+  set_time_limit(120s)
+  with_server(() => {
+    cora = new_curator("cora")
+    var rng = random.new(seed)
+    names =
+      List.filled_by(8, _ => draw_spelled(edit rng, 5)).filter(name => not name.plain.is_blank())
+    for at, name in names {
+      body = json.object()
+        .text("accession_number", "{at}")
+        .text("title", name.written)
+        .text("artist", name.written)
+      id = cora.post("/artworks", body.finish()).int_at("id")
+      expect cora.put("/artworks/{id}/chain", chain(["A / 1900 / 1910", "B / 1920"])).status()
+        == 200
+    }
+
+    for _ in 0..10 {
+      part = draw_spelled(edit rng, 3)
+      for field in ["artist", "title"] {
+        for comparison in ["contains", "starts_with", "="] {
+          expected = names.filter(name => match comparison {
+            "contains" => name.plain.trim().contains(part.plain)
+            "starts_with" => name.plain.trim().starts_with(part.plain)
+            else => name.plain.trim() == part.plain
+          })
+
+          filter = "{field} {comparison} \"{part.written}\""
+          expect titles(cora, "/findings?filter={filter.percent_encode()}") == written(expected)
+        }
+
+        // Outside a filter there are no quotes, so spaces at the ends are taken for a slip.
+        if not part.plain.is_blank() {
+          expect titles(cora, "/artworks?{field}={part.written.percent_encode()}")
+            == written(names.filter(name => name.plain.contains(part.plain.trim())))
+        }
+      }
+    }
+  })
+}
+
+fn written(names: [Spelled]) -> Text { names.map(name => name.written).join(", ") }
