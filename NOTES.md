@@ -51,6 +51,8 @@
 - A new saved search gets a random id below 2^52. A person's are listed in order of `saved_at`.
 - Removing an account deletes its saved searches. An admin can't remove their own.
 - A session lasts 30 days, or 14 without use. A new password ends the account's other sessions.
+- Searches ignore spaces at the ends of a saved name, and of `artist` and `title`. Those between a
+  `filter`'s quotes count.
 - A report is in order of artwork and then of chain. A holding's sources share a cell, one to a line,
   and a cell that a spreadsheet would run or convert begins with '.
 - A name or a title has up to 500 characters, and a source 2,000. A holding has up to 100 sources,

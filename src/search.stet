@@ -4,6 +4,7 @@ import filters { Filter }
 import json { Json }
 import sql { Row }
 import time { Date }
+import unicode
 import server/db { Page, Tx }
 import server/db_query { column }
 import server/http { SignedIn }
@@ -42,11 +43,11 @@ pub data Search is Json, http.Query {
 fn Search.artwork_terms(self) -> List<Filter> {
   var terms = List<Filter>()
   if @artist is some(artist) {
-    terms.push(filters.compare("artist", :contains, :text(artist)))
+    terms.push(filters.compare("artist", :contains, :text(unicode.trim(artist))))
   }
 
   if @title is some(title) {
-    terms.push(filters.compare("title", :contains, :text(title)))
+    terms.push(filters.compare("title", :contains, :text(unicode.trim(title))))
   }
 
   if @museum_id is some(id) { terms.push(filters.compare("museum_id", :equal, :int(id))) }
@@ -182,7 +183,7 @@ fn artworks_table() -> db_query.Table {
 }
 
 fn key_of(value: filters.Value) -> filters.Value {
-  if value is :text(text) { :text(words.search_key(text)) } else { value }
+  if value is :text(text) { :text(words.fold(text)) } else { value }
 }
 
 fn table_for(name: Str) -> db_query.Table {

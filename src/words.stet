@@ -14,8 +14,9 @@ pub type Citation = Text
 
 // What a search compares, so that "cezanne" finds "Cézanne". Keys are saved, so a change here or in
 // `text_search.fold` needs a migration (see outdated.stet).
-pub fn search_key(text: Str) -> Text {
-  text_search.fold(unicode.fold_full(unicode.nfkc(unicode.trim(text))))
-}
+pub fn fold(text: Str) -> Text { text_search.fold(unicode.fold_full(unicode.nfkc(text))) }
+
+// What's saved beside a name, for searches.
+pub fn search_key(name: Str) -> Text { fold(unicode.trim(name)) }
 
 expect search_key(" CÉZANNE ") == "cezanne" and search_key("Weiß") == "weiss"
