@@ -415,6 +415,21 @@ test "the spaces in a filter's text count" {
   })
 }
 
+test "a filter finds an owner in any case, with or without accents" {
+  with_server(() => {
+    cora = new_curator("cora")
+    _ = add_work(cora, "Adele", ["Hermann GÖRING / 1938 / 1944", "Österreichische Galerie / 1946"])
+    for filter in [
+      `later_owner contains "österreich"`,
+      `earlier_owner contains "Göring"`,
+      `earlier_owner contains "goring"`,
+    ] {
+      expect titles(cora, "/findings?filter={filter.percent_encode()}") == "Adele"
+      expect titles(cora, "/artworks?filter={filter.percent_encode()}") == "Adele"
+    }
+  })
+}
+
 fn titles(client: TestClient, path: Str) -> Text {
   page = client.get(path)
   List.filled_by(page.int_at("items.size"), i => page.text_at("items.{i}.title")).join(", ")
