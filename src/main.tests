@@ -1099,21 +1099,30 @@ test "a search finds just the names that have its letters, however either is spe
   with_server(() => {
     cora = new_curator("cora")
     var rng = random.new(seed)
-    names =
-      List.filled_by(8, _ => draw_spelled(edit rng, 5)).filter(name => not name.plain.is_blank())
+    names = [Spelled { plain: "ol", written: "Öl" }]
+      + List.filled_by(8, _ => draw_spelled(edit rng, 5)).filter(name => not name.plain.is_blank())
     for at, name in names {
       body = json.object()
         .text("accession_number", "{at}")
         .text("title", name.written)
         .text("artist", name.written)
       id = cora.post("/artworks", body.finish()).int_at("id")
-      expect cora.put("/artworks/{id}/chain", chain(["A / 1900 / 1910", "B / 1920"])).status()
-        == 200
+      holdings = chain(["{name.written} / 1900 / 1910", "{name.written} / 1920"])
+      expect cora.put("/artworks/{id}/chain", holdings).status() == 200
     }
+
+    // This finds each field that shows a name, including any that are added later.
+    first = json.parse(cora.get("/findings").json_at("items.0"))
+    var name_fields = List<Text>()
+    for field in first.root().entries() {
+      if field.value.as_text() == "Öl" { name_fields.push(field.name) }
+    }
+
+    expect name_fields.size >= 4
 
     for _ in 0..10 {
       part = draw_spelled(edit rng, 3)
-      for field in ["artist", "title"] {
+      for field in name_fields {
         for comparison in ["contains", "starts_with", "="] {
           expected = names.filter(name => match comparison {
             "contains" => name.plain.trim().contains(part.plain)
@@ -1126,7 +1135,7 @@ test "a search finds just the names that have its letters, however either is spe
         }
 
         // Outside a filter there are no quotes, so spaces at the ends are taken for a slip.
-        if not part.plain.is_blank() {
+        if field is "artist" | "title" and not part.plain.is_blank() {
           expect titles(cora, "/artworks?{field}={part.written.percent_encode()}")
             == written(names.filter(name => name.plain.contains(part.plain.trim())))
         }
