@@ -86,6 +86,7 @@ A search has any of these, and all that it has must match:
 | `min_days`, `max_days` | A finding's `days` |
 | `filter` | A condition on any of a finding's fields, as in `later_owner contains "gurlitt" or days > 3650` |
 
+A `filter` and a `sort` ignore case and accents in artists, titles and owners.
 A search for artworks that has any of the last four rows lists those with a finding that matches.
 A list has up to 100 `items`, or its `limit`. Pass its `next` as `after` for the following page. A
 search's results also take a `sort`, as in `sort=-days,artist`.
@@ -117,8 +118,8 @@ acquiring the work in the order listed, and a present owner keeping it to the en
 
 These are proved of the calls that the code makes, or checked by the compiler, for every route. A
 proof can't see what a SQL statement does, so each stops where a statement is sent.
-- Short of removing the artwork, only `PUT /artworks/:id/chain` can change its holdings, and only if
-  the curator sent the version that it has just read. It inserts the chain that was sent, and that
+- Short of removing the artwork, no route but `PUT /artworks/:id/chain` can change its holdings, and
+  only if the curator sent the version that it has just read. It inserts the chain that was sent, and that
   chain's findings by the circa years that it read for the museum. Once a curator's request has been
   read, it refuses only a missing artwork, a stale version or a bad chain, unless Postgres fails.
 - No route but `PUT /museums/:id/circa_years` can change a museum. It then works out and inserts the
@@ -138,7 +139,8 @@ proof can't see what a SQL statement does, so each stops where a statement is se
   to their searches, raising a chain's version, and deleting old findings.
 - That searches, saved searches and reports agree with the chains. They're compared with a plain
   model after each of 40 drawn additions, edits, removals and changes of circa years, in many runs.
-  A `filter`, sorting, paging and a search in a query string have only examples.
+  The rest of a `filter`, sorting, paging and a search in a query string have only examples.
+- That names are found whatever their case and accents. Drawn names are tried in every field.
 - That the first start after an upgrade brings what's saved up to date.
 - That the lock keeps curators who write at the same time apart, in a few orders of each race.
 - That no route lets another museum, a researcher or the admin change a museum's artworks and

@@ -11,7 +11,7 @@ import server/verbs { Verbs }
 import ./access { Curator }
 import ./fuzzy { CircaYears, FuzzyDate }
 import ./holdings { Dates, FindingView, TenureView }
-import ./words { Citation, Name }
+import ./words { Citation, Name, search_key }
 
 pub fn add_routes(edit router: http.Router<Text>) {
   router.query("GET /artworks/:id/chain", show)
@@ -52,7 +52,7 @@ type Holdings = List<Holding> where it.size <= 500
 
 // `version` is that of the chain which the curator read, and is 0 for a new artwork.
 data NewChain is Json { version: Int, holdings: Holdings }
-data HoldingRow is Row { artwork_id: Int, position: Int, holding: Holding }
+data HoldingRow is Row { artwork_id: Int, position: Int, holding: Holding, owner_key: Text }
 data FindingRow is Row { artwork_id: Int, finding: FindingView }
 data Recorded is Json { version: Int, findings: List<FindingView> }
 
@@ -114,7 +114,8 @@ fn record(curator: Curator, edit tx: Tx, id: Int, new: NewChain) -> Recorded {
   own_holdings = access.own_holdings(curator)
   tx.execute("delete from {own_holdings} where artwork_id = {id}")
   _ = tx.insert_all(own_holdings, List.filled_by(new.holdings.size, position => {
-    HoldingRow { artwork_id: id, position, holding: new.holdings[position] }
+    holding = new.holdings[position]
+    HoldingRow { artwork_id: id, position, holding, owner_key: search_key(holding.owner) }
   }))
 
   findings = holdings.findings(chain, circa_years)
@@ -145,6 +146,22 @@ fn check_chain(chain: [Dates], circa_years: CircaYears) {
 
 fn bad_holding(at: Size, take why: error.Sentence) -> error.Error {
   error.with_field(error.bad_request(why), "holdings[{at}]")
+}
+
+data HoldingOwner is Row { artwork_id: Int, position: Int, owner: Text }
+
+// Works out the search keys of these artworks' owners again.
+pub fn renew_keys(edit tx: Tx, curator: Curator, artwork_ids: [Int]) {
+  own_holdings = access.own_holdings(curator)
+  saved = tx.all<HoldingOwner>(
+    "select artwork_id, position, owner from {own_holdings} where artwork_id = any({artwork_ids})"
+  )
+  for holding in saved {
+    tx.must_change("""
+      update {own_holdings} set owner_key = {search_key(holding.owner)}
+      where artwork_id = {holding.artwork_id} and position = {holding.position}
+      """)
+  }
 }
 
 // ## When a museum's circa years change

@@ -105,5 +105,14 @@ pub Migrations is db.Schema {
     db.step("outdate_gaps", "update museum set is_outdated = true").block_rollback(),
     // An older build would save keys that still have letters such as ø.
     db.step("outdate_search_keys", "update museum set is_outdated = true").block_rollback(),
+    // The default is dropped, so that no holding can be saved without its key.
+    db.step(
+      "add_holding_owner_key",
+      """
+        alter table holding add column owner_key text not null default '';
+        alter table holding alter column owner_key drop default;
+        update museum set is_outdated = true
+        """,
+    ).block_rollback(),
   ]
 }

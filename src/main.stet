@@ -24,7 +24,7 @@ import ./search
 
 // Whatever changes a chain or the circa years keeps the findings in step. Each of these functions
 // has claims of its own for that.
-claim never uses access.own_holdings except [chains.record]
+claim never uses access.own_holdings except [chains.record, chains.renew_keys]
 claim never uses access.own_findings except [chains.record, chains.reconsider_all]
 claim never uses access.own_museum except [museums.set_circa_years, outdated.update_museum]
 claim never uses access.museums_for_admin except [museums.add]
@@ -79,6 +79,7 @@ claim never uses tables.OfMember.readable_of_members
 
 fn add_routes(edit router: http.Router<Text>) {
   claim never uses access.stand_in_if_outdated
+  claim never uses chains.renew_keys
 
   accounts.add_routes(edit router)
   museums.add_routes(edit router)

@@ -599,7 +599,7 @@ fn with_old_records(scene: fn()) {
         insert into holding (artwork_id, position, owner, acquired, transferred, sources)
         select id, chain.*, '\{}' from artwork, (values
           (0, 'A', '1900', 'circa 1935'), (1, 'B', '1910', '1920'),
-          (2, 'C', '1940', '1941'), (3, 'D', '1950', null)) chain
+          (2, 'C', '1940', '1941'), (3, 'Dürer', '1950', null)) chain
         """,
       """
         insert into finding (artwork_id, later, earlier, kind, starts_on, ends_on, days)
@@ -616,6 +616,8 @@ test "every museum's findings and keys are worked out again at the first start" 
     expect found(signed_in("admin"), "/findings?kind=overlap")
       == "Adele overlap 3288, Sø overlap 1462"
     expect titles(signed_in("admin"), "/artworks?artist=hammershoi&title=so") == "Sø"
+    expect found(signed_in("admin"), "/findings?filter={`later_owner = "durer"`.percent_encode()}")
+      == "Adele gap 2923"
     expect test_db.rows("select id from museum where is_outdated").is_empty()
   })
 }

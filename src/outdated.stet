@@ -16,7 +16,10 @@ pub fn update_museum(id: Int) {
   db.transaction(tx => {
     curator = access.stand_in_if_outdated(edit tx, id) else return
     artwork_ids = tx.all<Int>("select id from {access.own_artworks(curator)} order by id")
-    for batch in artwork_ids.chunks(100) { artworks.renew_keys(edit tx, curator, batch) }
+    for batch in artwork_ids.chunks(25) {
+      artworks.renew_keys(edit tx, curator, batch)
+      chains.renew_keys(edit tx, curator, batch)
+    }
 
     chains.reconsider_all(edit tx, curator)
     tx.must_change("update {access.own_museum(curator)} set is_outdated = false")

@@ -127,7 +127,13 @@ pub data Found is Json, Row {
   later_owner: Text,
 }
 
-data KeyedFound is Row { found: Found, title_key: Text, artist_key: Text }
+data KeyedFound is Row {
+  found: Found,
+  title_key: Text,
+  artist_key: Text,
+  earlier_owner_key: Text,
+  later_owner_key: Text,
+}
 
 fn findings_table() -> db_query.Table {
   from constants
@@ -135,7 +141,8 @@ fn findings_table() -> db_query.Table {
   rows: sql.Rows<KeyedFound> = """
     select finding.*, artwork.museum_id, artwork.accession_number, artwork.title, artwork.artist,
       artwork.title_key, artwork.artist_key,
-      giver.owner as earlier_owner, taker.owner as later_owner
+      giver.owner as earlier_owner, taker.owner as later_owner,
+      giver.owner_key as earlier_owner_key, taker.owner_key as later_owner_key
     from {access.findings()}
     join {access.artworks()} on artwork.id = finding.artwork_id
     join (select * from {access.holdings()}) giver
@@ -156,9 +163,11 @@ fn findings_table() -> db_query.Table {
       column("ends_on", :date),
       column("days", :int),
       column("earlier", :int),
-      column("earlier_owner", :text),
+      column<KeyedFound>("earlier_owner", :text)
+        .compared_by(column("earlier_owner_key", :text), key_of),
       column("later", :int),
-      column("later_owner", :text),
+      column<KeyedFound>("later_owner", :text)
+        .compared_by(column("later_owner_key", :text), key_of),
     ],
     rule: filters.everything(),
     key: ["artwork_id", "later"],
