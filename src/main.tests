@@ -3,6 +3,7 @@ import csv
 import json
 import keys { FakeKeys }
 import random { Rng }
+import sql
 import tasks
 import time { Date }
 import server/access_test { Customer }
@@ -801,6 +802,56 @@ test "a report keeps every source whole, and no cell can run as a formula" {
     expect cora.put("{path}/chain", body).status() == 200
     [gap] = report_rows(cora.get("/findings/report.csv")) else panic("it has one gap")
     expect gap.ends_with("|'=1+1|1900|1910|Sale, \"lot 4\"\n\{a}\\|B|1920|||5")
+  })
+}
+
+// ## Sharing the server
+
+// Sends 20 requests at once, which is more than the server has connections, while the test holds a
+// lock that they need for 10 s. That stands for any slow work. They must all succeed in the end,
+// and `others` mustn't be kept waiting.
+fn crowd(lock: sql.Statement, send: concurrent fn(Int) -> Reply, others: fn()) {
+  var holder = test_db.of_scene()
+  holder.idle_transaction_timeout = none
+  with db.Pool = db.new_pool(), db.Db = holder {
+    (_, _, statuses) = tasks.all(
+      () => {
+        wait(2s)
+        began = Clock.now()
+        others()
+        expect Clock.now() - began < 5s
+      },
+      () => db.transaction_no_retry(tx => {
+        _ = tx.execute_and_count(lock)
+        tasks.sleep(10s)
+      }),
+      () => {
+        wait(1s)
+        tasks.map_index(20, i => send(i).status())
+      },
+    )
+
+    expect statuses.all(status => status is 200 | 201)
+  }
+}
+
+test "writes that wait for a change of circa years don't hold up anyone else" {
+  with_server(() => {
+    (cora, carl, rita) = (new_curator("cora"), new_curator("carl"), new_researcher("rita"))
+    crowd(
+      "update museum set name = name where id = 1",
+      i => if i == 0 {
+        set_circa(cora, 2)
+      } else {
+        wait(100ms)
+        cora.post("/artworks", details("Work {i}"))
+      },
+      () => {
+        expect carl.post("/artworks", details("Adele")).status() == 201
+        expect titles(rita, "/artworks?museum_id=2") == "Adele"
+        expect log_in("rita", "rita's password").status() == 200
+      },
+    )
   })
 }
 
