@@ -831,7 +831,7 @@ fn crowd(lock: sql.Statement, send: concurrent fn(Int) -> Reply, others: fn()) {
       },
     )
 
-    expect statuses.all(status => status is 200 | 201)
+    expect statuses.all(status => status is 200 | 201 | 204)
   }
 }
 
@@ -850,6 +850,59 @@ test "writes that wait for a change of circa years don't hold up anyone else" {
         expect carl.post("/artworks", details("Adele")).status() == 201
         expect titles(rita, "/artworks?museum_id=2") == "Adele"
         expect log_in("rita", "rita's password").status() == 200
+      },
+    )
+  })
+}
+
+test "nor do they if each is from a different curator, whatever it writes" {
+  set_time_limit(120s)
+  with_server(() => {
+    (cora, carl, admin) = (new_curator("cora"), new_curator("carl"), signed_in("admin"))
+    paths = List.filled_by(20, i => add_work(cora, "Work {i}", []))
+    curators = List.filled_by(20, i => {
+      wait(1m)  // The server limits how fast passwords are checked.
+      expect add_account(admin, "curator{i}", 1).status() == 201
+      signed_in("curator{i}")
+    })
+
+    action = each(0..5)
+    crowd(
+      "select * from museum, artwork where museum.id = 1 for update",
+      i => match action {
+        0 => curators[i].post("/artworks", details("New {i}"))
+        1 => curators[i].put(paths[i], details("New {i}"))
+        2 => curators[i].put("{paths[i]}/chain", chain(circa_chain, 1))
+        3 => curators[i].delete(paths[i])
+        else => set_circa(curators[i], i)
+      },
+      () => {
+        expect carl.post("/artworks", details("Adele")).status() == 201
+        expect curators[0].get("/findings").status() == 200
+        expect curators[0].post("/searches", named("War", war_gaps)).status() == 201
+      },
+    )
+  })
+}
+
+test "one person's slow searches don't hold up anyone else" {
+  with_server(() => {
+    (cora, rita, rex) = (new_curator("cora"), new_researcher("rita"), new_researcher("rex"))
+    saved = "/searches/{rita.post("/searches", named("War", war_gaps)).int_at("id")}"
+    path = each(
+      "/findings",
+      "/artworks?kind=gap",
+      "/findings/report.csv",
+      "{saved}/findings",
+      "{saved}/artworks",
+      "{saved}/report.csv",
+    )
+    crowd(
+      "lock table finding",
+      _ => rita.get(path),
+      () => {
+        expect cora.post("/artworks", details("Adele")).status() == 201
+        expect titles(rex, "/artworks") == "Adele"
       },
     )
   })
