@@ -34,6 +34,7 @@
 5. Searches and reports always agree with the chains and the circa years as they are now.
 6. Only a museum's curators change its records, and none overwrites a chain that they haven't seen.
 7. A saved search is seen only by the person who saved it. No reply tells anyone else of it.
+8. No one museum's or person's slow requests keep everyone else waiting.
 
 ## Other rules
 
@@ -43,6 +44,8 @@
   holding other than the last has no transfer.
 - Circa years that would make a saved chain impossible get 409, which names the artwork.
 - While a museum's circa years are being changed, its curators' other writes wait.
+- Four of a museum's writes run at once, and four of a person's other requests. The rest wait their
+  turn, and get 503 if their time runs out. That's 30 s, or minutes for a report or new circa years.
 - An overlap's `days` is 0 if the later owner may have passed the work on the day they got it. Its
   two dates are then the last day on which it can have begun.
 - A curator who tries to change another museum's records gets 404, and a researcher or the admin 403.

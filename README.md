@@ -143,6 +143,8 @@ proof can't see what a SQL statement does, so each stops where a statement is se
 - That names are found whatever their case and accents. Drawn names are tried in every field.
 - That the first start after an upgrade brings what's saved up to date.
 - That the lock keeps curators who write at the same time apart, in a few orders of each race.
+- That one museum's waiting writes, or one person's slow searches, don't hold up others. Four such
+  museums or people at once still can, unless SQL_POOL is raised from 16.
 - That no route lets another museum, a researcher or the admin change a museum's artworks and
   chains. The test finds each route by itself.
 - That no reply tells anyone else of a saved search. A scene is played with it and without it, and

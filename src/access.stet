@@ -88,6 +88,11 @@ fn lock_museum(edit tx: Tx, museum_id: Int) {
   tx.lock(owned.any_tenant<Museums>("{museum_id}"))
 }
 
+// This lets nobody in. It's for before a route has run, when there's only the caller's id.
+pub fn museum_curated_by(caller_id: Str) -> Int? {
+  db.one<Int>("select museum_id from {Curators.readable(http.any_owner(caller_id))}")
+}
+
 pub fn appoint_curator(_: Staff<Text>, member: members.NewMember, museum_id: Int) -> sql.Statement {
   "insert into {Curators.writable(member.owner())} (museum_id) values ({museum_id})"
 }

@@ -9,6 +9,7 @@ import server/db { Db }
 import server/http
 import server/session { Sessions }
 import server/session_sql
+import server/slots { SlotTable, Slots }
 import server/tables
 import server/verbs
 import ./access
@@ -21,6 +22,7 @@ import ./outdated
 import ./reports
 import ./saved_searches
 import ./search
+import ./turns
 
 // Whatever changes a chain or the circa years keeps the findings in step. Each of these functions
 // has claims of its own for that.
@@ -72,7 +74,7 @@ claim never uses tables.Shared.whole except [access.Museums.column, access.Artwo
 
 // Saved searches are only reached as the caller's own, even by the admin.
 claim never uses tables.OfMember.writable except [access.own_searches, access.appoint_curator]
-claim never uses tables.OfMember.readable except [access.Curator.admit]
+claim never uses tables.OfMember.readable except [access.Curator.admit, access.museum_curated_by]
 claim never uses tables.OfMember.whole except [access.curators, access.SavedSearches.column]
 claim never uses tables.OfMember.as_parents
 claim never uses tables.OfMember.readable_of_members
@@ -111,9 +113,20 @@ fn main() {
     outdated.update_all()
   }
 
-  cores.each(config.core_count(port), _ => {
-    with Db = opened, Sessions = session_sql.in_db() {
-      http.serve(host, port, http_config, accounts.identify, http.json_errors, add_routes)
-    }
-  })
+  // The cores share the connections, so they share the queues for them too.
+  with Slots = SlotTable.new() {
+    cores.each(config.core_count(port), _ => {
+      with Db = opened, Sessions = session_sql.in_db() {
+        http.serve(
+          host,
+          port,
+          http_config,
+          accounts.identify,
+          http.json_errors,
+          add_routes,
+          order: turns.TakingTurns {},
+        )
+      }
+    })
+  }
 }

@@ -807,32 +807,44 @@ test "a report keeps every source whole, and no cell can run as a formula" {
 
 // ## Sharing the server
 
-// Sends 20 requests at once, which is more than the server has connections, while the test holds a
-// lock that they need for 10 s. That stands for any slow work. They must all succeed in the end,
-// and `others` mustn't be kept waiting.
-fn crowd(lock: sql.Statement, send: concurrent fn(Int) -> Reply, others: fn()) {
+// Holds a lock in the database, which stands for any slow work, and calls `f` a second into that.
+fn while_locked(lock: sql.Statement, time: Duration, f: fn() -> List<Int>) -> List<Int> {
   var holder = test_db.of_scene()
   holder.idle_transaction_timeout = none
   with db.Pool = db.new_pool(), db.Db = holder {
-    (_, _, statuses) = tasks.all(
+    (statuses, _) = tasks.all(
       () => {
-        wait(2s)
+        wait(1s)
+        f()
+      },
+      () => db.transaction_no_retry(tx => {
+        _ = tx.execute_and_count(lock)
+        tasks.sleep(time)
+      }),
+    )
+
+    statuses
+  }
+}
+
+// Sends 20 requests that need the lock, which is more than the server has connections. They must
+// all succeed in the end, and `others` mustn't be kept waiting.
+fn crowd(lock: sql.Statement, send: concurrent fn(Int) -> Reply, others: fn()) {
+  statuses = while_locked(lock, 10s, () => {
+    (_, sent) = tasks.all(
+      () => {
+        wait(1s)
         began = Clock.now()
         others()
         expect Clock.now() - began < 5s
       },
-      () => db.transaction_no_retry(tx => {
-        _ = tx.execute_and_count(lock)
-        tasks.sleep(10s)
-      }),
-      () => {
-        wait(1s)
-        tasks.map_index(20, i => send(i).status())
-      },
+      () => tasks.map_index(20, i => send(i).status()),
     )
 
-    expect statuses.all(status => status is 200 | 201 | 204)
-  }
+    sent
+  })
+
+  expect statuses.all(status => status is 200 | 201 | 204)
 }
 
 test "writes that wait for a change of circa years don't hold up anyone else" {
@@ -882,6 +894,19 @@ test "nor do they if each is from a different curator, whatever it writes" {
         expect curators[0].post("/searches", named("War", war_gaps)).status() == 201
       },
     )
+  })
+}
+
+test "a write that runs out of time as it waits gets 503, and isn't saved later" {
+  with_server(() => {
+    cora = new_curator("cora")
+    statuses = while_locked("lock table artwork", 60s, () => {
+      tasks.map_index(8, i => cora.post("/artworks", details("Work {i}")).status())
+    })
+
+    expect statuses.all(status => status == 503)
+    wait(60s)
+    expect titles(cora, "/artworks") == ""
   })
 }
 
