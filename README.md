@@ -156,4 +156,5 @@ holdings. At run time, Postgres checks that a saved finding's `days` fits its da
 holdings exist.
 
 slow/collection.py times a museum of 50,000 works with ten holdings each. On four cores a search
-took up to 1.5 seconds, a report of 250,000 gaps 2, and a change of circa years up to 18.
+took up to 1.5 seconds, a report of 250,000 gaps 4, and a change of circa years up to 25. The first
+start after an upgrade took a minute.

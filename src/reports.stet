@@ -42,6 +42,7 @@ data Line is Row {
 }
 
 // It's one statement, so that the findings, the dates and the circa years are all of one moment.
+// Each `limit 1` keeps Postgres from first pairing up all of an artwork's holdings.
 fn sheet_of(wanted: Search) -> csv.Writer {
   var sheet = csv.Writer.for_people(',', Column.all.map(column => column.format))
   sheet.write_row(Column.all.map(column => column.name))
@@ -54,10 +55,10 @@ fn sheet_of(wanted: Search) -> csv.Writer {
         taker.sources as later_sources
       from (select * from {wanted.findings().rows<Found>()}) found
       join {access.museums()} on museum.id = found.museum_id
-      join (select * from {access.holdings()}) giver
-        on giver.artwork_id = found.artwork_id and giver.position = found.earlier
-      join (select * from {access.holdings()}) taker
-        on taker.artwork_id = found.artwork_id and taker.position = found.later
+      cross join lateral (select * from {access.holdings()}
+        where artwork_id = found.artwork_id and position = found.earlier limit 1) giver
+      cross join lateral (select * from {access.holdings()}
+        where artwork_id = found.artwork_id and position = found.later limit 1) taker
       order by found.artwork_id, found.later
       """,
     (lines: List<Line>) => {

@@ -138,16 +138,18 @@ data KeyedFound is Row {
 fn findings_table() -> db_query.Table {
   from constants
 
+  // Foreign keys see to it that both holdings exist. But with inner joins Postgres may first pair
+  // up all of an artwork's holdings, as it does while its statistics are stale.
   rows: sql.Rows<KeyedFound> = """
     select finding.*, artwork.museum_id, artwork.accession_number, artwork.title, artwork.artist,
       artwork.title_key, artwork.artist_key,
-      giver.owner as earlier_owner, taker.owner as later_owner,
-      giver.owner_key as earlier_owner_key, taker.owner_key as later_owner_key
+      coalesce(giver.owner, '') as earlier_owner, coalesce(giver.owner_key, '') as earlier_owner_key,
+      coalesce(taker.owner, '') as later_owner, coalesce(taker.owner_key, '') as later_owner_key
     from {access.findings()}
     join {access.artworks()} on artwork.id = finding.artwork_id
-    join (select * from {access.holdings()}) giver
+    left join (select * from {access.holdings()}) giver
       on giver.artwork_id = finding.artwork_id and giver.position = finding.earlier
-    join (select * from {access.holdings()}) taker
+    left join (select * from {access.holdings()}) taker
       on taker.artwork_id = finding.artwork_id and taker.position = finding.later
     """
   db_query.table(
