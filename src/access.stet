@@ -53,6 +53,8 @@ pub Curator is verbs.Caller<Text> {
   checks = ["curator"]
 
   fn admit(take by: SignedIn<Text>, _given: (), edit tx: Tx) -> Curator {
+    claim tables.OfMember.readable<SavedSearches> never called
+
     // The museum is the one that was looked up for the caller, and it's the one that's locked.
     claim if succeeds {
       (any Tx.one<Int>(_, _) returned some(id) { id == result.museum_id })
@@ -90,14 +92,20 @@ fn lock_museum(edit tx: Tx, museum_id: Int) {
 
 // This lets nobody in. It's for before a route has run, when there's only the caller's id.
 pub fn museum_curated_by(caller_id: Str) -> Int? {
+  claim tables.OfMember.readable<SavedSearches> never called
+
   db.one<Int>("select museum_id from {Curators.readable(http.any_owner(caller_id))}")
 }
 
 pub fn appoint_curator(_: Staff<Text>, member: members.NewMember, museum_id: Int) -> sql.Statement {
+  claim tables.OfMember.writable<SavedSearches> never called
+
   "insert into {Curators.writable(member.owner())} (museum_id) values ({museum_id})"
 }
 
 pub fn curators(admin: Staff<Text>) -> sql.Rows<Curators> {
+  claim tables.OfMember.whole<SavedSearches> never called
+
   Curators.whole().for_staff(admin).read_only()
 }
 
