@@ -28,6 +28,7 @@ import ./turns
 // has claims of its own for that.
 claim never uses access.own_holdings except [chains.record, chains.renew_keys]
 claim never uses access.own_findings except [chains.record, chains.reconsider_all]
+claim never uses chains.reconsider_all except [museums.set_circa_years, outdated.update_museum]
 claim never uses access.own_museum except [museums.set_circa_years, outdated.update_museum]
 claim never uses access.museums_for_admin except [museums.add]
 
@@ -80,6 +81,7 @@ claim never uses tables.OfMember.as_parents
 claim never uses tables.OfMember.readable_of_members
 
 fn add_routes(edit router: http.Router<Text>) {
+  // These are only for the first start after an upgrade.
   claim never uses access.stand_in_if_outdated
   claim never uses chains.renew_keys
 
