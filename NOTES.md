@@ -13,17 +13,23 @@
    may have kept the work for as long as their own dates allow, which shortens or removes any gap in
    that time. If their transfer is as open as "after 1915", that's every later gap, until a curator
    settles the overlap. Any other owner is taken to have let go in their turn, as the chain says. So
-   1900 to "between 1905 and 1960", 1910-1925 and 1950-1970 have a gap of 1925-1950, though the first
-   owner's dates alone would let them cover it. Otherwise one "after" would hide every later gap.
+   1900 to "between 1905 and 1960", 1910-1925 and 1950-1970 have a gap of 1925-1950, though the
+   first owner's dates alone would let them cover it. Otherwise one "after" would hide every later
+   gap.
 4. **Can holdings that aren't neighbours overlap?** The spec speaks only of "the next holding", so
    an overlap is reported only if two neighbours' own dates prove it. We take a holding's "latest
    possible start" to be no later than its transfer, so one of "after 1905" to "1930" overlaps an
    earlier one that ended in 1950. Its `days` goes by those two holdings alone too, even if the
-   order of the others proves that it was longer.
+   order of the others proves that it was longer. So with 1900-1960, 1910-1920 and 1950-1970, a
+   search for overlaps in the 1950s finds none.
 5. **One museum or many?** Many, each with its own circa years and its own curators. Whoever is
    signed in reads every museum's records, since a researcher's work crosses collections.
 6. **Should removing an artwork take its chain's `version`?** It doesn't, so a curator can remove a
    work whose chain a colleague has just changed. We read rule 6 as being about edits.
+7. **Are "B.1", "b.1" and "B.1 " one accession number?** They're compared exactly, so a museum can
+   have all three. So are museums' names.
+8. **Should a search refuse a parameter that it doesn't know?** `/findings?artsit=klimt` lists every
+   artist's findings, and `min_days` on a saved search's results is ignored. Saving one is strict.
 
 ## Rules that must always hold
 

@@ -30,8 +30,8 @@ It listens on 127.0.0.1:8080, unless HOST and PORT say otherwise. In another she
 
 The report has one gap, of at least 732 days, from 1938-12-31 to 1941-01-01.
 
-To upgrade, stop the old build first. If the new one reasons differently, it works out what's saved
-again before it listens.
+To upgrade, stop the old build first. If the new one finds gaps or compares names differently, it
+brings the saved records up to date before it listens.
 
 ## Dates
 
@@ -86,10 +86,10 @@ A search has any of these, and all that it has must match:
 | `min_days`, `max_days` | A finding's `days` |
 | `filter` | A condition on any of a finding's fields, as in `later_owner contains "gurlitt" or days > 3650` |
 
-A `filter` and a `sort` ignore case and accents in artists, titles and owners.
 A search for artworks that has any of the last four rows lists those with a finding that matches.
 A list has up to 100 `items`, or its `limit`. Pass its `next` as `after` for the following page. A
-search's results also take a `sort`, as in `sort=-days,artist`.
+search's results also take a `sort`, as in `sort=-days,artist`. A `filter` and a `sort` ignore case
+and accents in artists, titles and owners.
 
 ## What's proved, and what's tested
 
@@ -119,9 +119,10 @@ acquiring the work in the order listed, and a present owner keeping it to the en
 These are proved of the calls that the code makes, or checked by the compiler, for every route. A
 proof can't see what a SQL statement does, so each stops where a statement is sent.
 - Short of removing the artwork, no route but `PUT /artworks/:id/chain` can change its holdings, and
-  only if the curator sent the version that it has just read. It inserts the chain that was sent, and that
-  chain's findings by the circa years that it read for the museum. Once a curator's request has been
-  read, it refuses only a missing artwork, a stale version or a bad chain, unless Postgres fails.
+  only if the curator sent the version that it has just read. It inserts the chain that was sent,
+  and that chain's findings by the circa years that it read for the museum. Once a curator's request
+  has been read, it refuses only a missing artwork, a stale version or a bad chain, unless Postgres
+  fails.
 - No route but `PUT /museums/:id/circa_years` can change a museum. It then works out and inserts the
   findings of each artwork that its query lists, by the circa years that it reads back, and doesn't
   succeed if one of those chains is impossible. No other route can insert findings.
