@@ -2,34 +2,7 @@
 
 ## Open questions about the spec
 
-1. **Is a transfer on one day and an acquisition on the next a gap?** The spec says "strictly
-   before", so it is, and its length is the difference between the two days. So "1939" followed by
-   "1940" is a gap of 1 day. A search with `min_days=2` leaves those out.
-2. **Does "before 1940" allow a day in 1940?** We read it as plain English, so it ends on
-   1939-12-31, and "after 1940" begins on 1941-01-01. A source's "by 1940" is "before 1941".
-3. **What if the spec's rule finds a gap while an earlier owner may still have had the work?** With
-   holdings of 1900-1960, 1910-1920 and 1950-1970, the rule alone gives a gap of 1920-1950, which
-   isn't "a period when nobody can have held" it. So an owner who provably overlaps a later holding
-   may have kept the work for as long as their own dates allow, which shortens or removes any gap in
-   that time. If their transfer is as open as "after 1915", that's every later gap, until a curator
-   settles the overlap. Any other owner is taken to have let go in their turn, as the chain says. So
-   1900 to "between 1905 and 1960", 1910-1925 and 1950-1970 have a gap of 1925-1950, though the
-   first owner's dates alone would let them cover it. Otherwise one "after" would hide every later
-   gap.
-4. **Can holdings that aren't neighbours overlap?** The spec speaks only of "the next holding", so
-   an overlap is reported only if two neighbours' own dates prove it. We take a holding's "latest
-   possible start" to be no later than its transfer, so one of "after 1905" to "1930" overlaps an
-   earlier one that ended in 1950. Its `days` goes by those two holdings alone too, even if the
-   order of the others proves that it was longer. So with 1900-1960, 1910-1920 and 1950-1970, a
-   search for overlaps in the 1950s finds none.
-5. **One museum or many?** Many, each with its own circa years and its own curators. Whoever is
-   signed in reads every museum's records, since a researcher's work crosses collections.
-6. **Should removing an artwork take its chain's `version`?** It doesn't, so a curator can remove a
-   work whose chain a colleague has just changed. We read rule 6 as being about edits.
-7. **Are "B.1", "b.1" and "B.1 " one accession number?** They're compared exactly, so a museum can
-   have all three. So are museums' names.
-8. **Should a search refuse a parameter that it doesn't know?** `/findings?artsit=klimt` lists every
-   artist's findings, and `min_days` on a saved search's results is ignored. Saving one is strict.
+None.
 
 ## Rules that must always hold
 
@@ -46,6 +19,19 @@
 
 - A year has four digits, from 0001 to 9999, in the Gregorian calendar. `before`, `after` and
   `between` take days, months and years, but not `circa`.
+- "Before 1940" ends on 1939-12-31, and "after 1940" begins on 1941-01-01. A source's "by 1940" is
+  "before 1941".
+- A transfer on one day and an acquisition on the next are a gap, whose length is the difference
+  between the two days. So "1939" followed by "1940" is a gap of 1 day, which `min_days=2` leaves out.
+- **Who let go last.** An owner who provably overlaps a later holding may have kept the work for as
+  long as their own dates allow, which shortens or removes any gap in that time. So 1900-1960,
+  1910-1920 and 1950-1970 have no gap. If their transfer is as open as "after 1915", that's every
+  later gap, until a curator settles the overlap. Any other owner is taken to have let go in their
+  turn, as the chain says. So 1900 to "between 1905 and 1960", 1910-1925 and 1950-1970 have a gap of
+  1925-1950, though the first owner's dates alone would let them cover it.
+- **An overlap's length** goes by its two holdings alone, even if the order of the others proves that
+  it was longer. A holding's "latest possible start" is no later than its transfer, so one of
+  "after 1905" to "1930" overlaps an earlier one that ended in 1950.
 - A chain that no exact dates could fit gets 400, with the holding at fault. So does one in which a
   holding other than the last has no transfer.
 - Circa years that would make a saved chain impossible get 409, which names the artwork.
@@ -54,6 +40,8 @@
   turn, and get 503 if their time runs out. That's 30 s, or minutes for a report or new circa years.
 - An overlap's `days` is 0 if the later owner may have passed the work on the day they got it. Its
   two dates are then the last day on which it can have begun.
+- There are many museums, each with its own circa years and its own curators. Whoever is signed in
+  reads every museum's records.
 - A curator who tries to change another museum's records gets 404, and a researcher or the admin 403.
 - Museums' names are unique, and so are accession numbers within a museum. A museum can't be removed.
 - Nobody signs up by themselves. The admin chooses an account's first password, and can't reset it.

@@ -103,8 +103,8 @@ acquiring the work in the order listed, and a present owner keeping it to the en
   other than the last has no transfer.
 - In every history, nobody in the chain held the work during a gap, so it lasted at least its
   `days`. That takes the chain's word that each owner further back had let go when the next one
-  acquired it, unless they surely overlap a later holding (NOTES.md, question 3). In some history,
-  the gap lasted exactly its `days`.
+  acquired it, unless they surely overlap a later holding (NOTES.md, "Who let go last"). In some
+  history, the gap lasted exactly its `days`.
 - A possible chain has a gap just when the holding before it surely ended before the next began, and
   so did each earlier one that surely overlaps a later one. It runs from the latest of those ends to
   the earliest start. Where there's none, some history has one of them keep the work until then.

@@ -187,7 +187,7 @@ pub proof fn overlaps_follow_the_spec(chain: [Tenure], later: Size) {
   }
 }
 
-// The owners who may have been the last to let go before `later` (NOTES.md, question 3).
+// The owners who may have been the last to let go before `later` (NOTES.md, "Who let go last").
 spec fn may_be_last_before(chain: [Tenure], owner: Int, later: Int) -> Bool {
   0 <= owner < later <= chain.size
     and (owner == later - 1
@@ -324,7 +324,7 @@ pub proof fn a_gap_can_be_that_short(chain: [Tenure], later: Size) {
   }
 }
 
-// This goes by the two holdings' own dates, as the overlap does (NOTES.md, question 4).
+// This goes by the two holdings' own dates, as the overlap does (NOTES.md, "An overlap's length").
 pub proof fn an_overlap_can_be_that_short(chain: [Tenure], later: Size) {
   require 1 <= later < chain.size and contradiction(chain) is none
 
