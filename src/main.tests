@@ -793,6 +793,50 @@ test "a report cites the owner whose transfer bounds the gap" {
   })
 }
 
+// A still had the work when C did. B, between them, had let go by then.
+fn expect_overlap_in_the_war(reader: TestClient) {
+  expect found(reader) == "Adele overlap 3288, Adele overlap 2193"
+  expect fields(reader.get("/findings?from=1933&to=1945"), "items", [
+    "earlier", "earlier_owner", "later", "later_owner",
+  ]) == [["0", "A", "2", "C"]]
+  [row] = report_rows(reader.get("/findings/report.csv?from=1933&to=1945")) else panic("it has one")
+  expect row.ends_with("|1938-12-31|1945-01-01|2193|A|1900|1960|A papers|C|1938|1945|C papers|5")
+}
+
+test "an overlap of holdings that aren't neighbours is found, and its report cites those two" {
+  with_server(() => {
+    cora = new_curator("cora")
+    _ = add_work(cora, "Adele", ["A / 1900 / 1960", "B / 1910 / 1920", "C / 1938 / 1945"])
+    expect_overlap_in_the_war(cora)
+  })
+}
+
+test "so is one in a chain that was saved while only neighbours were compared" {
+  test_db.run(
+    main,
+    database.Migrations.steps[..15],
+    settings: ["ADMIN_NAME=admin", "ADMIN_PASSWORD=admin's password"],
+    inserts: [
+      "insert into museum (name, circa_years) values ('Belvedere', 5)",
+      """
+        insert into artwork (museum_id, accession_number, title, title_key, artist, artist_key)
+        values (1, '1', 'Adele', 'adele', 'Klimt', 'klimt')
+        """,
+      """
+        insert into holding (artwork_id, position, owner, owner_key, acquired, transferred, sources)
+        values (1, 0, 'A', 'a', '1900', '1960', array['A papers']),
+          (1, 1, 'B', 'b', '1910', '1920', array['B papers']),
+          (1, 2, 'C', 'c', '1938', '1945', array['C papers'])
+        """,
+      """
+        insert into finding (artwork_id, later, earlier, kind, starts_on, ends_on, days)
+        values (1, 1, 0, 'overlap', '1910-12-31', '1920-01-01', 3288)
+        """,
+    ],
+    () => expect_overlap_in_the_war(signed_in("admin")),
+  )
+}
+
 test "a report keeps every source whole, and no cell can run as a formula" {
   with_server(() => {
     cora = new_curator("cora")

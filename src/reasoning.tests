@@ -69,6 +69,22 @@ test "an owner who outlasts the next one may still have the work several owners 
     == "overlap 0-1 1910-12-31 1915-01-01 1462; gap 0-3 1940-12-31 1950-01-01 3288"
 }
 
+test "a holding is compared with every earlier one" {
+  expect found_in(["1900 / 1940", "after 1905 / after 1910", "1920 / 1930"])
+    == "overlap 0-2 1920-12-31 1930-01-01 3288"
+  expect found_in(["1900 / 1940", "after 1905 / after 1910", "1920 / 1930", "1938 / 9999-12-31"])
+    == "overlap 0-2 1920-12-31 1930-01-01 3288; overlap 0-3 1938-12-31 1940-01-01 366"
+  expect found_in(["1900 / between 1915 and 1960", "1910 / 1920", "1938 / 1945"])
+    == "overlap 0-1 1910-12-31 1915-01-01 1462"
+}
+
+test "of several overlaps with one holding, the longest is reported, and then the nearest" {
+  expect found_in(["1900 / 1960", "1910 / 1931", "1930 / 1950"])
+    .ends_with("; overlap 0-2 1930-12-31 1950-01-01 6941")
+  expect found_in(["1900 / 1960", "1910 / 1955", "1930 / 1950"])
+    .ends_with("; overlap 1-2 1930-12-31 1950-01-01 6941")
+}
+
 test "a holding's transfer limits how late it began" {
   expect found_in(["1900 / 1950", "after 1905 / 1930", "1940 / 1970"])
     == "overlap 0-1 1930-12-31 1930-12-31 0"
