@@ -95,11 +95,19 @@ pub data Finding { kind: Text, earlier: Int, later: Int, from: Int, to: Int }
 pub fn findings(chain: [Holding], circa: Int) -> List<Finding> {
   var all = List<Finding>()
   for later in 1..chain.size {
-    (giver, taker) = (chain[later - 1], chain[later])
+    taker = chain[later]
     begun = taker.latest_start(circa)
-    if begun < giver.earliest_end(circa) {
-      to = max(begun, min(giver.earliest_end(circa), taker.earliest_end(circa)))
-      all.push(Finding { kind: "overlap", earlier: later - 1, later, from: begun, to })
+    var overlaps = List<Finding>()
+    for earlier, other in chain[..later] {
+      if begun < other.earliest_end(circa) {
+        to = max(begun, min(other.earliest_end(circa), taker.earliest_end(circa)))
+        overlaps.push(Finding { kind: "overlap", earlier, later, from: begun, to })
+      }
+    }
+
+    // The one with the most days is reported, and on a tie the one with the nearest holding.
+    if overlaps.max_by(found => (found.to - found.from, found.earlier)) is some(found) {
+      all.push(found)
       continue
     }
 

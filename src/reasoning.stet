@@ -256,6 +256,22 @@ pub proof fn both_held_it_in_an_overlap(chain: [Tenure], history: [Held], later:
   }
 }
 
+// ## No overlap is missed
+
+spec fn surely_has_it(tenure: Tenure, from: Int, to: Int) -> Bool {
+  tenure.acquired.latest <= from < to <= tenure.transferred.earliest
+}
+
+// Whichever two owners surely both had the work for a time, a reported overlap covers that time.
+pub proof fn no_overlap_is_missed(chain: [Tenure], one: Size, other: Size, from: Int, to: Int) {
+  require one < other < chain.size
+  require surely_has_it(chain[one], from, to) and surely_has_it(chain[other], from, to)
+
+  claim any found in findings(chain) {
+    found.kind is :overlap and found.later == other and found.from <= from and to <= found.to
+  }
+}
+
 // ## Nothing is understated
 // Each of these gives a history that agrees with the records, so no more could have been reported.
 

@@ -153,13 +153,18 @@ fn believed_histories(possible: [List<Held>], giver: Size) -> List<List<Held>> {
 fn least(days: [Int]) -> Int { days.min() else panic("there's a history") }
 fn most(days: [Int]) -> Int { days.max() else panic("there's a history") }
 
+// The first day and the length of the overlap that all of two holdings' own histories have.
+fn agreed_overlap(earlier: Tenure, later: Tenure) -> (Int, Int)? {
+  pairs = histories([earlier, later])
+  if not pairs.all(pair => pair[1].start < pair[0].end) { return none }
+  days = least(pairs.map(pair => min(pair[0].end, pair[1].end) - pair[1].start))
+  (most(pairs.map(pair => pair[1].start)), days)
+}
+
 // Returns the kind, the first day and the length of what all the histories have at this handover.
 fn agreed_on(chain: [Tenure], possible: [List<Held>], later: Size) -> (Kind, Int, Int)? {
-  pairs = histories(chain[later - 1..later + 1])
-  if pairs.all(pair => pair[1].start < pair[0].end) {
-    days = least(pairs.map(pair => min(pair[0].end, pair[1].end) - pair[1].start))
-    return (:overlap, most(pairs.map(pair => pair[1].start)), days)
-  }
+  overlaps = chain[..later].filter_map(earlier => agreed_overlap(earlier, chain[later]))
+  if overlaps.max_by(overlap => overlap.1) is some((from, days)) { return (:overlap, from, days) }
 
   believed = believed_histories(possible, later - 1)
   days = least(believed.map(history => days_unheld(history, later)))
