@@ -9,7 +9,9 @@ None.
 1. A date's range has every day that the curator's words allow, and no other.
 2. No gap or overlap is reported that the uncertainty in the dates could explain.
 3. A gap is never shorter than its reported length, and the dates allow it to be just that long.
-4. A gap or an overlap that neighbouring holdings prove is reported, once and in the chain's order.
+4. A gap that neighbouring holdings prove is reported. If any two holdings' own dates prove that both
+   owners had the work at once, an overlap is reported that covers that time. Findings are in the
+   chain's order, and a handover has one at most.
 5. Searches and reports always agree with the chains and the circa years as they are now.
 6. Only a museum's curators change its records, and none overwrites a chain that they haven't seen.
 7. A saved search is seen only by the person who saved it. No reply tells anyone else of it.
@@ -29,6 +31,8 @@ None.
   later gap, until a curator settles the overlap. Any other owner is taken to have let go in their
   turn, as the chain says. So 1900 to "between 1905 and 1960", 1910-1925 and 1950-1970 have a gap of
   1925-1950, though the first owner's dates alone would let them cover it.
+- A holding is compared with every earlier one, and not just its neighbour as in the spec. If several
+  overlap it, the overlap with the most `days` is reported, and on a tie the one with the nearest.
 - **An overlap's length** goes by its two holdings alone, even if the order of the others proves that
   it was longer. A holding's "latest possible start" is no later than its transfer, so one of
   "after 1905" to "1930" overlaps an earlier one that ended in 1950.

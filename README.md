@@ -110,8 +110,10 @@ acquiring the work in the order listed, and a present owner keeping it to the en
   the earliest start. Where there's none, some history has one of them keep the work until then.
 - In every history, an overlap's later owner acquired the work while the earlier still had it, and
   they both had it for at least its `days`. Their own two holdings allow it to be exactly that long.
-- Neighbours have an overlap just when the later one surely began before the earlier one ended. It
-  runs from the last day on which it can have begun.
+- A holding has an overlap just when it surely began before some earlier one ended. It runs from the
+  last day on which it can have begun. It's the longest of those overlaps, and on a tie the nearest.
+- If any two holdings' own dates prove that both owners had the work for a time, a reported overlap
+  covers all of that time.
 - A chain's findings are in its order, with at most one for each handover.
 
 ### Saving, and who may do what

@@ -114,5 +114,7 @@ pub Migrations is db.Schema {
         update museum set is_outdated = true
         """,
     ).block_rollback(),
+    // An older build would save only the overlaps of neighbours.
+    db.step("outdate_overlaps", "update museum set is_outdated = true").block_rollback(),
   ]
 }

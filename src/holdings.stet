@@ -158,9 +158,8 @@ spec fn FindingView.is_true_of(self, history: [Held]) -> Bool {
   (starts_on, ends_on) = (@starts_on.day_number(), @ends_on.day_number())
   @days == ends_on - starts_on and match @kind {
     :gap => max(earlier.end, giver.end) <= starts_on < ends_on <= taker.start
-    :overlap => @earlier == @later - 1
-      and taker.start <= starts_on < giver.end
-      and (@days == 0 or ends_on <= min(giver.end, taker.end))
+    :overlap => earlier.start <= taker.start <= starts_on < earlier.end
+      and (@days == 0 or ends_on <= min(earlier.end, taker.end))
   }
 }
 

@@ -82,18 +82,35 @@ pub fn findings(chain: [Tenure]) -> List<Finding> {
 fn at_handover(chain: [Tenure], later: Size) -> Finding? {
   require 1 <= later < chain.size
 
-  (giver, taker) = (chain[later - 1], chain[later])
-  if surely_overlaps(giver, taker) {
-    from = taker.latest_start()
-    until = min(giver.transferred.earliest, taker.transferred.earliest)
-
-    // If the taker may have passed it on at once, no whole day of the overlap is certain.
-    return Finding { kind: :overlap, earlier: later - 1, later, from, to: max(from, until) }
-  }
+  if longest_overlap(chain, later) is some(found) { return found }
 
   earlier = last_to_let_go(chain, later - 1)
-  (from, to) = (chain[earlier].transferred.latest, taker.acquired.earliest)
+  (from, to) = (chain[earlier].transferred.latest, chain[later].acquired.earliest)
   if from < to { Finding { kind: :gap, earlier, later, from, to } } else { none }
+}
+
+// All of a holding's overlaps with earlier ones begin on the same day, so the longest covers the
+// rest. On a tie it cites the nearest holding.
+fn longest_overlap(chain: [Tenure], later: Size) -> Finding? {
+  require later < chain.size
+
+  claim is_longest_overlap(result, chain, later, later)
+
+  taker = chain[later]
+  from = taker.latest_start()
+  var longest: Finding? = none
+  for earlier in 0..later {
+    invariant is_longest_overlap(longest, chain, earlier, later)
+
+    if not surely_overlaps(chain[earlier], taker) { continue }
+
+    // If the taker may have passed it on at once, no whole day of the overlap is certain.
+    to = max(from, min(chain[earlier].transferred.earliest, taker.transferred.earliest))
+    if longest is some(found) and found.to > to { continue }
+    longest = Finding { kind: :overlap, earlier, later, from, to }
+  }
+
+  longest
 }
 
 // That's normally the giver. But an owner who surely still had the work when a later one acquired
@@ -174,17 +191,39 @@ pub proof fn gaps_follow_the_spec(chain: [Tenure], later: Size) {
 pub proof fn overlaps_follow_the_spec(chain: [Tenure], later: Size) {
   require 1 <= later < chain.size
 
-  spec giver = chain[later - 1]
-  spec taker = chain[later]
+  claim if at_handover(chain, later) is some(found) and found.kind is :overlap {
+    is_longest_overlap(found, chain, later, later)
+  } else {
+    is_longest_overlap(none, chain, later, later)
+  }
+}
 
-  claim (at_handover(chain, later) is some(found) and found.kind is :overlap)
-    == must_overlap(giver, taker)
+// What's to be reported of the overlaps between the first `count` holdings and the one at `later`.
+spec fn is_longest_overlap(reported: Finding?, chain: [Tenure], count: Int, later: Int) -> Bool {
+  require 0 <= count <= later < chain.size
+
+  taker = chain[later]
+  found = reported else return every other in 0..count { not must_overlap(chain[other], taker) }
 
   // It runs from the last day on which it can have begun to the first on which it can have ended.
-  claim if at_handover(chain, later) is some(found) and found.kind is :overlap {
-    found.from == min(taker.acquired.latest, taker.transferred.latest)
-      and found.to == max(found.from, min(giver.transferred.earliest, taker.transferred.earliest))
-  }
+  // No other is longer, and none that's nearer is as long.
+  found.kind is :overlap
+    and found.earlier < count
+    and found.later == later
+    and must_overlap(chain[found.earlier], taker)
+    and found.from == min(taker.acquired.latest, taker.transferred.latest)
+    and found.days() == overlap_days(chain[found.earlier], taker)
+    and every other in 0..count {
+      if must_overlap(chain[other], taker) {
+        days = overlap_days(chain[other], taker)
+        days < found.days() or (days == found.days() and other <= found.earlier)
+      }
+    }
+}
+
+spec fn overlap_days(earlier: Tenure, later: Tenure) -> Int {
+  end = min(earlier.transferred.earliest, later.transferred.earliest)
+  max(0, end - min(later.acquired.latest, later.transferred.latest))
 }
 
 // The owners who may have been the last to let go before `later` (NOTES.md, "Who let go last").
@@ -245,14 +284,14 @@ pub proof fn both_held_it_in_an_overlap(chain: [Tenure], history: [Held], later:
   require 1 <= later < chain.size and is_possible(history, chain)
 
   claim if at_handover(chain, later) is some(found) and found.kind is :overlap {
-    found.earlier == later - 1
-      and history[later - 1].start <= history[later].start < history[later - 1].end
+    found.earlier < later
+      and history[found.earlier].start <= history[later].start < history[found.earlier].end
       and history[later].start <= found.from
-      and (found.days() == 0 or found.to <= min(history[later - 1].end, history[later].end))
+      and (found.days() == 0 or found.to <= min(history[found.earlier].end, history[later].end))
   }
 
   claim if at_handover(chain, later) is some(found) and found.kind is :overlap {
-    min(history[later - 1].end, history[later].end) - history[later].start >= found.days()
+    min(history[found.earlier].end, history[later].end) - history[later].start >= found.days()
   }
 }
 
@@ -341,22 +380,22 @@ pub proof fn a_gap_can_be_that_short(chain: [Tenure], later: Size) {
 }
 
 // This goes by the two holdings' own dates, as the overlap does (NOTES.md, "An overlap's length").
-pub proof fn an_overlap_can_be_that_short(chain: [Tenure], later: Size) {
-  require 1 <= later < chain.size and contradiction(chain) is none
+pub proof fn an_overlap_can_be_that_short(chain: [Tenure], earlier: Size, later: Size) {
+  require earlier < later < chain.size and contradiction(chain) is none
 
-  spec giver = chain[later - 1]
+  spec holder = chain[earlier]
   spec taker = chain[later]
   spec start = min(taker.acquired.latest, taker.transferred.latest)
   spec first = Held {
-    start: giver.acquired.earliest,
-    end: max(giver.acquired.earliest, giver.transferred.earliest),
+    start: holder.acquired.earliest,
+    end: max(holder.acquired.earliest, holder.transferred.earliest),
   }
 
   spec second = Held { start, end: max(start, taker.transferred.earliest) }
 
-  claim is_possible([first, second], [giver, taker])
+  claim is_possible([first, second], [holder, taker])
   claim if at_handover(chain, later) is some(found) and found.kind is :overlap {
-    min(first.end, second.end) - second.start == found.days()
+    if found.earlier == earlier { min(first.end, second.end) - second.start == found.days() }
   } else {
     first.end <= second.start
   }

@@ -50,7 +50,7 @@ test "what uncertainty could explain isn't flagged" {
 
 test "an owner who outlasts the next one shortens the gap after them, or removes it" {
   expect found_in(["1900 / 1960", "1910 / 1920", "1950 / 1970"])
-    == "overlap 0-1 1910-12-31 1920-01-01 3288"
+    == "overlap 0-1 1910-12-31 1920-01-01 3288; overlap 0-2 1950-12-31 1960-01-01 3288"
   expect found_in(["1900 / 1930", "1910 / 1920", "1950 / 1970"])
     == "overlap 0-1 1910-12-31 1920-01-01 3288; gap 0-2 1930-12-31 1950-01-01 6941"
 }
@@ -87,7 +87,7 @@ test "of several overlaps with one holding, the longest is reported, and then th
 
 test "a holding's transfer limits how late it began" {
   expect found_in(["1900 / 1950", "after 1905 / 1930", "1940 / 1970"])
-    == "overlap 0-1 1930-12-31 1930-12-31 0"
+    == "overlap 0-1 1930-12-31 1930-12-31 0; overlap 0-2 1940-12-31 1950-01-01 3288"
 }
 
 test "open dates elsewhere in the chain don't hide a gap" {
