@@ -677,6 +677,27 @@ test "a search that couldn't be run isn't saved" {
   })
 }
 
+test "a parameter that a search doesn't take is refused by name" {
+  with_server(() => {
+    rita = with_collection()
+    saved = "/searches/{rita.post("/searches", named("War", war_gaps)).int_at("id")}"
+    refused: List<(Text, Text)> = [
+      ("/findings?artsit=klimt", "artsit"),
+      ("/artworks?artsit=klimt", "artsit"),
+      ("/findings/report.csv?sort=-days", "sort"),
+      ("{saved}/findings?min_days=2", "min_days"),
+    ]
+    for (path, name) in refused {
+      refusal = rita.get(path)
+      expect refusal.status() == 400 and refusal.text_at("error").contains(name)
+    }
+
+    expect found(rita, "{saved}/findings?sort=-days&limit=1") == "Bathers gap 6575"
+    expect new_researcher("rex").get("{saved}/findings?min_days=2").status() == 404
+    expect anonymous().get("/findings?artsit=klimt").status() == 401
+  })
+}
+
 test "nobody else sees or changes a saved search, not even the admin" {
   with_server(() => {
     rita = new_researcher("rita")
