@@ -698,6 +698,72 @@ test "a parameter that a search doesn't take is refused by name" {
   })
 }
 
+// Returns the name as it is, or with a slip in it.
+fn draw_typed(edit rng: Rng, name: Str) -> Text {
+  at = rng.below(name.size)
+  match rng.below(8) {
+    0 => name[..at] + name[at + 1..]
+    1 => name[..at] + name[at..].upper_ascii()
+    2 => name[..at] + ["-", " ", "?", "&", "=", "[]", "é"][rng.below(7)] + name[at..]
+    3 => ""
+    else => name
+  }
+}
+
+test "each parameter of a search either takes effect or is refused by name" (seed: u64) {
+  set_time_limit(120s)
+  with_server(() => {
+    rita = with_collection()
+    saved = "/searches/{rita.post("/searches", named("All", "\{}")).int_at("id")}"
+
+    // Each of these changes the results, wherever it's taken.
+    of_search: List<(Text, Text)> = [
+      ("artist", "klimt"),
+      ("title", "adele"),
+      ("museum_id", "2"),
+      ("kind", "overlap"),
+      ("from", "1950"),
+      ("to", "1911"),
+      ("min_days", "2000"),
+      ("max_days", "400"),
+      ("filter", "days>2000"),
+    ]
+    of_list: List<(Text, Text)> = [("sort", "-title"), ("limit", "1"), ("after", "")]
+    routes: List<(Text, List<(Text, Text)>)> = [
+      ("/findings", of_search + of_list),
+      ("/artworks", of_search + of_list),
+      ("/findings/report.csv", of_search),
+      ("{saved}/findings", of_list),
+      ("{saved}/artworks", of_list),
+      ("{saved}/report.csv", []),
+    ]
+
+    var rng = random.new(seed)
+    for (path, taken) in routes {
+      everything = rita.get(path)
+      expect everything.status() == 200
+      for (name, value) in of_search + of_list {
+        typed = draw_typed(edit rng, name)
+        is_taken = taken.any(parameter => parameter.0 == typed)
+        sent = if is_taken and name == "after" {
+          rita.get("{path}?limit=1").text_at("next")
+        } else {
+          value
+        }
+
+        // A good parameter in front mustn't hide a bad one.
+        front = if taken.is_empty() or is_taken { "" } else { "{taken[0].0}={taken[0].1}&" }
+        reply = rita.get("{path}?{front}{typed.percent_encode()}={sent.percent_encode()}")
+        if is_taken {
+          expect reply.status() == 200 and reply.body != everything.body
+        } else {
+          expect reply.status() == 400 and reply.text_at("error").contains(typed)
+        }
+      }
+    }
+  })
+}
+
 test "nobody else sees or changes a saved search, not even the admin" {
   with_server(() => {
     rita = new_researcher("rita")
