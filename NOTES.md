@@ -16,6 +16,7 @@ None.
 6. Only a museum's curators change its records, and none overwrites a chain that they haven't seen.
 7. A saved search is seen only by the person who saved it. No reply tells anyone else of it.
 8. No one museum's or person's slow requests keep everyone else waiting.
+9. A search never silently ignores part of what was asked.
 
 ## Other rules
 
@@ -52,6 +53,8 @@ None.
 - A new saved search gets a random id below 2^52. A person's are listed in order of `saved_at`.
 - Removing an account deletes its saved searches. An admin can't remove their own.
 - A session lasts 30 days, or 14 without use. A new password ends the account's other sessions.
+- A search's parameter with an empty value, as in `artist=`, asks for nothing. One that's sent twice
+  gets 400. Someone else's saved search gets 404, even with a parameter that it doesn't take.
 - Searches ignore spaces at the ends of a saved name, and of `artist` and `title`. Those between a
   `filter`'s quotes count.
 - A report is in order of artwork and then of chain. A holding's sources share a cell, one to a line,

@@ -91,6 +91,9 @@ A list has up to 100 `items`, or its `limit`. Pass its `next` as `after` for the
 search's results also take a `sort`, as in `sort=-days,artist`. A `filter` and a `sort` ignore case
 and accents in artists, titles and owners.
 
+Any other parameter gets 400, with its name in the error. A report takes no `sort`, `limit` or
+`after`, and the routes that run a saved search take none of a search's fields.
+
 ## What's proved, and what's tested
 
 ### Dates and findings
@@ -143,6 +146,8 @@ proof can't see what a SQL statement does, so each stops where a statement is se
 - That searches, saved searches and reports agree with the chains. They're compared with a plain
   model after each of 40 drawn additions, edits, removals and changes of circa years, in many runs.
   The rest of a `filter`, sorting, paging and a search in a query string have only examples.
+- That each parameter of a search takes effect or is refused. All six routes are sent each one, as
+  it's spelled or with a drawn slip.
 - That names are found whatever their case and accents. Drawn names are tried in every field.
 - That the first start after an upgrade brings what's saved up to date.
 - That the lock keeps curators who write at the same time apart, in a few orders of each race.

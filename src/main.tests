@@ -1091,7 +1091,8 @@ fn set_up_museum(name: Str) -> Customer {
     "/searches/{search_id}/artworks",
     "/searches/{search_id}/findings",
   ] {
-    first = curator.get("{list}?sort=title&filter=days%3E1&limit=1")
+    filter = if list.starts_with("/searches") { "" } else { "&filter=days%3E1" }
+    first = curator.get("{list}?sort=title&limit=1{filter}")
     _ = curator.get("{list}?sort=title&after={first.text_at("next")}")
   }
 

@@ -21,12 +21,19 @@ pub fn add_routes(edit router: http.Router<Text>) {
 // A report is built in memory.
 const max_report_bytes = 64 << 20
 
-fn report(_: SignedIn<Text>, wanted: Search) -> Response {
-  sheets.download("provenance-report.csv", sheet_of(wanted))
+fn report(_: SignedIn<Text>, request: http.Request, wanted: Search) -> Response {
+  search.check_parameters(request, search.search_parameters)
+  download(wanted)
 }
 
-fn report_saved(user: SignedIn<Text>, id: Int) -> Response {
-  report(user, db.snapshot(tx => saved_searches.load(user, edit tx, id)))
+fn report_saved(user: SignedIn<Text>, request: http.Request, id: Int) -> Response {
+  wanted = db.snapshot(tx => saved_searches.load(user, edit tx, id))
+  search.check_parameters(request, [])
+  download(wanted)
+}
+
+fn download(wanted: Search) -> Response {
+  sheets.download("provenance-report.csv", sheet_of(wanted))
 }
 
 data Line is Row {

@@ -76,21 +76,25 @@ pub fn load(user: SignedIn<Text>, edit tx: Tx, id: Int) -> Search {
 fn list_findings(
   user: SignedIn<Text>,
   edit tx: Tx,
+  request: http.Request,
   id: Int,
   sorting: Sorting,
   paging: Paging,
 ) -> Page<Found> {
   wanted = load(user, edit tx, id)
-  search.list_findings(user, edit tx, wanted, sorting, paging)
+  search.check_parameters(request, search.list_parameters)
+  wanted.findings(sorting.sort).page_in<Found>(edit tx, paging.page())
 }
 
 fn list_artworks(
   user: SignedIn<Text>,
   edit tx: Tx,
+  request: http.Request,
   id: Int,
   sorting: Sorting,
   paging: Paging,
 ) -> Page<Artwork> {
   wanted = load(user, edit tx, id)
-  search.list_artworks(user, edit tx, wanted, sorting, paging)
+  search.check_parameters(request, search.list_parameters)
+  wanted.artworks(sorting.sort).page_in<Artwork>(edit tx, paging.page())
 }

@@ -1,10 +1,12 @@
 // Searching the artworks, gaps and overlaps of every museum.
 import error
 import filters { Filter }
+import format
 import json { Json }
 import sql { Row }
 import time { Date }
 import unicode
+import url
 import server/db { Page, Tx }
 import server/db_query { column }
 import server/http { SignedIn }
@@ -90,7 +92,7 @@ pub fn Search.findings(self, sort: Str = "") -> db_query.Query {
   db_query.build("findings", filter, filters.parse_sort(sort), table_for)
 }
 
-fn Search.artworks(self, sort: Str) -> db_query.Query {
+pub fn Search.artworks(self, sort: Str) -> db_query.Query {
   from constants
 
   var terms = @artwork_terms()
@@ -207,27 +209,50 @@ fn table_for(name: Str) -> db_query.Table {
   }
 }
 
-// ## Results
+// ## The query string
 
 pub data Sorting is http.Query { sort: Text = "" }
 pub type Paging = owned.Wanted<100>
 
-pub fn list_findings(
+pub const search_parameters: List<Str> = format.names_of<Search, http.InQuery>()
+
+pub const list_parameters: List<Str> =
+  format.names_of<Sorting, http.InQuery>() + format.names_of<Paging, http.InQuery>()
+
+// The library skips a parameter that a handler doesn't read, and the results would then pass for
+// narrowed ones. So each route that runs a search calls this.
+pub fn check_parameters(request: http.Request, taken: [Str]) {
+  (_, query) = request.target().cut('?')
+  for parameter in url.parse_query(query else "") {
+    if not taken.has(parameter.name) {
+      refusal = error.bad_request("isn't a parameter that this search takes", code: "unknown_name")
+      fail error.with_field(refusal, parameter.name)
+    }
+  }
+}
+
+// ## Results
+
+fn list_findings(
   _: SignedIn<Text>,
   edit tx: Tx,
+  request: http.Request,
   search: Search,
   sorting: Sorting,
   paging: Paging,
 ) -> Page<Found> {
+  check_parameters(request, search_parameters + list_parameters)
   search.findings(sorting.sort).page_in<Found>(edit tx, paging.page())
 }
 
-pub fn list_artworks(
+fn list_artworks(
   _: SignedIn<Text>,
   edit tx: Tx,
+  request: http.Request,
   search: Search,
   sorting: Sorting,
   paging: Paging,
 ) -> Page<Artwork> {
+  check_parameters(request, search_parameters + list_parameters)
   search.artworks(sorting.sort).page_in<Artwork>(edit tx, paging.page())
 }
