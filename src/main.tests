@@ -293,6 +293,37 @@ test "when two curators edit a chain at once, one is told to read it again" {
   })
 }
 
+test "removing an artwork takes its chain's current version" {
+  with_server(() => {
+    (cora, carl, rita) = (new_curator("cora"), new_curator("carl"), new_researcher("rita"))
+    path = add_work(cora, "Adele", ["Bloch / 1907"])
+    expect cora.put("{path}/chain", chain(["Bloch / 1907 / 1938", "Belvedere / 1941"], 1)).status()
+      == 200
+    for (query, status) in [
+      ("?version=1", 409),
+      ("?version=3", 409),
+      ("?version=-1", 409),
+      ("", 400),
+      ("?version=", 400),
+      ("?version=two", 400),
+    ] {
+      expect cora.delete(path + query).status() == status
+    }
+
+    for (other, refusal) in [(carl, 404), (rita, 403), (signed_in("admin"), 403)] {
+      for query in ["?version=1", "?version=2", "", "?version=two"] {
+        expect other.delete(path + query).status() == refusal
+      }
+    }
+
+    expect cora.get("{path}/chain").int_at("holdings.size") == 2 and found(cora) == "Adele gap 732"
+    expect cora.delete("{path}?version=2").status() == 204 and cora.get(path).status() == 404
+
+    never_saved = cora.post("/artworks", details("Birches")).int_at("id")
+    expect cora.delete("/artworks/{never_saved}?version=0").status() == 204
+  })
+}
+
 // ## Searching
 
 // Returns each finding as its title, its kind and its days.
