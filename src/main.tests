@@ -324,6 +324,22 @@ test "removing an artwork takes its chain's current version" {
   })
 }
 
+test "of an edit and a removal of the same version at once, just one is carried out" {
+  with_server(() => {
+    cora = new_curator("cora")
+    expect add_account(signed_in("admin"), "cleo", 1).status() == 201
+    (cleo, path) = (signed_in("cleo"), add_work(cora, "Adele", []))
+    statuses = simulate(only: [], () => tasks.map_index(2, i => match i {
+      0 => cleo.put("{path}/chain", chain(["Bloch / 1907"], 1)).status()
+      else => cora.delete("{path}?version=1").status()
+    }))
+
+    shown = cora.get("{path}/chain")
+    expect (statuses == [200, 409] and shown.text_at("holdings.0.owner") == "Bloch")
+      or (statuses == [404, 204] and shown.status() == 404)
+  })
+}
+
 // ## Searching
 
 // Returns each finding as its title, its kind and its days.
@@ -1233,9 +1249,11 @@ fn take_step(edit rng: Rng, edit records: Records, curators: [TestClient]) {
       if is_theirs { (work.title, work.artist) = (title, artist) }
     }
     2 => {
-      status = curator.delete("/artworks/{records.works[at].id}").status()
-      expect status == if is_theirs { 204 } else { 404 }
-      if is_theirs { records.works.remove(at) }
+      (id, current) = (records.works[at].id, records.works[at].version)
+      version = current + [-1, 1, 0][min(rng.below(5), 2)]
+      expected = if not is_theirs { 404 } else if version != current { 409 } else { 204 }
+      expect curator.delete("/artworks/{id}?version={version}").status() == expected
+      if expected == 204 { records.works.remove(at) }
     }
     3..=5 => {
       years = rng.below(6)
