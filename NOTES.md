@@ -13,7 +13,8 @@ None.
    owners had the work at once, an overlap is reported that covers that time. Findings are in the
    chain's order, and a handover has one at most.
 5. Searches and reports always agree with the chains and the circa years as they are now.
-6. Only a museum's curators change its records, and none overwrites a chain that they haven't seen.
+6. Only a museum's curators change its records, and none overwrites or removes a chain that they
+   haven't seen.
 7. A saved search is seen only by the person who saved it. No reply tells anyone else of it.
 8. No one museum's or person's slow requests keep everyone else waiting.
 9. A search never silently ignores part of what was asked.
@@ -48,6 +49,7 @@ None.
 - There are many museums, each with its own circa years and its own curators. Whoever is signed in
   reads every museum's records.
 - A curator who tries to change another museum's records gets 404, and a researcher or the admin 403.
+  That's so of a removal whatever its `version`, and with none.
 - Museums' names are unique, and so are accession numbers within a museum. A museum can't be removed.
 - Nobody signs up by themselves. The admin chooses an account's first password, and can't reset it.
 - A new saved search gets a random id below 2^52. A person's are listed in order of `saved_at`.

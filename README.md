@@ -65,7 +65,8 @@ is a curator's, and can also change that museum's. Errors are JSON, as in `{"err
 | `POST /museums` | admin | Adds a museum |
 | `GET /museums` | signed in | Lists the museums |
 | `PUT /museums/:id/circa_years` | curator | Takes `circa_years`, and works out the museum's findings again |
-| `POST /artworks`, `PUT /artworks/:id`, `DELETE /artworks/:id` | curator | Adds, corrects and removes an artwork |
+| `POST /artworks`, `PUT /artworks/:id` | curator | Adds and corrects an artwork |
+| `DELETE /artworks/:id?version=N` | curator | Removes it. It's 409 unless N is its chain's current `version`, and 400 without a number |
 | `GET /artworks/:id` | signed in | Shows an artwork |
 | `GET /artworks/:id/chain` | signed in | Shows its `version`, `holdings`, `ranges` and `findings` |
 | `PUT /artworks/:id/chain` | curator | Replaces the `holdings`. It's 409 unless `version` is the current one |
@@ -128,6 +129,7 @@ proof can't see what a SQL statement does, so each stops where a statement is se
   and that chain's findings by the circa years that it read for the museum. Once a curator's request
   has been read, it refuses only a missing artwork, a stale version or a bad chain, unless Postgres
   fails.
+- `DELETE /artworks/:id` only sends its `delete` if the curator sent the version that it has just read.
 - No route but `PUT /museums/:id/circa_years` can change a museum. It then works out and inserts the
   findings of each artwork that its query lists, by the circa years that it reads back, and doesn't
   succeed if one of those chains is impossible. No other route can insert findings.

@@ -7,6 +7,7 @@ import server/http { Created, SignedIn }
 import server/row_ids { Id }
 import server/verbs { Verbs }
 import ./access { Artworks, Curator }
+import ./chains { ChainHead }
 import ./words { Name, search_key }
 
 pub fn add_routes(edit router: http.Router<Text>) {
@@ -51,8 +52,22 @@ fn correct(curator: Curator, edit tx: Tx, id: Int, new: Details) -> Artwork {
     """))
 }
 
-fn remove(curator: Curator, edit tx: Tx, id: Int) {
-  tx.must_change("delete from {access.own_artworks(curator)} where id = {id}")
+// `version` is that of the chain which the curator read.
+data Removal is http.Query { version: Int }
+
+// The version is read late, so that another museum's artwork gets 404 whatever is sent.
+fn remove(curator: Curator, edit tx: Tx, id: Int, removal: http.Later<Removal>) {
+  // It deletes nothing unless the curator sent the version that it has just read.
+  claim before Tx.must_change(_, _) {
+    any http.Later<Removal>.read(_) returned sent {
+      last Tx.find<ChainHead> returned some(head) and head.chain_version == sent.version
+    }
+  }
+
+  artworks = access.own_artworks(curator)
+  head = error.found(tx.find<ChainHead>(artworks, id))
+  head.check_seen(removal.read().version)
+  tx.must_change("delete from {artworks} where id = {id}")
 }
 
 // Works out these artworks' search keys again.

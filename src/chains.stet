@@ -44,7 +44,14 @@ fn circa_years_of(edit tx: Tx, museum_id: Int) -> CircaYears {
   )
 }
 
-data ChainHead is Row { id: Int, museum_id: Int, chain_version: Int }
+pub data ChainHead is Row { id: Int, museum_id: Int, chain_version: Int }
+
+// Fails with 409 unless the curator read the chain as it is now.
+pub fn ChainHead.check_seen(self, version: Int) {
+  if version != @chain_version {
+    fail error.conflict("the chain has changed since it was read", code: "stale")
+  }
+}
 
 // ## Writing a chain
 
@@ -102,9 +109,7 @@ fn record(curator: Curator, edit tx: Tx, id: Int, new: NewChain) -> Recorded {
 
   artworks = access.own_artworks(curator)
   head = error.found(tx.find<ChainHead>(artworks, id))
-  if new.version != head.chain_version {
-    fail error.conflict("the chain has changed since it was read", code: "stale")
-  }
+  head.check_seen(new.version)
 
   chain = dates_of(new.holdings)
   circa_years = circa_years_of(edit tx, curator.museum_id)

@@ -169,7 +169,7 @@ test "a curator adds, corrects and removes an artwork" {
     expect cora.post("/artworks", details("Birches")).status() == 201
     expect cora.put(path, details("Birches")).status() == 409
 
-    expect cora.delete(path).status() == 204 and cora.get(path).status() == 404
+    expect cora.delete("{path}?version=0").status() == 204 and cora.get(path).status() == 404
   })
 }
 
@@ -394,7 +394,7 @@ test "findings follow a chain as it's corrected, and go with its artwork" {
     expect found(cora) == "Adele gap 732"  // That one was refused.
     _ = cora.put("{path}/chain", chain(["Bloch / 1907 / 1939", "Belvedere / 1941"], 1))
     expect found(cora) == "Adele gap 367"
-    _ = cora.delete(path)
+    _ = cora.delete("{path}?version=2")
     expect found(cora) == ""
   })
 }
@@ -600,7 +600,7 @@ test "two edits, a removal and new circa years at once leave just the winner's f
     edits = [["A / 1903 / circa 1930", "B / 1944"], ["C / 1903 / circa 1920", "D / 1944"]]
     statuses = simulate(only: [], () => tasks.map_index(4, i => match i {
       0 | 1 => cora.put("{kept}/chain", chain(edits[i], 1)).status()
-      2 => cora.delete(removed).status()
+      2 => cora.delete("{removed}?version=1").status()
       else => set_circa(cora, 2).status()
     }))
 
@@ -1063,7 +1063,7 @@ test "nor do they if each is from a different curator, whatever it writes" {
         0 => curators[i].post("/artworks", details("New {i}"))
         1 => curators[i].put(paths[i], details("New {i}"))
         2 => curators[i].put("{paths[i]}/chain", chain(circa_chain, 1))
-        3 => curators[i].delete(paths[i])
+        3 => curators[i].delete("{paths[i]}?version=1")
         else => set_circa(curators[i], i)
       },
       () => {
