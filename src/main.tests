@@ -173,6 +173,66 @@ test "a curator adds, corrects and removes an artwork" {
   })
 }
 
+fn numbered(accession_number: Str) -> Text {
+  json.object()
+    .text("accession_number", accession_number)
+    .text("title", "Adele")
+    .text("artist", "Klimt")
+    .finish()
+}
+
+test "an accession number is saved without the spaces at its ends, and its case counts" {
+  with_server(() => {
+    (cora, carl) = (new_curator("cora"), new_curator("carl"))
+    expect cora.post("/artworks", numbered("B.1")).status() == 201
+    expect cora.post("/artworks", numbered("B.1 ")).status() == 409
+    expect cora.post("/artworks", numbered("b.1")).status() == 201
+
+    added = cora.post("/artworks", numbered(" B.2 "))
+    expect added.status() == 201 and added.text_at("accession_number") == "B.2"
+    path = "/artworks/{added.int_at("id")}"
+    expect cora.put(path, numbered(" B.1")).status() == 409
+    expect cora.put(path, numbered("B.2 ")).text_at("accession_number") == "B.2"
+
+    expect carl.post("/artworks", numbered("B.1 ")).status() == 201
+    expect carl.put(path, numbered("B.1")).status() == 404
+  })
+}
+
+// It starts the server on four works that were saved while numbers kept their spaces.
+fn with_spaced_numbers(scene: fn(TestClient)) {
+  test_db.run(
+    main,
+    database.Migrations.steps[..15],
+    settings: ["ADMIN_NAME=admin", "ADMIN_PASSWORD=admin's password"],
+    inserts: [
+      "insert into museum (name, circa_years) values ('Belvedere', 5)",
+      """
+        insert into artwork (museum_id, accession_number, title, title_key, artist, artist_key)
+        select 1, number, 'Adele', 'adele', 'Klimt', 'klimt'
+        from unnest(array['C.1', 'C.1 ', ' D.1', 'E.1' || chr(160)]) number
+        """,
+    ],
+    () => {
+      expect add_account(signed_in("admin"), "cora", 1).status() == 201
+      scene(signed_in("cora"))
+    },
+  )
+}
+
+test "numbers that were saved with spaces keep them until they're corrected, and are in use" {
+  with_spaced_numbers(cora => {
+    expect cora.get("/artworks/1").text_at("accession_number") == "C.1"
+    expect cora.get("/artworks/2").text_at("accession_number") == "C.1 "
+    expect cora.post("/artworks", numbered("D.1")).status() == 409
+    expect cora.put("/artworks/1", numbered("C.1")).status() == 409
+
+    expect cora.put("/artworks/2", numbered("C.2")).text_at("accession_number") == "C.2"
+    expect cora.put("/artworks/1", numbered("C.1")).status() == 200
+    expect cora.put("/artworks/3", numbered(" D.1")).text_at("accession_number") == "D.1"
+  })
+}
+
 test "everyone who is signed in reads an artwork, and only its museum changes it" {
   with_server(() => {
     (cora, carl, rita) = (new_curator("cora"), new_curator("carl"), new_researcher("rita"))
