@@ -233,6 +233,54 @@ test "numbers that were saved with spaces keep them until they're corrected, and
   })
 }
 
+test "no drawn addition or correction gives two works one number, whatever its spaces" (seed: u64) {
+  set_time_limit(120s)
+  with_spaced_numbers(cora => {
+    // Each work's number as it's shown, and without the spaces at its ends.
+    var shown: List<Text> = ["C.1", "C.1 ", " D.1", "E.1\u{a0}"]
+    var bare: List<Text> = ["C.1", "C.1", "D.1", "E.1"]
+    var ids: List<Int> = [1, 2, 3, 4]
+    var rng = random.new(seed)
+    spaces = ["", "", " ", "  ", "\t", "\r\n", "\u{a0}", "\u{3000}"]
+    for _ in 0..20 {
+      number = ["C.1", "c.1", "C. 1", "C.1.", "D.1", "E.1", "É.1", "F.1"][rng.below(8)]
+      body = numbered(spaces[rng.below(8)] + number + spaces[rng.below(8)])
+      at = if rng.below(4) == 0 { ids.size } else { rng.below(ids.size) }
+      is_new = at == ids.size
+      reply = if is_new {
+        cora.post("/artworks", body)
+      } else {
+        cora.put("/artworks/{ids[at]}", body)
+      }
+
+      if bare.count(other => other == number) > (if bare.get(at) == number { 1 } else { 0 }) {
+        expect reply.status() == 409
+      } else if is_new {
+        ids.push(reply.int_at("id"))
+        shown.push(number)
+        bare.push(number)
+      } else {
+        expect reply.status() == 200
+        (shown[at], bare[at]) = (number, number)
+      }
+
+      expect fields(cora.get("/artworks"), "items", ["accession_number"]).map(cells => cells[0])
+        == shown
+    }
+  })
+}
+
+test "of an addition and a correction to one number at once, just one is saved" {
+  with_spaced_numbers(cora => {
+    statuses = simulate(only: [], () => tasks.map_index(2, i => match i {
+      0 => cora.post("/artworks", numbered("F.1 ")).status()
+      else => cora.put("/artworks/2", numbered(" F.1")).status()
+    }))
+
+    expect statuses == [201, 409] or statuses == [409, 200]
+  })
+}
+
 test "everyone who is signed in reads an artwork, and only its museum changes it" {
   with_server(() => {
     (cora, carl, rita) = (new_curator("cora"), new_curator("carl"), new_researcher("rita"))
