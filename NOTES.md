@@ -50,7 +50,12 @@ None.
   reads every museum's records.
 - A curator who tries to change another museum's records gets 404, and a researcher or the admin 403.
   That's so of a removal whatever its `version`, and with none.
-- Museums' names are unique, and so are accession numbers within a museum. A museum can't be removed.
+- Museums' names are unique, and are compared exactly. A museum can't be removed.
+- An accession number is saved without the spaces at its ends, which include tabs, line breaks and
+  no-break spaces. It gets 409 if another of the museum's works has it, with or without such spaces.
+  Case counts.
+- A work that was saved with such spaces keeps them until it's corrected. If two differ only by
+  those, any correction of either gets 409 unless it gives that work a new number.
 - Nobody signs up by themselves. The admin chooses an account's first password, and can't reset it.
 - A new saved search gets a random id below 2^52. A person's are listed in order of `saved_at`.
 - Removing an account deletes its saved searches. An admin can't remove their own.

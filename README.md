@@ -151,6 +151,8 @@ proof can't see what a SQL statement does, so each stops where a statement is se
 - That each parameter of a search takes effect or is refused. All six routes are sent each one, as
   it's spelled or with a drawn slip.
 - That names are found whatever their case and accents. Drawn names are tried in every field.
+- That no addition or correction gives a work another's accession number. Drawn numbers and spaces
+  are compared with a model.
 - That the first start after an upgrade brings what's saved up to date.
 - That the lock keeps curators who write at the same time apart, in a few orders of each race.
 - That one museum's waiting writes, or one person's slow searches, don't hold up others. Four such

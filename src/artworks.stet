@@ -2,8 +2,10 @@
 import error
 import json { Json }
 import sql { Row }
+import unicode
 import server/db { Tx }
 import server/http { Created, SignedIn }
+import server/row
 import server/row_ids { Id }
 import server/verbs { Verbs }
 import ./access { Artworks, Curator }
@@ -27,15 +29,31 @@ pub data Artwork is Json, Row {
 
 data Details is Json { accession_number: Name, title: Name, artist: Name }
 
+// What accession numbers are compared by. A work that an older build saved may have spaces at the
+// ends of its own, and so share this with another.
+fn accession_key(number: Str) -> Text { unicode.trim(number) }
+
+// Returns the number as it's to be saved, or fails with 409 if a work other than `own_id` has it.
+// The museum's lock keeps it free until the commit.
+fn free_number(edit tx: Tx, curator: Curator, sent: Str, own_id: Int? = none) -> Text {
+  number = accession_key(sent)
+  ids = tx.all<Int>("select id from {access.own_artworks(curator)} where accession_key = {number}")
+  if ids.any(id => id != own_id) {
+    fail error.conflict("that accession number is in use", code: "taken")
+  }
+
+  number
+}
+
 fn add(curator: Curator, edit tx: Tx, new: Details) -> Created<Artwork> {
-  added = tx.execute_one<Artwork>("""
+  number = free_number(edit tx, curator, new.accession_number)
+  Created(row.required(tx.execute_one<Artwork>("""
     insert into {access.own_artworks(curator)}
-      (museum_id, accession_number, title, title_key, artist, artist_key)
-    values ({curator.museum_id}, {new.accession_number}, {new.title}, {search_key(new.title)},
+      (museum_id, accession_number, accession_key, title, title_key, artist, artist_key)
+    values ({curator.museum_id}, {number}, {number}, {new.title}, {search_key(new.title)},
       {new.artist}, {search_key(new.artist)})
-    on conflict (museum_id, accession_number) do nothing returning *
-    """)
-  Created(added else fail error.conflict("that accession number is in use", code: "taken"))
+    returning *
+    """)))
 }
 
 fn show(_: SignedIn<Text>, edit tx: Tx, id: Int) -> Artwork {
@@ -43,9 +61,12 @@ fn show(_: SignedIn<Text>, edit tx: Tx, id: Int) -> Artwork {
 }
 
 fn correct(curator: Curator, edit tx: Tx, id: Int, new: Details) -> Artwork {
-  error.found(tx.execute_one<Artwork>("""
-    update {access.own_artworks(curator)}
-    set accession_number = {new.accession_number},
+  artworks = access.own_artworks(curator)
+  _ = error.found(tx.find<Artwork>(artworks, id))  // A 404 comes before a 409.
+  number = free_number(edit tx, curator, new.accession_number, id)
+  row.required(tx.execute_one<Artwork>("""
+    update {artworks}
+    set accession_number = {number}, accession_key = {number},
       title = {new.title}, title_key = {search_key(new.title)},
       artist = {new.artist}, artist_key = {search_key(new.artist)}
     where id = {id} returning *
@@ -70,13 +91,14 @@ fn remove(curator: Curator, edit tx: Tx, id: Int, removal: http.Later<Removal>) 
   tx.must_change("delete from {artworks} where id = {id}")
 }
 
-// Works out these artworks' search keys again.
+// Works out these artworks' keys again.
 pub fn renew_keys(edit tx: Tx, curator: Curator, ids: [Int]) {
   artworks = access.own_artworks(curator)
   for artwork in tx.all<Artwork>("select * from {artworks} where id = any({ids})") {
     tx.must_change("""
       update {artworks}
-      set title_key = {search_key(artwork.title)}, artist_key = {search_key(artwork.artist)}
+      set accession_key = {accession_key(artwork.accession_number)},
+        title_key = {search_key(artwork.title)}, artist_key = {search_key(artwork.artist)}
       where id = {artwork.id}
       """)
   }

@@ -116,5 +116,15 @@ pub Migrations is db.Schema {
     ).block_rollback(),
     // An older build would save only the overlaps of neighbours.
     db.step("outdate_overlaps", "update museum set is_outdated = true").block_rollback(),
+    // The index can't be unique, since older works may have numbers that differ only by spaces.
+    db.step(
+      "add_artwork_accession_key",
+      """
+        alter table artwork add column accession_key text not null default '';
+        alter table artwork alter column accession_key drop default;
+        create index artwork_by_accession_key on artwork (accession_key, museum_id);
+        update museum set is_outdated = true
+        """,
+    ).block_rollback(),
   ]
 }
