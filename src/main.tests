@@ -778,6 +778,23 @@ test "every museum's findings and keys are worked out again at the first start" 
   })
 }
 
+// Leaves the rows as a build that worked keys out differently would have, and starts this one on
+// them. No migration tells it of the difference.
+fn restart_after(change: sql.Statement) {
+  kill()
+  with db.Pool = db.new_pool(), db.Db = test_db.of_scene() { expect db.execute(change) > 0 }
+  start([])
+}
+
+test "a work is still found after a change to how names are folded" {
+  with_server(() => {
+    cora = new_curator("cora")
+    _ = add_work(cora, "Jane Avril", [], "Henri de Toulouse-Lautrec")
+    restart_after("update artwork set artist_key = 'henri de toulouse lautrec'")
+    expect titles(cora, "/artworks?artist=toulouse-lautrec") == "Jane Avril"
+  })
+}
+
 test "two copies that start at once don't undo a curator's edit, or save a finding twice" {
   with_server(() => {
     cora = new_curator("cora")
