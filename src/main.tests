@@ -795,6 +795,38 @@ test "a work is still found after a change to how names are folded" {
   })
 }
 
+fn saved_records() -> List<List<Text?>> {
+  test_db.rows("select * from museum order by id")
+    + test_db.rows("select * from artwork order by id")
+    + test_db.rows("select * from holding order by artwork_id, position")
+    + test_db.rows("select * from finding order by artwork_id, later")
+}
+
+test "a start mends any one key that this build wouldn't have saved, and changes nothing else" {
+  set_time_limit(120s)
+  with_server(() => {
+    _ = with_collection()
+
+    // A key that's added later has to be tried here too.
+    expect test_db.rows("""
+      select string_agg(column_name, ' ' order by column_name) from information_schema.columns
+      where table_schema = 'public' and table_name !~ '^st_' and column_name ~ '_key$'
+      """)
+      == [["accession_key artist_key owner_key title_key"]]
+
+    before = saved_records()
+    id = each(1..=3)
+    restart_after(match each(0..4) {
+      0 => "update artwork set accession_key = accession_key || ' ' where id = {id}"
+      1 => "update artwork set artist_key = upper(artist_key) where id = {id}"
+      2 => "update holding set owner_key = '' where artwork_id = {id} and position = {id - 1}"
+      else => "update artwork set title_key = title where id = {id}"
+    })
+
+    expect saved_records() == before
+  })
+}
+
 test "two copies that start at once don't undo a curator's edit, or save a finding twice" {
   with_server(() => {
     cora = new_curator("cora")
