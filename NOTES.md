@@ -12,7 +12,8 @@ None.
 4. A gap that neighbouring holdings prove is reported. If any two holdings' own dates prove that both
    owners had the work at once, an overlap is reported that covers that time. Findings are in the
    chain's order, and a handover has one at most.
-5. Searches and reports always agree with the chains and the circa years as they are now.
+5. Searches and reports always agree with the chains and the circa years as they are now, even after
+   an upgrade.
 6. Only a museum's curators change its records, and none overwrites or removes a chain that they
    haven't seen.
 7. A saved search is seen only by the person who saved it. No reply tells anyone else of it.

@@ -30,8 +30,9 @@ It listens on 127.0.0.1:8080, unless HOST and PORT say otherwise. In another she
 
 The report has one gap, of at least 732 days, from 1938-12-31 to 1941-01-01.
 
-To upgrade, stop the old build first. If the new one finds gaps or compares names differently, it
-brings the saved records up to date before it listens.
+To upgrade, stop the old build first. If the new one works out findings or compares names
+differently, it brings the saved records up to date before it listens. To tell whether it compares
+names differently, every start reads them all.
 
 ## Dates
 
@@ -153,7 +154,8 @@ proof can't see what a SQL statement does, so each stops where a statement is se
 - That names are found whatever their case and accents. Drawn names are tried in every field.
 - That no addition or correction gives a work another's accession number. Drawn numbers and spaces
   are compared with a model.
-- That the first start after an upgrade brings what's saved up to date.
+- That the first start after an upgrade brings what's saved up to date. It mends the keys that names
+  are compared by with no migration. Nothing catches a change to the reasoning that lacks one.
 - That the lock keeps curators who write at the same time apart, in a few orders of each race.
 - That one museum's waiting writes, or one person's slow searches, don't hold up others. Four such
   museums or people at once still can, unless SQL_POOL is raised from 16.
@@ -169,4 +171,4 @@ holdings exist.
 
 slow/collection.py times a museum of 50,000 works with ten holdings each. On four cores a search
 took up to 1.5 seconds, a report of 250,000 gaps 4, and a change of circa years up to 25. The first
-start after an upgrade took a minute.
+start after an upgrade took a minute, and any other half a second.

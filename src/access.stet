@@ -68,14 +68,18 @@ pub Curator is verbs.Caller<Text> {
   }
 }
 
-// Lets the server do a curator's work as it starts. It's none if another copy has just done it.
-pub fn stand_in_if_outdated(edit tx: Tx, museum_id: Int) -> Curator? {
+// Lets the server do a curator's work as it starts. Unless the museum was found to have stale
+// keys, it's none if another copy has just done that work.
+pub fn stand_in_if_outdated(edit tx: Tx, museum_id: Int, has_stale_keys: Bool) -> Curator? {
   claim if succeeds and result is some(curator) {
     curator.museum_id == museum_id and lock_museum(museum_id: museum_id) returned _
   }
 
   lock_museum(edit tx, museum_id)
-  _ = try tx.one<Int>("select id from {museums()} where id = {museum_id} and is_outdated")
+  if not has_stale_keys {
+    _ = try tx.one<Int>("select id from {museums()} where id = {museum_id} and is_outdated")
+  }
+
   Curator { museum_id }
 }
 

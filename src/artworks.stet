@@ -91,6 +91,24 @@ fn remove(curator: Curator, edit tx: Tx, id: Int, removal: http.Later<Removal>) 
   tx.must_change("delete from {artworks} where id = {id}")
 }
 
+data SavedKeys is Row { artwork: Artwork, accession_key: Text, title_key: Text, artist_key: Text }
+
+// The museums that have an artwork whose keys this build would work out differently.
+pub fn museums_with_stale_keys() -> Set<Int> {
+  var stale = Set<Int>()
+  db.each_batch("select * from {access.artworks()}", (batch: List<SavedKeys>) => {
+    for saved in batch {
+      if saved.accession_key != accession_key(saved.artwork.accession_number)
+          or saved.title_key != search_key(saved.artwork.title)
+          or saved.artist_key != search_key(saved.artwork.artist) {
+        stale.add(saved.artwork.museum_id)
+      }
+    }
+  })
+
+  stale
+}
+
 // Works out these artworks' keys again.
 pub fn renew_keys(edit tx: Tx, curator: Curator, ids: [Int]) {
   artworks = access.own_artworks(curator)

@@ -153,6 +153,26 @@ fn bad_holding(at: Size, take why: error.Sentence) -> error.Error {
   error.with_field(error.bad_request(why), "holdings[{at}]")
 }
 
+data OwnerKey is Row { museum_id: Int, owner: Text, owner_key: Text }
+
+// The museums that have an owner whose search key this build would work out differently.
+pub fn museums_with_stale_keys() -> Set<Int> {
+  var stale = Set<Int>()
+  db.each_batch(
+    """
+      select museum_id, owner, owner_key
+      from {access.holdings()} join {access.artworks()} on artwork.id = holding.artwork_id
+      """,
+    (batch: List<OwnerKey>) => {
+      for saved in batch {
+        if saved.owner_key != search_key(saved.owner) { stale.add(saved.museum_id) }
+      }
+    },
+  )
+
+  stale
+}
+
 data HoldingOwner is Row { artwork_id: Int, position: Int, owner: Text }
 
 // Works out the search keys of these artworks' owners again.

@@ -36,7 +36,7 @@ claim never uses access.museums_for_admin except [museums.add]
 // the same request's change, and so has taken its lock. As it starts, the server stands in for one.
 spec fn was_let_in(curator: access.Curator) -> Bool {
   (any access.Curator.admit(_, _, _) returned admitted { admitted.museum_id == curator.museum_id })
-    or any access.stand_in_if_outdated(_, _) returned some(stand_in) {
+    or any access.stand_in_if_outdated(_, _, _) returned some(stand_in) {
       stand_in.museum_id == curator.museum_id
     }
 }

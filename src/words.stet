@@ -12,8 +12,8 @@ pub type Citation = Text
   where not unicode.trim(it).is_empty() and it.char_count() <= 2000,
     "must have 1 to 2000 characters, and not be blank"
 
-// What a search compares, so that "cezanne" finds "Cézanne". Keys are saved, so a change here or in
-// `text_search.fold` needs a migration (see outdated.stet).
+// What a search compares, so that "cezanne" finds "Cézanne". Keys are saved, and after a change
+// here or in `text_search.fold`, the next start works them out again (see outdated.stet).
 pub fn fold(text: Str) -> Text { text_search.fold(unicode.fold_full(unicode.nfkc(text))) }
 
 // What's saved beside a name, for searches.
