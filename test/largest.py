@@ -20,6 +20,13 @@ def long_chain(size):
     ]
 
 
+def outlasting_chain(size):
+    """Each holding overlaps every earlier one, and longest the first, which has the most sources."""
+    chain = [{"owner": f"Owner {i}", "acquired": f"{1000 + i}", "transferred": f"{2000 + i}"} for i in range(size)]
+    chain[0] |= {"transferred": "3000", "sources": ["x" * 2000] * 100}
+    return chain
+
+
 with running():
     cora = new_curator()
     add_work(cora, "Too long", long_chain(501), status=400)
@@ -37,3 +44,15 @@ with running():
     rows = list(csv.DictReader(io.StringIO(report, newline="")))
     assert len(rows) == 32 * 499
     assert rows[-1]["later_sources"] == long_chain(500)[-1]["sources"][0]
+
+    carl = new_curator("carl")
+    for n in range(30):
+        findings = add_work(carl, f"Work {n}", outlasting_chain(500))["findings"]
+        assert [(found["earlier"], found["later"]) for found in findings] == [(0, i) for i in range(1, 500)]
+    call(carl, "PUT", "/museums/2/circa_years", {"circa_years": 0})
+
+    # Every row repeats the first holding's sources, so one such work is too much for a report.
+    assert call(carl, "GET", "/findings/report.csv?museum_id=2", status=422)["code"] == "too_large"
+    assert call(carl, "GET", "/findings/report.csv?museum_id=2&to=1001").count("x" * 2000) == 30 * 100
+
+    call(cora, "DELETE", "/artworks/2?version=1", status=204)
