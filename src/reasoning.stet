@@ -100,6 +100,7 @@ fn longest_overlap(chain: [Tenure], later: Size) -> Finding? {
   from = taker.latest_start()
   var longest: Finding? = none
   for earlier in 0..later {
+    // It's the one to report of the holdings so far.
     invariant is_longest_overlap(longest, chain, earlier, later)
 
     if not surely_overlaps(chain[earlier], taker) { continue }
