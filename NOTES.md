@@ -2,7 +2,9 @@
 
 ## Open questions about the spec
 
-None.
+1. Should the days of an overlap be on the list of unaccounted works? The ticket counts a day as
+   accounted for if any holding accounts for it, so they aren't, and only `/findings` has them. But
+   records that name two owners at once hardly "prove who had the work then".
 
 ## Rules that must always hold
 
@@ -12,20 +14,24 @@ None.
 4. A gap that neighbouring holdings prove is reported. If any two holdings' own dates prove that both
    owners had the work at once, an overlap is reported that covers that time. Findings are in the
    chain's order, and a handover has one at most.
-5. Searches and reports always agree with the chains and the circa years as they are now, even after
-   an upgrade.
+5. Searches, lists and reports always agree with the chains, the dates of making and the circa years
+   as they are now, even after an upgrade.
 6. Only a museum's curators change its records, and none overwrites or removes a chain that they
    haven't seen.
 7. A saved search is seen only by the person who saved it. No reply tells anyone else of it.
 8. No one museum's or person's slow requests keep everyone else waiting.
 9. A search never silently ignores part of what was asked.
+10. No day is passed as accounted for unless the records prove who had the work then, or that it
+    wasn't yet made.
+11. Unaccounted time is never itself flagged as a gap or an overlap, and `made` changes no finding.
+12. No date in a saved chain has its latest day before the earliest day of the work's `made`.
 
 ## Other rules
 
-- A year has four digits, from 0001 to 9999, in the Gregorian calendar. `before`, `after` and
-  `between` take days, months and years, but not `circa`.
-- "Before 1940" ends on 1939-12-31, and "after 1940" begins on 1941-01-01. A source's "by 1940" is
-  "before 1941".
+- A year has four digits, from 0001 to 9999, in the Gregorian calendar. `before`, `after`, `by` and
+  `between` take days, months and years, but not `circa` or `unknown`.
+- "Before 1940" ends on 1939-12-31, "by 1940" ends on 1940-12-31, and "after 1940" begins on
+  1941-01-01.
 - A transfer on one day and an acquisition on the next are a gap, whose length is the difference
   between the two days. So "1939" followed by "1940" is a gap of 1 day, which `min_days=2` leaves out.
 - **Who let go last.** An owner who provably overlaps a later holding may have kept the work for as
@@ -41,7 +47,14 @@ None.
   "after 1905" to "1930" overlaps an earlier one that ended in 1950.
 - A chain that no exact dates could fit gets 400, with the holding at fault. So does one in which a
   holding other than the last has no transfer.
-- Circa years that would make a saved chain impossible get 409, which names the artwork.
+- A chain with a date before the work was made gets 400, with the first holding that has one. If the
+  chain would also be refused for an earlier holding, that one is named.
+- Circa years that would make a saved chain impossible, or put one of its dates before the work was
+  made, get 409, which names the artwork. So does a correction of `made` that would.
+- An artwork with no `made` is shown without that field. No list can be sorted by `made` or by
+  `stretches`.
+- The list of unaccounted works refuses `kind` and `filter` even if they're empty. If it lacks both
+  `from` and `to`, the error names `from`.
 - While a museum's circa years are being changed, its curators' other writes wait.
 - Four of a museum's writes run at once, and four of a person's other requests. The rest wait their
   turn, and get 503 if their time runs out. That's 30 s, or minutes for a report or new circa years.
@@ -67,6 +80,8 @@ None.
   `filter`'s quotes count.
 - A report is in order of artwork and then of chain. A holding's sources share a cell, one to a line,
   and a cell that a spreadsheet would run or convert begins with '.
+- In a report's `chain` cell, a line break in an owner or a source becomes a space, so that each
+  holding has one line.
 - A name or a title has up to 500 characters, and a source 2,000. A holding has up to 100 sources,
   and a chain up to 500 holdings, in a request of up to 1 MiB.
 - A person has up to 1,000 saved searches, and a `filter` up to 8,000 bytes. A report of over 64 MiB
