@@ -44,10 +44,13 @@ names differently, every start reads them all.
 | `circa 1940`, if the museum's circa years are 5 | 1935-01-01 | 1945-12-31 |
 | `before 1940` | 0001-01-01 | 1939-12-31 |
 | `after 1940-05` | 1940-06-01 | 9999-12-31 |
+| `by 1940` | 0001-01-01 | 1940-12-31 |
 | `between 1938 and 1940-05` | 1938-01-01 | 1940-05-31 |
+| `unknown` | 0001-01-01 | 9999-12-31 |
 
 A chain lists its holdings in the order that they were acquired. The last may leave out
-`transferred`, which means that its owner still has the work.
+`transferred`, which means that its owner still has the work. One that was transferred `unknown`
+has left that owner.
 
 A *finding* is a gap or an overlap. It has `starts_on`, `ends_on`, and `days`, which is the least
 that it can have lasted. `earlier` and `later` are the holdings that prove it, counted from 0.

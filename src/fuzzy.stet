@@ -70,12 +70,14 @@ type Wording =
   | before(Period)
   | after(Period)
   | between(Period, Period)
+  | by(Period)
+  | unknown
 
 pub type FuzzyDate { wording: Wording } where wording.allows_some_day()
 
 fn Wording.allows_some_day(self) -> Bool {
   match self {
-    :during(_) | :circa(_) => true
+    :during(_) | :circa(_) | :by(_) | :unknown => true
     :before(period) => period.first.day_number() > first_day
     :after(period) => period.last().day_number() < last_day
     :between(start, end) => start.first.day_number() <= end.last().day_number()
@@ -96,6 +98,8 @@ pub fn FuzzyDate.range(self, circa_years: CircaYears) -> Range {
     :before(period) => Range { earliest: first_day, latest: period.first.day_number() - 1 }
     :after(period) => Range { earliest: period.last().day_number() + 1, latest: last_day }
     :between(start, end) => range_of(start.first, end.last())
+    :by(period) => Range { earliest: first_day, latest: period.last().day_number() }
+    :unknown => Range { earliest: first_day, latest: last_day }
   }
 }
 
@@ -111,20 +115,24 @@ pub FuzzyDate is Shown {
       :before(period) => "before {period}"
       :after(period) => "after {period}"
       :between(start, end) => "between {start} and {end}"
+      :by(period) => "by {period}"
+      :unknown => "unknown"
     }
   }
 }
 
 pub FuzzyDate is FromText {
-  misfit = "must be a date such as 1940-05-14, 1940-05, 1940, circa 1940, before 1940, after 1940 or between 1938 and 1940"
+  misfit = "must be a date such as 1940-05-14, 1940-05, 1940, circa 1940, before 1940, after 1940, by 1940, between 1938 and 1940 or unknown"
 
   fn read(text: Str) -> FuzzyDate? {
     lower = text.lower_ascii()
     wording: Wording = match lower.words().list() {
+      ["unknown"] => :unknown
       [period] => :during(try Period.read(period))
       ["circa", year] => :circa(try read_year(year))
       ["before", period] => :before(try Period.read(period))
       ["after", period] => :after(try Period.read(period))
+      ["by", period] => :by(try Period.read(period))
       ["between", start, "and", end] => :between(try Period.read(start), try Period.read(end))
       else => return none
     }
@@ -143,6 +151,8 @@ pub spec fn FuzzyDate.allows(self, date: Date, circa_years: Int) -> Bool {
     :before(period) => period.place_of(date) < 0
     :after(period) => period.place_of(date) > 0
     :between(start, end) => start.place_of(date) >= 0 and end.place_of(date) <= 0
+    :by(period) => period.place_of(date) <= 0
+    :unknown => true
   }
 }
 

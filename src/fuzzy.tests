@@ -25,6 +25,13 @@ test "before and after leave out their date, and between includes both of its" {
   expect days("between 1940-05 and 1940") == "1940-05-01 to 1940-12-31"
 }
 
+test "by includes its date, and unknown allows every day" {
+  expect days("by 1940") == "0001-01-01 to 1940-12-31"
+  expect days("by 1940-02") == "0001-01-01 to 1940-02-29"
+  expect days("By 0001-01-01") == "0001-01-01 to 0001-01-01"
+  expect days(" Unknown ") == "0001-01-01 to 9999-12-31"
+}
+
 test "capitals and spaces don't matter" {
   expect days("  Between 1938   AND 1940 ") == days("between 1938 and 1940")
 }
@@ -47,6 +54,12 @@ test "text that isn't a date is refused" {
     "before circa 1940",
     "between 1938",
     "1940 or so",
+    "by",
+    "by circa 1940",
+    "by unknown",
+    "before unknown",
+    "between unknown and 1940",
+    "unknown 1940",
   )
   expect FuzzyDate.read(text) is none
 }

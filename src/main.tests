@@ -378,6 +378,23 @@ test "a chain that can't be true is refused, and the old one is kept" {
   })
 }
 
+test "a holding's dates may be unknown or by a date, and those prove no gap" {
+  with_server(() => {
+    cora = new_curator("cora")
+    holdings = ["A / 1907 / unknown", "B / unknown / unknown", "C / by 1940-02"]
+    path = "{add_work(cora, "Adele", holdings)}/chain"
+    shown = cora.get(path)
+    expect shown.text_at("holdings.1.acquired") == "unknown" and shown.int_at("findings.size") == 0
+    expect shown.json_at("ranges.0.transferred")
+      == `{"earliest":"0001-01-01","latest":"9999-12-31"}`
+    expect shown.json_at("ranges.2.acquired") == `{"earliest":"0001-01-01","latest":"1940-02-29"}`
+
+    for date in ["by circa 1940", "before unknown", "between unknown and 1940"] {
+      expect cora.put(path, chain(["A / {date}"], 1)).status() == 400
+    }
+  })
+}
+
 test "only the artwork's museum changes its chain" {
   with_server(() => {
     cora = new_curator("cora")

@@ -30,7 +30,7 @@ fn draw_period(edit rng: Rng, year: Int) -> Written {
 
 fn draw_date(edit rng: Rng, year: Int) -> Written {
   period = draw_period(edit rng, year)
-  match rng.below(10) {
+  match rng.below(12) {
     0 => Written { text: "before {period.text}", first: day(1, 1, 1), last: period.first - 1 }
     1 => Written { text: "after {period.text}", first: period.last + 1, last: day(9999, 12, 31) }
     2 => Written {
@@ -39,6 +39,8 @@ fn draw_date(edit rng: Rng, year: Int) -> Written {
       last: day(year + 2, 12, 31),
     }
     3..=6 => Written { ..period, text: "circa {year}", circa_year: year }
+    7 => Written { text: "by {period.text}", first: day(1, 1, 1), last: period.last }
+    8 => Written { text: "unknown", first: day(1, 1, 1), last: day(9999, 12, 31) }
     else => period
   }
 }
