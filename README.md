@@ -69,7 +69,7 @@ is a curator's, and can also change that museum's. Errors are JSON, as in `{"err
 | `POST /museums` | admin | Adds a museum |
 | `GET /museums` | signed in | Lists the museums |
 | `PUT /museums/:id/circa_years` | curator | Takes `circa_years`, and works out the museum's findings again |
-| `POST /artworks`, `PUT /artworks/:id` | curator | Adds and corrects an artwork |
+| `POST /artworks`, `PUT /artworks/:id` | curator | Adds and corrects an artwork, which may have `made`. A correction that leaves that out clears it |
 | `DELETE /artworks/:id?version=N` | curator | Removes it. It's 409 unless N is its chain's current `version`, and 400 without a number |
 | `GET /artworks/:id` | signed in | Shows an artwork |
 | `GET /artworks/:id/chain` | signed in | Shows its `version`, `holdings`, `ranges` and `findings` |

@@ -10,6 +10,7 @@ import server/row_ids { Id }
 import server/verbs { Verbs }
 import ./access { Artworks, Curator }
 import ./chains { ChainHead }
+import ./fuzzy { FuzzyDate }
 import ./words { Name, search_key }
 
 pub fn add_routes(edit router: http.Router<Text>) {
@@ -25,9 +26,10 @@ pub data Artwork is Json, Row {
   accession_number: Text,
   title: Text,
   artist: Text,
+  made: FuzzyDate?,
 }
 
-data Details is Json { accession_number: Name, title: Name, artist: Name }
+data Details is Json { accession_number: Name, title: Name, artist: Name, made: FuzzyDate? }
 
 // What accession numbers are compared by. A work that an older build saved may have spaces at the
 // ends of its own, and so share this with another.
@@ -49,9 +51,9 @@ fn add(curator: Curator, edit tx: Tx, new: Details) -> Created<Artwork> {
   number = free_number(edit tx, curator, new.accession_number)
   Created(row.required(tx.execute_one<Artwork>("""
     insert into {access.own_artworks(curator)}
-      (museum_id, accession_number, accession_key, title, title_key, artist, artist_key)
+      (museum_id, accession_number, accession_key, title, title_key, artist, artist_key, made)
     values ({curator.museum_id}, {number}, {number}, {new.title}, {search_key(new.title)},
-      {new.artist}, {search_key(new.artist)})
+      {new.artist}, {search_key(new.artist)}, {new.made})
     returning *
     """)))
 }
@@ -68,7 +70,7 @@ fn correct(curator: Curator, edit tx: Tx, id: Int, new: Details) -> Artwork {
     update {artworks}
     set accession_number = {number}, accession_key = {number},
       title = {new.title}, title_key = {search_key(new.title)},
-      artist = {new.artist}, artist_key = {search_key(new.artist)}
+      artist = {new.artist}, artist_key = {search_key(new.artist)}, made = {new.made}
     where id = {id} returning *
     """))
 }

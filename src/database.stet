@@ -126,5 +126,7 @@ pub Migrations is db.Schema {
         update museum set is_outdated = true
         """,
     ).block_rollback(),
+    // An older build would ignore it, and couldn't read a date such as "unknown".
+    db.step("add_artwork_made", "alter table artwork add column made text").block_rollback(),
   ]
 }

@@ -150,12 +150,13 @@ fn new_curator(name: Str) -> TestClient {
   signed_in(name)
 }
 
-fn details(title: Str, artist: Str = "Gustav Klimt") -> Text {
-  json.object()
+fn details(title: Str, artist: Str = "Gustav Klimt", made: Str? = none) -> Text {
+  var body = json.object()
     .text("accession_number", "no. of {title}")
     .text("title", title)
     .text("artist", artist)
-    .finish()
+  if made is some(date) { body = body.text("made", date) }
+  body.finish()
 }
 
 test "a curator adds, corrects and removes an artwork" {
@@ -749,6 +750,36 @@ test "a search during a change of circa years has all the old findings, or all t
 
     expect seen[0] is "Adele gap 2923, Birches gap 2923" | "Adele gap 4018, Birches gap 4018"
     expect seen[1] == "200"
+  })
+}
+
+// ## When a work was made
+
+fn set_made(curator: TestClient, path: Str, made: Str?) -> Reply {
+  curator.put(path, details(curator.get(path).text_at("title"), made: made))
+}
+
+test "a work's date of making is shown with it, and a correction that leaves it out clears it" {
+  with_server(() => {
+    cora = new_curator("cora")
+    expect cora.post("/artworks", details("Adele", made: "Circa 1907")).text_at("made")
+      == "circa 1907"
+    expect cora.get("/artworks").text_at("items.0.made") == "circa 1907"
+    expect cora.get("/artworks?sort=made").status() == 400
+
+    for made in ["by 1907-06", "unknown"] {
+      expect set_made(cora, "/artworks/1", made).text_at("made") == made
+      expect cora.get("/artworks/1").text_at("made") == made
+    }
+
+    for made in ["", "07", "by circa 1907"] {
+      expect set_made(cora, "/artworks/1", made).text_at("field") == "made"
+      expect cora.post("/artworks", details("Birches", made: made)).status() == 400
+    }
+
+    expect set_made(cora, "/artworks/1", none).status() == 200
+    expect cora.get("/artworks/1").body
+      == `{"id":1,"museum_id":1,"accession_number":"no. of Adele","title":"Adele","artist":"Gustav Klimt"}`
   })
 }
 

@@ -101,7 +101,14 @@ pub fn Search.artworks(self, sort: Str) -> db_query.Query {
     terms.push(:exists(filters.Name { text: "findings" }, :all_of(of_finding)))
   }
 
-  db_query.build("artworks", :all_of(terms), filters.parse_sort(sort), table_for)
+  db_query.build("artworks", :all_of(terms), order_of_artworks(sort), table_for)
+}
+
+// A query can sort by any field that it shows, but as text "circa 1500" would come after "1900".
+fn order_of_artworks(sort: Str) -> List<filters.Sort> {
+  order = filters.parse_sort(sort)
+  error.check(not order.any(key => key.path == ["made"]), "a list can't be sorted by made")
+  order
 }
 
 // Fails with 400 if the search can't be run.
@@ -189,6 +196,7 @@ fn artworks_table() -> db_query.Table {
       column("accession_number", :text),
       column<Artworks>("title", :text).compared_by(column("title_key", :text), key_of),
       column<Artworks>("artist", :text).compared_by(column("artist_key", :text), key_of),
+      column("made", :text),
     ],
     rule: filters.everything(),
     relations: [db_query.relation("findings", "id", "findings", "artwork_id")],
