@@ -52,6 +52,10 @@ A chain lists its holdings in the order that they were acquired. The last may le
 `transferred`, which means that its owner still has the work. One that was transferred `unknown`
 has left that owner.
 
+An artwork's `made` is written in the same ways. Nobody can have acquired or transferred a work
+before it was made, so a change is refused if it would put the latest day of any of a chain's dates
+before the earliest day of `made`. A chain gets 400, and a correction or new circa years 409.
+
 A *finding* is a gap or an overlap. It has `starts_on`, `ends_on`, and `days`, which is the least
 that it can have lasted. `earlier` and `later` are the holdings that prove it, counted from 0.
 

@@ -66,13 +66,15 @@ fn correct(curator: Curator, edit tx: Tx, id: Int, new: Details) -> Artwork {
   artworks = access.own_artworks(curator)
   _ = error.found(tx.find<Artwork>(artworks, id))  // A 404 comes before a 409.
   number = free_number(edit tx, curator, new.accession_number, id)
-  row.required(tx.execute_one<Artwork>("""
+  corrected = row.required(tx.execute_one<Artwork>("""
     update {artworks}
     set accession_number = {number}, accession_key = {number},
       title = {new.title}, title_key = {search_key(new.title)},
       artist = {new.artist}, artist_key = {search_key(new.artist)}, made = {new.made}
     where id = {id} returning *
     """))
+  chains.reconsider_made(edit tx, curator, id)
+  corrected
 }
 
 // `version` is that of the chain which the curator read.

@@ -44,7 +44,7 @@ fn circa_years_of(edit tx: Tx, museum_id: Int) -> CircaYears {
   )
 }
 
-pub data ChainHead is Row { id: Int, museum_id: Int, chain_version: Int }
+pub data ChainHead is Row { id: Int, museum_id: Int, chain_version: Int, made: FuzzyDate? }
 
 // Fails with 409 unless the curator read the chain as it is now.
 pub fn ChainHead.check_seen(self, version: Int) {
@@ -80,7 +80,7 @@ fn record(curator: Curator, edit tx: Tx, id: Int, new: NewChain) -> Recorded {
   claim if fails
       and not (Tx.find<ChainHead> failed _ or circa_years_of failed _ or Tx.insert_all failed _) {
     (any Tx.find<ChainHead>(_, _, _) returned head { head?.chain_version != new.version })
-      or any check_chain(dates, _) failed _ { dates == dates_of(new.holdings) }
+      or any check_chain(dates, _, _) failed _ { dates == dates_of(new.holdings) }
   }
 
   // It saves the chain that was sent, and no other.
@@ -94,7 +94,8 @@ fn record(curator: Curator, edit tx: Tx, id: Int, new: NewChain) -> Recorded {
   claim before Tx.insert_all<access.Findings, sql.Everyone, FindingRow>(_, _, items, _) {
     any circa_years_of(_, museum_id) returned years {
       museum_id == curator.museum_id
-        and check_chain(dates_of(new.holdings), years) succeeds
+        and (last Tx.find<ChainHead> returned some(head)
+          and check_chain(dates_of(new.holdings), head.made, years) succeeds)
         and are_rows_of(items, id, holdings.findings(dates_of(new.holdings), years))
     }
   }
@@ -113,7 +114,7 @@ fn record(curator: Curator, edit tx: Tx, id: Int, new: NewChain) -> Recorded {
 
   chain = dates_of(new.holdings)
   circa_years = circa_years_of(edit tx, curator.museum_id)
-  check_chain(chain, circa_years)
+  check_chain(chain, head.made, circa_years)
 
   // Deleting the old holdings deletes their findings too.
   own_holdings = access.own_holdings(curator)
@@ -134,11 +135,19 @@ fn record(curator: Curator, edit tx: Tx, id: Int, new: NewChain) -> Recorded {
   Recorded { version, findings }
 }
 
-fn check_chain(chain: [Dates], circa_years: CircaYears) {
+fn check_chain(chain: [Dates], made: FuzzyDate?, circa_years: CircaYears) {
   claim succeeds
     == (holdings.missing_transfer(chain) is none
-      and holdings.contradiction(chain, circa_years) is none)
+      and holdings.contradiction(chain, circa_years) is none
+      and holdings.first_before_made(chain, made, circa_years) is none)
 
+  at = holdings.first_before_made(chain, made, circa_years)
+    else return check_holdings(chain, circa_years)
+  check_holdings(chain[..at + 1], circa_years)  // An earlier one may be at fault in another way.
+  fail bad_holding(at, "was acquired or transferred before the work was made")
+}
+
+fn check_holdings(chain: [Dates], circa_years: CircaYears) {
   if holdings.missing_transfer(chain) is some(at) {
     fail bad_holding(at, "needs a transfer, since it isn't the last")
   }
@@ -234,6 +243,7 @@ pub fn reconsider_all(edit tx: Tx, curator: Curator) {
 
     rows = findings_of(edit tx, batch, circa_years)
     _ = tx.insert_all(findings, rows)
+    reconsider_dates(edit tx, curator, batch, circa_years)
   }
 }
 
@@ -248,10 +258,7 @@ fn findings_of(edit tx: Tx, artwork_ids: [Int], circa_years: CircaYears) -> List
     }
   }
 
-  saved = tx.all<HoldingDates>("""
-    select artwork_id, acquired, transferred from {access.holdings()}
-    where artwork_id = any({artwork_ids}) order by artwork_id, position
-    """)
+  saved = tx.all<HoldingDates>(select_dates(artwork_ids))
   by_artwork = saved.chunks_by(holding => holding.artwork_id)
   if by_artwork.first_where(chain => not is_possible(chain, circa_years)) is some(chain) {
     fail error.conflict(
@@ -261,6 +268,13 @@ fn findings_of(edit tx: Tx, artwork_ids: [Int], circa_years: CircaYears) -> List
   }
 
   by_artwork.flat_map(chain => rows_of(chain, circa_years))
+}
+
+fn select_dates(artwork_ids: [Int]) -> sql.Statement<HoldingDates> {
+  """
+    select artwork_id, acquired, transferred from {access.holdings()}
+    where artwork_id = any({artwork_ids}) order by artwork_id, position
+    """
 }
 
 // These two take one artwork's holdings, in their order.
@@ -277,6 +291,36 @@ fn rows_of(chain: [HoldingDates], circa_years: CircaYears) -> List<FindingRow> {
 
   holdings.findings(chain.map(holding => holding.dates), circa_years)
     .map(finding => FindingRow { artwork_id: chain[0].artwork_id, finding })
+}
+
+// ## When a date of making changes
+
+// Call this once an artwork's `made` has been saved.
+pub fn reconsider_made(edit tx: Tx, curator: Curator, id: Int) {
+  circa_years = circa_years_of(edit tx, curator.museum_id)
+  reconsider_dates(edit tx, curator, [id], circa_years)
+}
+
+// Fails with 409 if one of these works now has a holding from before it was made.
+fn reconsider_dates(edit tx: Tx, curator: Curator, artwork_ids: [Int], circa_years: CircaYears) {
+  heads = tx.all<ChainHead>("""
+    select id, museum_id, chain_version, made from {access.own_artworks(curator)}
+    where id = any({artwork_ids}) order by id
+    """)
+  saved = tx.all<HoldingDates>(select_dates(artwork_ids))
+  for head in heads {
+    chain = chain_of(head.id, saved)
+    if holdings.first_before_made(chain, head.made, circa_years) is not none {
+      fail error.conflict(
+        "artwork {head.id} would then have been acquired or transferred before it was made",
+        code: "impossible_chain",
+      )
+    }
+  }
+}
+
+fn chain_of(artwork_id: Int, saved: [HoldingDates]) -> List<Dates> {
+  saved.filter(holding => holding.artwork_id == artwork_id).map(holding => holding.dates)
 }
 
 // ## Reading a chain

@@ -55,6 +55,29 @@ pub fn contradiction(chain: [Dates], circa_years: CircaYears) -> Contradiction? 
   reasoning.contradiction(tenures(chain, circa_years))
 }
 
+// Returns the first holding that was surely acquired or transferred before the work was made.
+pub fn first_before_made(chain: [Dates], made: FuzzyDate?, circa_years: CircaYears) -> Size? {
+  claim (result is none) == every dates in chain { not dates.precedes(made, circa_years) }
+  claim if result is some(at) {
+    at < chain.size
+      and chain[at].precedes(made, circa_years)
+      and every before in 0..at { not chain[before].precedes(made, circa_years) }
+  }
+
+  earliest = (try made).range(circa_years).earliest
+  chain.find_where(dates => {
+    tenure = dates.tenure(circa_years)
+    min(tenure.acquired.latest, tenure.transferred.latest) < earliest
+  })
+}
+
+spec fn Dates.precedes(self, made: FuzzyDate?, circa_years: CircaYears) -> Bool {
+  making = made else return false
+  earliest = making.range(circa_years).earliest
+  @acquired.range(circa_years).latest < earliest
+    or (@transferred is some(date) and date.range(circa_years).latest < earliest)
+}
+
 // ## Ranges
 
 data RangeView is Json { earliest: Date, latest: Date }
