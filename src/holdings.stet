@@ -4,6 +4,7 @@ import sql { Row }
 import time { Date }
 import ./fuzzy { CircaYears, FuzzyDate, Range }
 import ./reasoning { Contradiction, Finding, Held, Kind, Tenure }
+import ./stretches
 
 // A holding with no transfer is the present owner's.
 pub data Dates is Row { acquired: FuzzyDate, transferred: FuzzyDate? }
@@ -152,6 +153,48 @@ pub fn findings(chain: [Dates], circa_years: CircaYears) -> List<FindingView> {
     ends_on: Date.from_day_number(found.to),
     days: found.days(),
   })
+}
+
+// ## Unaccounted days
+
+// The days on which this owner surely had the work, by the holding's own two dates.
+fn Dates.accounted(self, circa_years: CircaYears) -> Range? {
+  earliest = @acquired.range(circa_years).latest
+  latest = match @transferred {
+    some(date) => date.range(circa_years).earliest - 1
+    none => fuzzy.last_day
+  }
+
+  if earliest <= latest { Range { earliest, latest } } else { none }
+}
+
+// Returns the unbroken runs of days, in the whole calendar, that no holding accounts for.
+pub fn unaccounted(chain: [Dates], made: FuzzyDate?, circa_years: CircaYears) -> List<Range> {
+  claim every day in fuzzy.first_day..=fuzzy.last_day {
+    stretches.any_has(result, day) == is_unaccounted(day, chain, made, circa_years)
+  }
+
+  claim stretches.are_in_order_and_apart(result)
+
+  from = made?.range(circa_years).earliest else fuzzy.first_day
+  stretches.uncovered(chain.filter_map(dates => dates.accounted(circa_years)), from)
+}
+
+spec fn is_unaccounted(
+  day: Int,
+  chain: [Dates],
+  made: FuzzyDate?,
+  circa_years: CircaYears,
+) -> Bool {
+  not (made is some(date) and day < date.range(circa_years).earliest)
+    and every dates in chain { not dates.accounts_for(day, circa_years) }
+}
+
+spec fn Dates.accounts_for(self, day: Int, circa_years: CircaYears) -> Bool {
+  @acquired.range(circa_years).latest <= day and match @transferred {
+    some(date) => day < date.range(circa_years).earliest
+    none => true
+  }
 }
 
 // ## No false flags, in the curator's own words
