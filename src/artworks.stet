@@ -49,13 +49,17 @@ fn free_number(edit tx: Tx, curator: Curator, sent: Str, own_id: Int? = none) ->
 
 fn add(curator: Curator, edit tx: Tx, new: Details) -> Created<Artwork> {
   number = free_number(edit tx, curator, new.accession_number)
-  Created(row.required(tx.execute_one<Artwork>("""
+  added = row.required(tx.execute_one<Artwork>("""
     insert into {access.own_artworks(curator)}
       (museum_id, accession_number, accession_key, title, title_key, artist, artist_key, made)
     values ({curator.museum_id}, {number}, {number}, {new.title}, {search_key(new.title)},
       {new.artist}, {search_key(new.artist)}, {new.made})
     returning *
-    """)))
+    """))
+
+  // Otherwise every day is unaccounted, as it is by the column's default.
+  if new.made is not none { chains.reconsider_made(edit tx, curator, added.id.value) }
+  Created(added)
 }
 
 fn show(_: SignedIn<Text>, edit tx: Tx, id: Int) -> Artwork {

@@ -1,15 +1,16 @@
 // Recording an artwork's chain of owners. What a chain proves is saved with it, in the same
 // transaction, so that searches can be run in SQL. If the reasoning ever changes, outdated.stet
-// has to work the saved findings out again.
+// has to work the saved findings and unaccounted days out again.
 import error
 import json { Json }
 import sql { Row }
+import time { Date }
 import server/db { Tx }
 import server/http { SignedIn }
 import server/row
 import server/verbs { Verbs }
 import ./access { Curator }
-import ./fuzzy { CircaYears, FuzzyDate }
+import ./fuzzy { CircaYears, FuzzyDate, Range }
 import ./holdings { Dates, FindingView, TenureView }
 import ./words { Citation, Name, search_key }
 
@@ -130,6 +131,8 @@ fn record(curator: Curator, edit tx: Tx, id: Int, new: NewChain) -> Recorded {
     findings.map(finding => FindingRow { artwork_id: id, finding }),
   )
 
+  save_unaccounted(edit tx, curator, id, holdings.unaccounted(chain, head.made, circa_years))
+
   version = head.chain_version + 1
   tx.must_change("update {artworks} set chain_version = {version} where id = {id}")
   Recorded { version, findings }
@@ -160,6 +163,18 @@ fn check_holdings(chain: [Dates], circa_years: CircaYears) {
 
 fn bad_holding(at: Size, take why: error.Sentence) -> error.Error {
   error.with_field(error.bad_request(why), "holdings[{at}]")
+}
+
+fn save_unaccounted(edit tx: Tx, curator: Curator, id: Int, runs: [Range]) {
+  first_days = runs.map(run => Date.from_day_number(run.earliest))
+  last_days = runs.map(run => Date.from_day_number(run.latest))
+  tx.must_change("""
+    update {access.own_artworks(curator)}
+    set unaccounted = (
+      select coalesce(range_agg(daterange(run.first_day, run.last_day, '[]')), '\{}')
+      from unnest({first_days}::date[], {last_days}::date[]) run (first_day, last_day))
+    where id = {id}
+    """)
 }
 
 data OwnerKey is Row { museum_id: Int, owner: Text, owner_key: Text }
@@ -202,8 +217,8 @@ pub fn renew_keys(edit tx: Tx, curator: Curator, artwork_ids: [Int]) {
 
 data HoldingDates is Row { artwork_id: Int, dates: Dates }
 
-// Works out the findings of all the museum's chains again. It fails with 409 if a narrower circa
-// has left a chain that can't be true.
+// Works out the findings and unaccounted days of all the museum's works again. It fails with 409 if
+// a narrower circa has left a chain that can't be true.
 pub fn reconsider_all(edit tx: Tx, curator: Curator) {
   // Each batch goes by the museum's circa years, and what's saved is what was just worked out.
   claim before findings_of(_, _, years) {
@@ -301,7 +316,8 @@ pub fn reconsider_made(edit tx: Tx, curator: Curator, id: Int) {
   reconsider_dates(edit tx, curator, [id], circa_years)
 }
 
-// Fails with 409 if one of these works now has a holding from before it was made.
+// Works out these works' unaccounted days again. It fails with 409 if one of them now has a holding
+// from before it was made.
 fn reconsider_dates(edit tx: Tx, curator: Curator, artwork_ids: [Int], circa_years: CircaYears) {
   heads = tx.all<ChainHead>("""
     select id, museum_id, chain_version, made from {access.own_artworks(curator)}
@@ -316,6 +332,8 @@ fn reconsider_dates(edit tx: Tx, curator: Curator, artwork_ids: [Int], circa_yea
         code: "impossible_chain",
       )
     }
+
+    save_unaccounted(edit tx, curator, head.id, holdings.unaccounted(chain, head.made, circa_years))
   }
 }
 

@@ -128,5 +128,14 @@ pub Migrations is db.Schema {
     ).block_rollback(),
     // An older build would ignore it, and couldn't read a date such as "unknown".
     db.step("add_artwork_made", "alter table artwork add column made text").block_rollback(),
+    // A work starts with no day accounted for. An older build wouldn't keep these in step.
+    db.step(
+      "add_artwork_unaccounted",
+      """
+        alter table artwork
+          add column unaccounted datemultirange not null default '\{[0001-01-01,9999-12-31]}';
+        update museum set is_outdated = true
+        """,
+    ).block_rollback(),
   ]
 }

@@ -835,6 +835,185 @@ test "of a date of making and a chain or circa years that rule it out, just one 
   })
 }
 
+// ## Unaccounted days
+
+const war: Str = "from=1933&to=1945"
+
+// Returns each listed work as its title, its stretches and its days.
+fn unaccounted(client: TestClient, query: Str = war, path: Str = "/unaccounted") -> List<Text> {
+  reply = client.get("{path}?{query}")
+  expect reply.status() == 200
+  json.parse(reply.body).at("items").list(f: item => {
+    runs: List<Text> = item.at("stretches")
+      .list(f: run => "{run.at("first_day").text()} to {run.at("last_day").text()}")
+    "{item.at("title").text()}: {runs.join(", ")}: {item.at("days").int()}"
+  })
+}
+
+const listed_of_seven: List<Text> = [
+  "Late: 1933-01-01 to 1945-12-31: 4748",
+  "Early: 1933-01-01 to 1945-12-31: 4748",
+  "Blank: 1933-01-01 to 1945-12-31: 4748",
+  "Lost: 1938-01-01 to 1945-12-31: 2922",
+  "Gap: 1936-01-01 to 1945-12-31: 3653",
+  "Vague: 1933-01-01 to 1945-12-31: 4748",
+]
+
+test "works with no sure owner in a period are listed, though only one of them has a gap" {
+  with_server(() => {
+    (cora, rita) = (new_curator("cora"), new_researcher("rita"))
+    _ = add_work(cora, "Late", ["A / 1955"])
+    _ = add_work(cora, "Early", ["A / 1907 / 1930"])
+    expect cora.post("/artworks", details("Blank")).status() == 201
+    _ = add_work(cora, "Lost", ["A / 1907 / 1938"])
+    _ = add_work(cora, "Gap", ["A / 1907 / 1936", "B / 1947"])
+    _ = add_work(cora, "Kept", ["A / 1920"])
+    _ = add_work(cora, "Vague", ["A / 1907 / 1930", "B / by 1950"])
+
+    expect unaccounted(rita) == listed_of_seven and titles(rita, "/findings") == "Gap"
+    expect rita.get("/unaccounted?{war}&title=lost").json_at("items.0")
+      == `{"id":4,"museum_id":1,"accession_number":"no. of Lost","title":"Lost","artist":"Gustav Klimt","stretches":[{"first_day":"1938-01-01","last_day":"1945-12-31"}],"days":2922}`
+    expect anonymous().get("/unaccounted?{war}").status() == 401
+
+    for (sort, expected) in [
+      ("-days", "Vague, Blank, Early, Late, Gap, Lost"),
+      ("days,title", "Lost, Gap, Blank, Early, Late, Vague"),
+      ("findings.days,-id", "Gap, Vague, Lost, Blank, Early, Late"),
+    ] {
+      path = "/unaccounted?{war}&sort={sort}&limit=3"
+      next = rita.get(path).text_at("next")
+      expect "{titles(rita, path)}, {titles(rita, "{path}&after={next}")}" == expected
+    }
+
+    // Every work is listed for 1900, and ties fall as they do among artworks.
+    for sort in ["", "-artist", "museum_id", "-title", "-accession_number", "-findings.days"] {
+      expect titles(rita, "/unaccounted?from=1900&to=1900&sort={sort}")
+        == titles(rita, "/artworks?sort={sort}")
+    }
+  })
+}
+
+test "so are works that were saved before there was such a list" {
+  test_db.run(
+    main,
+    database.Migrations.steps[..17],
+    settings: ["ADMIN_NAME=admin", "ADMIN_PASSWORD=admin's password"],
+    inserts: [
+      "insert into museum (name, circa_years) values ('Belvedere', 5)",
+      """
+        insert into artwork
+          (museum_id, accession_number, accession_key, title, title_key, artist, artist_key)
+        select 1, title, title, title, lower(title), 'Klimt', 'klimt'
+        from unnest(array['Late', 'Early', 'Blank', 'Lost', 'Gap', 'Kept']) title
+        """,
+      """
+        insert into holding (artwork_id, position, owner, owner_key, acquired, transferred, sources)
+        select id, position, 'A', 'a', acquired, transferred, '\{}' from (values
+          (1, 0, '1955', null), (2, 0, '1907', '1930'), (4, 0, '1907', '1938'),
+          (5, 0, '1907', '1936'), (5, 1, '1947', null), (6, 0, '1920', null)
+        ) chain (id, position, acquired, transferred)
+        """,
+    ],
+    () => {
+      expect unaccounted(signed_in("admin")) == listed_of_seven[..5]
+    },
+  )
+}
+
+test "a handover is unaccounted for as long as its dates leave it open, even with no gap" {
+  with_server(() => {
+    cora = new_curator("cora")
+    _ = add_work(cora, "Same day", ["A / 1907 / 1938-05-14", "B / 1938-05-14"])
+    _ = add_work(cora, "Same week", ["A / 1907 / 1938-05-14", "B / 1938-05-20"])
+    _ = add_work(cora, "Same year", ["A / 1907 / 1938", "B / 1938"])
+    _ = add_work(cora, "Outlasted", ["A / 1900 / 1960", "B / 1910 / 1920", "C / 1950 / 1970"])
+    _ = add_work(cora, "Undated", ["A / 1907 / unknown", "B / unknown / unknown", "C / by 1944"])
+    _ = add_work(cora, "Gone", ["A / 1920 / unknown"])
+    expect unaccounted(cora) == [
+      "Same week: 1938-05-14 to 1938-05-19: 6",
+      "Same year: 1938-01-01 to 1938-12-30: 364",
+      "Undated: 1933-01-01 to 1944-12-30: 4382",
+      "Gone: 1933-01-01 to 1945-12-31: 4748",
+    ]
+    expect titles(cora, "/unaccounted?{war}&min_days=365") == "Undated, Gone"
+    expect found(cora) == "Same week gap 6, Outlasted overlap 3288, Outlasted overlap 3288"
+  })
+}
+
+test "a work is listed once, with its stretches cut to the period, and goes by their total" {
+  with_server(() => {
+    cora = new_curator("cora")
+    _ = add_work(cora, "Adele", ["A / 1907 / 1935", "B / 1935 / 1941-06", "C / 1943"])
+    both = "Adele: 1935-01-01 to 1935-12-30, 1941-06-01 to 1943-12-30: 1307"
+    searches: List<(Text, Text)> = [
+      (war, both),
+      ("{war}&min_days=1307&max_days=1307&artist=KLIMT&museum_id=1", both),
+      ("{war}&max_days=1306", ""),
+      ("{war}&museum_id=2", ""),
+      ("from=1942-11-09&to=1942-11-09", "Adele: 1942-11-09 to 1942-11-09: 1"),
+      ("from=1935-12-31&to=1941-05&min_days=0", ""),
+    ]
+    for (query, expected) in searches { expect unaccounted(cora, query).join("; ") == expected }
+
+    expect cora.put("/artworks/1/chain", chain([], 1)).status() == 200
+    expect unaccounted(cora, "from=0001&to=9999") == ["Adele: 0001-01-01 to 9999-12-31: 3652059"]
+  })
+}
+
+test "the days before a work can have been made aren't unaccounted" {
+  with_server(() => {
+    cora = new_curator("cora")
+    path = add_work(cora, "Adele", ["A / 1955"])
+    expect set_made(cora, path, "1950").status() == 200 and unaccounted(cora).is_empty()
+    expect set_made(cora, path, "circa 1942").status() == 200
+    expect unaccounted(cora) == ["Adele: 1937-01-01 to 1945-12-31: 3287"]
+    expect set_circa(cora, 2).status() == 200
+    expect unaccounted(cora) == ["Adele: 1940-01-01 to 1945-12-31: 2192"]
+    expect set_made(cora, path, none).status() == 200
+    expect unaccounted(cora) == ["Adele: 1933-01-01 to 1945-12-31: 4748"]
+  })
+}
+
+test "nor are they for a new work, or once it has a chain" {
+  with_server(() => {
+    cora = new_curator("cora")
+    expect cora.post("/artworks", details("Adele", made: "circa 1942")).status() == 201
+    expect unaccounted(cora) == ["Adele: 1937-01-01 to 1945-12-31: 3287"]
+    expect cora.put("/artworks/1/chain", chain(["A / 1938"])).status() == 200
+    expect unaccounted(cora) == ["Adele: 1937-01-01 to 1938-12-30: 729"]
+    expect set_circa(cora, 4).status() == 200
+    expect unaccounted(cora) == ["Adele: 1938-01-01 to 1938-12-30: 364"]
+  })
+}
+
+test "the list needs a period, and refuses by name what it doesn't take" {
+  with_server(() => {
+    rita = new_researcher("rita")
+    refused: List<(Text, Text)> = [
+      ("from=1933", "to"),
+      ("from=1933&to=", "to"),
+      ("to=1945", "from"),
+      ("from=&to=1945", "from"),
+      ("", "from"),
+      ("from=unknown&to=1945", "from"),
+      ("{war}&kind=gap", "kind"),
+      ("{war}&kind=", "kind"),
+      ("{war}&filter=days%3E1", "filter"),
+      ("{war}&artsit=klimt", "artsit"),
+    ]
+    for (query, name) in refused {
+      refusal = rita.get("/unaccounted?{query}")
+      expect refusal.status() == 400 and refusal.text_at("field") == name
+      expect refusal.text_at("error").contains(name)
+    }
+
+    expect rita.get("/unaccounted?from=1945&to=1933").status() == 400
+    for rest in ["min_days=2&max_days=1", "sort=made", "sort=-stretches", "sort=kind"] {
+      expect rita.get("/unaccounted?{war}&{rest}").status() == 400
+    }
+  })
+}
+
 // ## Records that an older build saved
 
 // It starts the server on two museums' works, as they were before any museum was outdated. Each has
@@ -1402,6 +1581,8 @@ fn set_up_museum(name: Str) -> Customer {
   }
 
   _ = curator.get("/findings/report.csv?filter=days%3E1")
+  first = curator.get("/unaccounted?{war}&sort=title&limit=1")
+  _ = curator.get("/unaccounted?{war}&sort=title&after={first.text_at("next")}")
   admin = signed_in("admin")
   Customer {
     people: [curator, researcher],
@@ -1424,6 +1605,7 @@ test "no route changes another museum's records, or shows another person's searc
     :shared("GET /museums"),
     :shared("GET /artworks/*"),
     :shared("GET /findings/*"),
+    :shared("GET /unaccounted/*"),
     :shared_reply("GET /searches/:id/findings"),
     :shared_reply("GET /searches/:id/artworks"),
     :shared_reply("GET /searches/:id/report.csv"),

@@ -1,6 +1,7 @@
-// Findings and keys are saved, so they go out of date when a release changes how they're worked
-// out. For findings, that release needs a migration that sets every museum's `is_outdated`. Keys
-// can change with a new Stet and no edit at all, so every start compares them with this build's.
+// Findings, unaccounted days and keys are saved, so they go out of date when a release changes how
+// they're worked out. For the first two, that release needs a migration that sets every museum's
+// `is_outdated`. Keys can change with a new Stet and no edit at all, so every start compares them
+// with this build's.
 import server/db
 import ./access
 import ./artworks

@@ -1,4 +1,4 @@
-// Searching the artworks, gaps and overlaps of every museum.
+// Searching the artworks, gaps, overlaps and unaccounted days of every museum.
 import error
 import filters { Filter }
 import format
@@ -21,6 +21,7 @@ import ./words { Name }
 pub fn add_routes(edit router: http.Router<Text>) {
   router.query("GET /findings", list_findings)
   router.query("GET /artworks", list_artworks)
+  router.query("GET /unaccounted", list_unaccounted)
 }
 
 // ## What a researcher asks for
@@ -29,7 +30,7 @@ type Days = Int where it >= 0
 type FilterText = Text where it.size <= 8000
 
 // Whatever is given has to match. The first three are about the artwork, and the rest are about one
-// of its findings.
+// of its findings, or about its unaccounted days.
 pub data Search is Json, http.Query {
   artist: Name?,
   title: Name?,
@@ -56,7 +57,7 @@ fn Search.artwork_terms(self) -> List<Filter> {
   terms
 }
 
-fn Search.finding_terms(self) -> List<Filter> {
+fn Search.check_bounds(self) {
   if @from is some(from) and @to is some(to) {
     error.check(from.first <= to.last(), "the period ends before it begins")
   }
@@ -64,7 +65,17 @@ fn Search.finding_terms(self) -> List<Filter> {
   if @min_days is some(least) and @max_days is some(most) {
     error.check(least <= most, "min_days is more than max_days")
   }
+}
 
+fn Search.length_terms(self) -> List<Filter> {
+  var terms = List<Filter>()
+  if @min_days is some(days) { terms.push(filters.compare("days", :at_least, :int(days))) }
+  if @max_days is some(days) { terms.push(filters.compare("days", :at_most, :int(days))) }
+  terms
+}
+
+fn Search.finding_terms(self) -> List<Filter> {
+  @check_bounds()
   var terms = List<Filter>()
   if @kind is some(kind) {
     terms.push(filters.compare("kind", :equal, :text(kind.name)))
@@ -79,8 +90,7 @@ fn Search.finding_terms(self) -> List<Filter> {
     terms.push(filters.compare("starts_on", :at_most, :date(to.last())))
   }
 
-  if @min_days is some(days) { terms.push(filters.compare("days", :at_least, :int(days))) }
-  if @max_days is some(days) { terms.push(filters.compare("days", :at_most, :int(days))) }
+  terms.append(@length_terms())
   if @filter is some(text) { terms.push(filters.parse(text)) }
   terms
 }
@@ -104,10 +114,31 @@ pub fn Search.artworks(self, sort: Str) -> db_query.Query {
   db_query.build("artworks", :all_of(terms), order_of_artworks(sort), table_for)
 }
 
-// A query can sort by any field that it shows, but as text "circa 1500" would come after "1900".
+pub fn Search.unaccounted(self, sort: Str = "") -> db_query.Query {
+  from constants
+
+  // A saved search may have these, though a query string can't.
+  if @kind is not none { fail not_taken("kind") }
+  if @filter is not none { fail not_taken("filter") }
+
+  from = error.check_field("from", @from, "is needed")
+  to = error.check_field("to", @to, "is needed")
+  @check_bounds()
+  filter: Filter = :all_of(@artwork_terms() + @length_terms())
+  db_query.build("unaccounted", filter, order_of_artworks(sort), name => {
+    if name == "unaccounted" { unaccounted_table(from.first, to.last()) } else { table_for(name) }
+  })
+}
+
+// A query can sort by any field that it shows, but these are only text to it, and so "circa 1500"
+// would come after "1900".
 fn order_of_artworks(sort: Str) -> List<filters.Sort> {
   order = filters.parse_sort(sort)
   error.check(not order.any(key => key.path == ["made"]), "a list can't be sorted by made")
+  error.check(
+    not order.any(key => key.path == ["stretches"]),
+    "a list can't be sorted by stretches",
+  )
   order
 }
 
@@ -203,6 +234,51 @@ fn artworks_table() -> db_query.Table {
   )
 }
 
+// An unbroken run of days, with both of its ends.
+pub data Stretch is Json { first_day: Date, last_day: Date }
+
+// A work, with its unaccounted days in a period and their total.
+pub data Unaccounted is Json, Row {
+  artwork: format.Flat<Artwork>,
+  stretches: json.AsText<List<Stretch>>,
+  days: Int,
+}
+
+data KeyedUnaccounted is Row { work: Unaccounted, title_key: Text, artist_key: Text }
+
+fn unaccounted_table(from: Date, to: Date) -> db_query.Table {
+  from constants
+
+  // A range's `upper` is the day after its last.
+  rows: sql.Rows<KeyedUnaccounted> = """
+    select artwork.id, artwork.museum_id, artwork.accession_number, artwork.title, artwork.artist,
+      artwork.made, artwork.title_key, artwork.artist_key, total.days,
+      array_to_json(array(
+        select json_build_object('first_day', lower(run), 'last_day', upper(run) - 1)
+        from unnest(artwork.unaccounted * period.days) run order by run))::text as stretches
+    from {access.artworks()}
+    cross join (select datemultirange(daterange({from}, {to}, '[]')) as days) period
+    cross join lateral (select coalesce(sum(upper(run) - lower(run)), 0) as days
+      from unnest(artwork.unaccounted * period.days) run) total
+    where artwork.unaccounted && period.days
+    """
+  db_query.table(
+    rows,
+    fields: [
+      column("id", :int),
+      column("museum_id", :int),
+      column("accession_number", :text),
+      column<KeyedUnaccounted>("title", :text).compared_by(column("title_key", :text), key_of),
+      column<KeyedUnaccounted>("artist", :text).compared_by(column("artist_key", :text), key_of),
+      column("made", :text),
+      column("stretches", :text),
+      column("days", :int),
+    ],
+    rule: filters.everything(),
+    relations: [db_query.relation("findings", "id", "findings", "artwork_id")],
+  )
+}
+
 fn key_of(value: filters.Value) -> filters.Value {
   if value is :text(text) { :text(words.fold(text)) } else { value }
 }
@@ -224,6 +300,9 @@ pub type Paging = owned.Wanted<100>
 
 pub const search_parameters: List<Str> = format.names_of<Search, http.InQuery>()
 
+pub const unaccounted_parameters: List<Str> =
+  search_parameters.filter(name => name is not "kind" | "filter")
+
 pub const list_parameters: List<Str> =
   format.names_of<Sorting, http.InQuery>() + format.names_of<Paging, http.InQuery>()
 
@@ -232,11 +311,13 @@ pub const list_parameters: List<Str> =
 pub fn check_parameters(request: http.Request, taken: [Str]) {
   (_, query) = request.target().cut('?')
   for parameter in url.parse_query(query else "") {
-    if not taken.has(parameter.name) {
-      refusal = error.bad_request("isn't a parameter that this search takes", code: "unknown_name")
-      fail error.with_field(refusal, parameter.name)
-    }
+    if not taken.has(parameter.name) { fail not_taken(parameter.name) }
   }
+}
+
+fn not_taken(name: Str) -> error.Error {
+  refusal = error.bad_request("isn't a parameter that this search takes", code: "unknown_name")
+  error.with_field(refusal, name)
 }
 
 // ## Results
@@ -263,4 +344,16 @@ fn list_artworks(
 ) -> Page<Artwork> {
   check_parameters(request, search_parameters + list_parameters)
   search.artworks(sorting.sort).page_in<Artwork>(edit tx, paging.page())
+}
+
+fn list_unaccounted(
+  _: SignedIn<Text>,
+  edit tx: Tx,
+  request: http.Request,
+  search: Search,
+  sorting: Sorting,
+  paging: Paging,
+) -> Page<Unaccounted> {
+  check_parameters(request, unaccounted_parameters + list_parameters)
+  search.unaccounted(sorting.sort).page_in<Unaccounted>(edit tx, paging.page())
 }
