@@ -1149,6 +1149,30 @@ test "a saved search follows the records, and can be changed or deleted" {
   })
 }
 
+const war_klimts: Str = `{"artist":"klimt","from":"1933","to":"1945"}`
+
+test "a saved search lists unaccounted works if it has a period, and no kind or filter" {
+  with_server(() => {
+    (rita, rex) = (with_collection(), new_researcher("rex"))
+    saved = "/searches/{rita.post("/searches", named("War", war_klimts)).int_at("id")}"
+    expect titles(rita, "{saved}/unaccounted") == "Adele, Birches"
+    expect rita.get("{saved}/unaccounted").body == rita.get("/unaccounted?{war}&artist=klimt").body
+
+    for (search, name) in [
+      (`{"to":"1945"}`, "from"),
+      (`{"from":"1933"}`, "to"),
+      (war_gaps, "kind"),
+      (`{"from":"1933","to":"1945","filter":"days > 1"}`, "filter"),
+    ] {
+      expect rita.put(saved, named("War", search)).status() == 200
+      expect rita.get("{saved}/findings").status() == 200
+      refusal = rita.get("{saved}/unaccounted")
+      expect refusal.status() == 400 and refusal.text_at("field") == name
+      expect rex.get("{saved}/unaccounted").status() == 404
+    }
+  })
+}
+
 test "a search that couldn't be run isn't saved" {
   with_server(() => {
     rita = new_researcher("rita")
@@ -1253,7 +1277,10 @@ test "nobody else sees or changes a saved search, not even the admin" {
     path = "/searches/{rita.post("/searches", named("War", war_gaps)).int_at("id")}"
     for other in [new_researcher("rex"), signed_in("admin")] {
       expect other.get("/searches").int_at("items.size") == 0
-      for part in ["", "/findings", "/artworks"] { expect other.get(path + part).status() == 404 }
+      for part in ["", "/findings", "/artworks", "/unaccounted"] {
+        expect other.get(path + part).status() == 404
+      }
+
       expect other.put(path, named("Mine", war_gaps)).status() == 404
       expect other.delete(path).status() == 404
     }
@@ -1278,7 +1305,8 @@ test "nobody else can tell that a search was saved" {
         .status()
       == 201
     expect rex.post("/searches", named("Last", war_gaps)).status() == 201
-    worlds.also_get(["/searches?limit=2"])
+    expect rex.get("/unaccounted?{war}").status() == 200
+    worlds.also_get(["/searches?limit=2", "/unaccounted?{war}"])
   })
 }
 
@@ -1581,8 +1609,13 @@ fn set_up_museum(name: Str) -> Customer {
   }
 
   _ = curator.get("/findings/report.csv?filter=days%3E1")
-  first = curator.get("/unaccounted?{war}&sort=title&limit=1")
-  _ = curator.get("/unaccounted?{war}&sort=title&after={first.text_at("next")}")
+  of_period = curator.post("/searches", named("{name}'s war", war_klimts)).int_at("id")
+  narrowed = "{war}&artist=klimt&title={name}&museum_id={museum_id}&min_days=1&max_days=9999"
+  for list in ["/unaccounted?{narrowed}&", "/searches/{of_period}/unaccounted?"] {
+    first = curator.get("{list}sort=title&limit=1")
+    _ = curator.get("{list}sort=title&limit=1&after={first.text_at("next")}")
+  }
+
   admin = signed_in("admin")
   Customer {
     people: [curator, researcher],
@@ -1609,6 +1642,7 @@ test "no route changes another museum's records, or shows another person's searc
     :shared_reply("GET /searches/:id/findings"),
     :shared_reply("GET /searches/:id/artworks"),
     :shared_reply("GET /searches/:id/report.csv"),
+    :shared_reply("GET /searches/:id/unaccounted/*"),
   ])
 }
 

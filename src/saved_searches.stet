@@ -9,7 +9,7 @@ import server/row_ids { Id }
 import server/verbs { Verbs }
 import ./access { SavedSearches }
 import ./artworks { Artwork }
-import ./search { Found, Paging, Search, Sorting }
+import ./search { Found, Paging, Search, Sorting, Unaccounted }
 import ./words { Name }
 
 pub fn add_routes(edit router: http.Router<Text>) {
@@ -20,6 +20,7 @@ pub fn add_routes(edit router: http.Router<Text>) {
   router.change("DELETE /searches/:id", remove)
   router.query("GET /searches/:id/findings", list_findings)
   router.query("GET /searches/:id/artworks", list_artworks)
+  router.query("GET /searches/:id/unaccounted", list_unaccounted)
 }
 
 const max_saved_searches = 1000
@@ -97,4 +98,17 @@ fn list_artworks(
   wanted = load(user, edit tx, id)
   search.check_parameters(request, search.list_parameters)
   wanted.artworks(sorting.sort).page_in<Artwork>(edit tx, paging.page())
+}
+
+fn list_unaccounted(
+  user: SignedIn<Text>,
+  edit tx: Tx,
+  request: http.Request,
+  id: Int,
+  sorting: Sorting,
+  paging: Paging,
+) -> Page<Unaccounted> {
+  wanted = load(user, edit tx, id)
+  search.check_parameters(request, search.list_parameters)
+  wanted.unaccounted(sorting.sort).page_in<Unaccounted>(edit tx, paging.page())
 }
