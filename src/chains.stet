@@ -21,9 +21,9 @@ pub fn add_routes(edit router: http.Router<Text>) {
   })
 }
 
-type Sources = List<Citation> where it.size <= 100
+pub type Sources = List<Citation> where it.size <= 100
 
-data Holding is Json, Row {
+pub data Holding is Json, Row {
   owner: Name,
   acquired: FuzzyDate,
   transferred: FuzzyDate?,

@@ -1156,7 +1156,10 @@ test "a saved search lists unaccounted works if it has a period, and no kind or 
     (rita, rex) = (with_collection(), new_researcher("rex"))
     saved = "/searches/{rita.post("/searches", named("War", war_klimts)).int_at("id")}"
     expect titles(rita, "{saved}/unaccounted") == "Adele, Birches"
-    expect rita.get("{saved}/unaccounted").body == rita.get("/unaccounted?{war}&artist=klimt").body
+    parts = ["/unaccounted", "/unaccounted/report.csv"]
+    for part in parts {
+      expect rita.get(saved + part).body == rita.get("{part}?{war}&artist=klimt").body
+    }
 
     for (search, name) in [
       (`{"to":"1945"}`, "from"),
@@ -1166,9 +1169,11 @@ test "a saved search lists unaccounted works if it has a period, and no kind or 
     ] {
       expect rita.put(saved, named("War", search)).status() == 200
       expect rita.get("{saved}/findings").status() == 200
-      refusal = rita.get("{saved}/unaccounted")
-      expect refusal.status() == 400 and refusal.text_at("field") == name
-      expect rex.get("{saved}/unaccounted").status() == 404
+      for part in parts {
+        refusal = rita.get(saved + part)
+        expect refusal.status() == 400 and refusal.text_at("field") == name
+        expect rex.get(saved + part).status() == 404
+      }
     }
   })
 }
@@ -1277,7 +1282,7 @@ test "nobody else sees or changes a saved search, not even the admin" {
     path = "/searches/{rita.post("/searches", named("War", war_gaps)).int_at("id")}"
     for other in [new_researcher("rex"), signed_in("admin")] {
       expect other.get("/searches").int_at("items.size") == 0
-      for part in ["", "/findings", "/artworks", "/unaccounted"] {
+      for part in ["", "/findings", "/artworks", "/unaccounted", "/unaccounted/report.csv"] {
         expect other.get(path + part).status() == 404
       }
 
@@ -1305,8 +1310,11 @@ test "nobody else can tell that a search was saved" {
         .status()
       == 201
     expect rex.post("/searches", named("Last", war_gaps)).status() == 201
-    expect rex.get("/unaccounted?{war}").status() == 200
-    worlds.also_get(["/searches?limit=2", "/unaccounted?{war}"])
+    for path in ["/unaccounted", "/unaccounted/report.csv"] {
+      expect rex.get("{path}?{war}").status() == 200
+    }
+
+    worlds.also_get(["/searches?limit=2", "/unaccounted?{war}", "/unaccounted/report.csv?{war}"])
   })
 }
 
@@ -1444,6 +1452,50 @@ test "a report keeps every source whole, and no cell can run as a formula" {
     expect cora.put("{path}/chain", body).status() == 200
     [gap] = report_rows(cora.get("/findings/report.csv")) else panic("it has one gap")
     expect gap.ends_with("|'=1+1|1900|1910|Sale, \"lot 4\"\n\{a}\\|B|1920|||5")
+  })
+}
+
+test "a report of unaccounted works has a row for each, with its stretches and its whole chain" {
+  with_server(() => {
+    cora = new_curator("cora")
+    expect cora.post("/artworks", details("Adele", made: "1903")).status() == 201
+    expect cora.post("/artworks", details("Blank", "Egon Schiele")).status() == 201
+    _ = add_work(cora, "Kept", ["A / 1920"])
+    holdings: List<Str> = [
+      `{"owner":"A","acquired":"1907","transferred":"1935","sources":["Family letters","Lot 4"]}`,
+      `{"owner":"B","acquired":"1935","transferred":"1941-06"}`,
+      `{"owner":"C","acquired":"1943","sources":["Accession book"]}`,
+    ]
+    body = `{"version":0,"holdings":[` + holdings.join(",") + "]}"
+    expect cora.put("/artworks/1/chain", body).status() == 200
+
+    report = cora.get("/unaccounted/report.csv?{war}")
+    expect report.body.lines()[0].trim_prefix("\u{feff}")
+      == "artwork_id,museum,accession_number,title,artist,made,days,stretches,chain,circa_years"
+    expect report_rows(report) == [
+      """
+        1|cora's museum|no. of Adele|Adele|Gustav Klimt|1903|1307|1935-01-01 to 1935-12-30
+        1941-06-01 to 1943-12-30|A, 1907 to 1935 [Family letters; Lot 4]
+        B, 1935 to 1941-06
+        C, 1943 to present [Accession book]|5
+        """,
+      "2|cora's museum|no. of Blank|Blank|Egon Schiele||4748|1933-01-01 to 1945-12-31||5",
+    ]
+    expect cora.get("/unaccounted/report.csv?from=1933").text_at("field") == "to"
+    expect anonymous().get("/unaccounted/report.csv?{war}").status() == 401
+  })
+}
+
+test "in it, a holding keeps to one line, and no cell can run as a formula" {
+  with_server(() => {
+    cora = new_curator("cora")
+    expect cora.post("/artworks", details("=1+1", made: "1903-05")).status() == 201
+    holding = `{"owner":"@A\nB","acquired":"1920","transferred":"unknown","sources":["Sale,\r\n\"lot 4\"","a\u2028\\"]}`
+    expect cora.put("/artworks/1/chain", `{"version":0,"holdings":[` + holding + "]}").status()
+      == 200
+    [row] = report_rows(cora.get("/unaccounted/report.csv?{war}")) else panic("it has one work")
+    expect row.contains("|'=1+1|Gustav Klimt|'1903-05|")
+    expect row.ends_with(`|'@A B, 1920 to unknown [Sale, "lot 4"; a \]|5`)
   })
 }
 
@@ -1616,6 +1668,8 @@ fn set_up_museum(name: Str) -> Customer {
     _ = curator.get("{list}sort=title&limit=1&after={first.text_at("next")}")
   }
 
+  _ = curator.get("/unaccounted/report.csv?{narrowed}")
+  _ = curator.get("/searches/{of_period}/unaccounted/report.csv")
   admin = signed_in("admin")
   Customer {
     people: [curator, researcher],

@@ -1,25 +1,38 @@
-// A search's findings as a spreadsheet, with the dates as they were recorded and their sources.
+// A search's findings or unaccounted works as a spreadsheet, with the dates as they were recorded
+// and their sources.
 import csv
 import error
+import json
 import sql { Row }
 import server/db
 import server/http { Response, SignedIn }
 import server/sheets
 import server/verbs { Verbs }
 import ./access
+import ./chains { Holding }
 import ./fuzzy { FuzzyDate }
 import ./saved_searches
-import ./search { Found, Search }
+import ./search { Found, Search, Unaccounted }
 
 pub fn add_routes(edit router: http.Router<Text>) {
   router.with(http.Options { time_limit: 5m, priority: :low }, group => {
     group.read("GET /findings/report.csv", report)
     group.read("GET /searches/:id/report.csv", report_saved)
+    group.read("GET /unaccounted/report.csv", report_unaccounted)
+    group.read("GET /searches/:id/unaccounted/report.csv", report_saved_unaccounted)
   })
 }
 
 // A report is built in memory.
 const max_report_bytes = 64 << 20
+
+fn check_size(sheet: csv.Writer) {
+  if sheet.pending_bytes() > max_report_bytes {
+    fail error.new(422, "the report is too large, so narrow the search", code: "too_large")
+  }
+}
+
+// ## Findings
 
 fn report(_: SignedIn<Text>, request: http.Request, wanted: Search) -> Response {
   search.check_parameters(request, search.search_parameters)
@@ -70,9 +83,7 @@ fn sheet_of(wanted: Search) -> csv.Writer {
       """,
     (lines: List<Line>) => {
       for line in lines { sheet.write_row(Column.all.map(column => line.cell(column))) }
-      if sheet.pending_bytes() > max_report_bytes {
-        fail error.new(422, "the report is too large, so narrow the search", code: "too_large")
-      }
+      check_size(sheet)
     },
   )
 
@@ -125,3 +136,100 @@ fn Line.cell(self, column: Column) -> Text {
 
 // It's blank for the present owner.
 fn transfer_cell(transferred: FuzzyDate?) -> Text { transferred.map(date => "{date}") else "" }
+
+// ## Unaccounted works
+
+fn report_unaccounted(_: SignedIn<Text>, request: http.Request, wanted: Search) -> Response {
+  search.check_parameters(request, search.unaccounted_parameters)
+  download_unaccounted(wanted)
+}
+
+fn report_saved_unaccounted(user: SignedIn<Text>, request: http.Request, id: Int) -> Response {
+  wanted = db.snapshot(tx => saved_searches.load(user, edit tx, id))
+  search.check_parameters(request, [])
+  download_unaccounted(wanted)
+}
+
+data WorkLine is Row {
+  work: Unaccounted,
+  museum: Text,
+  circa_years: Int,
+  chain: json.AsText<List<Holding>>,
+}
+
+// It's one statement, so that the stretches, the chains and the circa years are all of one moment.
+fn download_unaccounted(wanted: Search) -> Response {
+  var sheet = csv.Writer.for_people(',', WorkColumn.all.map(column => column.format))
+  sheet.write_row(WorkColumn.all.map(column => column.name))
+  db.each_batch(
+    """
+      select work.*, museum.name as museum, museum.circa_years,
+        array_to_json(array(
+          select json_build_object(
+            'owner', owner, 'acquired', acquired, 'transferred', transferred, 'sources', sources)
+          from {access.holdings()} where artwork_id = work.id order by position)) as chain
+      from (select * from {wanted.unaccounted().rows<Unaccounted>()}) work
+      join {access.museums()} on museum.id = work.museum_id
+      order by work.id
+      """,
+    (lines: List<WorkLine>) => {
+      for line in lines {
+        sheet.write_row(WorkColumn.all.map(column => line.cell(column)))
+      }
+
+      check_size(sheet)
+    },
+  )
+
+  sheets.download("unaccounted-report.csv", sheet)
+}
+
+table WorkColumn   | format: csv.ColumnFormat {
+  artwork_id       | :general
+  museum           | :words
+  accession_number | :words
+  title            | :words
+  artist           | :words
+  made             | :words
+  days             | :general
+  stretches        | :general
+  chain            | :words
+  circa_years      | :general
+}
+
+fn WorkLine.cell(self, column: WorkColumn) -> Text {
+  artwork = @work.artwork.value
+  match column {
+    :artwork_id => "{artwork.id.value}"
+    :museum => @museum
+    :accession_number => artwork.accession_number
+    :title => artwork.title
+    :artist => artwork.artist
+    :made => artwork.made.map(date => "{date}") else ""
+    :days => "{@work.days}"
+    :stretches => @work.stretches.value.map(run => "{run.first_day} to {run.last_day}").join("\n")
+    :chain => @chain.value.map(holding_line).join("\n")
+    :circa_years => "{@circa_years}"
+  }
+}
+
+const line_breaks: [Str; 8] = [
+  "\r\n",
+  "\n",
+  "\r",
+  "\u{b}",
+  "\u{c}",
+  "\u{85}",
+  "\u{2028}",
+  "\u{2029}",
+]
+
+fn holding_line(holding: Holding) -> Text {
+  end = holding.transferred.map(date => "{date}") else "present"
+  var line = "{holding.owner}, {holding.acquired} to {end}"
+  if not holding.sources.is_empty() { line.add(" [{holding.sources.join("; ")}]") }
+
+  // What came after a break in an owner or a source would pass for another holding.
+  for line_break in line_breaks { line = line.replace(line_break, " ") }
+  line
+}
