@@ -42,5 +42,13 @@ with running():
     assert len(timed(cora, "GET", "/artworks?kind=gap&min_days=365&sort=title")["items"]) == 100
     assert timed(cora, "GET", "/findings/report.csv?from=1900").count("\n") == 1 + 5 * WORKS
 
+    # Every work has a stretch before each holding, and one after the last.
+    for period, stretches in [("from=1933&to=1945", 1), ("from=0001&to=9999", 11)]:
+        for rest in ["", "sort=-days", "sort=title", "sort=-findings.days", "sort=artist,days&min_days=1&max_days=4000000"]:
+            first = timed(cora, "GET", f"/unaccounted?{period}&{rest}")
+            second = timed(cora, "GET", f"/unaccounted?{period}&{rest}&after={first['next']}")
+            assert [len(work["stretches"]) for work in first["items"] + second["items"]] == [stretches] * 200
+        assert timed(cora, "GET", f"/unaccounted/report.csv?{period}").count("\r\n") == 1 + WORKS
+
     timed(cora, "PUT", "/museums/1/circa_years", {"circa_years": 5})
     assert timed(cora, "GET", "/findings")["items"] == []

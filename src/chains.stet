@@ -131,7 +131,8 @@ fn record(curator: Curator, edit tx: Tx, id: Int, new: NewChain) -> Recorded {
     findings.map(finding => FindingRow { artwork_id: id, finding }),
   )
 
-  save_unaccounted(edit tx, curator, id, holdings.unaccounted(chain, head.made, circa_years))
+  runs = holdings.unaccounted(chain, head.made, circa_years)
+  save_unaccounted(edit tx, curator, [UnaccountedDays { artwork_id: id, runs }])
 
   version = head.chain_version + 1
   tx.must_change("update {artworks} set chain_version = {version} where id = {id}")
@@ -165,16 +166,22 @@ fn bad_holding(at: Size, take why: error.Sentence) -> error.Error {
   error.with_field(error.bad_request(why), "holdings[{at}]")
 }
 
-fn save_unaccounted(edit tx: Tx, curator: Curator, id: Int, runs: [Range]) {
-  first_days = runs.map(run => Date.from_day_number(run.earliest))
-  last_days = runs.map(run => Date.from_day_number(run.latest))
-  tx.must_change("""
+data UnaccountedDays { artwork_id: Int, runs: List<Range> }
+
+// A statement for each work would make a change of circa years take several times as long.
+fn save_unaccounted(edit tx: Tx, curator: Curator, works: [UnaccountedDays]) {
+  (ids, texts) = (works.map(work => work.artwork_id), works.map(work => multirange(work.runs)))
+  tx.execute("""
     update {access.own_artworks(curator)}
-    set unaccounted = (
-      select coalesce(range_agg(daterange(run.first_day, run.last_day, '[]')), '\{}')
-      from unnest({first_days}::date[], {last_days}::date[]) run (first_day, last_day))
-    where id = {id}
+    set unaccounted = ({texts}::text[])[array_position({ids}::bigint[], id)]::datemultirange
+    where id = any({ids})
     """)
+}
+
+fn multirange(runs: [Range]) -> Text {
+  ranges: List<Text> =
+    runs.map(run => "[{Date.from_day_number(run.earliest)},{Date.from_day_number(run.latest)}]")
+  "\{{ranges.join(",")}}"
 }
 
 data OwnerKey is Row { museum_id: Int, owner: Text, owner_key: Text }
@@ -324,6 +331,7 @@ fn reconsider_dates(edit tx: Tx, curator: Curator, artwork_ids: [Int], circa_yea
     where id = any({artwork_ids}) order by id
     """)
   saved = tx.all<HoldingDates>(select_dates(artwork_ids))
+  var works = List<UnaccountedDays>()
   for head in heads {
     chain = chain_of(head.id, saved)
     if holdings.first_before_made(chain, head.made, circa_years) is not none {
@@ -333,8 +341,11 @@ fn reconsider_dates(edit tx: Tx, curator: Curator, artwork_ids: [Int], circa_yea
       )
     }
 
-    save_unaccounted(edit tx, curator, head.id, holdings.unaccounted(chain, head.made, circa_years))
+    runs = holdings.unaccounted(chain, head.made, circa_years)
+    works.push(UnaccountedDays { artwork_id: head.id, runs })
   }
+
+  save_unaccounted(edit tx, curator, works)
 }
 
 fn chain_of(artwork_id: Int, saved: [HoldingDates]) -> List<Dates> {
