@@ -986,6 +986,21 @@ test "nor are they for a new work, or once it has a chain" {
   })
 }
 
+test "a chain, a date of making and circa years that are saved at once all show in the list" {
+  with_server(() => {
+    cora = new_curator("cora")
+    path = add_work(cora, "Adele", [])
+    statuses = simulate(only: [], () => tasks.map_index(3, i => match i {
+      0 => cora.put("{path}/chain", chain(["A / circa 1941"], 1)).status()
+      1 => cora.put(path, details("Adele", made: "circa 1940")).status()
+      else => set_circa(cora, 2).status()
+    }))
+
+    expect statuses == [200, 200, 200]
+    expect unaccounted(cora) == ["Adele: 1938-01-01 to 1943-12-30: 2190"]
+  })
+}
+
 test "the list needs a period, and refuses by name what it doesn't take" {
   with_server(() => {
     rita = new_researcher("rita")
@@ -1266,6 +1281,55 @@ test "each parameter of a search either takes effect or is refused by name" (see
         // A good parameter in front mustn't hide a bad one.
         front = if taken.is_empty() or is_taken { "" } else { "{taken[0].0}={taken[0].1}&" }
         reply = rita.get("{path}?{front}{typed.percent_encode()}={sent.percent_encode()}")
+        if is_taken {
+          expect reply.status() == 200 and reply.body != everything.body
+        } else {
+          expect reply.status() == 400 and reply.text_at("error").contains(typed)
+        }
+      }
+    }
+  })
+}
+
+test "so does each on the routes for unaccounted works" (seed: u64) {
+  set_time_limit(120s)
+  with_server(() => {
+    rita = with_collection()
+    search = named("War", `{"from":"1933","to":"1945"}`)
+    saved = "/searches/{rita.post("/searches", search).int_at("id")}"
+    of_search: List<(Text, Text)> = [
+      ("artist", "klimt"),
+      ("title", "adele"),
+      ("museum_id", "2"),
+      ("from", "1940"),
+      ("to", "1940"),
+      ("min_days", "4000"),
+      ("max_days", "2000"),
+    ]
+    of_list: List<(Text, Text)> = [("sort", "-title"), ("limit", "1"), ("after", "")]
+    of_findings: List<(Text, Text)> = [("kind", "gap"), ("filter", "days>1")]
+    routes: List<(Text, Text, List<(Text, Text)>)> = [
+      ("/unaccounted", war, of_search + of_list),
+      ("/unaccounted/report.csv", war, of_search),
+      ("{saved}/unaccounted", "", of_list),
+      ("{saved}/unaccounted/report.csv", "", []),
+    ]
+
+    var rng = random.new(seed)
+    for (path, period, taken) in routes {
+      everything = rita.get("{path}?{period}")
+      expect everything.status() == 200
+      for (name, value) in of_search + of_list + of_findings {
+        typed = draw_typed(edit rng, name)
+        is_taken = taken.any(parameter => parameter.0 == typed)
+        sent = if is_taken and name == "after" {
+          rita.get("{path}?{period}&limit=1").text_at("next")
+        } else {
+          value
+        }
+
+        front = period.split('&').filter(part => part.cut('=').0 != typed).join("&")
+        reply = rita.get("{path}?{front}&{typed.percent_encode()}={sent.percent_encode()}")
         if is_taken {
           expect reply.status() == 200 and reply.body != everything.body
         } else {
@@ -1615,9 +1679,11 @@ test "one person's slow searches don't hold up anyone else" {
       "{saved}/findings",
       "{saved}/artworks",
       "{saved}/report.csv",
+      "/unaccounted?{war}&sort=findings.days",
+      "/unaccounted/report.csv?{war}",
     )
     crowd(
-      "lock table finding",
+      "lock table finding, holding",
       _ => rita.get(path),
       () => {
         expect cora.post("/artworks", details("Adele")).status() == 201
@@ -1763,18 +1829,21 @@ fn take_step(edit rng: Rng, edit records: Records, curators: [TestClient]) {
   museum_id = if rng.below(6) == 0 { 3 - home } else { home }
   (curator, is_theirs) = (curators[museum_id - 1], museum_id == home)
   (title, artist) = ("Work {rng.below(1 << 40)}", model.artists[rng.below(2)])
-  action = if records.works.size < 3 { 0 } else { rng.below(12) }
+  made = model.draw_made(edit rng)
+  body = details(title, artist, made?.text)
+  action = if records.works.size < 3 { 0 } else { rng.below(14) }
   match action {
     0 => {
       adder = rng.below(2)
-      id = curators[adder].post("/artworks", details(title, artist)).int_at("id")
-      records.works.push(model.Work { id, museum_id: adder + 1, title, artist })
+      id = curators[adder].post("/artworks", body).int_at("id")
+      records.works.push(model.Work { id, museum_id: adder + 1, title, artist, made })
     }
-    1 => {
+    1 | 12 | 13 => {
+      fits = model.is_made_in_time(made, records.works[at].chain, records.circa_years[home - 1])
       edit work = records.works[at]
-      status = curator.put("/artworks/{work.id}", details(title, artist)).status()
-      expect status == if is_theirs { 200 } else { 404 }
-      if is_theirs { (work.title, work.artist) = (title, artist) }
+      expected = if not is_theirs { 404 } else if not fits { 409 } else { 200 }
+      expect curator.put("/artworks/{work.id}", body).status() == expected
+      if expected == 200 { (work.title, work.artist, work.made) = (title, artist, made) }
     }
     2 => {
       (id, current) = (records.works[at].id, records.works[at].version)
@@ -1785,8 +1854,10 @@ fn take_step(edit rng: Rng, edit records: Records, curators: [TestClient]) {
     }
     3..=5 => {
       years = rng.below(6)
-      fits =
-        records.works.all(work => work.museum_id != home or model.can_be_true(work.chain, years))
+      fits = records.works.filter(work => work.museum_id == home).all(work => {
+        model.can_be_true(work.chain, years) and model.is_made_in_time(work.made, work.chain, years)
+      })
+
       expected = if not is_theirs { 404 } else if not fits { 409 } else { 200 }
       expect set_circa(curator, years, home).status() == expected
       if expected == 200 { records.circa_years[home - 1] = years }
@@ -1794,6 +1865,7 @@ fn take_step(edit rng: Rng, edit records: Records, curators: [TestClient]) {
     else => {
       holdings = model.draw_chain(edit rng)
       fits = model.can_be_true(holdings, records.circa_years[home - 1])
+        and model.is_made_in_time(records.works[at].made, holdings, records.circa_years[home - 1])
       edit work = records.works[at]
       version = work.version + [-1, 1, 0][min(rng.below(12), 2)]
       expected = if not is_theirs {
@@ -1845,13 +1917,15 @@ fn check_chains(reader: TestClient, records: Records) {
   }
 }
 
-// A holding's cells in a report. A spreadsheet would convert a day or a month, so those begin with
-// '.
+// A spreadsheet would convert a day or a month, so those begin with '.
+fn date_cell(date: Str) -> Text {
+  if date.find('-') == 4 { "'{date}" } else { date }
+}
+
+// A holding's cells in a report.
 fn holding_cells(holding: model.Holding) -> List<Text> {
   dates: List<Text> = [holding.acquired.text, holding.transferred?.text else ""]
-  [holding.owner]
-    + dates.map(date => if date.find('-') == 4 { "'{date}" } else { date })
-    + ["{holding.owner} papers"]
+  [holding.owner] + dates.map(date => date_cell(date)) + ["{holding.owner} papers"]
 }
 
 // `paths` are those of the search's findings, its artworks and its report.
@@ -1884,6 +1958,46 @@ fn check_search(reader: TestClient, records: Records, wanted: model.Search, path
   expect report_rows(reader.get(paths[2])) == report
 }
 
+fn holding_line(holding: model.Holding) -> Text {
+  end = holding.transferred?.text else "present"
+  "{holding.owner}, {holding.acquired.text} to {end} [{holding.owner} papers]"
+}
+
+// `path` is that of the list, and `query` has the search unless that's a saved one.
+fn check_unaccounted(
+  reader: TestClient,
+  records: Records,
+  wanted: model.Search,
+  path: Str,
+  query: Str = "",
+) {
+  (from, to) =
+    (wanted.from?.first else panic("it has one"), wanted.to?.last else panic("it has one"))
+  var listed = List<Text>(), report = List<Text>()
+  for work in records.works.filter(work => wanted.fits_work(work)) {
+    stretches = model.unaccounted(work, records.circa_of(work), from, to)
+    days = stretches.sum(((first, last)) => last - first + 1)
+    if days == 0 or not wanted.fits_days(days) { continue }
+
+    lines: List<Text> = stretches.map(((first, last)) => {
+      "{Date.from_day_number(first)} to {Date.from_day_number(last)}"
+    })
+
+    listed.push("{work.title}: {lines.join(", ")}: {days}")
+    cells: List<Text> = [
+      "{work.id}|{["cora", "carl"][work.museum_id - 1]}'s museum|no. of {work.title}",
+      "{work.title}|{work.artist}|{date_cell(work.made?.text else "")}|{days}",
+      lines.join("\n"),
+      work.chain.map(holding_line).join("\n"),
+      "{records.circa_of(work)}",
+    ]
+    report.push(cells.join("|"))
+  }
+
+  expect unaccounted(reader, query, path) == listed
+  expect report_rows(reader.get("{path}/report.csv?{query}")) == report
+}
+
 test "chains, searches and reports agree with a model after each drawn change" (seed: u64) {
   set_time_limit(120s)
   with_server(() => {
@@ -1891,6 +2005,7 @@ test "chains, searches and reports agree with a model after each drawn change" (
     var rng = random.new(seed)
     var records = Records { circa_years: [5, 5], works: [], saved: model.Search {} }
     saved = "/searches/{rita.post("/searches", search_body(records.saved)).int_at("id")}"
+    of_period = "/searches/{rita.post("/searches", named("Drawn", war_klimts)).int_at("id")}"
     for _ in 0..40 {
       if rng.below(2) == 0 {
         records.saved = model.draw_search(edit rng)
@@ -1907,6 +2022,11 @@ test "chains, searches and reports agree with a model after each drawn change" (
         "{saved}/artworks",
         "{saved}/report.csv",
       ])
+
+      check_unaccounted(rita, records, model.every_year(), "/unaccounted", "from=1880&to=1990")
+      wanted = model.draw_search_of_period(edit rng)
+      expect rita.put(of_period, search_body(wanted)).status() == 200
+      check_unaccounted(rita, records, wanted, "{of_period}/unaccounted")
     }
   })
 }

@@ -130,6 +130,41 @@ pub fn findings(chain: [Holding], circa: Int) -> List<Finding> {
   all
 }
 
+// ## Unaccounted days
+
+// It's often late enough to rule out a drawn chain, or to do so only for narrow circa years.
+pub fn draw_made(edit rng: Rng) -> Written? {
+  if rng.below(3) == 0 { none } else { draw_date(edit rng, 1893 + rng.below(14)) }
+}
+
+pub fn is_made_in_time(made: Written?, chain: [Holding], circa: Int) -> Bool {
+  earliest = made?.earliest(circa) else return true
+  chain.all(holding => {
+    holding.acquired.latest(circa) >= earliest and holding.latest_end(circa) >= earliest
+  })
+}
+
+// It goes through the period a day at a time, and returns each stretch's first and last.
+pub fn unaccounted(work: Work, circa: Int, from: Int, to: Int) -> List<(Int, Int)> {
+  made = work.made?.earliest(circa)
+  sure = work.chain.map(holding => {
+    (holding.acquired.latest(circa), holding.transferred?.earliest(circa))
+  })
+
+  var stretches = List<(Int, Int)>()
+  for today in from..=to {
+    if made is some(earliest) and today < earliest { continue }
+    if sure.any(((start, end)) => start <= today and today < (end else today + 1)) { continue }
+    if stretches.last()?.1 == today - 1 {
+      stretches[stretches.size - 1].1 = today
+    } else {
+      stretches.push((today, today))
+    }
+  }
+
+  stretches
+}
+
 // ## Artworks and searches
 
 pub const artists: [Str; 2] = ["Gustav Klimt", "Egon Schiele"]
@@ -139,6 +174,7 @@ pub data Work {
   museum_id: Int,
   title: Text,
   artist: Text,
+  made: Written?,
   version: Int = 0,
   chain: List<Holding> = [],
 }
@@ -167,17 +203,33 @@ pub fn draw_search(edit rng: Rng) -> Search {
   search
 }
 
+// From 1880 to 1990, which has all that a drawn chain or date of making is about.
+pub fn every_year() -> Search {
+  years = Written { text: "", first: day(1880, 1, 1), last: day(1990, 12, 31) }
+  Search { from: years, to: years }
+}
+
+// A search that the list of unaccounted works takes.
+pub fn draw_search_of_period(edit rng: Rng) -> Search {
+  year = 1885 + rng.below(40)
+  (from, to) = (draw_period(edit rng, year), draw_period(edit rng, year + 1 + rng.below(30)))
+  Search { ..draw_search(edit rng), kind: none, from, to }
+}
+
+pub fn Search.fits_days(self, days: Int) -> Bool {
+  (@min_days else days) <= days <= (@max_days else days)
+}
+
 pub fn Search.fits_work(self, work: Work) -> Bool {
   work.artist.lower_ascii().contains(@artist?.lower_ascii() else "")
     and work.museum_id == (@museum_id else work.museum_id)
 }
 
 pub fn Search.fits_finding(self, found: Finding) -> Bool {
-  days = found.to - found.from
   (@kind is none or @kind == found.kind)
     and (@from?.first else found.to) <= found.to
     and found.from <= (@to?.last else found.from)
-    and (@min_days else days) <= days <= (@max_days else days)
+    and @fits_days(found.to - found.from)
 }
 
 pub fn Search.is_about_findings(self) -> Bool {
