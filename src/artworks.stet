@@ -48,6 +48,12 @@ fn free_number(edit tx: Tx, curator: Curator, sent: Str, own_id: Int? = none) ->
 }
 
 fn add(curator: Curator, edit tx: Tx, new: Details) -> Created<Artwork> {
+  claim if succeeds and new.made is not none {
+    any Tx.execute_one<Artwork>(_, _) returned some(saved) {
+      chains.reconsider_made(id: saved.id.value) returned _
+    }
+  }
+
   number = free_number(edit tx, curator, new.accession_number)
   added = row.required(tx.execute_one<Artwork>("""
     insert into {access.own_artworks(curator)}
@@ -67,6 +73,12 @@ fn show(_: SignedIn<Text>, edit tx: Tx, id: Int) -> Artwork {
 }
 
 fn correct(curator: Curator, edit tx: Tx, id: Int, new: Details) -> Artwork {
+  // The chain is looked at again, once the new date of making is there to be read.
+  claim if succeeds {
+    Tx.execute_one<Artwork> returned some(_)
+      and after Tx.execute_one<Artwork> returned _ { chains.reconsider_made(id: id) returned _ }
+  }
+
   artworks = access.own_artworks(curator)
   _ = error.found(tx.find<Artwork>(artworks, id))  // A 404 comes before a 409.
   number = free_number(edit tx, curator, new.accession_number, id)

@@ -109,6 +109,16 @@ fn record(curator: Curator, edit tx: Tx, id: Int, new: NewChain) -> Recorded {
       }
   }
 
+  // It saves that chain's unaccounted days, by the same circa years and the work's date of making.
+  claim if succeeds { save_unaccounted called }
+  claim before save_unaccounted(_, _, works) {
+    last Tx.find<ChainHead> returned some(head)
+      and last circa_years_of returned years
+      and works.size == 1
+      and works[0].artwork_id == id
+      and works[0].runs == holdings.unaccounted(dates_of(new.holdings), head.made, years)
+  }
+
   artworks = access.own_artworks(curator)
   head = error.found(tx.find<ChainHead>(artworks, id))
   head.check_seen(new.version)
@@ -251,6 +261,17 @@ pub fn reconsider_all(edit tx: Tx, curator: Curator) {
     Tx.insert_all<access.Findings, sql.Everyone, FindingRow>.calls.size == findings_of.calls.size
   }
 
+  // The same goes for the unaccounted days.
+  claim before reconsider_dates(_, _, _, years) {
+    any circa_years_of(_, museum_id) returned read {
+      museum_id == curator.museum_id and read == years
+    }
+  }
+
+  claim after findings_of(_, batch, _) returned _ {
+    fails or reconsider_dates(artwork_ids: batch) returned _
+  }
+
   circa_years = circa_years_of(edit tx, curator.museum_id)
   artwork_ids = tx.all<Int>("select id from {access.own_artworks(curator)} order by id")
   findings = access.own_findings(curator)
@@ -319,6 +340,12 @@ fn rows_of(chain: [HoldingDates], circa_years: CircaYears) -> List<FindingRow> {
 
 // Call this once an artwork's `made` has been saved.
 pub fn reconsider_made(edit tx: Tx, curator: Curator, id: Int) {
+  claim if succeeds {
+    any reconsider_dates(_, _, ids, years) returned _ {
+      ids.has(id) and circa_years_of(museum_id: curator.museum_id) returned years
+    }
+  }
+
   circa_years = circa_years_of(edit tx, curator.museum_id)
   reconsider_dates(edit tx, curator, [id], circa_years)
 }
@@ -326,6 +353,20 @@ pub fn reconsider_made(edit tx: Tx, curator: Curator, id: Int) {
 // Works out these works' unaccounted days again. It fails with 409 if one of them now has a holding
 // from before it was made.
 fn reconsider_dates(edit tx: Tx, curator: Curator, artwork_ids: [Int], circa_years: CircaYears) {
+  // It saves the days of each work that it read, and none of those was held before it was made.
+  claim if succeeds { save_unaccounted called }
+  claim before save_unaccounted(_, _, works) {
+    last Tx.all<ChainHead> returned read
+      and last Tx.all<HoldingDates> returned found
+      and works.size == read.size
+      and every at, head in read {
+        spec chain = chain_of(head.id, found)
+        works[at].artwork_id == head.id
+          and works[at].runs == holdings.unaccounted(chain, head.made, circa_years)
+          and holdings.first_before_made(chain, head.made, circa_years) is none
+      }
+  }
+
   heads = tx.all<ChainHead>("""
     select id, museum_id, chain_version, made from {access.own_artworks(curator)}
     where id = any({artwork_ids}) order by id

@@ -241,3 +241,73 @@ pub proof fn what_happened_bears_it_out(
 
   prove reasoning.is_possible(in_days(history), tenures(chain, circa_years))
 }
+
+// ## No day is passed without proof
+
+// Whatever the records allow to have happened, each day that isn't in a stretch is one on which the
+// work wasn't yet made, or an owner had it. It's the same owner in any two such histories.
+pub proof fn no_day_is_passed_without_proof(
+  chain: [Dates],
+  made: FuzzyDate?,
+  circa_years: CircaYears,
+  histories: (List<Ownership>, List<Ownership>),
+  made_on: Date,
+  day: Date,
+) {
+  require fits(histories.0, chain, circa_years) and fits(histories.1, chain, circa_years)
+  require day.year >= 1 and can_be_made_on(made_on, made, circa_years)
+
+  claim stretches.any_has(unaccounted(chain, made, circa_years), day.day_number())
+    or day.day_number() < made_on.day_number()
+    or any at, dates in chain {
+      histories.0[at].includes(day, dates) and histories.1[at].includes(day, dates)
+    }
+}
+
+spec fn can_be_made_on(day: Date, made: FuzzyDate?, circa_years: Int) -> Bool {
+  day.year >= 1 and if made is some(date) { date.allows(day, circa_years) }
+}
+
+spec fn Ownership.includes(self, day: Date, dates: Dates) -> Bool {
+  @from.day_number() <= day.day_number()
+    and (dates.transferred is none or day.day_number() < @to.day_number())
+}
+
+pub proof fn true_records_are_never_too_early(
+  chain: [Dates],
+  made: FuzzyDate?,
+  circa_years: CircaYears,
+  history: [Ownership],
+  made_on: Date,
+) {
+  require fits(history, chain, circa_years) and can_be_made_on(made_on, made, circa_years)
+  require every owned in history { made_on.day_number() <= owned.from.day_number() }
+
+  claim first_before_made(chain, made, circa_years) is none
+}
+
+// So a researcher who reads the list misses no gap.
+pub proof fn a_gap_is_unaccounted(
+  chain: [Dates],
+  made: FuzzyDate?,
+  circa_years: CircaYears,
+  day: Int,
+) {
+  require contradiction(chain, circa_years) is none
+  require first_before_made(chain, made, circa_years) is none
+
+  claim every shown in findings(chain, circa_years) {
+    if shown.kind is :gap and shown.starts_on.day_number() <= day < shown.ends_on.day_number() {
+      stretches.any_has(unaccounted(chain, made, circa_years), day)
+    }
+  }
+
+  spec held = tenures(chain, circa_years)
+  prove every found in reasoning.findings(held) {
+    if found.kind is :gap and found.from <= day < found.to {
+      is_unaccounted(day, chain, made, circa_years)
+    }
+  } by {
+    reasoning.nobody_surely_has_it_in_a_gap(held, found)
+  }
+}

@@ -281,6 +281,14 @@ pub proof fn no_record_contradicts_a_gap(chain: [Tenure], later: Size, owner: Si
   }
 }
 
+pub proof fn nobody_surely_has_it_in_a_gap(chain: [Tenure], found: Finding) {
+  claim if contradiction(chain) is none and findings(chain).has(found) and found.kind is :gap {
+    (any tenure in chain { tenure.transferred.latest == found.from }) and every tenure in chain {
+      tenure.transferred.earliest <= found.from or found.to <= tenure.acquired.latest
+    }
+  }
+}
+
 pub proof fn both_held_it_in_an_overlap(chain: [Tenure], history: [Held], later: Size) {
   require 1 <= later < chain.size and is_possible(history, chain)
 

@@ -23,7 +23,13 @@ pub fn uncovered(covered: [Range], from: DayNumber) -> List<Range> {
 
   var runs = List<Range>()
   var next: Int = from  // Each day before this is settled.
-  for range in covered.sorted_by(range => range.earliest) {
+  sorted = covered.sorted_by(range => range.earliest)
+  for at, range in sorted {
+    invariant from <= next and every done in 0..at { sorted[done].latest < next }
+    invariant every day: Int {
+      any_has(runs, day) == (from <= day < next and not any_has(covered, day))
+    }
+
     if next < range.earliest {
       runs.push(Range { earliest: next, latest: range.earliest - 1 })
     }
