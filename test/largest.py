@@ -56,3 +56,27 @@ with running():
     assert call(carl, "GET", "/findings/report.csv?museum_id=2&to=1001").count("x" * 2000) == 30 * 100
 
     call(cora, "DELETE", "/artworks/2?version=1", status=204)
+
+    # Short rows come before the longest ones, which have a stretch on each side of every holding.
+    cleo = new_curator("cleo")
+    for n in range(300):
+        add_work(cleo, f"Blank {n}", [])
+    for n in range(100):
+        add_work(cleo, f"{'Large' if n < 62 else 'Extra'} {n}", long_chain(500))
+    call(cleo, "PUT", "/museums/3/circa_years", {"circa_years": 0})
+
+    search = "from=0001&to=9999&museum_id=3"
+    works = call(cleo, "GET", f"/unaccounted?{search}&sort=days")["items"]
+    assert [len(work["stretches"]) for work in works] == [501] * 100
+    details = {"accession_number": "M", "title": works[0]["title"], "artist": "Klimt"}
+    call(cleo, "PUT", f"/artworks/{works[0]['id']}", details | {"made": "1001"}, status=409)
+    call(cleo, "PUT", f"/artworks/{works[0]['id']}", details | {"made": "1000"})
+
+    assert call(cleo, "GET", f"/unaccounted/report.csv?{search}", status=422)["code"] == "too_large"
+    csv.field_size_limit(2 << 20)
+    report = call(cleo, "GET", f"/unaccounted/report.csv?{search}&title=large")
+    rows = list(csv.DictReader(io.StringIO(report, newline="")))
+    assert len(rows) == 62 and rows[0]["stretches"].startswith("1000-01-01 to 1000-12-30\n")
+    assert rows[-1]["chain"].split("\n") == [
+        f"{held['owner']}, {held['acquired']} to {held['transferred']} [{held['sources'][0]}]" for held in long_chain(500)
+    ]
