@@ -1,7 +1,8 @@
 # Provenance Gap Finder
 
 An HTTP service on Postgres. Curators record who owned each artwork, with dates as vague as their
-sources, and researchers search for the gaps and overlaps that those dates prove.
+sources. Researchers search for the gaps and overlaps that those dates prove, and list the works
+that have no sure owner for some of a period.
 
 ## Running it
 
@@ -30,9 +31,33 @@ It listens on 127.0.0.1:8080, unless HOST and PORT say otherwise. In another she
 
 The report has one gap, of at least 732 days, from 1938-12-31 to 1941-01-01.
 
-To upgrade, stop the old build first. If the new one works out findings or compares names
-differently, it brings the saved records up to date before it listens. To tell whether it compares
-names differently, every start reads them all.
+To upgrade, stop the old build first. If the new one works out findings or unaccounted days, or
+compares names, differently, it brings the saved records up to date before it listens. To tell
+whether it compares names differently, every start reads them all.
+
+## Which works have no sure owner for some of 1933-45?
+
+    api /artworks --json '{"accession_number": "B.2", "title": "Poppies", "artist": "Gustav Klimt", "made": "1907"}'
+    api /artworks/2/chain -X PUT --json '{"version": 0, "holdings": [{"owner": "Belvedere", "acquired": "1955"}]}'
+
+    api '/unaccounted?from=1933&to=1945&sort=-days'
+    api '/unaccounted/report.csv?from=1933&to=1945'
+
+Both works are listed for all 4,748 days, though Poppies has no gap, and Birches one of 732.
+
+A *gap* is a time when the records prove that nobody in the chain had the work, so vaguer dates make
+it shorter. A day is *unaccounted* when they don't prove that anybody did, so vaguer dates make more
+of those. So does a chain that begins late, ends early or was never entered. Every gap is
+unaccounted time, but unaccounted time is never itself a finding.
+
+A holding accounts for each day from the latest day of its acquisition up to, but not including, the
+earliest day of its transfer, by its own two dates alone. A present owner's accounts for every day
+from then on. Any other day is unaccounted, unless it's before the earliest day of `made`.
+
+An item has the artwork's fields, its `stretches` and their total `days`. A stretch is an unbroken
+run of unaccounted days, cut to the period, from its `first_day` to its `last_day`, both included.
+The report has a row for each work, in order of id. Its `chain` cell has a line for every holding,
+as in `A. Bloch, 1907 to circa 1933 [Family letters]`.
 
 ## Dates
 
@@ -72,16 +97,17 @@ is a curator's, and can also change that museum's. Errors are JSON, as in `{"err
 | `POST /accounts`, `GET /accounts`, `DELETE /accounts/:id` | admin | Adds, lists and removes accounts |
 | `POST /museums` | admin | Adds a museum |
 | `GET /museums` | signed in | Lists the museums |
-| `PUT /museums/:id/circa_years` | curator | Takes `circa_years`, and works out the museum's findings again |
+| `PUT /museums/:id/circa_years` | curator | Takes `circa_years`, and works out the museum's findings and unaccounted days again |
 | `POST /artworks`, `PUT /artworks/:id` | curator | Adds and corrects an artwork, which may have `made`. A correction that leaves that out clears it |
 | `DELETE /artworks/:id?version=N` | curator | Removes it. It's 409 unless N is its chain's current `version`, and 400 without a number |
 | `GET /artworks/:id` | signed in | Shows an artwork |
 | `GET /artworks/:id/chain` | signed in | Shows its `version`, `holdings`, `ranges` and `findings` |
 | `PUT /artworks/:id/chain` | curator | Replaces the `holdings`. It's 409 unless `version` is the current one |
 | `GET /findings`, `GET /artworks`, `GET /findings/report.csv` | signed in | Runs the search in the query string |
+| `GET /unaccounted`, `GET /unaccounted/report.csv` | signed in | Lists the works that have unaccounted days in the search's period |
 | `POST /searches`, `GET /searches` | signed in | Saves a `name` and a `search`, and lists your own |
 | `GET`, `PUT` and `DELETE /searches/:id` | its owner | Shows, changes and deletes one |
-| `GET /searches/:id/findings`, `…/artworks`, `…/report.csv` | its owner | Runs it on the records as they are now |
+| `GET /searches/:id/findings`, `…/artworks`, `…/report.csv`, `…/unaccounted`, `…/unaccounted/report.csv` | its owner | Runs it on the records as they are now |
 | `GET /healthz` | anyone | Says whether the server is ready |
 
 A search has any of these, and all that it has must match:
@@ -100,6 +126,9 @@ A list has up to 100 `items`, or its `limit`. Pass its `next` as `after` for the
 search's results also take a `sort`, as in `sort=-days,artist`. A `filter` and a `sort` ignore case
 and accents in artists, titles and owners.
 
+A search for unaccounted works needs both `from` and `to`, and can't have a `kind` or a `filter`,
+even if it's a saved one. Its `min_days` and `max_days` go by a work's total, and so does `sort=days`.
+
 Any other parameter gets 400, with its name in the error. A report takes no `sort`, `limit` or
 `after`, and the routes that run a saved search take none of a search's fields.
 
@@ -112,7 +141,8 @@ findings in a reply. A *history* is any exact dates that the records allow, with
 acquiring the work in the order listed, and a present owner keeping it to the end of 9999.
 - A date's range has exactly the days that its wording allows, from the year 1 to 9999.
 - A chain is refused as impossible just when no history fits it. It's also refused if a holding
-  other than the last has no transfer.
+  other than the last has no transfer, or if one of its dates is wholly before the earliest day of
+  `made`. That's never so if some history has the work made before anyone acquired it.
 - In every history, nobody in the chain held the work during a gap, so it lasted at least its
   `days`. That takes the chain's word that each owner further back had let go when the next one
   acquired it, unless they surely overlap a later holding (NOTES.md, "Who let go last"). In some
@@ -128,6 +158,16 @@ acquiring the work in the order listed, and a present owner keeping it to the en
   covers all of that time.
 - A chain's findings are in its order, with at most one for each handover.
 
+### Unaccounted days
+
+These are proved for every chain and date of making, of the stretches that are worked out for the
+whole calendar. Saving those and cutting them to a period are only tested.
+- They have exactly the unaccounted days. They're in order, with at least a day between any two.
+- Any other day is before the work can have been made, or an owner had the work then in every
+  history. Any two histories agree on such an owner.
+- In a chain that isn't refused, each day of a gap is in a stretch, from its `starts_on` to the day
+  before its `ends_on`.
+
 ### Saving, and who may do what
 
 These are proved of the calls that the code makes, or checked by the compiler, for every route. A
@@ -141,6 +181,9 @@ proof can't see what a SQL statement does, so each stops where a statement is se
 - No route but `PUT /museums/:id/circa_years` can change a museum. It then works out and inserts the
   findings of each artwork that its query lists, by the circa years that it reads back, and doesn't
   succeed if one of those chains is impossible. No other route can insert findings.
+- Saving a chain checks it against the `made` that was read, and sends its unaccounted days to be
+  saved. A correction, an addition that has `made`, and new circa years each work out the days of
+  the works that their query lists, and don't succeed if one was held before it was made.
 - `GET /artworks/:id/chain` shows the ranges and findings of the holdings that it read.
 - A museum's rows are only opened for writing for a curator who was let in during that request, and
   took that museum's lock. The exceptions are the admin's route for adding museums, and the first
@@ -153,10 +196,12 @@ proof can't see what a SQL statement does, so each stops where a statement is se
 - Reading a date from its text, and printing it, which is also how it's saved.
 - Every SQL statement. That includes the conditions that keep a curator to their museum and a person
   to their searches, raising a chain's version, and deleting old findings.
-- That searches, saved searches and reports agree with the chains. They're compared with a plain
-  model after each of 40 drawn additions, edits, removals and changes of circa years, in many runs.
-  The rest of a `filter`, sorting, paging and a search in a query string have only examples.
-- That each parameter of a search takes effect or is refused. All six routes are sent each one, as
+- That searches, saved searches, unaccounted works and reports agree with the chains and the dates
+  of making, and that `made` changes no finding. They're compared with a plain model after each of
+  40 drawn additions, edits, removals and changes of circa years, in many runs. The rest of a
+  `filter`, sorting, paging, a search in a query string, and which holding a refusal names have only
+  examples.
+- That each parameter of a search takes effect or is refused. All ten routes are sent each one, as
   it's spelled or with a drawn slip.
 - That names are found whatever their case and accents. Drawn names are tried in every field.
 - That no addition or correction gives a work another's accession number. Drawn numbers and spaces
@@ -177,5 +222,6 @@ holdings. At run time, Postgres checks that a saved finding's `days` fits its da
 holdings exist.
 
 slow/collection.py times a museum of 50,000 works with ten holdings each. On four cores a search
-took up to 1.5 seconds, a report of 250,000 gaps 4, and a change of circa years up to 25. The first
-start after an upgrade took a minute, and any other half a second.
+took up to 1.5 seconds, a page of unaccounted works under 1, a report of 250,000 gaps or of every
+work 4, and a change of circa years up to 25. The first start after an upgrade took about a minute,
+and any other half a second.
