@@ -184,6 +184,7 @@ proof can't see what a SQL statement does, so each stops where a statement is se
 - Saving a chain checks it against the `made` that was read, and sends its unaccounted days to be
   saved. A correction, an addition that has `made`, and new circa years each work out the days of
   the works that their query lists, and don't succeed if one was held before it was made.
+  Picking out each work's holdings for that is only tested.
 - `GET /artworks/:id/chain` shows the ranges and findings of the holdings that it read.
 - A museum's rows are only opened for writing for a curator who was let in during that request, and
   took that museum's lock. The exceptions are the admin's route for adding museums, and the first

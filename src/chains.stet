@@ -342,7 +342,9 @@ fn rows_of(chain: [HoldingDates], circa_years: CircaYears) -> List<FindingRow> {
 pub fn reconsider_made(edit tx: Tx, curator: Curator, id: Int) {
   claim if succeeds {
     any reconsider_dates(_, _, ids, years) returned _ {
-      ids.has(id) and circa_years_of(museum_id: curator.museum_id) returned years
+      ids.has(id) and any circa_years_of(_, museum_id) returned read {
+        museum_id == curator.museum_id and read == years
+      }
     }
   }
 
