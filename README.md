@@ -224,5 +224,5 @@ holdings exist.
 
 slow/collection.py times a museum of 50,000 works with ten holdings each. On four cores a search
 took up to 1.5 seconds, a page of unaccounted works under 1, a report of 250,000 gaps or of every
-work 4, and a change of circa years up to 25. The first start after an upgrade took about a minute,
+work 5, and a change of circa years up to 25. The first start after an upgrade took about a minute,
 and any other half a second.
