@@ -2,9 +2,15 @@
 
 ## Open questions about the spec
 
-1. Should the days of an overlap be on the list of unaccounted works? The ticket counts a day as
-   accounted for if any holding accounts for it, so they aren't, and only `/findings` has them. But
-   records that name two owners at once hardly "prove who had the work then".
+1. Is it right that a holding marked `possibly` accounts for no day? The ticket doesn't say, but such
+   a holding doesn't prove who had the work, so by rule 10 it doesn't. That lists even an overlap's
+   days if no unmarked holding accounts for them, though the ticket has those "stay off the list".
+2. Should the mark change any finding? The ticket doesn't say so, and rules 2 to 4 go by dates, so it
+   doesn't. But an overlap with a possible owner, or a gap that only their dates bound, may be none
+   if they never had the work. And a handover's one overlap may cite a possible owner where a sure
+   one overlaps too, so a `filter` that leaves out possible owners can miss a sure overlap.
+3. In a report, an unmarked owner whose name begins with "possibly " reads as a marked one. Should
+   those be told apart? They aren't, since a chain with no mark has to get the reports that it did.
 
 ## Rules that must always hold
 
@@ -22,9 +28,10 @@
 8. No one museum's or person's slow requests keep everyone else waiting.
 9. A search never silently ignores part of what was asked.
 10. No day is passed as accounted for unless the records prove who had the work then, or that it
-    wasn't yet made.
+    wasn't yet made. An owner who is only possible proves nothing of that.
 11. Unaccounted time is never itself flagged as a gap or an overlap, and `made` changes no finding.
 12. No date in a saved chain has its latest day before the earliest day of the work's `made`.
+13. Wherever a holding's owner is shown, a reader can tell whether they're only possible.
 
 ## Other rules
 
@@ -49,6 +56,7 @@
   holding other than the last has no transfer.
 - A chain with a date before the work was made gets 400, with the first holding that has one. If the
   chain would also be refused for an earlier holding, that one is named.
+- A holding's `possibly` can't be null. That gets 400, as a text or a number does.
 - Circa years that would make a saved chain impossible, or put one of its dates before the work was
   made, get 409, which names the artwork. So does a correction of `made` that would.
 - An artwork with no `made` is shown without that field. No list can be sorted by `made` or by
