@@ -23,8 +23,10 @@ pub fn add_routes(edit router: http.Router<Text>) {
 
 pub type Sources = List<Citation> where it.size <= 100
 
+// `possibly` means that a source suggests this owner, but doesn't establish that they had the work.
 pub data Holding is Json, Row {
   owner: Name,
+  possibly: Bool = false,
   acquired: FuzzyDate,
   transferred: FuzzyDate?,
   sources: Sources = [],
@@ -397,11 +399,41 @@ fn chain_of(artwork_id: Int, saved: [HoldingDates]) -> List<Dates> {
 
 // ## Reading a chain
 
+// It leaves out `possibly` unless that's true. A Holding that did so would drop empty `sources`
+// too.
+data HoldingView {
+  owner: Name,
+  possibly: Bool = false,
+  acquired: FuzzyDate,
+  transferred: FuzzyDate?,
+  sources: Sources,
+}
+
+HoldingView is Json { omits_defaults = true }
+
+spec fn HoldingView.shows(self, holding: Holding) -> Bool {
+  @owner == holding.owner
+    and @possibly == holding.possibly
+    and @acquired == holding.acquired
+    and @transferred == holding.transferred
+    and @sources == holding.sources
+}
+
+fn Holding.view(self) -> HoldingView {
+  HoldingView {
+    owner: @owner,
+    possibly: @possibly,
+    acquired: @acquired,
+    transferred: @transferred,
+    sources: @sources,
+  }
+}
+
 // `holdings` can be edited and sent back as it is, so each one's ranges are kept apart.
 data ChainView is Json {
   version: Int,
   circa_years: CircaYears,
-  holdings: List<Holding>,
+  holdings: List<HoldingView>,
   ranges: List<TenureView>,
   findings: List<FindingView>,
 }
@@ -409,9 +441,12 @@ data ChainView is Json {
 fn show(_: SignedIn<Text>, edit tx: Tx, id: Int) -> ChainView {
   // It shows the holdings that it read, with their ranges and findings.
   claim if succeeds {
-    (any Tx.all<Holding>(_, _) returned found { result.holdings == found })
-      and result.ranges == holdings.ranges(dates_of(result.holdings), result.circa_years)
-      and result.findings == holdings.findings(dates_of(result.holdings), result.circa_years)
+    any Tx.all<Holding>(_, _) returned found {
+      result.holdings.size == found.size
+        and (every at, holding in found { result.holdings[at].shows(holding) })
+        and result.ranges == holdings.ranges(dates_of(found), result.circa_years)
+        and result.findings == holdings.findings(dates_of(found), result.circa_years)
+    }
   }
 
   // It goes by the circa years of the artwork's museum, whoever is asking.
@@ -431,7 +466,7 @@ fn show(_: SignedIn<Text>, edit tx: Tx, id: Int) -> ChainView {
   ChainView {
     version: head.chain_version,
     circa_years,
-    holdings: saved,
+    holdings: saved.map(holding => holding.view()),
     ranges: holdings.ranges(chain, circa_years),
     findings: holdings.findings(chain, circa_years),
   }

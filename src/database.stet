@@ -137,5 +137,11 @@ pub Migrations is db.Schema {
         update museum set is_outdated = true
         """,
     ).block_rollback(),
+    // An older build would take a possible owner for a sure one. No saved holding is marked, so
+    // nothing that was worked out from them is outdated.
+    db.step(
+      "add_holding_possibly",
+      "alter table holding add column possibly boolean not null default false",
+    ).block_rollback(),
   ]
 }

@@ -1563,6 +1563,62 @@ test "in it, a holding keeps to one line, and no cell can run as a formula" {
   })
 }
 
+// ## Owners who are only possible
+
+const first_of_usual: Str = `{"owner":"A","acquired":"1907","transferred":"1930","sources":[]}`
+const kann: Str = `{"owner":"Alphonse Kann","possibly":true,"acquired":"1950","transferred":"1955","sources":["Dealer's note"]}`
+const last_of_usual: Str = `{"owner":"C","acquired":"1960","sources":[]}`
+
+fn usual_holdings(second: Str = kann) -> Text { "[{first_of_usual},{second},{last_of_usual}]" }
+
+fn put_holdings(curator: TestClient, holdings: Str, version: Int) -> Reply {
+  curator.put("/artworks/1/chain", "\{\"version\":{version},\"holdings\":{holdings}}")
+}
+
+// Returns the curator of work 1, whose chain is at version 1.
+fn with_usual_chain() -> TestClient {
+  cora = new_curator("cora")
+  expect cora.post("/artworks", details("Adele")).status() == 201
+  expect put_holdings(cora, usual_holdings(), 0).status() == 200
+  cora
+}
+
+test "only a marked holding shows possibly, and saving the chain again keeps or clears the mark" {
+  with_server(() => {
+    cora = with_usual_chain()
+    shown = cora.get("/artworks/1/chain").json_at("holdings")
+    expect shown == usual_holdings()
+    expect put_holdings(cora, shown, 1).status() == 200
+    expect cora.get("/artworks/1/chain").json_at("holdings") == shown
+
+    unmarked = shown.replace(`"possibly":true,`, "")
+    cleared = if each(true, false) { shown.replace("true", "false") } else { unmarked }
+    expect put_holdings(cora, cleared, 2).status() == 200
+    expect cora.get("/artworks/1/chain").json_at("holdings") == unmarked
+  })
+}
+
+test "a mark is true or false, and a marked holding's dates are checked like any other's" {
+  with_server(() => {
+    cora = with_usual_chain()
+    expect set_made(cora, "/artworks/1", "1905").status() == 200
+    before = saved_records()
+    for value in [`"yes"`, `"true"`, "1", "0", "null"] {
+      refusal = put_holdings(cora, usual_holdings(kann.replace("true", value)), 1)
+      expect refusal.status() == 400 and refusal.text_at("field") == "holdings[1].possibly"
+    }
+
+    for (right, wrong) in [("1950", "1956"), (`"transferred":"1955",`, ""), ("1950", "1904")] {
+      holdings = usual_holdings(kann.replace(right, wrong))
+      refusal = put_holdings(cora, holdings, 1)
+      expect refusal.status() == 400 and refusal.text_at("field") == "holdings[1]"
+      expect refusal.body == put_holdings(cora, holdings.replace("true", "false"), 1).body
+    }
+
+    expect saved_records() == before
+  })
+}
+
 // ## Sharing the server
 
 // Holds a lock in the database, which stands for any slow work, and calls `f` a second into that.
