@@ -35,10 +35,16 @@ pub data Holding is Json, Row {
 fn dates_of(chain: [Holding]) -> List<Dates> {
   claim result.size == chain.size
   claim every at, holding in chain {
-    result[at].acquired == holding.acquired and result[at].transferred == holding.transferred
+    result[at].acquired == holding.acquired
+      and result[at].transferred == holding.transferred
+      and result[at].possibly == holding.possibly
   }
 
-  chain.map(holding => Dates { acquired: holding.acquired, transferred: holding.transferred })
+  chain.map(holding => Dates {
+    acquired: holding.acquired,
+    transferred: holding.transferred,
+    possibly: holding.possibly,
+  })
 }
 
 fn circa_years_of(edit tx: Tx, museum_id: Int) -> CircaYears {
@@ -317,7 +323,7 @@ fn findings_of(edit tx: Tx, artwork_ids: [Int], circa_years: CircaYears) -> List
 
 fn select_dates(artwork_ids: [Int]) -> sql.Statement<HoldingDates> {
   """
-    select artwork_id, acquired, transferred from {access.holdings()}
+    select artwork_id, acquired, transferred, possibly from {access.holdings()}
     where artwork_id = any({artwork_ids}) order by artwork_id, position
     """
 }

@@ -6,8 +6,9 @@ import ./fuzzy { CircaYears, FuzzyDate, Range }
 import ./reasoning { Contradiction, Finding, Held, Kind, Tenure }
 import ./stretches
 
-// A holding with no transfer is the present owner's.
-pub data Dates is Row { acquired: FuzzyDate, transferred: FuzzyDate? }
+// A holding with no transfer is the present owner's. If `possibly`, its owner may never have had
+// the work. Its dates are still checked and compared like any other's, but account for no day.
+pub data Dates is Row { acquired: FuzzyDate, transferred: FuzzyDate?, possibly: Bool }
 
 // The present owner is taken to keep the work to the end of the calendar.
 spec fn Dates.allows_end(self, date: Date, circa_years: Int) -> Bool {
@@ -159,6 +160,8 @@ pub fn findings(chain: [Dates], circa_years: CircaYears) -> List<FindingView> {
 
 // The days on which this owner surely had the work, by the holding's own two dates.
 fn Dates.accounted(self, circa_years: CircaYears) -> Range? {
+  if @possibly { return none }
+
   earliest = @acquired.range(circa_years).latest
   latest = match @transferred {
     some(date) => date.range(circa_years).earliest - 1
@@ -191,7 +194,7 @@ spec fn is_unaccounted(
 }
 
 spec fn Dates.accounts_for(self, day: Int, circa_years: CircaYears) -> Bool {
-  @acquired.range(circa_years).latest <= day and match @transferred {
+  not @possibly and @acquired.range(circa_years).latest <= day and match @transferred {
     some(date) => day < date.range(circa_years).earliest
     none => true
   }

@@ -1,10 +1,15 @@
 fn date(text: Str) -> FuzzyDate { FuzzyDate.read(text) else panic("that isn't a date") }
 
-// Each holding is written as "acquired / transferred", or for a present owner as "acquired".
+// Each holding is written as "acquired / transferred", or for a present owner as "acquired". A
+// possible owner's begins with "?".
 fn unaccounted_in(holdings: [Str], made: Str = "1900") -> Text {
   chain = holdings.map(holding => {
-    (acquired, transferred) = holding.cut('/')
-    Dates { acquired: date(acquired), transferred: transferred.map(text => date(text)) }
+    (acquired, transferred) = holding.trim_prefix("?").cut('/')
+    Dates {
+      acquired: date(acquired),
+      transferred: transferred.map(text => date(text)),
+      possibly: holding.starts_with("?"),
+    }
   })
 
   unaccounted(chain, date(made), 5)
@@ -41,4 +46,12 @@ test "only a present owner accounts for the calendar's last day" {
   expect unaccounted_in(["1900-01-01 / 9999-12-31"]) == "9999-12-31 to 9999-12-31"
   expect unaccounted_in(["1900-01-01 / unknown"]) == "1900-01-01 to 9999-12-31"
   expect unaccounted_in(["unknown"]) == "1900-01-01 to 9999-12-30"
+}
+
+test "a possible owner accounts for no day, and takes none from a sure one" {
+  expect unaccounted_in(["1900-01-01 / 1930", "?1930-01-01 / 1950-01-01", "1950-01-01"])
+    == "1930-01-01 to 1949-12-31"
+  expect unaccounted_in(["?1900-01-01"]) == "1900-01-01 to 9999-12-31"
+  expect unaccounted_in(["1900-01-01 / 1940", "?1930 / 1950"]) == "1940-01-01 to 9999-12-31"
+  expect unaccounted_in(["?1900 / 1960", "?1910 / 1950"]) == "1900-01-01 to 9999-12-31"
 }

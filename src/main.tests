@@ -311,20 +311,24 @@ test "a retry doesn't add an artwork twice, even if a reply is lost" {
 
 data SentHolding is json.Json {
   owner: Text,
+  possibly: Bool?,
   acquired: Text,
   transferred: Text?,
   sources: List<Text>,
 }
 
-// Each holding is written as "owner / acquired / transferred", and cites its owner's papers.
+// Each holding is written as "owner / acquired / transferred", and cites its owner's papers. A "?"
+// after the owner marks them as only possible.
 fn chain(holdings: [Str], version: Int = 0) -> Text {
   sent = holdings.map(holding => {
     parts = holding.split('/').map(part => copy part.trim())
+    owner = parts[0].trim_suffix("?")
     SentHolding {
-      owner: parts[0],
+      owner,
+      possibly: if parts[0].ends_with("?") { some(true) } else { none },
       acquired: parts[1],
       transferred: parts.get(2),
-      sources: ["{parts[0]} papers"],
+      sources: ["{owner} papers"],
     }
   })
 
@@ -1616,6 +1620,36 @@ test "a mark is true or false, and a marked holding's dates are checked like any
     }
 
     expect saved_records() == before
+  })
+}
+
+test "a work that only a possible owner had in the war is unaccounted for, until they're sure" {
+  with_server(() => {
+    cora = new_curator("cora")
+    path = add_work(cora, "Adele", ["A / 1907 / 1930", "Kann? / 1930 / 1950", "C / 1950"])
+    listed: List<Text> = ["Adele: 1933-01-01 to 1945-12-31: 4748"]
+    expect unaccounted(cora) == listed and found(cora) == ""
+
+    // Each of these works the days out again, from the saved holdings.
+    expect set_made(cora, path, "1905").status() == 200 and unaccounted(cora) == listed
+    expect set_circa(cora, 2).status() == 200 and unaccounted(cora) == listed
+    restart_after("update museum set is_outdated = true")
+    expect unaccounted(cora) == listed
+
+    sure = chain(["A / 1907 / 1930", "Kann / 1930 / 1950", "C / 1950"], 1)
+    expect cora.put("{path}/chain", sure).status() == 200 and unaccounted(cora).is_empty()
+  })
+}
+
+test "an overlap's days stay off that list, unless no sure owner accounts for them" {
+  with_server(() => {
+    cora = new_curator("cora")
+    _ = add_work(cora, "Both", ["A / 1907 / 1950", "B / 1930 / 1960"])
+    _ = add_work(cora, "Earlier", ["A / 1907 / 1950", "B? / 1930 / 1960"])
+    _ = add_work(cora, "Later", ["A? / 1907 / 1950", "B / 1930 / 1960"])
+    _ = add_work(cora, "Neither", ["A? / 1907 / 1950", "B? / 1930 / 1960"])
+    expect unaccounted(cora) == ["Neither: 1933-01-01 to 1945-12-31: 4748"]
+    expect titles(cora, "/findings?{war}&kind=overlap") == "Both, Earlier, Later, Neither"
   })
 }
 
