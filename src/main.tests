@@ -1653,6 +1653,63 @@ test "an overlap's days stay off that list, unless no sure owner accounts for th
   })
 }
 
+const gap_before: Str = "gap|6941|1930-12-31|1950-01-01|A|false|Alphonse Kann|true"
+const gap_after: Str = "gap|1462|1955-12-31|1960-01-01|Alphonse Kann|true|C|false"
+
+fn found_with_marks(client: TestClient, path: Str) -> List<Text> {
+  names: List<Str> = [
+    "kind", "days", "starts_on", "ends_on", "earlier_owner", "earlier_possibly", "later_owner",
+    "later_possibly",
+  ]
+  fields(client.get(path), "items", names).map(cells => cells.join("|"))
+}
+
+test "a finding says which of its owners are only possible, and a filter can ask" {
+  with_server(() => {
+    cora = with_usual_chain()
+    expect found_with_marks(cora, "/findings") == [gap_before, gap_after]
+    searches: List<(Text, List<Text>)> = [
+      (`later_owner = "alphonse kann"`, [gap_before]),
+      ("later_possibly = true", [gap_before]),
+      ("earlier_possibly = true", [gap_after]),
+      ("earlier_possibly = false and later_possibly = false", []),
+      (`later_owner contains "possibly"`, []),
+    ]
+    for (filter, expected) in searches {
+      query = "filter={filter.percent_encode()}"
+      expect found_with_marks(cora, "/findings?{query}") == expected
+      expect titles(cora, "/artworks?{query}") == if expected.is_empty() { "" } else { "Adele" }
+
+      search = named("Marks", json.object().text("filter", filter).finish())
+      saved = "/searches/{cora.post("/searches", search).int_at("id")}"
+      expect found_with_marks(cora, "{saved}/findings") == expected
+    }
+
+    expect cora.get("/findings?filter={`later_possibly = "yes"`.percent_encode()}").status() == 400
+  })
+}
+
+test "findings are sorted by an owner's plain name, or by the mark" {
+  with_server(() => {
+    cora = with_usual_chain()
+    for (sort, first, second) in [
+      ("later_owner", gap_before, gap_after),
+      ("later_possibly", gap_after, gap_before),
+      ("-earlier_possibly", gap_after, gap_before),
+    ] {
+      path = "/findings?sort={sort}&limit=1"
+      expect found_with_marks(cora, path) == [first]
+      expect found_with_marks(cora, "{path}&after={cora.get(path).text_at("next")}") == [second]
+    }
+
+    _ = add_work(cora, "Birches", ["A / 1907 / 1930", "B / 1950"])
+    for list in ["/artworks?", "/unaccounted?{war}&"] {
+      expect titles(cora, "{list}sort=findings.earlier_possibly,-id") == "Birches, Adele"
+      expect titles(cora, "{list}sort=-findings.later_possibly") == "Adele, Birches"
+    }
+  })
+}
+
 // ## Sharing the server
 
 // Holds a lock in the database, which stands for any slow work, and calls `f` a second into that.

@@ -163,8 +163,10 @@ pub data Found is Json, Row {
   days: Int,
   earlier: Int,
   earlier_owner: Text,
+  earlier_possibly: Bool,
   later: Int,
   later_owner: Text,
+  later_possibly: Bool,
 }
 
 data KeyedFound is Row {
@@ -184,7 +186,9 @@ fn findings_table() -> db_query.Table {
     select finding.*, artwork.museum_id, artwork.accession_number, artwork.title, artwork.artist,
       artwork.title_key, artwork.artist_key,
       coalesce(giver.owner, '') as earlier_owner, coalesce(giver.owner_key, '') as earlier_owner_key,
-      coalesce(taker.owner, '') as later_owner, coalesce(taker.owner_key, '') as later_owner_key
+      coalesce(taker.owner, '') as later_owner, coalesce(taker.owner_key, '') as later_owner_key,
+      coalesce(giver.possibly, false) as earlier_possibly,
+      coalesce(taker.possibly, false) as later_possibly
     from {access.findings()}
     join {access.artworks()} on artwork.id = finding.artwork_id
     left join (select * from {access.holdings()}) giver
@@ -207,9 +211,11 @@ fn findings_table() -> db_query.Table {
       column("earlier", :int),
       column<KeyedFound>("earlier_owner", :text)
         .compared_by(column("earlier_owner_key", :text), key_of),
+      column("earlier_possibly", :bool),
       column("later", :int),
       column<KeyedFound>("later_owner", :text)
         .compared_by(column("later_owner_key", :text), key_of),
+      column("later_possibly", :bool),
     ],
     rule: filters.everything(),
     key: ["artwork_id", "later"],
