@@ -1710,6 +1710,66 @@ test "findings are sorted by an owner's plain name, or by the mark" {
   })
 }
 
+// Checks both reports of the usual chain, whose second owner should be written as `second`.
+fn expect_usual_reports(reader: TestClient, second: Str) {
+  work = "1|cora's museum|no. of Adele|Adele|Gustav Klimt"
+  findings = reader.get("/findings/report.csv")
+  expect findings.body.lines()[0].trim_prefix("\u{feff}")
+    == "artwork_id,museum,accession_number,title,artist,kind,starts_on,ends_on,days,earlier_owner,earlier_acquired,earlier_transferred,earlier_sources,later_owner,later_acquired,later_transferred,later_sources,circa_years"
+  expect report_rows(findings) == [
+    "{work}|gap|1930-12-31|1950-01-01|6941|A|1907|1930||{second}|1950|1955|Dealer's note|5",
+    "{work}|gap|1955-12-31|1960-01-01|1462|{second}|1950|1955|Dealer's note|C|1960|||5",
+  ]
+
+  lines = "A, 1907 to 1930\n{second}, 1950 to 1955 [Dealer's note]\nC, 1960 to present"
+  expect report_rows(reader.get("/unaccounted/report.csv?{war}"))
+    == ["{work}||4748|1933-01-01 to 1945-12-31|{lines}|5"]
+}
+
+test "both reports have possibly before a marked owner's name" {
+  with_server(() => expect_usual_reports(with_usual_chain(), "possibly Alphonse Kann"))
+}
+
+test "a holding that was saved before there was a mark has none, whatever its name" {
+  test_db.run(
+    main,
+    database.Migrations.steps[..19],
+    settings: ["ADMIN_NAME=admin", "ADMIN_PASSWORD=admin's password"],
+    inserts: [
+      "insert into museum (name, circa_years) values ('cora''s museum', 5)",
+      """
+        insert into artwork (museum_id, accession_number, accession_key, title, title_key, artist,
+          artist_key, chain_version, unaccounted)
+        values (1, 'no. of Adele', 'no. of Adele', 'Adele', 'adele', 'Gustav Klimt', 'gustav klimt', 1,
+          '\{[0001-01-01,1907-12-30],[1930-01-01,1950-12-30],[1955-01-01,1960-12-30]}')
+        """,
+      """
+        insert into holding (artwork_id, position, owner, owner_key, acquired, transferred, sources)
+        values (1, 0, 'A', 'a', '1907', '1930', '\{}'),
+          (1, 1, 'Possibly Alphonse Kann', 'possibly alphonse kann', '1950', '1955',
+            array['Dealer''s note']),
+          (1, 2, 'C', 'c', '1960', null, '\{}')
+        """,
+      """
+        insert into finding (artwork_id, later, earlier, kind, starts_on, ends_on, days)
+        values (1, 1, 0, 'gap', '1930-12-31', '1950-01-01', 6941),
+          (1, 2, 1, 'gap', '1955-12-31', '1960-01-01', 1462)
+        """,
+    ],
+    () => {
+      admin = signed_in("admin")
+      second = `{"owner":"Possibly Alphonse Kann","acquired":"1950","transferred":"1955","sources":["Dealer's note"]}`
+      expect admin.get("/artworks/1/chain").json_at("holdings") == usual_holdings(second)
+      expect found_with_marks(admin, "/findings") == [
+        "gap|6941|1930-12-31|1950-01-01|A|false|Possibly Alphonse Kann|false",
+        "gap|1462|1955-12-31|1960-01-01|Possibly Alphonse Kann|false|C|false",
+      ]
+      expect_usual_reports(admin, "Possibly Alphonse Kann")
+      expect unaccounted(admin, "from=1951&to=1954").is_empty()
+    },
+  )
+}
+
 // ## Sharing the server
 
 // Holds a lock in the database, which stands for any slow work, and calls `f` a second into that.

@@ -32,6 +32,11 @@ fn check_size(sheet: csv.Writer) {
   }
 }
 
+// A report has no column for the mark, so it goes before the name, as in a catalogue.
+fn owner_label(owner: Str, possibly: Bool) -> Text {
+  if possibly { "possibly {owner}" } else { owner }
+}
+
 // ## Findings
 
 fn report(_: SignedIn<Text>, request: http.Request, wanted: Search) -> Response {
@@ -122,11 +127,11 @@ fn Line.cell(self, column: Column) -> Text {
     :starts_on => "{@found.starts_on}"
     :ends_on => "{@found.ends_on}"
     :days => "{@found.days}"
-    :earlier_owner => @found.earlier_owner
+    :earlier_owner => owner_label(@found.earlier_owner, @found.earlier_possibly)
     :earlier_acquired => "{@earlier_acquired}"
     :earlier_transferred => transfer_cell(@earlier_transferred)
     :earlier_sources => @earlier_sources.join("\n")
-    :later_owner => @found.later_owner
+    :later_owner => owner_label(@found.later_owner, @found.later_possibly)
     :later_acquired => "{@later_acquired}"
     :later_transferred => transfer_cell(@later_transferred)
     :later_sources => @later_sources.join("\n")
@@ -165,8 +170,8 @@ fn download_unaccounted(wanted: Search) -> Response {
     """
       select work.*, museum.name as museum, museum.circa_years,
         array_to_json(array(
-          select json_build_object(
-            'owner', owner, 'acquired', acquired, 'transferred', transferred, 'sources', sources)
+          select json_build_object('owner', owner, 'possibly', possibly,
+            'acquired', acquired, 'transferred', transferred, 'sources', sources)
           from {access.holdings()} where artwork_id = work.id order by position)) as chain
       from (select * from {wanted.unaccounted().rows<Unaccounted>()}) work
       join {access.museums()} on museum.id = work.museum_id
@@ -226,7 +231,7 @@ const line_breaks: [Str; 8] = [
 
 fn holding_line(holding: Holding) -> Text {
   end = holding.transferred.map(date => "{date}") else "present"
-  var line = "{holding.owner}, {holding.acquired} to {end}"
+  var line = "{owner_label(holding.owner, holding.possibly)}, {holding.acquired} to {end}"
   if not holding.sources.is_empty() { line.add(" [{holding.sources.join("; ")}]") }
 
   // What came after a break in an owner or a source would pass for another holding.
