@@ -2001,7 +2001,8 @@ fn Records.circa_of(self, work: model.Work) -> Int { @circa_years[work.museum_id
 fn chain_body(holdings: [model.Holding], version: Int) -> Text {
   lines: List<Text> = holdings.map(holding => {
     transfer = holding.transferred.map(date => " / {date.text}") else ""
-    "{holding.owner} / {holding.acquired.text}{transfer}"
+    mark = if holding.possibly { "?" } else { "" }
+    "{holding.owner}{mark} / {holding.acquired.text}{transfer}"
   })
 
   chain(lines.map(line => line[..]), version)
@@ -2119,6 +2120,8 @@ fn check_chains(reader: TestClient, records: Records) {
       and shown.int_at("circa_years") == records.circa_of(work)
     expect fields(shown, "holdings", ["owner", "acquired"]).map(cells => cells.join("|"))
       == work.chain.map(holding => "{holding.owner}|{holding.acquired.text}")
+    expect json.parse(shown.body).at("holdings").list(f: item => item.at("possibly").opt_bool())
+      == work.chain.map(holding => if holding.possibly { some(true) } else { none })
     expect fields(shown, "findings", finding_fields)
       == model.findings(work.chain, records.circa_of(work)).map(finding_cells)
   }
@@ -2129,10 +2132,14 @@ fn date_cell(date: Str) -> Text {
   if date.find('-') == 4 { "'{date}" } else { date }
 }
 
+fn reported_owner(holding: model.Holding) -> Text {
+  (if holding.possibly { "possibly " } else { "" }) + holding.owner
+}
+
 // A holding's cells in a report.
 fn holding_cells(holding: model.Holding) -> List<Text> {
   dates: List<Text> = [holding.acquired.text, holding.transferred?.text else ""]
-  [holding.owner] + dates.map(date => date_cell(date)) + ["{holding.owner} papers"]
+  [reported_owner(holding)] + dates.map(date => date_cell(date)) + ["{holding.owner} papers"]
 }
 
 // `paths` are those of the search's findings, its artworks and its report.
@@ -2148,7 +2155,8 @@ fn check_search(reader: TestClient, records: Records, wanted: model.Search, path
 
     for found in matches {
       (earlier, later) = (work.chain[found.earlier], work.chain[found.later])
-      listed.push(["{work.id}"] + about + finding_cells(found) + [earlier.owner, later.owner])
+      owners: List<Text> = [earlier.owner, "{earlier.possibly}", later.owner, "{later.possibly}"]
+      listed.push(["{work.id}"] + about + finding_cells(found) + owners)
       cells = ["{work.id}", "{["cora", "carl"][work.museum_id - 1]}'s museum"]
         + about
         + finding_cells(found)[..4]
@@ -2159,7 +2167,8 @@ fn check_search(reader: TestClient, records: Records, wanted: model.Search, path
   }
 
   work_fields: List<Str> = ["accession_number", "title", "artist"]
-  names = ["artwork_id"] + work_fields + finding_fields + ["earlier_owner", "later_owner"]
+  owner_fields: List<Str> = ["earlier_owner", "earlier_possibly", "later_owner", "later_possibly"]
+  names = ["artwork_id"] + work_fields + finding_fields + owner_fields
   expect fields(reader.get(paths[0]), "items", names) == listed
   expect fields(reader.get(paths[1]), "items", ["id"] + work_fields) == works
   expect report_rows(reader.get(paths[2])) == report
@@ -2167,7 +2176,7 @@ fn check_search(reader: TestClient, records: Records, wanted: model.Search, path
 
 fn holding_line(holding: model.Holding) -> Text {
   end = holding.transferred?.text else "present"
-  "{holding.owner}, {holding.acquired.text} to {end} [{holding.owner} papers]"
+  "{reported_owner(holding)}, {holding.acquired.text} to {end} [{holding.owner} papers]"
 }
 
 // `path` is that of the list, and `query` has the search unless that's a saved one.

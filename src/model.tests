@@ -47,7 +47,7 @@ fn draw_date(edit rng: Rng, year: Int) -> Written {
 
 // ## Chains
 
-pub data Holding { owner: Text, acquired: Written, transferred: Written? }
+pub data Holding { owner: Text, possibly: Bool, acquired: Written, transferred: Written? }
 
 // Most of these can be true, though some only while the circa years are wide enough.
 pub fn draw_chain(edit rng: Rng) -> List<Holding> {
@@ -59,6 +59,7 @@ pub fn draw_chain(edit rng: Rng) -> List<Holding> {
     still_has_it = rng.below(if at == size - 1 { 2 } else { 30 }) == 0
     chain.push(Holding {
       owner: "Owner {rng.below(100)}",
+      possibly: rng.below(4) == 0,
       acquired,
       transferred: if still_has_it { none } else { transferred },
     })
@@ -147,7 +148,7 @@ pub fn is_made_in_time(made: Written?, chain: [Holding], circa: Int) -> Bool {
 // It goes through the period a day at a time, and returns each stretch's first and last.
 pub fn unaccounted(work: Work, circa: Int, from: Int, to: Int) -> List<(Int, Int)> {
   made = work.made?.earliest(circa)
-  sure = work.chain.map(holding => {
+  sure = work.chain.filter(holding => not holding.possibly).map(holding => {
     (holding.acquired.latest(circa), holding.transferred?.earliest(circa))
   })
 
