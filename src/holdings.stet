@@ -248,7 +248,8 @@ pub proof fn what_happened_bears_it_out(
 // ## No day is passed without proof
 
 // Whatever the records allow to have happened, each day that isn't in a stretch is one on which the
-// work wasn't yet made, or an owner had it. It's the same owner in any two such histories.
+// work wasn't yet made, or an owner had it. It's the same owner in any two such histories, and one
+// who isn't only possible.
 pub proof fn no_day_is_passed_without_proof(
   chain: [Dates],
   made: FuzzyDate?,
@@ -263,7 +264,9 @@ pub proof fn no_day_is_passed_without_proof(
   claim stretches.any_has(unaccounted(chain, made, circa_years), day.day_number())
     or day.day_number() < made_on.day_number()
     or any at, dates in chain {
-      histories.0[at].includes(day, dates) and histories.1[at].includes(day, dates)
+      not dates.possibly
+        and histories.0[at].includes(day, dates)
+        and histories.1[at].includes(day, dates)
     }
 }
 
@@ -274,6 +277,23 @@ spec fn can_be_made_on(day: Date, made: FuzzyDate?, circa_years: Int) -> Bool {
 spec fn Ownership.includes(self, day: Date, dates: Dates) -> Bool {
   @from.day_number() <= day.day_number()
     and (dates.transferred is none or day.day_number() < @to.day_number())
+}
+
+// A history has every holding, but a possible owner may never have had the work. The same days are
+// unaccounted with those struck out, so the proof above holds of that shorter chain's histories
+// too.
+pub proof fn a_possible_owner_hides_no_day(
+  chain: [Dates],
+  made: FuzzyDate?,
+  circa_years: CircaYears,
+  day: Int,
+) {
+  require fuzzy.first_day <= day <= fuzzy.last_day
+
+  spec sure = chain.filter(dates => not dates.possibly)
+
+  claim stretches.any_has(unaccounted(chain, made, circa_years), day)
+    == stretches.any_has(unaccounted(sure, made, circa_years), day)
 }
 
 pub proof fn true_records_are_never_too_early(
