@@ -80,3 +80,19 @@ with running():
     assert rows[-1]["chain"].split("\n") == [
         f"{held['owner']}, {held['acquired']} to {held['transferred']} [{held['sources'][0]}]" for held in long_chain(500)
     ]
+
+    # The sources are a little shorter, to leave room in the request for a mark on every holding.
+    marked = [held | {"possibly": True, "sources": [held["sources"][0][:-20]]} for held in long_chain(500)]
+    for n in range(30):
+        assert len(add_work(cleo, f"Marked {n}", marked)["findings"]) == 499
+    works = call(cleo, "GET", f"/unaccounted?{search}&title=marked")["items"]
+    assert [work["days"] for work in works] == [3652059] * 30
+    assert call(cleo, "GET", f"/artworks/{works[0]['id']}/chain")["holdings"] == marked
+
+    labels = [f"possibly {held['owner']}" for held in marked]
+    report = call(cleo, "GET", "/findings/report.csv?filter=" + urllib.parse.quote("later_possibly = true"))
+    rows = list(csv.DictReader(io.StringIO(report, newline="")))
+    assert [(row["earlier_owner"], row["later_owner"]) for row in rows] == list(zip(labels, labels[1:])) * 30
+    report = call(cleo, "GET", f"/unaccounted/report.csv?{search}&title=marked")
+    rows = list(csv.DictReader(io.StringIO(report, newline="")))
+    assert [line.split(",")[0] for row in rows for line in row["chain"].split("\n")] == labels * 30
