@@ -52,12 +52,35 @@ unaccounted time, but unaccounted time is never itself a finding.
 
 A holding accounts for each day from the latest day of its acquisition up to, but not including, the
 earliest day of its transfer, by its own two dates alone. A present owner's accounts for every day
-from then on. Any other day is unaccounted, unless it's before the earliest day of `made`.
+from then on, and a possible owner's for none. Any other day is unaccounted, unless it's before the
+earliest day of `made`.
+
+**A full check of a period takes both lists,** `/unaccounted` and `/findings`. An overlap's days
+aren't unaccounted if a holding accounts for them, so only `/findings` shows that the records name
+two owners at once.
 
 An item has the artwork's fields, its `stretches` and their total `days`. A stretch is an unbroken
 run of unaccounted days, cut to the period, from its `first_day` to its `last_day`, both included.
 The report has a row for each work, in order of id. Its `chain` cell has a line for every holding,
 as in `A. Bloch, 1907 to circa 1933 [Family letters]`.
+
+## An owner who is only possible
+
+    api /artworks/2/chain -X PUT --json '{"version": 1, "holdings": [
+      {"owner": "Alphonse Kann", "possibly": true, "acquired": "1930", "transferred": "1950"},
+      {"owner": "Belvedere", "acquired": "1955"}]}'
+
+`"possibly": true` means that a source suggests this owner, but doesn't establish that they ever had
+the work. Leaving it out means false, whatever the name begins with. Saving the chain again sets or
+clears the mark, and a chain shows it only on the holdings that have it.
+
+- A marked holding accounts for no day, so Poppies is still listed for all of 1933-45.
+- Its dates are checked like any other's, and give the same gaps and overlaps. Those take the holding
+  as it's recorded, so one that rests on its dates may be none if that owner never had the work.
+- An item of `/findings` has `earlier_possibly` and `later_possibly`, for a `filter` such as
+  `later_possibly = true`. `earlier_owner` and `later_owner` are the plain names, and filters and
+  sorts go by those.
+- Both reports write the owner as `possibly Alphonse Kann`.
 
 ## Dates
 
@@ -138,7 +161,8 @@ Any other parameter gets 400, with its name in the error. A report takes no `sor
 
 These are proved for every date and every chain, from the dates as they were read to the ranges and
 findings in a reply. A *history* is any exact dates that the records allow, with the owners
-acquiring the work in the order listed, and a present owner keeping it to the end of 9999.
+acquiring the work in the order listed, and a present owner keeping it to the end of 9999. It has
+every holding, even that of an owner who is only possible.
 - A date's range has exactly the days that its wording allows, from the year 1 to 9999.
 - A chain is refused as impossible just when no history fits it. It's also refused if a holding
   other than the last has no transfer, or if one of its dates is wholly before the earliest day of
@@ -164,7 +188,8 @@ These are proved for every chain and date of making, of the stretches that are w
 whole calendar. Saving those and cutting them to a period are only tested.
 - They have exactly the unaccounted days. They're in order, with at least a day between any two.
 - Any other day is before the work can have been made, or an owner had the work then in every
-  history. Any two histories agree on such an owner.
+  history. Any two histories agree on such an owner, who isn't one of those marked `possibly`.
+- The same days are unaccounted if the possible owners are struck out of the chain.
 - In a chain that isn't refused, each day of a gap is in a stretch, from its `starts_on` to the day
   before its `ends_on`.
 
@@ -185,7 +210,7 @@ proof can't see what a SQL statement does, so each stops where a statement is se
   saved. A correction, an addition that has `made`, and new circa years each work out the days of
   the works that their query lists, and don't succeed if one was held before it was made.
   Picking out each work's holdings for that is only tested.
-- `GET /artworks/:id/chain` shows the ranges and findings of the holdings that it read.
+- `GET /artworks/:id/chain` shows the holdings that it read, with their marks, ranges and findings.
 - A museum's rows are only opened for writing for a curator who was let in during that request, and
   took that museum's lock. The exceptions are the admin's route for adding museums, and the first
   start after an upgrade, which takes the lock too.
@@ -202,6 +227,8 @@ proof can't see what a SQL statement does, so each stops where a statement is se
   40 drawn additions, edits, removals and changes of circa years, in many runs. The rest of a
   `filter`, sorting, paging, a search in a query string, and which holding a refusal names have only
   examples.
+- That a possible owner is shown as one in a chain's JSON, in findings and in both reports, and that
+  the mark changes no finding. The same model's chains have drawn marks.
 - That each parameter of a search takes effect or is refused. All ten routes are sent each one, as
   it's spelled or with a drawn slip.
 - That names are found whatever their case and accents. Drawn names are tried in every field.
@@ -224,5 +251,5 @@ holdings exist.
 
 slow/collection.py times a museum of 50,000 works with ten holdings each. On four cores a search
 took up to 1.5 seconds, a page of unaccounted works under 1, a report of 250,000 gaps or of every
-work 5, and a change of circa years up to 25. The first start after an upgrade took about a minute,
-and any other half a second.
+work 5, and a change of circa years up to 25. A start that had to bring the records up to date took
+about a minute, and any other half a second.
