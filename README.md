@@ -79,7 +79,8 @@ clears the mark, and a chain shows it only on the holdings that have it.
   as it's recorded, so one that rests on its dates may be none if that owner never had the work.
 - An item of `/findings` has `earlier_possibly` and `later_possibly`, for a `filter` such as
   `later_possibly = true`. `earlier_owner` and `later_owner` are the plain names, and filters and
-  sorts go by those.
+  sorts go by those. A handover's one overlap may cite a possible owner where a sure one overlaps
+  too, so don't filter those out of a full check.
 - Both reports write the owner as `possibly Alphonse Kann`.
 
 ## Dates
