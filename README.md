@@ -161,26 +161,31 @@ Any other parameter gets 400, with its name in the error. A report takes no `sor
 ### Dates and findings
 
 These are proved for every date and every chain, from the dates as they were read to the ranges and
-findings in a reply. A *history* is any exact dates that the records allow, with the owners
-acquiring the work in the order listed, and a present owner keeping it to the end of 9999. It has
-every holding, even that of an owner who is only possible.
+findings that a chain shows. Lists and reports read saved copies, which is only tested.
+
+A *history* is any exact dates that the records allow, with the owners acquiring the work in the
+order listed, and a present owner keeping it to the end of 9999. It has every holding, even that of
+an owner who is only possible. *Surely* means by two holdings' own dates, and leaves out whatever
+more the order of the others may prove.
 - A date's range has exactly the days that its wording allows, from the year 1 to 9999.
 - A chain is refused as impossible just when no history fits it. It's also refused if a holding
-  other than the last has no transfer, or if one of its dates is wholly before the earliest day of
-  `made`. That's never so if some history has the work made before anyone acquired it.
-- In every history, nobody in the chain held the work during a gap, so it lasted at least its
-  `days`. That takes the chain's word that each owner further back had let go when the next one
-  acquired it, unless they surely overlap a later holding (NOTES.md, "Who let go last"). In some
-  history, the gap lasted exactly its `days`.
-- A possible chain has a gap just when the holding before it surely ended before the next began, and
-  so did each earlier one that surely overlaps a later one. It runs from the latest of those ends to
-  the earliest start. Where there's none, some history has one of them keep the work until then.
+  other than the last has no transfer.
+- A chain is refused if one of its dates is wholly before the earliest day of `made`. That never
+  refuses one with a history in which the work was made before anyone acquired it.
+- In a chain that isn't refused, there's a gap before a holding just when the previous one surely
+  ended before it began. If an owner further back surely overlaps a later holding, they too must
+  surely have let go by then. The gap runs from the latest of those ends to the holding's earliest
+  start. Where there's no gap, some history has one of those owners keep the work until it began.
+- Nobody in the chain held the work during a gap, so it lasted at least its `days`. That's so in
+  every history in which the other owners further back had each let go when the next one acquired it
+  (NOTES.md, "Who let go last"). In some history, the gap lasted exactly its `days`.
+- A holding has an overlap just when it surely began before some earlier one ended. It runs from the
+  last day on which the holding can have begun. If there are several, only the longest is reported,
+  and on a tie the nearest.
 - In every history, an overlap's later owner acquired the work while the earlier still had it, and
   they both had it for at least its `days`. Their own two holdings allow it to be exactly that long.
-- A holding has an overlap just when it surely began before some earlier one ended. It runs from the
-  last day on which it can have begun. It's the longest of those overlaps, and on a tie the nearest.
-- If any two holdings' own dates prove that both owners had the work for a time, a reported overlap
-  covers all of that time.
+- If any two owners surely both had the work for a time, a reported overlap covers all of that time.
+  It names the later of the two, but may name a third owner in place of the earlier.
 - A chain's findings are in its order, with at most one for each handover.
 
 ### Unaccounted days
@@ -188,8 +193,8 @@ every holding, even that of an owner who is only possible.
 These are proved for every chain and date of making, of the stretches that are worked out for the
 whole calendar. Saving those and cutting them to a period are only tested.
 - They have exactly the unaccounted days. They're in order, with at least a day between any two.
-- Any other day is before the work can have been made, or an owner had the work then in every
-  history. Any two histories agree on such an owner, who isn't one of those marked `possibly`.
+- On any other day, either the work can't yet have been made, or in every history it was with an
+  owner who isn't marked `possibly`. Any two histories agree on such an owner.
 - The same days are unaccounted if the possible owners are struck out of the chain.
 - In a chain that isn't refused, each day of a gap is in a stretch, from its `starts_on` to the day
   before its `ends_on`.
@@ -201,12 +206,13 @@ proof can't see what a SQL statement does, so each stops where a statement is se
 - Short of removing the artwork, no route but `PUT /artworks/:id/chain` can change its holdings, and
   only if the curator sent the version that it has just read. It inserts the chain that was sent,
   and that chain's findings by the circa years that it read for the museum. Once a curator's request
-  has been read, it refuses only a missing artwork, a stale version or a bad chain, unless Postgres
-  fails.
+  has been read, it refuses only a missing artwork, a stale version or a bad chain, unless a
+  statement fails, as one does for text with a NUL.
 - `DELETE /artworks/:id` only sends its `delete` if the curator sent the version that it has just read.
-- No route but `PUT /museums/:id/circa_years` can change a museum. It then works out and inserts the
-  findings of each artwork that its query lists, by the circa years that it reads back, and doesn't
-  succeed if one of those chains is impossible. No other route can insert findings.
+- Apart from the admin's route for adding museums, only `PUT /museums/:id/circa_years` can change
+  one. It then works out and inserts the findings of each artwork that its query lists, by the circa
+  years that it reads back, and doesn't succeed if one of those chains is impossible.
+- Findings can only be inserted by saving a chain, by new circa years, or as the server starts.
 - Saving a chain checks it against the `made` that was read, and sends its unaccounted days to be
   saved. A correction, an addition that has `made`, and new circa years each work out the days of
   the works that their query lists, and don't succeed if one was held before it was made.
@@ -239,7 +245,8 @@ proof can't see what a SQL statement does, so each stops where a statement is se
   are compared by with no migration. Nothing catches a change to the reasoning that lacks one.
 - That the lock keeps curators who write at the same time apart, in a few orders of each race.
 - That one museum's waiting writes, or one person's slow searches, don't hold up others. Four such
-  museums or people at once still can, unless SQL_POOL is raised from 16.
+  museums or people at once still can, unless SQL_POOL is raised from 16. The test leaves out other
+  people's reports, and one person's slow reports do hold those up (REVIEWS.md).
 - That no route lets another museum, a researcher or the admin change a museum's artworks and
   chains. The test finds each route by itself.
 - That no reply tells anyone else of a saved search. A scene is played with it and without it, and
