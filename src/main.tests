@@ -1653,6 +1653,60 @@ test "an overlap's days stay off that list, unless no sure owner accounts for th
   })
 }
 
+// Chains with possible owners, each with its findings.
+const doubtful_chains: List<(List<Str>, List<Str>)> = [
+  (["A / 1900 / 1930", "B? / 1930 / 1950", "C? / 1930 / 1950", "D / 1950"], []),
+  (["A / 1900 / after 1925", "B? / 1930 / 1935", "C / 1950"], []),
+  (["A / 1900 / 1930", "B? / 1940 / 1950", "C / by 1960"], []),
+  (["A / 1900 / 1910", "B? / 1910 / between 1915 and 1960", "C? / 1920 / 1925", "D / 1950"], []),
+  (["A? / 1900 / 1930", "B / 1950"], []),
+  (["A / 1900 / 1930", "B? / 1950"], []),
+  (
+    ["A / 1900 / 1960", "Kann? / 1910 / 1960", "C / 1935 / 1950"],
+    ["overlap|1935-12-31|1950-01-01|5115|0|2"],
+  ),
+  (["A / 1900 / 1960", "B? / 1910 / 1920", "C / 1960"], []),
+  (
+    ["A / 1900 / 1930", "B? / 1940 / 1950", "C / between 1935 and 1960"],
+    ["gap|1930-12-31|1935-01-01|1462|0|2"],
+  ),
+  (
+    ["A / 1900 / between 1905 and 1940", "B? / 1910 / 1925", "C / 1950"],
+    ["gap|1940-12-31|1950-01-01|3288|0|2"],
+  ),
+  (
+    ["A / 1907 / 1930", "Kann? / 1950 / 1955", "C / 1960"],
+    ["gap|1930-12-31|1950-01-01|6941|0|1", "gap|1955-12-31|1960-01-01|1462|1|2"],
+  ),
+]
+
+// Checks the works that have those chains, whose ids count from 1.
+fn expect_doubtful_findings(reader: TestClient) {
+  for at, (_, expected) in doubtful_chains {
+    of_work = "filter=artwork_id%3D{at + 1}"
+    listed = fields(reader.get("/findings?{of_work}"), "items", finding_fields)
+    expect listed.map(cells => cells.join("|")).join(", ") == expected.join(", ")
+    expect fields(reader.get("/artworks/{at + 1}/chain"), "findings", finding_fields) == listed
+    expect report_rows(reader.get("/findings/report.csv?{of_work}"))
+        .map(row => row.split('|').list()[5..9].join("|"))
+      == listed.map(cells => cells[..4].join("|"))
+  }
+}
+
+test "no finding rests on a possible owner, and none is hidden by one" {
+  with_server(() => {
+    cora = new_curator("cora")
+    for at, (holdings, _) in doubtful_chains { _ = add_work(cora, "Work {at + 1}", holdings) }
+    expect_doubtful_findings(cora)
+
+    expect unaccounted(cora)[..6]
+      == List.filled_by(6, at => "Work {at + 1}: 1933-01-01 to 1945-12-31: 4748")
+    expect unaccounted(cora, "from=1910&to=1920&title=8").is_empty()
+    by_owners = `earlier_owner = "a" and later_owner = "c"`.percent_encode()
+    expect found(cora, "/findings?title=7&filter={by_owners}") == "Work 7 overlap 5115"
+  })
+}
+
 const gap_before: Str = "gap|6941|1930-12-31|1950-01-01|A|false|Alphonse Kann|true"
 const gap_after: Str = "gap|1462|1955-12-31|1960-01-01|Alphonse Kann|true|C|false"
 
