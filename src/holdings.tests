@@ -1,3 +1,6 @@
+import random
+import ./model
+
 fn date(text: Str) -> FuzzyDate { FuzzyDate.read(text) else panic("that isn't a date") }
 
 // Each holding is written as "acquired / transferred", or for a present owner as "acquired". A
@@ -54,4 +57,30 @@ test "a possible owner accounts for no day, and takes none from a sure one" {
   expect unaccounted_in(["?1900-01-01"]) == "1900-01-01 to 9999-12-31"
   expect unaccounted_in(["1900-01-01 / 1940", "?1930 / 1950"]) == "1940-01-01 to 9999-12-31"
   expect unaccounted_in(["?1900 / 1960", "?1910 / 1950"]) == "1900-01-01 to 9999-12-31"
+}
+
+// ## Against striking out possible owners in every way
+
+test "findings have just what holds whichever possible owners had the work" (seed: u64) {
+  var rng = random.new(seed)
+  for _ in 0..100 {
+    drawn = model.draw_close_chain(edit rng)
+    if not model.can_be_true(drawn, 0) { continue }
+
+    chain = drawn.map(holding => Dates {
+      acquired: date(holding.acquired.text),
+      transferred: holding.transferred.map(written => date(written.text)),
+      possibly: holding.possibly,
+    })
+
+    shown = findings(chain, 0).map(found => model.Finding {
+      kind: found.kind.name,
+      earlier: found.earlier,
+      later: found.later,
+      from: found.starts_on.day_number(),
+      to: found.ends_on.day_number(),
+    })
+
+    expect shown == model.findings(drawn, 0)
+  }
 }

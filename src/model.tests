@@ -70,6 +70,35 @@ pub fn draw_chain(edit rng: Rng) -> List<Holding> {
   chain
 }
 
+// Its dates are only days apart, so that many of them tie, and half of its owners are only
+// possible.
+pub fn draw_close_chain(edit rng: Rng) -> List<Holding> {
+  var chain = List<Holding>(), start = 1
+  for _ in 0..rng.below(8) {
+    end = start + rng.below(if rng.below(3) == 0 { 8 } else { 2 })
+    chain.push(Holding {
+      owner: "Owner",
+      possibly: rng.below(2) == 0,
+      acquired: draw_days_around(edit rng, start),
+      transferred: draw_days_around(edit rng, end),
+    })
+
+    start += rng.below(6)
+  }
+
+  chain
+}
+
+fn draw_days_around(edit rng: Rng, middle: Int) -> Written {
+  reach = if rng.below(3) == 0 { 8 } else { 2 }
+  (first, last) = (middle - rng.below(reach), middle + rng.below(reach))
+  Written {
+    text: "between {Date.from_day_number(first)} and {Date.from_day_number(last)}",
+    first,
+    last,
+  }
+}
+
 fn Holding.earliest_end(self, circa: Int) -> Int {
   @transferred?.earliest(circa) else day(9999, 12, 31)
 }
@@ -96,24 +125,34 @@ pub fn can_be_true(chain: [Holding], circa: Int) -> Bool {
 pub data Finding { kind: Text, earlier: Int, later: Int, from: Int, to: Int }
 
 pub fn findings(chain: [Holding], circa: Int) -> List<Finding> {
+  (overlaps(chain, circa) + sure_gaps(chain, circa)).sorted_by(found => found.later)
+}
+
+fn overlaps(chain: [Holding], circa: Int) -> List<Finding> {
   var all = List<Finding>()
-  for later in 1..chain.size {
-    taker = chain[later]
+  for later, taker in chain {
     begun = taker.latest_start(circa)
-    var overlaps = List<Finding>()
+    var with_taker = List<Finding>()
     for earlier, other in chain[..later] {
-      if begun < other.earliest_end(circa) {
+      if not other.possibly and not taker.possibly and begun < other.earliest_end(circa) {
         to = max(begun, min(other.earliest_end(circa), taker.earliest_end(circa)))
-        overlaps.push(Finding { kind: "overlap", earlier, later, from: begun, to })
+        with_taker.push(Finding { kind: "overlap", earlier, later, from: begun, to })
       }
     }
 
     // The one with the most days is reported, and on a tie the one with the nearest holding.
-    if overlaps.max_by(found => (found.to - found.from, found.earlier)) is some(found) {
+    if with_taker.max_by(found => (found.to - found.from, found.earlier)) is some(found) {
       all.push(found)
-      continue
     }
+  }
 
+  all
+}
+
+// The gaps that there are if every one of these owners had the work.
+fn gaps(chain: [Holding], circa: Int) -> List<Finding> {
+  var all = List<Finding>()
+  for later in 1..chain.size {
     // Of those who let go equally late, it cites the giver, or else the first.
     var candidates: List<Int> = [later - 1]
     for at in 0..later - 1 {
@@ -122,13 +161,49 @@ pub fn findings(chain: [Holding], circa: Int) -> List<Finding> {
     }
 
     candidates.sort_by(at => -chain[at].latest_end(circa))
-    (from, to) = (chain[candidates[0]].latest_end(circa), taker.acquired.earliest(circa))
+    (from, to) = (chain[candidates[0]].latest_end(circa), chain[later].acquired.earliest(circa))
     if from < to {
       all.push(Finding { kind: "gap", earlier: candidates[0], later, from, to })
     }
   }
 
   all
+}
+
+// The chain with none, some or all of its possible owners struck out, in every way.
+fn readings(chain: [Holding]) -> List<List<Holding>> {
+  var all: List<List<Holding>> = [[]]
+  for holding in chain {
+    longer = all.map(reading => reading + [holding])
+    all = if holding.possibly { all + longer } else { longer }
+  }
+
+  all
+}
+
+// Cuts each gap down to the days that every reading has in a gap.
+fn sure_gaps(chain: [Holding], circa: Int) -> List<Finding> {
+  var left = gaps(chain, circa)
+  for reading in readings(chain) {
+    others = gaps(reading, circa)
+    left = left.flat_map(gap => others.map(other => {
+      Finding { ..gap, from: max(gap.from, other.from), to: min(gap.to, other.to) }
+    }))
+
+    left.retain(gap => gap.from < gap.to)
+  }
+
+  // If a holding's date no longer bounds it, it cites the nearest whose date does.
+  for edit gap in left {
+    if chain[gap.earlier].latest_end(circa) != gap.from {
+      gap.earlier = gap.later - 1
+      while chain[gap.earlier].latest_end(circa) != gap.from { gap.earlier -= 1 }
+    }
+
+    while chain[gap.later].acquired.earliest(circa) != gap.to { gap.later += 1 }
+  }
+
+  left
 }
 
 // ## Unaccounted days
