@@ -2,24 +2,18 @@
 
 ## Open questions about the spec
 
-1. Is it right that a holding marked `possibly` accounts for no day? The ticket doesn't say, but such
-   a holding doesn't prove who had the work, so by rule 10 it doesn't. That lists even an overlap's
-   days if no unmarked holding accounts for them, though the ticket has those "stay off the list".
-2. Should the mark change any finding? The ticket doesn't say so, and rules 2 to 4 go by dates, so it
-   doesn't. But an overlap with a possible owner, or a gap that only their dates bound, may be none
-   if they never had the work. And a handover's one overlap may cite a possible owner where a sure
-   one overlaps too, so a `filter` that leaves out possible owners can miss a sure overlap.
-3. In a report, an unmarked owner whose name begins with "possibly " reads as a marked one. Should
-   those be told apart? They aren't, since a chain with no mark has to get the reports that it did.
+None.
 
 ## Rules that must always hold
 
 1. A date's range has every day that the curator's words allow, and no other.
-2. No gap or overlap is reported that the uncertainty in the dates could explain.
+2. No gap or overlap is reported that the uncertainty in the dates could explain. A finding holds
+   whichever of the possible owners really had the work.
 3. A gap is never shorter than its reported length, and the dates allow it to be just that long.
-4. A gap that neighbouring holdings prove is reported. If any two holdings' own dates prove that both
-   owners had the work at once, an overlap is reported that covers that time. Findings are in the
-   chain's order, and a handover has one at most.
+4. A gap that neighbouring holdings prove, whichever possible owners are struck out, is reported. If
+   two sure owners' own dates prove that both had the work at once, an overlap is reported that covers
+   that time, and no possible owner hides it. Findings are in the chain's order, and a handover has
+   one at most.
 5. Searches, lists and reports always agree with the chains, the dates of making and the circa years
    as they are now, even after an upgrade.
 6. Only a museum's curators change its records, and none overwrites or removes a chain that they
@@ -47,8 +41,11 @@
   later gap, until a curator settles the overlap. Any other owner is taken to have let go in their
   turn, as the chain says. So 1900 to "between 1905 and 1960", 1910-1925 and 1950-1970 have a gap of
   1925-1950, though the first owner's dates alone would let them cover it.
-- A holding is compared with every earlier one, and not just its neighbour as in the spec. If several
-  overlap it, the overlap with the most `days` is reported, and on a tie the one with the nearest.
+- An unmarked holding is compared with every earlier unmarked one, and not just its neighbour as in
+  the spec. If several overlap it, the overlap with the most `days` is reported, and on a tie the one
+  with the nearest.
+- If several holdings' dates bound a gap alike, it cites the one that it would if none were marked, or
+  else the nearest to the gap.
 - **An overlap's length** goes by its two holdings alone, even if the order of the others proves that
   it was longer. A holding's "latest possible start" is no later than its transfer, so one of
   "after 1905" to "1930" overlaps an earlier one that ended in 1950.
@@ -88,6 +85,8 @@
   `filter`'s quotes count.
 - A report is in order of artwork and then of chain. A holding's sources share a cell, one to a line,
   and a cell that a spreadsheet would run or convert begins with '.
+- In a report, an unmarked owner whose name begins with "possibly " is written as it is, and so reads
+  as a marked one.
 - In a report's `chain` cell, a line break in an owner or a source becomes a space, so that each
   holding has one line.
 - A name or a title has up to 500 characters, and a source 2,000. A holding has up to 100 sources,

@@ -75,12 +75,14 @@ the work. Leaving it out means false, whatever the name begins with. Saving the 
 clears the mark, and a chain shows it only on the holdings that have it.
 
 - A marked holding accounts for no day, so Poppies is still listed for all of 1933-45.
-- Its dates are checked like any other's, and give the same gaps and overlaps. Those take the holding
-  as it's recorded, so one that rests on its dates may be none if that owner never had the work.
+- Its dates are checked like any other's, but it's never part of an overlap. So **a possible owner
+  during a sure owner's time is on neither list.** Only the chain shows them.
+- A gap has only the days that are in a gap whichever possible owners are struck out: none, some or
+  all. So it needs a sure owner somewhere on each side, and Poppies has no gap. It cites the holdings
+  whose dates bound it, which may be marked.
 - An item of `/findings` has `earlier_possibly` and `later_possibly`, for a `filter` such as
   `later_possibly = true`. `earlier_owner` and `later_owner` are the plain names, and filters and
-  sorts go by those. A handover's one overlap may cite a possible owner where a sure one overlaps
-  too, so don't filter those out of a full check.
+  sorts go by those.
 - Both reports write the owner as `possibly Alphonse Kann`.
 
 ## Dates

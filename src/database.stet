@@ -143,5 +143,7 @@ pub Migrations is db.Schema {
       "add_holding_possibly",
       "alter table holding add column possibly boolean not null default false",
     ).block_rollback(),
+    // An older build would save findings that rest on possible owners.
+    db.step("outdate_possible_owners", "update museum set is_outdated = true").block_rollback(),
   ]
 }

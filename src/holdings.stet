@@ -7,7 +7,7 @@ import ./reasoning { Contradiction, Finding, Held, Kind, Tenure }
 import ./stretches
 
 // A holding with no transfer is the present owner's. If `possibly`, its owner may never have had
-// the work. Its dates are still checked and compared like any other's, but account for no day.
+// the work. Its dates are still checked like any other's, but prove nothing by themselves.
 pub data Dates is Row { acquired: FuzzyDate, transferred: FuzzyDate?, possibly: Bool }
 
 // The present owner is taken to keep the work to the end of the calendar.
@@ -19,6 +19,7 @@ spec fn Dates.allows_end(self, date: Date, circa_years: Int) -> Bool {
 }
 
 fn Dates.tenure(self, circa_years: CircaYears) -> Tenure {
+  claim result.possibly == @possibly
   claim every date: Date {
     if date.year >= 1 {
       result.acquired.has(date) == @acquired.allows(date, circa_years)
@@ -30,6 +31,7 @@ fn Dates.tenure(self, circa_years: CircaYears) -> Tenure {
   Tenure {
     acquired: @acquired.range(circa_years),
     transferred: @transferred?.range(circa_years) else still_held,
+    possibly: @possibly,
   }
 }
 
@@ -221,13 +223,16 @@ spec fn in_days(history: [Ownership]) -> [Held] {
   history.map(owned => Held { start: owned.from.day_number(), end: owned.to.day_number() })
 }
 
-spec fn FindingView.is_true_of(self, history: [Held]) -> Bool {
-  if not (0 <= @earlier < @later < history.size) { return false }
+spec fn FindingView.is_true_of(self, history: [Held], chain: [Dates]) -> Bool {
+  if not (0 <= @earlier < @later < min(history.size, chain.size)) { return false }
   (earlier, giver, taker) = (history[@earlier], history[@later - 1], history[@later])
   (starts_on, ends_on) = (@starts_on.day_number(), @ends_on.day_number())
   @days == ends_on - starts_on and match @kind {
-    :gap => max(earlier.end, giver.end) <= starts_on < ends_on <= taker.start
-    :overlap => earlier.start <= taker.start <= starts_on < earlier.end
+    :gap => earlier.end <= starts_on < ends_on <= taker.start
+      and (giver.end <= starts_on or (chain[@later - 1].possibly and ends_on <= giver.start))
+    :overlap => not chain[@earlier].possibly
+      and not chain[@later].possibly
+      and earlier.start <= taker.start <= starts_on < earlier.end
       and (@days == 0 or ends_on <= min(earlier.end, taker.end))
   }
 }
@@ -240,7 +245,7 @@ pub proof fn what_happened_bears_it_out(
   require fits(history, chain, circa_years)
 
   claim contradiction(chain, circa_years) is none
-  claim every shown in findings(chain, circa_years) { shown.is_true_of(in_days(history)) }
+  claim every shown in findings(chain, circa_years) { shown.is_true_of(in_days(history), chain) }
 
   prove reasoning.is_possible(in_days(history), tenures(chain, circa_years))
 }
@@ -326,6 +331,7 @@ pub proof fn a_gap_is_unaccounted(
   }
 
   spec held = tenures(chain, circa_years)
+  prove every tenure in held { fuzzy.first_day <= tenure.transferred.latest }
   prove every found in reasoning.findings(held) {
     if found.kind is :gap and found.from <= day < found.to {
       is_unaccounted(day, chain, made, circa_years)

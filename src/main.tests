@@ -1641,7 +1641,7 @@ test "a work that only a possible owner had in the war is unaccounted for, until
   })
 }
 
-test "an overlap's days stay off that list, unless no sure owner accounts for them" {
+test "two sure owners at once overlap, two possible ones are unaccounted, and one of each is neither" {
   with_server(() => {
     cora = new_curator("cora")
     _ = add_work(cora, "Both", ["A / 1907 / 1950", "B / 1930 / 1960"])
@@ -1649,7 +1649,7 @@ test "an overlap's days stay off that list, unless no sure owner accounts for th
     _ = add_work(cora, "Later", ["A? / 1907 / 1950", "B / 1930 / 1960"])
     _ = add_work(cora, "Neither", ["A? / 1907 / 1950", "B? / 1930 / 1960"])
     expect unaccounted(cora) == ["Neither: 1933-01-01 to 1945-12-31: 4748"]
-    expect titles(cora, "/findings?{war}&kind=overlap") == "Both, Earlier, Later, Neither"
+    expect titles(cora, "/findings?{war}&kind=overlap") == "Both"
   })
 }
 
@@ -1705,6 +1705,61 @@ test "no finding rests on a possible owner, and none is hidden by one" {
     by_owners = `earlier_owner = "a" and later_owner = "c"`.percent_encode()
     expect found(cora, "/findings?title=7&filter={by_owners}") == "Work 7 overlap 5115"
   })
+}
+
+test "nor does one after an upgrade, with nothing saved again" {
+  test_db.run(
+    main,
+    database.Migrations.steps[..20],
+    settings: ["ADMIN_NAME=admin", "ADMIN_PASSWORD=admin's password"],
+    inserts: [
+      "insert into museum (name, circa_years) values ('Belvedere', 5)",
+      """
+        insert into artwork
+          (museum_id, accession_number, accession_key, title, title_key, artist, artist_key)
+        select 1, id, id, id, id, 'Klimt', 'klimt' from generate_series(1, 11) id
+        """,
+      """
+        insert into holding
+          (artwork_id, position, owner, owner_key, possibly, acquired, transferred, sources)
+        select id, position - 1, 'A', 'a', dates ^@ '?', ltrim(split_part(dates, '/', 1), '?'),
+          nullif(split_part(dates, '/', 2), ''), '\{}'
+        from unnest(array[
+          '1900/1930, ?1930/1950, ?1930/1950, 1950',
+          '1900/after 1925, ?1930/1935, 1950',
+          '1900/1930, ?1940/1950, by 1960',
+          '1900/1910, ?1910/between 1915 and 1960, ?1920/1925, 1950',
+          '?1900/1930, 1950',
+          '1900/1930, ?1950',
+          '1900/1960, ?1910/1960, 1935/1950',
+          '1900/1960, ?1910/1920, 1960',
+          '1900/1930, ?1940/1950, between 1935 and 1960',
+          '1900/between 1905 and 1940, ?1910/1925, 1950',
+          '1907/1930, ?1950/1955, 1960'
+        ]) with ordinality work (chain, id),
+          string_to_table(chain, ', ') with ordinality held (dates, position)
+        """,
+      """
+        insert into finding (artwork_id, earlier, later, kind, starts_on, ends_on, days)
+        select *, ends_on - starts_on from (values
+          (1, 1, 2, 'overlap', date '1930-12-31', date '1950-01-01'),
+          (2, 1, 2, 'gap', '1935-12-31', '1950-01-01'),
+          (3, 0, 1, 'gap', '1930-12-31', '1940-01-01'),
+          (4, 2, 3, 'gap', '1925-12-31', '1950-01-01'),
+          (5, 0, 1, 'gap', '1930-12-31', '1950-01-01'),
+          (6, 0, 1, 'gap', '1930-12-31', '1950-01-01'),
+          (7, 0, 1, 'overlap', '1910-12-31', '1960-01-01'),
+          (7, 1, 2, 'overlap', '1935-12-31', '1950-01-01'),
+          (8, 0, 1, 'overlap', '1910-12-31', '1920-01-01'),
+          (9, 0, 1, 'gap', '1930-12-31', '1940-01-01'),
+          (10, 1, 2, 'gap', '1925-12-31', '1950-01-01'),
+          (11, 0, 1, 'gap', '1930-12-31', '1950-01-01'),
+          (11, 1, 2, 'gap', '1955-12-31', '1960-01-01')
+        ) saved (id, earlier, later, kind, starts_on, ends_on)
+        """,
+    ],
+    () => expect_doubtful_findings(signed_in("admin")),
+  )
 }
 
 const gap_before: Str = "gap|6941|1930-12-31|1950-01-01|A|false|Alphonse Kann|true"

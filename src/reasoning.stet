@@ -4,8 +4,8 @@ import sql { Row }
 import time { DayNumber }
 import ./fuzzy { Range }
 
-// When one holding may have begun and ended.
-pub data Tenure { acquired: Range, transferred: Range }
+// When one holding may have begun and ended. If `possibly`, its owner may never have had the work.
+pub data Tenure { acquired: Range, transferred: Range, possibly: Bool = false }
 
 // A holding can't begin after it ends, so "after 1905" with a transfer in 1930 began by 1930.
 fn Tenure.latest_start(self) -> DayNumber { min(@acquired.latest, @transferred.latest) }
@@ -82,11 +82,7 @@ pub fn findings(chain: [Tenure]) -> List<Finding> {
 fn at_handover(chain: [Tenure], later: Size) -> Finding? {
   require 1 <= later < chain.size
 
-  if longest_overlap(chain, later) is some(found) { return found }
-
-  earlier = last_to_let_go(chain, later - 1)
-  (from, to) = (chain[earlier].transferred.latest, chain[later].acquired.earliest)
-  if from < to { Finding { kind: :gap, earlier, later, from, to } } else { none }
+  longest_overlap(chain, later) else gap_before(chain, later)
 }
 
 // All of a holding's overlaps with earlier ones begin on the same day, so the longest covers the
@@ -103,6 +99,7 @@ fn longest_overlap(chain: [Tenure], later: Size) -> Finding? {
     // It's the one to report of the holdings so far.
     invariant is_longest_overlap(longest, chain, earlier, later)
 
+    if chain[earlier].possibly or taker.possibly { continue }
     if not surely_overlaps(chain[earlier], taker) { continue }
 
     // If the taker may have passed it on at once, no whole day of the overlap is certain.
@@ -112,6 +109,78 @@ fn longest_overlap(chain: [Tenure], later: Size) -> Finding? {
   }
 
   longest
+}
+
+// Returns the gap that ends at the earliest start of the holding at `later`. It has only the days
+// that are in a gap whichever possible owners are struck out.
+fn gap_before(chain: [Tenure], later: Size) -> Finding? {
+  require later < chain.size
+
+  giver = try giver_before(chain, later)
+  earlier = try last_of_any_to_let_go(chain, giver)
+  (from, to) = (chain[earlier].transferred.latest, chain[later].acquired.earliest)
+  if from < to { Finding { kind: :gap, earlier, later, from, to } } else { none }
+}
+
+// Anyone up to the next sure owner may have been a gap's taker, so the first of them who can have
+// acquired the work ends it. This returns the giver whose gap the holding at `later` would end.
+fn giver_before(chain: [Tenure], later: Size) -> Size? {
+  require later < chain.size
+
+  claim if result is some(giver) { ends_gap_after(chain, giver, later) }
+  claim every giver in 0..later {
+    if ends_gap_after(chain, giver, later) { result == giver }
+  }
+
+  start = chain[later].acquired.earliest
+  var sure = later
+  while chain[sure].possibly {
+    invariant later <= sure < chain.size and are_possible(chain, later, sure)
+    invariant every at in later..=sure { start <= chain[at].acquired.earliest }
+
+    sure += 1
+    if sure == chain.size or chain[sure].acquired.earliest < start { return none }
+  }
+
+  for giver in reverse 0..later {
+    if not chain[giver].possibly or chain[giver].acquired.earliest <= start { return giver }
+  }
+
+  none
+}
+
+// If `giver` is struck out, anyone back to the last sure owner may take their place. On a tie it
+// cites whoever let go last with nobody struck out, or else the nearest.
+fn last_of_any_to_let_go(chain: [Tenure], giver: Size) -> Size? {
+  require giver < chain.size
+
+  claim if result is some(last) {
+    last <= giver and surely_let_go_by(chain, giver + 1, chain[last].transferred.latest)
+  }
+
+  claim every day: Int {
+    if surely_let_go_by(chain, giver + 1, day) {
+      result is some(last) and chain[last].transferred.latest <= day
+    }
+  }
+
+  claim if not chain[giver].possibly { result == last_to_let_go(chain, giver) }
+
+  var last = last_to_let_go(chain, giver)
+  spec usual = last
+  for at in reverse 0..giver + 1 {
+    invariant are_possible(chain, at, giver + 1)
+    invariant last == usual or at <= last <= giver
+    invariant chain[usual].transferred.latest <= chain[last].transferred.latest
+    invariant every other in at..=giver {
+      chain[other].transferred.latest <= chain[last].transferred.latest
+    }
+
+    if chain[at].transferred.latest > chain[last].transferred.latest { last = at }
+    if not chain[at].possibly { return last }
+  }
+
+  none
 }
 
 // That's normally the giver. But an owner who surely still had the work when a later one acquired
@@ -150,7 +219,7 @@ fn last_to_let_go(chain: [Tenure], giver: Size) -> Size {
 // ## The spec's rules
 
 pub proof fn gaps_follow_the_spec(chain: [Tenure], later: Size) {
-  require 1 <= later < chain.size
+  require 1 <= later < chain.size and has_no_mark(chain)
 
   spec end = chain[later - 1].transferred.latest
   spec start = chain[later].acquired.earliest
@@ -204,18 +273,18 @@ spec fn is_longest_overlap(reported: Finding?, chain: [Tenure], count: Int, late
   require 0 <= count <= later < chain.size
 
   taker = chain[later]
-  found = reported else return every other in 0..count { not must_overlap(chain[other], taker) }
+  found = reported else return every other in 0..count { not is_sure_overlap(chain[other], taker) }
 
   // It runs from the last day on which it can have begun to the first on which it can have ended.
   // No other is longer, and none that's nearer is as long.
   found.kind is :overlap
     and found.earlier < count
     and found.later == later
-    and must_overlap(chain[found.earlier], taker)
+    and is_sure_overlap(chain[found.earlier], taker)
     and found.from == min(taker.acquired.latest, taker.transferred.latest)
     and found.days() == overlap_days(chain[found.earlier], taker)
     and every other in 0..count {
-      if must_overlap(chain[other], taker) {
+      if is_sure_overlap(chain[other], taker) {
         days = overlap_days(chain[other], taker)
         days < found.days() or (days == found.days() and other <= found.earlier)
       }
@@ -237,6 +306,50 @@ spec fn may_be_last_before(chain: [Tenure], owner: Int, later: Int) -> Bool {
 spec fn must_overlap(earlier: Tenure, later: Tenure) -> Bool {
   later.acquired.latest < earlier.transferred.earliest
     or later.transferred.latest < earlier.transferred.earliest
+}
+
+spec fn is_sure_overlap(earlier: Tenure, later: Tenure) -> Bool {
+  not earlier.possibly and not later.possibly and must_overlap(earlier, later)
+}
+
+spec fn has_no_mark(chain: [Tenure]) -> Bool {
+  every tenure in chain { not tenure.possibly }
+}
+
+spec fn are_possible(chain: [Tenure], start: Int, end: Int) -> Bool {
+  0 <= start <= end <= chain.size and every at in start..end { chain[at].possibly }
+}
+
+// If every owner had the work, those before `taker` had all let go of it by this day.
+spec fn all_let_go_by(chain: [Tenure], taker: Int, day: Int) -> Bool {
+  1 <= taker <= chain.size and every owner in 0..taker {
+    if may_be_last_before(chain, owner, taker) { chain[owner].transferred.latest <= day }
+  }
+}
+
+// So had everyone back to a sure owner.
+spec fn surely_let_go_by(chain: [Tenure], taker: Int, day: Int) -> Bool {
+  all_let_go_by(chain, taker, day) and any sure in 0..taker {
+    not chain[sure].possibly and every at in sure..taker { chain[at].transferred.latest <= day }
+  }
+}
+
+// Nobody from `taker` up to a sure owner can have acquired the work before this day.
+spec fn surely_not_taken_before(chain: [Tenure], taker: Int, day: Int) -> Bool {
+  0 <= taker and any sure in taker..chain.size {
+    not chain[sure].possibly and every at in taker..=sure { day <= chain[at].acquired.earliest }
+  }
+}
+
+// Of the holdings after `giver` up to a sure one, `later` can have begun first, and on a tie it's
+// the nearest.
+spec fn ends_gap_after(chain: [Tenure], giver: Int, later: Int) -> Bool {
+  if not (0 <= giver < later < chain.size) { return false }
+
+  start = chain[later].acquired.earliest
+  (not chain[giver].possibly or chain[giver].acquired.earliest <= start)
+    and surely_not_taken_before(chain, later, start)
+    and every at in giver + 1..later { chain[at].possibly and start < chain[at].acquired.earliest }
 }
 
 // ## No false flags
@@ -263,11 +376,16 @@ pub proof fn nobody_held_it_in_a_gap(chain: [Tenure], history: [Held], later: Si
     history[owner].end <= history[owner + 1].start
   }
 
+  // A gap may cite a holding beyond the possible owners who follow it.
+  spec is_before = owner < later
+    and not (are_possible(chain, owner, later)
+      and chain[later].acquired.earliest <= chain[owner].acquired.earliest)
+
   claim if at_handover(chain, later) is some(found) and found.kind is :gap {
-    if owner < later { history[owner].end <= found.from } else { found.to <= history[owner].start }
+    if is_before { history[owner].end <= found.from } else { found.to <= history[owner].start }
   }
 
-  claim if at_handover(chain, later) is some(found) and found.kind is :gap and owner < later {
+  claim if at_handover(chain, later) is some(found) and found.kind is :gap and is_before {
     history[later].start - history[owner].end >= found.days()
   }
 }
@@ -278,6 +396,7 @@ pub proof fn no_record_contradicts_a_gap(chain: [Tenure], later: Size, owner: Si
 
   claim if at_handover(chain, later) is some(found) and found.kind is :gap {
     chain[owner].transferred.earliest <= found.from
+      or (are_possible(chain, owner, later) and found.to <= chain[owner].acquired.earliest)
   }
 }
 
@@ -307,7 +426,7 @@ pub proof fn both_held_it_in_an_overlap(chain: [Tenure], history: [Held], later:
 // ## No overlap is missed
 
 spec fn surely_has_it(tenure: Tenure, from: Int, to: Int) -> Bool {
-  tenure.acquired.latest <= from < to <= tenure.transferred.earliest
+  not tenure.possibly and tenure.acquired.latest <= from < to <= tenure.transferred.earliest
 }
 
 // Whichever two owners surely both had the work for a time, a reported overlap covers that time.
@@ -347,7 +466,7 @@ pub proof fn impossible_means_no_history_fits(chain: [Tenure], history: [Held]) 
 }
 
 pub proof fn no_gap_is_missed(chain: [Tenure], later: Size) {
-  require 1 <= later < chain.size and contradiction(chain) is none
+  require 1 <= later < chain.size and contradiction(chain) is none and has_no_mark(chain)
 
   spec history = fullest_history(chain)
 
@@ -375,7 +494,7 @@ spec fn history_in_turn(chain: [Tenure], later: Int) -> [Held] {
 }
 
 pub proof fn a_gap_can_be_that_short(chain: [Tenure], later: Size) {
-  require 1 <= later < chain.size and contradiction(chain) is none
+  require 1 <= later < chain.size and contradiction(chain) is none and has_no_mark(chain)
 
   spec history = history_in_turn(chain, later)
 
@@ -406,6 +525,6 @@ pub proof fn an_overlap_can_be_that_short(chain: [Tenure], earlier: Size, later:
   claim if at_handover(chain, later) is some(found) and found.kind is :overlap {
     if found.earlier == earlier { min(first.end, second.end) - second.start == found.days() }
   } else {
-    first.end <= second.start
+    holder.possibly or taker.possibly or first.end <= second.start
   }
 }

@@ -83,14 +83,19 @@ with running():
 
     # The sources are a little shorter, to leave room in the request for a mark on every holding.
     marked = [held | {"possibly": True, "sources": [held["sources"][0][:-20]]} for held in long_chain(500)]
+    assert add_work(cleo, "Doubtful", marked)["findings"] == []
+    assert call(cleo, "GET", f"/unaccounted?{search}&title=doubtful")["items"][0]["days"] == 3652059
+
+    # A sure owner at each end proves every gap between them, and each accounts for 1,462 days.
+    del marked[0]["possibly"], marked[-1]["possibly"]
     for n in range(30):
         assert len(add_work(cleo, f"Marked {n}", marked)["findings"]) == 499
     works = call(cleo, "GET", f"/unaccounted?{search}&title=marked")["items"]
-    assert [work["days"] for work in works] == [3652059] * 30
+    assert [work["days"] for work in works] == [3652059 - 2 * 1462] * 30
     assert call(cleo, "GET", f"/artworks/{works[0]['id']}/chain")["holdings"] == marked
 
-    labels = [f"possibly {held['owner']}" for held in marked]
-    report = call(cleo, "GET", "/findings/report.csv?filter=" + urllib.parse.quote("later_possibly = true"))
+    labels = [("possibly " if "possibly" in held else "") + held["owner"] for held in marked]
+    report = call(cleo, "GET", "/findings/report.csv?filter=" + urllib.parse.quote("earlier_possibly or later_possibly"))
     rows = list(csv.DictReader(io.StringIO(report, newline="")))
     assert [(row["earlier_owner"], row["later_owner"]) for row in rows] == list(zip(labels, labels[1:])) * 30
     report = call(cleo, "GET", f"/unaccounted/report.csv?{search}&title=marked")
