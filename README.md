@@ -174,21 +174,26 @@ more the order of the others may prove.
   other than the last has no transfer.
 - A chain is refused if one of its dates is wholly before the earliest day of `made`. That never
   refuses one with a history in which the work was made before anyone acquired it.
-- In a chain that isn't refused, there's a gap before a holding just when the previous one surely
-  ended before it began. If an owner further back surely overlaps a later holding, they too must
-  surely have let go by then. The gap runs from the latest of those ends to the holding's earliest
-  start. Where there's no gap, some history has one of those owners keep the work until it began.
+- In a chain that has no mark and isn't refused, there's a gap before a holding just when the
+  previous one surely ended before it began. If an owner further back surely overlaps a later
+  holding, they too must surely have let go by then. The gap runs from the latest of those ends to
+  the holding's earliest start, and in some history it lasted exactly its `days`. Where there's no
+  gap, some history has one of those owners keep the work until it began.
+- In one that has marks, a day is in a gap just when that rule puts it in one whichever possible
+  owners are struck out. The dates of the two holdings that a gap cites bound it, and do so by that
+  rule for some way of striking out. Which holdings it cites on a tie is only tested.
 - Nobody in the chain held the work during a gap, so it lasted at least its `days`. That's so in
   every history in which the other owners further back had each let go when the next one acquired it
-  (NOTES.md, "Who let go last"). In some history, the gap lasted exactly its `days`.
-- A holding has an overlap just when it surely began before some earlier one ended. It runs from the
-  last day on which the holding can have begun. If there are several, only the longest is reported,
-  and on a tie the nearest.
+  (NOTES.md, "Who let go last").
+- A holding has an overlap just when it's unmarked, and surely began before some earlier unmarked one
+  ended. It runs from the last day on which the holding can have begun. If there are several, only
+  the longest is reported, and on a tie the nearest. Those two holdings overlap for just as long
+  whichever possible owners are struck out.
 - In every history, an overlap's later owner acquired the work while the earlier still had it, and
   they both had it for at least its `days`. Their own two holdings allow it to be exactly that long.
-- If any two owners surely both had the work for a time, a reported overlap covers all of that time.
-  It names the later of the two, but may name a third owner in place of the earlier.
-- A chain's findings are in its order, with at most one for each handover.
+- If any two unmarked owners surely both had the work for a time, a reported overlap covers all of
+  that time. It names the later of the two, but may name a third unmarked one in place of the earlier.
+- A chain's findings are in its order, and no two have the same `later`.
 
 ### Unaccounted days
 
@@ -236,8 +241,8 @@ proof can't see what a SQL statement does, so each stops where a statement is se
   40 drawn additions, edits, removals and changes of circa years, in many runs. The rest of a
   `filter`, sorting, paging, a search in a query string, and which holding a refusal names have only
   examples.
-- That a possible owner is shown as one in a chain's JSON, in findings and in both reports, and that
-  the mark changes no finding. The same model's chains have drawn marks.
+- That a possible owner is shown as one in a chain's JSON, in findings and in both reports. The same
+  model's chains have drawn marks.
 - That each parameter of a search takes effect or is refused. All ten routes are sent each one, as
   it's spelled or with a drawn slip.
 - That names are found whatever their case and accents. Drawn names are tried in every field.
@@ -256,8 +261,8 @@ proof can't see what a SQL statement does, so each stops where a statement is se
 - Signing in, accounts, and the largest chain and report.
 
 The reasoning is also compared with a model that tries every history, on chains of up to six
-holdings. At run time, Postgres checks that a saved finding's `days` fits its dates and that its
-holdings exist.
+holdings, and with one that strikes out possible owners in every way, on chains of up to seven. At run
+time, Postgres checks that a saved finding's `days` fits its dates and that its holdings exist.
 
 slow/collection.py times a museum of 50,000 works with ten holdings each. On four cores a search
 took up to 1.5 seconds, a page of unaccounted works under 1, a report of 250,000 gaps or of every

@@ -155,7 +155,8 @@ fn last_of_any_to_let_go(chain: [Tenure], giver: Size) -> Size? {
   require giver < chain.size
 
   claim if result is some(last) {
-    last <= giver and surely_let_go_by(chain, giver + 1, chain[last].transferred.latest)
+    (may_be_last_before(chain, last, giver + 1) or are_possible(chain, last + 1, giver + 1))
+      and surely_let_go_by(chain, giver + 1, chain[last].transferred.latest)
   }
 
   claim every day: Int {
@@ -527,4 +528,165 @@ pub proof fn an_overlap_can_be_that_short(chain: [Tenure], earlier: Size, later:
   } else {
     holder.possibly or taker.possibly or first.end <= second.start
   }
+}
+
+// ## Whichever possible owners had the work
+
+// `real` is what's left when none, some or all of the possible owners are struck out, and the rest
+// turn out to be sure. `places` has the position in `chain` of each of its holdings.
+spec fn is_reading(real: [Tenure], places: [Size], chain: [Tenure]) -> Bool {
+  real.size == places.size
+    and has_no_mark(real)
+    and (every place in 0..chain.size { chain[place].possibly or places.has(place) })
+    and every at, place in places {
+      place < chain.size
+        and real[at].acquired == chain[place].acquired
+        and real[at].transferred == chain[place].transferred
+        and every before in 0..at { places[before] < place }
+    }
+}
+
+pub proof fn an_overlap_is_in_every_reading(
+  chain: [Tenure],
+  real: [Tenure],
+  places: [Size],
+  found: Finding,
+) {
+  require is_reading(real, places, chain)
+  require findings(chain).has(found) and found.kind is :overlap
+
+  claim places.find(found.earlier) is some(one)
+    and places.find(found.later) is some(other)
+    and one < other
+    and must_overlap(real[one], real[other])
+    and overlap_days(real[one], real[other]) == found.days()
+}
+
+pub proof fn a_gap_is_in_every_reading(
+  chain: [Tenure],
+  real: [Tenure],
+  places: [Size],
+  found: Finding,
+) {
+  require contradiction(chain) is none and is_reading(real, places, chain)
+  require findings(chain).has(found) and found.kind is :gap
+
+  claim any gap in findings(real) {
+    gap.kind is :gap and gap.from <= found.from and found.to <= gap.to
+  }
+
+  giver = giver_before(chain, found.later) else return
+  prove surely_let_go_by(chain, giver + 1, found.from)
+  prove surely_not_taken_before(chain, giver + 1, found.to)
+  a_reading_keeps_a_sure_gap(chain, real, places, giver, found.from, found.to)
+}
+
+proof fn a_reading_keeps_a_sure_gap(
+  chain: [Tenure],
+  real: [Tenure],
+  places: [Size],
+  giver: Size,
+  from: Int,
+  to: Int,
+) {
+  require contradiction(chain) is none and is_reading(real, places, chain) and from < to
+  require surely_let_go_by(chain, giver + 1, from) and surely_not_taken_before(chain, giver + 1, to)
+
+  claim any gap in findings(real) { gap.kind is :gap and gap.from <= from and to <= gap.to }
+
+  // The gap is before the first owner after the giver who isn't struck out.
+  taker = places.find_where(place => place > giver) else return
+  prove taker >= 1
+  prove to <= real[taker].acquired.earliest
+  prove real[taker - 1].transferred.latest <= from
+  prove all_let_go_by(real, taker, from)
+  prove contradiction(real) is none
+  gaps_follow_the_spec(real, taker)
+}
+
+// This takes every owner to have had the work, as `gaps_follow_the_spec` does.
+spec fn has_gap_on(chain: [Tenure], day: Int) -> Bool {
+  any taker in 1..chain.size {
+    all_let_go_by(chain, taker, day) and day < chain[taker].acquired.earliest
+  }
+}
+
+spec fn without(chain: [Tenure], start: Int, end: Int) -> [Tenure] {
+  require 0 <= start <= end <= chain.size
+
+  chain[..start] + chain[end..]
+}
+
+// With one run of possible owners struck out, or none, the two holdings that a gap cites bound it
+// by the usual rule. So `a_gap_can_be_that_short` applies to that reading.
+pub proof fn some_reading_has_no_longer_gap(chain: [Tenure], found: Finding) {
+  require findings(chain).has(found) and found.kind is :gap
+
+  claim found.from == chain[found.earlier].transferred.latest
+    and found.to == chain[found.later].acquired.earliest
+    and any start in 0..=found.later {
+      are_possible(chain, start, found.later) and may_be_last_before(chain, found.earlier, start)
+    }
+}
+
+// A day that's in a gap in every reading is reported. It's even enough to try those that strike out
+// one run of possible owners, or none.
+pub proof fn no_day_of_every_reading_is_missed(chain: [Tenure], taker: Size, day: Int) {
+  require contradiction(chain) is none and taker < chain.size
+  require all_let_go_by(chain, taker, day) and day < chain[taker].acquired.earliest
+  require every start in 0..=chain.size {
+    every end in start..=chain.size {
+      if are_possible(chain, start, end) { has_gap_on(without(chain, start, end), day) }
+    }
+  }
+
+  claim any gap in findings(chain) { gap.kind is :gap and gap.from <= day < gap.to }
+
+  prove every at in 0..taker { chain[at].acquired.earliest <= day }
+  prove every at in taker..chain.size { day < chain[at].transferred.latest }
+
+  // Striking out the possible owners on either side of the gap shows that the next is clear of it.
+  prove every start in 0..=taker {
+    if are_possible(chain, start, taker) {
+      start > 0 and chain[start - 1].transferred.latest <= day
+    }
+  } by {
+    prove has_gap_on(without(chain, start, taker), day)
+  }
+
+  prove every end in taker..=chain.size {
+    if are_possible(chain, taker, end) { end < chain.size and day < chain[end].acquired.earliest }
+  } by {
+    prove has_gap_on(without(chain, taker, end), day)
+  }
+
+  start = (chain[..taker].find_last_where(tenure => not tenure.possibly) else -1) + 1
+  prove are_possible(chain, start, taker)
+  prove every at in start - 1..taker { chain[at].transferred.latest <= day } by {
+    prove are_possible(chain, at + 1, taker)
+  }
+
+  prove surely_let_go_by(chain, taker, day)
+
+  prove not are_possible(chain, taker, chain.size)
+  later = first_to_acquire(chain, taker)
+  prove ends_gap_after(chain, taker - 1, later)
+  prove gap_before(chain, later) is some(gap) and gap.from <= day < gap.to
+  prove longest_overlap(chain, later) is none
+}
+
+// Of the holdings from `taker` up to a sure one, the nearest of those that can have begun first.
+spec fn first_to_acquire(chain: [Tenure], taker: Int) -> Int {
+  require 0 <= taker < chain.size and not are_possible(chain, taker, chain.size)
+  decreases chain.size - taker
+
+  claim result < chain.size and are_possible(chain, taker, result)
+  claim surely_not_taken_before(chain, taker, chain[result].acquired.earliest)
+  claim every at in taker..result {
+    chain[result].acquired.earliest < chain[at].acquired.earliest
+  }
+
+  if not chain[taker].possibly { return taker }
+  next = first_to_acquire(chain, taker + 1)
+  if chain[next].acquired.earliest < chain[taker].acquired.earliest { next } else { taker }
 }
