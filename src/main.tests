@@ -2009,6 +2009,61 @@ test "one person's slow searches don't hold up anyone else" {
   })
 }
 
+// ## Ending a busy session
+
+type Ending = removal | sign_out | new_password
+
+// Someone's first session, and what it takes to end it in each way.
+data Target { id: Text, first: TestClient, second: TestClient, admin: TestClient }
+
+fn Target.new(take first: TestClient) -> Target {
+  login = log_in(first.name, "{first.name}'s password")
+  second = as_user(first.name).with_login(login)
+  Target { id: login.text_at("id"), first, second, admin: signed_in("admin") }
+}
+
+fn Target.expect_to_end_at_once(self, ending: Ending) {
+  began = Clock.now()
+  match ending {
+    :removal => { expect @admin.delete("/accounts/{@id}").status() == 204 }
+    :sign_out => { expect @first.delete("/session").status() == 204 }
+    :new_password => {
+      change = json.object()
+        .text("old_password", "{@first.name}'s password")
+        .text("new_password", "nobody else knows")
+      expect @second.put("/password", change.finish()).status() == 200
+    }
+  }
+
+  expect @first.get("/museums").status() == 401
+  expect Clock.now() - began < 3s
+}
+
+test "a session ends beside its changes of circa years, and those that wait change nothing" {
+  with_server(() => {
+    (cora, ending) = (Target(new_curator("cora")), each(Ending.all))
+    _ = add_work(cora.first, "Birches", circa_chain)
+    statuses = while_locked("lock table finding", 100s, () => {
+      (sent, _) = tasks.all(
+        () => tasks.map_index(4, i => {
+          wait(100ms * i)
+          set_circa(cora.first, [2, 0, 1, 3][i]).status()
+        }),
+        () => {
+          wait(1s)
+          cora.expect_to_end_at_once(ending)
+        },
+      )
+
+      sent
+    })
+
+    expect statuses == [200, 401, 401, 401]
+    expect cora.admin.get("/museums").int_at("items.0.circa_years") == 2
+    expect found(cora.admin) == "Birches gap 366"
+  })
+}
+
 // ## Every route
 
 // Sets the password that they already have, and returns them with the session that follows.
