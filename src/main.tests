@@ -2064,6 +2064,38 @@ test "a session ends beside its changes of circa years, and those that wait chan
   })
 }
 
+test "a session ends at once in every way, whatever it or the admin is kept waiting for" {
+  set_time_limit(120s)
+  with_server(() => {
+    (cora, ending, action) = (Target(new_curator("cora")), each(Ending.all), each(0..9))
+    paths = List.filled_by(8, i => add_work(cora.first, "Work {i}", []))
+    statuses = while_locked("lock table artwork, holding, finding", 20s, () => {
+      (sent, _) = tasks.all(
+        () => tasks.map_index(8, i => match action {
+          0 => cora.first.post("/artworks", details("New {i}"))
+          1 => cora.first.put(paths[i], details("New {i}"))
+          2 => cora.first.put("{paths[i]}/chain", chain(circa_chain, 1))
+          3 => cora.first.delete("{paths[i]}?version=1")
+          4 => set_circa(cora.first, i)
+          5 => cora.first.get("/findings")
+          6 => cora.first.get("/findings/report.csv")
+          7 => cora.admin.get("/findings")
+          else => cora.admin.get("/findings/report.csv")
+        }),
+        () => {
+          wait(1s)
+          cora.expect_to_end_at_once(ending)
+        },
+      )
+
+      sent.map(reply => reply.status())
+    })
+
+    // Of the writes, only the one that was running is carried out.
+    if action <= 4 { expect statuses.count(status => status == 401) == 7 }
+  })
+}
+
 // ## Every route
 
 // Sets the password that they already have, and returns them with the session that follows.
