@@ -26,6 +26,7 @@ None.
 11. Unaccounted time is never itself flagged as a gap or an overlap, and `made` changes no finding.
 12. No date in a saved chain has its latest day before the earliest day of the work's `made`.
 13. Wherever a holding's owner is shown, a reader can tell whether they're only possible.
+14. Nobody can keep their account or session from being ended.
 
 ## Other rules
 
@@ -61,8 +62,13 @@ None.
 - The list of unaccounted works refuses `kind` and `filter` even if they're empty. If it lacks both
   `from` and `to`, the error names `from`.
 - While a museum's circa years are being changed, its curators' other writes wait.
-- Four of a museum's writes run at once, and four of a person's other requests. The rest wait their
-  turn, and get 503 if their time runs out. That's 30 s, or minutes for a report or new circa years.
+- A museum's writes run one at a time, and a person's other requests four at a time. The rest wait
+  their turn, and get 503 if their time runs out. That's 30 s, or 10 minutes for new circa years.
+  Signing out, a new password and an account's removal wait for no turn.
+- When a session ends, a curator's write that's already running may still be saved, whole. Those
+  that are waiting change nothing, and get 401 when their turn comes. One that has had its turn, but
+  waits for another copy of the server, counts as running, unless the account was removed: it then
+  gets 403.
 - An overlap's `days` is 0 if the later owner may have passed the work on the day they got it. Its
   two dates are then the last day on which it can have begun.
 - There are many museums, each with its own circa years and its own curators. Whoever is signed in

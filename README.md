@@ -254,6 +254,8 @@ proof can't see what a SQL statement does, so each stops where a statement is se
 - That one museum's waiting writes, or one person's slow searches, don't hold up others. Four such
   museums or people at once still can, unless SQL_POOL is raised from 16. The test leaves out other
   people's reports, and one person's slow reports do hold those up (REVIEWS.md).
+- That a removal, signing out and a new password each end a session at once, beside each kind of slow
+  write, search and report, and that its waiting writes then change nothing.
 - That no route lets another museum, a researcher or the admin change a museum's artworks and
   chains. The test finds each route by itself.
 - That no reply tells anyone else of a saved search. A scene is played with it and without it, and

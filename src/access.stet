@@ -61,11 +61,19 @@ pub Curator is verbs.Caller<Text> {
         and lock_museum(museum_id: result.museum_id) returned _
     }
 
-    museum_id = tx.one<Int>("select museum_id from {Curators.readable(by.owner())}")
-      else fail error.forbidden("only a curator may do that")
+    museum_id = require_curator(edit tx, by)
     lock_museum(edit tx, museum_id)
+
+    // They may have been removed while another copy of the server had the lock.
+    _ = require_curator(edit tx, by)
     Curator { museum_id }
   }
+}
+
+// Returns the id of the caller's museum.
+fn require_curator(edit tx: Tx, caller: SignedIn<Text>) -> Int {
+  tx.one<Int>("select museum_id from {Curators.readable(caller.owner())}")
+    else fail error.forbidden("only a curator may do that")
 }
 
 // Lets the server do a curator's work as it starts. Unless the museum was found to have stale
@@ -94,11 +102,11 @@ fn lock_museum(edit tx: Tx, museum_id: Int) {
   tx.lock(owned.any_tenant<Museums>("{museum_id}"))
 }
 
-// This lets nobody in. It's for before a route has run, when there's only the caller's id.
-pub fn museum_curated_by(caller_id: Str) -> Int? {
+// This lets nobody in. It's for choosing a queue, before there's a transaction.
+pub fn museum_curated_by(caller: SignedIn<Text>) -> Int? {
   claim tables.OfMember.readable<SavedSearches> never called
 
-  db.one<Int>("select museum_id from {Curators.readable(http.any_owner(caller_id))}")
+  db.one<Int>("select museum_id from {Curators.readable(caller.owner())}")
 }
 
 pub fn appoint_curator(_: Staff<Text>, member: members.NewMember, museum_id: Int) -> sql.Statement {

@@ -10,6 +10,7 @@ import server/http { Anyone, NoLimit, Request, Response, SignedIn, Staff }
 import server/members
 import server/members_sql
 import server/owned
+import server/rules
 import server/verbs { Verbs }
 import ./access
 
@@ -32,6 +33,12 @@ pub fn add_routes(edit router: http.Router<Text>) {
 
 pub fn identify(request: http.SignInRequest) -> auth.SignIn<Text> {
   members_sql.identify_caller(request, accounts)
+}
+
+// Fails with 401 if the request's session has ended since it arrived.
+pub fn check_still_signed_in(user: SignedIn<Text>, request: Request) {
+  sessions = members_sql.list_sessions(request, rules.caller(user), accounts)
+  if not sessions.any(session => session.is_current) { fail error.new(401, "sign in to do this") }
 }
 
 pub fn add_first_admin() {

@@ -12,12 +12,13 @@ import ./access { Artworks, Curator }
 import ./chains { ChainHead }
 import ./fuzzy { FuzzyDate }
 import ./words { Name, search_key }
+import ./turns
 
 pub fn add_routes(edit router: http.Router<Text>) {
-  router.change("POST /artworks", add)
+  turns.change(edit router, "POST /artworks", add)
   router.query("GET /artworks/:id", show)
-  router.change("PUT /artworks/:id", correct)
-  router.change("DELETE /artworks/:id", remove)
+  turns.change(edit router, "PUT /artworks/:id", correct)
+  turns.change(edit router, "DELETE /artworks/:id", remove)
 }
 
 pub data Artwork is Json, Row {

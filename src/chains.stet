@@ -13,11 +13,12 @@ import ./access { Curator }
 import ./fuzzy { CircaYears, FuzzyDate, Range }
 import ./holdings { Dates, FindingView, TenureView }
 import ./words { Citation, Name, search_key }
+import ./turns
 
 pub fn add_routes(edit router: http.Router<Text>) {
   router.query("GET /artworks/:id/chain", show)
   router.with(http.Options { max_body: 1 << 20 }, group => {
-    group.change("PUT /artworks/:id/chain", record)
+    turns.change(edit group, "PUT /artworks/:id/chain", record)
   })
 }
 

@@ -57,6 +57,9 @@ claim before access.own_findings(curator) inside verbs.change_once, outdated.upd
   was_let_in(curator)
 }
 
+// A curator's write may be slow, or wait for one that is, so none may hold its caller's session.
+claim never uses access.Curator.admit except [turns.change]
+
 // There's no other way to those tables. The first four of these only read, and the last adds
 // museums.
 claim never uses tables.Shared.rows except [

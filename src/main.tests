@@ -2043,7 +2043,7 @@ test "a session ends beside its changes of circa years, and those that wait chan
   with_server(() => {
     (cora, ending) = (Target(new_curator("cora")), each(Ending.all))
     _ = add_work(cora.first, "Birches", circa_chain)
-    statuses = while_locked("lock table finding", 100s, () => {
+    statuses = while_locked("lock table finding", 40s, () => {
       (sent, _) = tasks.all(
         () => tasks.map_index(4, i => {
           wait(100ms * i)
@@ -2093,6 +2093,33 @@ test "a session ends at once in every way, whatever it or the admin is kept wait
 
     // Of the writes, only the one that was running is carried out.
     if action <= 4 { expect statuses.count(status => status == 401) == 7 }
+  })
+}
+
+test "a removed curator's write that waits for another copy of the server changes nothing" {
+  with_server(() => {
+    cora = Target(new_curator("cora"))
+    statuses = while_locked("lock table finding", 20s, () => {
+      (_, status, _) = tasks.all(
+        () => {
+          with db.Pool = db.new_pool(), db.Db = test_db.of_scene() {
+            outdated.update_museum(1, true)
+          }
+        },
+        () => {
+          wait(1s)
+          cora.first.post("/artworks", details("Adele")).status()
+        },
+        () => {
+          wait(2s)
+          cora.expect_to_end_at_once(:removal)
+        },
+      )
+
+      [status]
+    })
+
+    expect statuses == [403] and titles(cora.admin, "/artworks") == ""
   })
 }
 

@@ -11,12 +11,13 @@ import ./access { Curator, Museums }
 import ./chains
 import ./fuzzy { CircaYears }
 import ./words { Name }
+import ./turns
 
 pub fn add_routes(edit router: http.Router<Text>) {
   router.change("POST /museums", add)
   router.read("GET /museums", list)
   router.with(http.Options { time_limit: 10m }, group => {
-    group.change("PUT /museums/:id/circa_years", set_circa_years)
+    turns.change(edit group, "PUT /museums/:id/circa_years", set_circa_years)
   })
 }
 

@@ -1,12 +1,28 @@
 // A request holds one of a few database connections for as long as it runs, even while it waits for
 // a lock. So that no museum or person can take them all, their requests take turns here first.
 import error
-import server/http
+import json
+import type_parts
+import server/db { Tx }
+import server/http { Input, SignedIn }
+import server/marks
+import server/repeats
+import server/row_ids
 import server/slots
-import ./access
+import server/verbs { Caller }
+import ./access { Curator }
+import ./accounts
+
+// The wait ends at the request's time limit. That's 30 s until its route has begun to run.
+fn in_turn<E>(queue: Str, most_at_once: Int, run: fn() -> http.Response fails E) -> http.Response {
+  slots.run_when_free(queue, () => most_at_once, forever, run)
+    else fail error.new(503, code: "busy")
+}
+
+// ## A person's turns
 
 // That's for each queue. The server has 14 connections for transactions, unless SQL_POOL says more.
-const most_at_once = 4
+const most_for_a_person = 4
 
 pub data TakingTurns {}
 
@@ -17,21 +33,62 @@ pub TakingTurns is http.Order<Text> {
 
     // `run` refuses a stranger.
     caller = arrived.caller() else return arrived.run(steps, route)
-    queue = queue_for(caller, route.writes, arrived.pattern(route))
-
-    // The wait ends at the route's own time limit.
-    slots.run_when_free(queue, () => most_at_once, forever, () => arrived.run(steps, route))
-      else fail error.new(503, code: "busy")
+    queue =
+      queue_for(caller, route.writes, arrived.pattern(route)) else return arrived.run(steps, route)
+    in_turn(queue, most_for_a_person, () => arrived.run(steps, route))
   }
 }
 
-// A museum's writes all wait for one lock, so they share a queue whichever curator sends them.
-fn queue_for(caller: Str, writes: Bool, path: Str) -> Text {
-  if writes
-      and (path.starts_with("/artworks") or path.starts_with("/museums"))
-      and access.museum_curated_by(caller) is some(museum_id) {
-    return "museum {museum_id}"
+fn queue_for(caller: Str, writes: Bool, path: Str) -> Text? {
+  // Whoever has a session could fill any queue that the request to end it had to wait in.
+  if path is "/session" | "/password" | "/accounts/:id" { return none }
+
+  // This may wait for minutes, so it takes its only turn inside its route.
+  if path == "/museums/:id/circa_years" { return none }
+
+  // Edits that wait for their museum's turn don't hold up that curator's other requests.
+  if writes and path.starts_with("/artworks") { "edits {caller}" } else { "person {caller}" }
+}
+
+// ## A museum's turns
+
+// Adds a route for a curator's write. It's `router.change`, but doesn't hold the caller's session
+// until the commit, since nobody could end the session for that long. Instead a museum's writes go
+// one at a time, and each has its session checked when its turn comes.
+pub inline fn change<A: record of Input, R: row_ids.Searchable + verbs.Outcome of db.Recorded>(
+  edit router: http.Router<Text>,
+  route: CuratorRoute<A>,
+  handler: pure fn(Curator, edit Tx, ..A) -> R fails error.Error | json.Error allowing marks.InTx,
+) {
+  from handler
+
+  use_of_keys = router.use_of_keys<R>(:optional)
+  router.writes(route.planned, call => in_turn(museum_queue(call.by), 1, () => {
+    accounts.check_still_signed_in(call.by, call.request)
+    key = repeats.key_sent(call, use_of_keys)
+    db.skip_caller_check(() => {
+      verbs.change_once<http.Router<Text>, Curator, A, R>(call, key, use_of_keys, (curator, tx) => {
+        handler(curator, edit tx, ..call.inputs<A>())
+      })
+    })
+  }))
+}
+
+// Anyone who isn't a curator goes on to be refused by `Curator.admit`.
+fn museum_queue(caller: SignedIn<Text>) -> Text {
+  if access.museum_curated_by(caller) is some(id) { "museum {id}" } else { "no museum {caller.id}" }
+}
+
+// A method and a path, as in "PUT /artworks/:id". A is the handler's inputs.
+pub type CuratorRoute<A> { planned: read http.Planned<http.Writes, SignedIn<Text>> }
+
+pub CuratorRoute<A: record of Input> is FromLiteral<()> {
+  fn plan(pieces: [Str], _known: [type_parts.Nothing?]) -> http.Planned<http.Writes, SignedIn<Text>>
+      fails type_parts.Refused {
+    http.plan<http.Writes, Text, SignedIn<Text>>(pieces[0], Curator.checks, http.taken_by<A>)
   }
 
-  "person {caller}"
+  fn fill(planned: http.Planned<http.Writes, SignedIn<Text>>, .._holes: ()) -> CuratorRoute<A> {
+    CuratorRoute { planned }
+  }
 }
