@@ -2009,6 +2009,44 @@ test "one person's slow searches don't hold up anyone else" {
   })
 }
 
+// From now on, reading one of museum 1's works waits for the lock that this returns.
+fn slow_down_first_museum() -> sql.Statement {
+  with db.Pool = db.new_pool(), db.Db = test_db.of_scene() {
+    _ = db.execute("alter table artwork enable row level security, force row level security")
+    _ = db.execute("""
+      create function wait_for_lock() returns boolean language plpgsql
+      as 'begin perform pg_advisory_xact_lock_shared(1); return true; end'
+      """)
+    _ = db.execute("create policy slow on artwork using (museum_id <> 1 or wait_for_lock())")
+  }
+
+  "select pg_advisory_xact_lock(1)"
+}
+
+test "reports on an empty museum come before any of another person's eight slow ones" {
+  with_server(() => {
+    (rita, rex, _) = (with_collection(), new_researcher("rex"), new_curator("cleo"))
+    whole = rita.get("/findings/report.csv").body
+    statuses = while_locked(slow_down_first_museum(), 50s, () => {
+      (reports, _) = tasks.all(
+        () => tasks.map_index(8, _ => rita.get("/findings/report.csv")),
+        () => {
+          wait(1s)
+          began = Clock.now()
+          expect report_rows(rex.get("/findings/report.csv?museum_id=3")).is_empty()
+          expect report_rows(rex.get("/unaccounted/report.csv?{war}&museum_id=3")).is_empty()
+          expect Clock.now() - began < 2s
+        },
+      )
+
+      expect reports.all(report => report.body == whole)
+      reports.map(report => report.status())
+    })
+
+    expect statuses == [200; 8]
+  })
+}
+
 // ## Ending a busy session
 
 type Ending = removal | sign_out | new_password
