@@ -2047,6 +2047,37 @@ test "reports on an empty museum come before any of another person's eight slow 
   })
 }
 
+// Every route that runs a search, for one of this person's about one museum.
+fn search_paths(person: TestClient, museum_id: Int) -> List<Text> {
+  search = json.object().text("from", "1933").text("to", "1945").int("museum_id", museum_id)
+  saved = "/searches/{person.post("/searches", named("War", search.finish())).int_at("id")}"
+  parts: List<Str> = ["/findings", "/artworks", "/unaccounted", "/unaccounted/report.csv"]
+  direct: List<Text> =
+    (parts + ["/findings/report.csv"]).map(part => "{part}?{war}&museum_id={museum_id}")
+  direct + (parts + ["/report.csv"]).map(part => saved + part)
+}
+
+test "whichever search or report is slow for one person, every kind is quick for another" {
+  set_time_limit(120s)
+  with_server(() => {
+    (rita, rex) = (with_collection(), new_researcher("rex"))
+    (slow, quick) = (search_paths(rita, 1), search_paths(rex, 2))
+    path = slow[each(0..slow.size)]
+    crowd(
+      slow_down_first_museum(),
+      _ => {
+        began = Clock.now()
+        reply = rita.get(path)
+        expect Clock.now() - began > 5s
+        reply
+      },
+      () => {
+        for other in quick { expect rex.get(other).status() == 200 }
+      },
+    )
+  })
+}
+
 // ## Ending a busy session
 
 type Ending = removal | sign_out | new_password
