@@ -251,9 +251,9 @@ proof can't see what a SQL statement does, so each stops where a statement is se
 - That the first start after an upgrade brings what's saved up to date. It mends the keys that names
   are compared by with no migration. Nothing catches a change to the reasoning that lacks one.
 - That the lock keeps curators who write at the same time apart, in a few orders of each race.
-- That one museum's waiting writes, or one person's slow searches, don't hold up others. Four such
-  museums or people at once still can, unless SQL_POOL is raised from 16. The test leaves out other
-  people's reports, and one person's slow reports do hold those up (REVIEWS.md).
+- That one museum's waiting writes, or one person's slow searches and reports, don't hold up others.
+  Four such people at once still can, unless SQL_POOL is raised from 16. Reports get a quarter of
+  that, so with under 8, one person's hold up the others'.
 - That a removal, signing out and a new password each end a session at once, beside each kind of slow
   write, search and report, and that its waiting writes then change nothing.
 - That no route lets another museum, a researcher or the admin change a museum's artworks and

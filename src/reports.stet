@@ -13,6 +13,7 @@ import ./chains { Holding }
 import ./fuzzy { FuzzyDate }
 import ./saved_searches
 import ./search { Found, Search, Unaccounted }
+import ./turns
 
 pub fn add_routes(edit router: http.Router<Text>) {
   router.with(http.Options { time_limit: 5m, priority: :low }, group => {
@@ -39,15 +40,15 @@ fn owner_label(owner: Str, possibly: Bool) -> Text {
 
 // ## Findings
 
-fn report(_: SignedIn<Text>, request: http.Request, wanted: Search) -> Response {
+fn report(user: SignedIn<Text>, request: http.Request, wanted: Search) -> Response {
   search.check_parameters(request, search.search_parameters)
-  download(wanted)
+  turns.report(user, () => download(wanted))
 }
 
 fn report_saved(user: SignedIn<Text>, request: http.Request, id: Int) -> Response {
   wanted = db.snapshot(tx => saved_searches.load(user, edit tx, id))
   search.check_parameters(request, [])
-  download(wanted)
+  turns.report(user, () => download(wanted))
 }
 
 fn download(wanted: Search) -> Response {
@@ -144,15 +145,15 @@ fn transfer_cell(transferred: FuzzyDate?) -> Text { transferred.map(date => "{da
 
 // ## Unaccounted works
 
-fn report_unaccounted(_: SignedIn<Text>, request: http.Request, wanted: Search) -> Response {
+fn report_unaccounted(user: SignedIn<Text>, request: http.Request, wanted: Search) -> Response {
   search.check_parameters(request, search.unaccounted_parameters)
-  download_unaccounted(wanted)
+  turns.report(user, () => download_unaccounted(wanted))
 }
 
 fn report_saved_unaccounted(user: SignedIn<Text>, request: http.Request, id: Int) -> Response {
   wanted = db.snapshot(tx => saved_searches.load(user, edit tx, id))
   search.check_parameters(request, [])
-  download_unaccounted(wanted)
+  turns.report(user, () => download_unaccounted(wanted))
 }
 
 data WorkLine is Row {

@@ -43,11 +43,16 @@ fn queue_for(caller: Str, writes: Bool, path: Str) -> Text? {
   // Whoever has a session could fill any queue that the request to end it had to wait in.
   if path is "/session" | "/password" | "/accounts/:id" { return none }
 
-  // This may wait for minutes, so it takes its only turn inside its route.
-  if path == "/museums/:id/circa_years" { return none }
+  // These may wait for minutes, so they take their turns inside their routes.
+  if path == "/museums/:id/circa_years" or path.ends_with("/report.csv") { return none }
 
   // Edits that wait for their museum's turn don't hold up that curator's other requests.
   if writes and path.starts_with("/artworks") { "edits {caller}" } else { "person {caller}" }
+}
+
+// Long reads get only a quarter of the connections, which is four. So a person has one at a time.
+pub fn report<E>(user: SignedIn<Text>, build: fn() -> http.Response fails E) -> http.Response {
+  in_turn("reports {user.id}", 1, build)
 }
 
 // ## A museum's turns
