@@ -65,6 +65,7 @@ None.
 - A museum's writes run one at a time, and so do a person's reports. Their other requests run four at
   a time. The rest wait their turn, and get 503 if their time runs out. That's 30 s, or 5 minutes for
   a report and 10 for new circa years. Signing out, a new password and a removal wait for no turn.
+- A report that has begun keeps its turn until it ends, even if its client hangs up.
 - When a session ends, a curator's write that's already running may still be saved, whole. Those
   that are waiting change nothing, and get 401 when their turn comes. One that has had its turn, but
   waits for another copy of the server, counts as running, unless the account was removed: it then

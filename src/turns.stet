@@ -2,6 +2,7 @@
 // a lock. So that no museum or person can take them all, their requests take turns here first.
 import error
 import json
+import tasks
 import type_parts
 import server/db { Tx }
 import server/http { Input, SignedIn }
@@ -52,7 +53,9 @@ fn queue_for(caller: Str, writes: Bool, path: Str) -> Text? {
 
 // Long reads get only a quarter of the connections, which is four. So a person has one at a time.
 pub fn report<E>(user: SignedIn<Text>, build: fn() -> http.Response fails E) -> http.Response {
-  in_turn("reports {user.id}", 1, build)
+  // Postgres can't stop a statement that it's still compiling, which can take seconds. So a report
+  // that has begun runs to its end, and keeps its turn, even if its client hangs up.
+  in_turn("reports {user.id}", 1, () => tasks.uncanceled(tasks.deadline_left(), build))
 }
 
 // ## A museum's turns
