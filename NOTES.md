@@ -86,6 +86,8 @@ None.
 - A new saved search gets a random id below 2^52. A person's are listed in order of `saved_at`.
 - Removing an account deletes its saved searches. An admin can't remove their own.
 - A session lasts 30 days, or 14 without use. A new password ends the account's other sessions.
+- A session may try `PUT /password` eight times in five minutes, and then gets 429. That leaves the
+  account's other sessions enough tries to end it.
 - A search's parameter with an empty value, as in `artist=`, asks for nothing. One that's sent twice
   gets 400. Someone else's saved search gets 404, even with a parameter that it doesn't take.
 - Searches ignore spaces at the ends of a saved name, and of `artist` and `title`. Those between a

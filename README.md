@@ -255,7 +255,8 @@ proof can't see what a SQL statement does, so each stops where a statement is se
   Four such people at once still can, unless SQL_POOL is raised from 16. Reports get a quarter of
   that, so with under 8, one person's hold up the others'.
 - That a removal, signing out and a new password each end a session at once, beside each kind of slow
-  write, search and report, and that its waiting writes then change nothing.
+  write, search and report, or after it has used up its guesses at the password. Its waiting writes
+  then change nothing.
 - That no route lets another museum, a researcher or the admin change a museum's artworks and
   chains. The test finds each route by itself.
 - That no reply tells anyone else of a saved search. A scene is played with it and without it, and

@@ -10,6 +10,7 @@ import server/http { Anyone, NoLimit, Request, Response, SignedIn, Staff }
 import server/members
 import server/members_sql
 import server/owned
+import server/rate
 import server/rules
 import server/verbs { Verbs }
 import ./access
@@ -35,10 +36,11 @@ pub fn identify(request: http.SignInRequest) -> auth.SignIn<Text> {
   members_sql.identify_caller(request, accounts)
 }
 
-// Fails with 401 if the request's session has ended since it arrived.
-pub fn check_still_signed_in(user: SignedIn<Text>, request: Request) {
+// Returns the id of the request's session, or fails with 401 if that has ended since it arrived.
+pub fn require_session(user: SignedIn<Text>, request: Request) -> Text {
   sessions = members_sql.list_sessions(request, rules.caller(user), accounts)
-  if not sessions.any(session => session.is_current) { fail error.new(401, "sign in to do this") }
+  sessions.first_where(session => session.is_current)?.id
+    else fail error.new(401, code: "session_ended")
 }
 
 pub fn add_first_admin() {
@@ -59,8 +61,13 @@ fn log_out(user: SignedIn<Text>, request: Request) -> Response {
 
 data PasswordChange is Json { old_password: Password, new_password: Password }
 
+// The library gives an account ten tries at its old password, and then one every 30 s. A session
+// gets fewer, so that a stolen one can't use up those that its owner needs to end it.
+const tries_of_a_session = rate.Rate { name: "password_changes", n: 8, per: 5m }
+
 // This ends all of their sessions, and replies with a new token.
 fn change_password(user: SignedIn<Text>, request: Request, change: PasswordChange) -> Response {
+  rate.enforce(tries_of_a_session, require_session(user, request))
   members.new_password(
     request,
     user,

@@ -72,7 +72,7 @@ pub inline fn change<A: record of Input, R: row_ids.Searchable + verbs.Outcome o
 
   use_of_keys = router.use_of_keys<R>(:optional)
   router.writes(route.planned, call => in_turn(museum_queue(call.by), 1, () => {
-    accounts.check_still_signed_in(call.by, call.request)
+    _ = accounts.require_session(call.by, call.request)
     key = repeats.key_sent(call, use_of_keys)
     db.skip_caller_check(() => {
       verbs.change_once<http.Router<Text>, Curator, A, R>(call, key, use_of_keys, (curator, tx) => {
