@@ -593,6 +593,34 @@ test "the spaces in a filter's text count" {
   })
 }
 
+test "a run of spaces inside a name counts as one, and is shown as it was entered" {
+  with_server(() => {
+    cora = new_curator("cora")
+    artists: List<Text> = [
+      "Vincent van Gogh", "Vincent van  Gogh", "Vincent van\tGogh", "Vincent van\nGogh",
+    ]
+    for at, artist in artists {
+      _ = add_work(cora, "{at}", ["Alphonse  Kann / 1900 / 1910", "B / 1920"], artist)
+    }
+
+    for typed in ["van+gogh", "van++gogh"] {
+      expect fields(cora.get("/artworks?artist={typed}"), "items", ["artist"])
+          .map(cells => cells[0])
+        == artists
+    }
+
+    expect titles(cora, "/artworks?artist=vangogh") == ""
+    expect titles(cora, "/artworks?sort=artist,-title") == "3, 2, 1, 0"
+    expect titles(cora, "/findings?filter={`earlier_owner = "alphonse kann"`.percent_encode()}")
+      == "0, 1, 2, 3"
+
+    // Accession numbers are still compared exactly.
+    for number in ["B 1", "B  1"] {
+      expect cora.post("/artworks", numbered(number)).status() == 201
+    }
+  })
+}
+
 test "a filter finds an owner in any case, with or without accents" {
   with_server(() => {
     cora = new_curator("cora")
@@ -1090,6 +1118,15 @@ test "a work is still found after a change to how names are folded" {
     _ = add_work(cora, "Jane Avril", [], "Henri de Toulouse-Lautrec")
     restart_after("update artwork set artist_key = 'henri de toulouse lautrec'")
     expect titles(cora, "/artworks?artist=toulouse-lautrec") == "Jane Avril"
+  })
+}
+
+test "so is one that was saved while each space in a name counted" {
+  with_server(() => {
+    cora = new_curator("cora")
+    _ = add_work(cora, "Irises", [], "Vincent van  Gogh")
+    restart_after("update artwork set artist_key = 'vincent van  gogh'")
+    expect titles(cora, "/artworks?artist=van+gogh") == "Irises"
   })
 }
 
