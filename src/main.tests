@@ -2583,16 +2583,17 @@ const spellings: List<List<Text>> = [
   ["o", "O", "ö", "Ö", "o\u{308}", "ø"],
   ["l", "L", "ł", "Ł"],
   ["'", "’"],
-  [" ", "\u{a0}"],
+  [" ", "\u{a0}", "  ", "\t", "\n", "\r\n", "\u{85}", "\u{2028}", "\u{202f} "],
 ]
 
+// `plain` has one space for each run of them.
 data Spelled { plain: Text, written: Text }
 
 fn draw_spelled(edit rng: Rng, most_letters: Int) -> Spelled {
   var spelled = Spelled { plain: "", written: "" }
   for _ in 0..=rng.below(most_letters) {
     ways = spellings[rng.below(spellings.size)]
-    spelled.plain.add(ways[0])
+    if ways[0] != " " or not spelled.plain.ends_with(" ") { spelled.plain.add(ways[0]) }
     spelled.written.add(ways[rng.below(ways.size)])
   }
 
