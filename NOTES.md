@@ -91,7 +91,7 @@ None.
 - A search's parameter with an empty value, as in `artist=`, asks for nothing. One that's sent twice
   gets 400. Someone else's saved search gets 404, even with a parameter that it doesn't take.
 - Searches ignore spaces at the ends of a saved name, and of `artist` and `title`. Those between a
-  `filter`'s quotes count.
+  `filter`'s quotes count, and a run of them there counts as one.
 - A report is in order of artwork and then of chain. A holding's sources share a cell, one to a line,
   and a cell that a spreadsheet would run or convert begins with '.
 - In a report, an unmarked owner whose name begins with "possibly " is written as it is, and so reads

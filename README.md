@@ -150,7 +150,8 @@ A search has any of these, and all that it has must match:
 A search for artworks that has any of the last four rows lists those with a finding that matches.
 A list has up to 100 `items`, or its `limit`. Pass its `next` as `after` for the following page. A
 search's results also take a `sort`, as in `sort=-days,artist`. A `filter` and a `sort` ignore case
-and accents in artists, titles and owners.
+and accents in artists, titles and owners. Inside those names, whether saved or asked for, any run of
+spaces, tabs, line breaks and no-break spaces counts as one space. Names are shown as they were entered.
 
 A search for unaccounted works needs both `from` and `to`, and can't have a `kind` or a `filter`,
 even if it's a saved one. Its `min_days` and `max_days` go by a work's total, and so does `sort=days`.
@@ -245,7 +246,7 @@ proof can't see what a SQL statement does, so each stops where a statement is se
   model's chains have drawn marks.
 - That each parameter of a search takes effect or is refused. All ten routes are sent each one, as
   it's spelled or with a drawn slip.
-- That names are found whatever their case and accents. Drawn names are tried in every field.
+- That names are found whatever their case, accents and spacing. Drawn ones are tried in every field.
 - That no addition or correction gives a work another's accession number. Drawn numbers and spaces
   are compared with a model.
 - That the first start after an upgrade brings what's saved up to date. It mends the keys that names
