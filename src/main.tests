@@ -815,6 +815,52 @@ test "a work's date of making is shown with it, and a correction that leaves it 
   })
 }
 
+// Returns the curator of a work that has a gap, and was made circa 1500.
+fn with_old_master() -> TestClient {
+  cora = new_curator("cora")
+  path = add_work(cora, "Venus", ["A / 1900 / 1930", "B / 1950"])
+  expect set_made(cora, path, "circa 1500").status() == 200
+  cora
+}
+
+fn filtered(list: Str, filter: Str) -> Text { "{list}?filter={filter.percent_encode()}" }
+
+test "a filter finds a kind in any case" {
+  with_server(() => {
+    cora = with_old_master()
+    for list in ["/findings", "/artworks"] {
+      expect titles(cora, filtered(list, `kind = "Gap"`)) == "Venus"
+      expect titles(cora, filtered(list, `kind in ("GAP", "overlap")`)) == "Venus"
+      expect titles(cora, filtered(list, `kind != "Gap"`)) == ""
+    }
+  })
+}
+
+test "a filter that names made is refused" {
+  with_server(() => {
+    cora = with_old_master()
+    for filter in [
+      `^made > "1900"`,
+      `^made < "1900"`,
+      `made = "1900"`,
+      "days > 1 and not (^made = null)",
+      `^made in ("1900")`,
+      "title < ^`made`",
+    ] {
+      search = named("Made", json.object().text("filter", filter).finish())
+      for refusal in [
+        cora.get(filtered("/artworks", filter)),
+        cora.get(filtered("/findings", filter)),
+        cora.post("/searches", search),
+      ] {
+        expect refusal.status() == 400 and refusal.text_at("error").contains("made")
+      }
+    }
+
+    expect titles(cora, filtered("/artworks", `^title != "^made"`)) == "Venus"
+  })
+}
+
 test "a chain with a date before the work was made is refused at its first holding at fault" {
   with_server(() => {
     cora = new_curator("cora")
