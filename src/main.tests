@@ -12,6 +12,7 @@ import server/scenarios { Reply, TestClient, anonymous, as_user, day, kill, star
 import server/test_db
 import server/two_worlds
 import ./model
+import ./fuzzy
 
 with scenarios
 
@@ -858,6 +859,27 @@ test "a filter that names made is refused" {
     }
 
     expect titles(cora, filtered("/artworks", `^title != "^made"`)) == "Venus"
+  })
+}
+
+// This finds each field that a list shows as text, including any that are added later.
+test "a filter on any text but an accession number either ignores case or is refused by name" {
+  with_server(() => {
+    cora = with_old_master()
+    (list, prefix) = each(("/findings", ""), ("/artworks", "^"))
+    first = json.parse(cora.get(list).json_at("items.0"))
+    for field in first.root().entries() {
+      shown = field.value.as_text() else continue
+      if field.name == "accession_number" { continue }
+
+      // Compared as text, a date would mislead.
+      path = filtered(list, "{prefix}{field.name} = \"{shown.upper_ascii()}\"")
+      if fuzzy.FuzzyDate.read(shown) is none {
+        expect titles(cora, path) == "Venus"
+      } else {
+        expect cora.get(path).status() == 400 and cora.get(path).contains(field.name)
+      }
+    }
   })
 }
 
