@@ -152,6 +152,7 @@ A list has up to 100 `items`, or its `limit`. Pass its `next` as `after` for the
 search's results also take a `sort`, as in `sort=-days,artist`. A `filter` and a `sort` ignore case
 and accents in artists, titles and owners. Inside those names, whether saved or asked for, any run of
 spaces, tabs, line breaks and no-break spaces counts as one space. Names are shown as they were entered.
+A `filter` also ignores the case of a `kind`, and gets 400 if it names `made`.
 
 A search for unaccounted works needs both `from` and `to`, and can't have a `kind` or a `filter`,
 even if it's a saved one. Its `min_days` and `max_days` go by a work's total, and so does `sort=days`.

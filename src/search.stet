@@ -91,8 +91,21 @@ fn Search.finding_terms(self) -> List<Filter> {
   }
 
   terms.append(@length_terms())
-  if @filter is some(text) { terms.push(filters.parse(text)) }
+  if @filter is some(text) { terms.push(parse_filter(text)) }
   terms
+}
+
+fn has_finding(take filter: Filter) -> Filter { :exists(filters.Name { text: "findings" }, filter) }
+
+// A filter is about a finding, but `^made` would reach its artwork's field, and compare that as
+// text. One that steps out any further has no paths, and `db_query.build` refuses it.
+fn parse_filter(text: Str) -> Filter {
+  filter = filters.parse(text)
+  if has_finding(filter).paths() is some(paths) {
+    error.check(not paths.any(path => path == ["made"]), "a filter can't name made")
+  }
+
+  filter
 }
 
 pub fn Search.findings(self, sort: Str = "") -> db_query.Query {
@@ -107,9 +120,7 @@ pub fn Search.artworks(self, sort: Str) -> db_query.Query {
 
   var terms = @artwork_terms()
   of_finding = @finding_terms()
-  if not of_finding.is_empty() {
-    terms.push(:exists(filters.Name { text: "findings" }, :all_of(of_finding)))
-  }
+  if not of_finding.is_empty() { terms.push(has_finding(:all_of(of_finding))) }
 
   db_query.build("artworks", :all_of(terms), order_of_artworks(sort), table_for)
 }
@@ -204,7 +215,7 @@ fn findings_table() -> db_query.Table {
       column("accession_number", :text),
       column<KeyedFound>("title", :text).compared_by(column("title_key", :text), key_of),
       column<KeyedFound>("artist", :text).compared_by(column("artist_key", :text), key_of),
-      column("kind", :text),
+      column<KeyedFound>("kind", :text).compared_by(column("kind", :text), key_of),
       column("starts_on", :date),
       column("ends_on", :date),
       column("days", :int),
