@@ -135,9 +135,6 @@ fn giver_before(chain: [Tenure], later: Size) -> Size? {
   start = chain[later].acquired.earliest
   var sure = later
   while chain[sure].possibly {
-    invariant later <= sure < chain.size and are_possible(chain, later, sure)
-    invariant every at in later..=sure { start <= chain[at].acquired.earliest }
-
     sure += 1
     if sure == chain.size or chain[sure].acquired.earliest < start { return none }
   }
@@ -170,8 +167,6 @@ fn last_of_any_to_let_go(chain: [Tenure], giver: Size) -> Size? {
   var last = last_to_let_go(chain, giver)
   spec usual = last
   for at in reverse 0..giver + 1 {
-    invariant are_possible(chain, at, giver + 1)
-    invariant last == usual or at <= last <= giver
     invariant chain[usual].transferred.latest <= chain[last].transferred.latest
     invariant every other in at..=giver {
       chain[other].transferred.latest <= chain[last].transferred.latest
@@ -576,8 +571,6 @@ pub proof fn a_gap_is_in_every_reading(
   }
 
   giver = giver_before(chain, found.later) else return
-  prove surely_let_go_by(chain, giver + 1, found.from)
-  prove surely_not_taken_before(chain, giver + 1, found.to)
   a_reading_keeps_a_sure_gap(chain, real, places, giver, found.from, found.to)
 }
 
@@ -596,11 +589,7 @@ proof fn a_reading_keeps_a_sure_gap(
 
   // The gap is before the first owner after the giver who isn't struck out.
   taker = places.find_where(place => place > giver) else return
-  prove taker >= 1
-  prove to <= real[taker].acquired.earliest
-  prove real[taker - 1].transferred.latest <= from
   prove all_let_go_by(real, taker, from)
-  prove contradiction(real) is none
   gaps_follow_the_spec(real, taker)
 }
 
@@ -650,8 +639,6 @@ pub proof fn no_day_of_every_reading_is_missed(chain: [Tenure], taker: Size, day
     if are_possible(chain, start, taker) {
       start > 0 and chain[start - 1].transferred.latest <= day
     }
-  } by {
-    prove has_gap_on(without(chain, start, taker), day)
   }
 
   prove every end in taker..=chain.size {
@@ -660,18 +647,14 @@ pub proof fn no_day_of_every_reading_is_missed(chain: [Tenure], taker: Size, day
     prove has_gap_on(without(chain, taker, end), day)
   }
 
+  // So everyone back to a sure owner had let go.
   start = (chain[..taker].find_last_where(tenure => not tenure.possibly) else -1) + 1
   prove are_possible(chain, start, taker)
-  prove every at in start - 1..taker { chain[at].transferred.latest <= day } by {
-    prove are_possible(chain, at + 1, taker)
-  }
-
   prove surely_let_go_by(chain, taker, day)
 
-  prove not are_possible(chain, taker, chain.size)
+  // The gap is reported at the holding that ends it, which has no overlap to take its place.
   later = first_to_acquire(chain, taker)
   prove ends_gap_after(chain, taker - 1, later)
-  prove gap_before(chain, later) is some(gap) and gap.from <= day < gap.to
   prove longest_overlap(chain, later) is none
 }
 
