@@ -2,7 +2,9 @@
 
 ## Open questions about the spec
 
-None.
+1. Should a museum's other curators be able to write while its circa years are being changed? Rule 8
+   says that nobody waits for another's slow request, but by rule 5 a chain has to be saved under the
+   years that it will be read by. Rule 5 is kept, so those writes wait.
 
 ## Rules that must always hold
 
@@ -19,7 +21,8 @@ None.
 6. Only a museum's curators change its records, and none overwrites or removes a chain that they
    haven't seen.
 7. A saved search is seen only by the person who saved it. No reply tells anyone else of it.
-8. No one museum's or person's slow requests keep everyone else waiting.
+8. No one person's slow requests, reports included, keep anyone else waiting, and nor do one
+   museum's. Only a museum's own writes wait for each other.
 9. A search never silently ignores part of what was asked.
 10. No day is passed as accounted for unless the records prove who had the work then, or that it
     wasn't yet made. An owner who is only possible proves nothing of that.

@@ -72,9 +72,10 @@ pub Curator is verbs.Caller<Text> {
 
 // Returns the id of the caller's museum.
 fn require_curator(edit tx: Tx, caller: SignedIn<Text>) -> Int {
-  tx.one<Int>("select museum_id from {Curators.readable(caller.owner())}")
-    else fail error.forbidden("only a curator may do that")
+  tx.one<Int>("select museum_id from {Curators.readable(caller.owner())}") else fail not_a_curator()
 }
+
+fn not_a_curator() -> error.Error { error.forbidden("only a curator may do that") }
 
 // Lets the server do a curator's work as it starts. Unless the museum was found to have stale
 // keys, it's none if another copy has just done that work.
@@ -103,10 +104,15 @@ fn lock_museum(edit tx: Tx, museum_id: Int) {
 }
 
 // This lets nobody in. It's for choosing a queue, before there's a transaction.
-pub fn museum_curated_by(caller: SignedIn<Text>) -> Int? {
+pub fn museum_curated_by(caller: SignedIn<Text>) -> Int {
   claim tables.OfMember.readable<SavedSearches> never called
 
-  db.one<Int>("select museum_id from {Curators.readable(caller.owner())}")
+  found = db.one<Int>("select museum_id from {Curators.readable(caller.owner())}")
+  if found is some(museum_id) { return museum_id }
+
+  // They may have been removed while the request waited.
+  if members_sql.get(caller.id) is none { fail error.new(401, code: "session_ended") }
+  fail not_a_curator()
 }
 
 pub fn appoint_curator(_: Staff<Text>, member: members.NewMember, museum_id: Int) -> sql.Statement {

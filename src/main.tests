@@ -299,6 +299,16 @@ test "everyone who is signed in reads an artwork, and only its museum changes it
   })
 }
 
+test "a researcher's write gets 403, whatever else is wrong with it" {
+  with_server(() => {
+    rita = new_researcher("rita")
+    refusal = rita.post("/artworks", "x".repeat(100_000))
+    expect refusal.status() == 403 and refusal.text_at("error") == "only a curator may do that"
+    expect rita.with_header("idempotency-key", "").post("/artworks", details("Adele")).status()
+      == 403
+  })
+}
+
 test "a retry doesn't add an artwork twice, even if a reply is lost" {
   with_server(() => {
     cora = new_curator("cora").with_header("idempotency-key", "k")

@@ -71,20 +71,22 @@ pub inline fn change<A: record of Input, R: row_ids.Searchable + verbs.Outcome o
   from handler
 
   use_of_keys = router.use_of_keys<R>(:optional)
-  router.writes(route.planned, call => in_turn(museum_queue(call.by), 1, () => {
-    _ = accounts.require_session(call.by, call.request)
-    key = repeats.key_sent(call, use_of_keys)
-    db.skip_caller_check(() => {
-      verbs.change_once<http.Router<Text>, Curator, A, R>(call, key, use_of_keys, (curator, tx) => {
-        handler(curator, edit tx, ..call.inputs<A>())
-      })
-    })
-  }))
-}
-
-// Anyone who isn't a curator goes on to be refused by `Curator.admit`.
-fn museum_queue(caller: SignedIn<Text>) -> Text {
-  if access.museum_curated_by(caller) is some(id) { "museum {id}" } else { "no museum {caller.id}" }
+  router.writes(
+    route.planned,
+    call => in_turn("museum {access.museum_curated_by(call.by)}", 1, () => {
+      _ = accounts.require_session(call.by, call.request)
+      key = repeats.key_sent(call, use_of_keys)
+      db.skip_caller_check(
+        () => verbs.change_once<http.Router<Text>, Curator, A, R>(
+          call,
+          key,
+          use_of_keys,
+          (curator, tx) => handler(curator, edit tx, ..call.inputs<A>()),
+        )
+      )
+    }),
+    before_body: call => { _ = access.museum_curated_by(call.by) },
+  )
 }
 
 // A method and a path, as in "PUT /artworks/:id". A is the handler's inputs.
