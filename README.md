@@ -252,7 +252,8 @@ proof can't see what a SQL statement does, so each stops where a statement is se
   are compared with a model.
 - That the first start after an upgrade brings what's saved up to date. It mends the keys that names
   are compared by with no migration. Nothing catches a change to the reasoning that lacks one.
-- That the lock keeps curators who write at the same time apart, in a few orders of each race.
+- That curators who write at the same time are kept apart, in a few orders of each race. Between two
+  copies of the server that's the lock's job, which is only tried beside one that's starting.
 - That one museum's waiting writes, or one person's slow searches and reports, don't hold up others.
   Four such people at once still can, unless SQL_POOL is raised from 16. Reports get a quarter of
   that, so with under 8, one person's hold up the others'.
