@@ -19,13 +19,27 @@ with scenarios
 // The test database accepts any client, so its password is empty.
 with Keys, KeyChecks = FakeKeys.with_keys([("DATABASE_URL", "".bytes)])
 
+const first_admin: [Str; 2] = ["ADMIN_NAME=admin", "ADMIN_PASSWORD=admin's password"]
+
 fn with_server(scene: fn()) {
-  test_db.run(
-    main,
-    database.Migrations.steps,
-    settings: ["ADMIN_NAME=admin", "ADMIN_PASSWORD=admin's password"],
-    scene,
-  )
+  test_db.run(main, database.Migrations.steps, settings: first_admin, scene)
+}
+
+// The migrations that tests upgrade through, by their names and places in database.stet. A new one
+// goes at the end there, so the places never change.
+table Migration           | place: Size {
+  random_search_ids       | 10
+  add_museum_is_outdated  | 11
+  outdate_overlaps        | 15
+  add_artwork_made        | 17
+  add_holding_possibly    | 19
+  outdate_possible_owners | 20
+}
+
+// Starts the server on the rows of an older build, which had only the migrations before this one.
+fn with_upgrade(saved_before: Migration, inserts: [sql.Sql], scene: fn()) {
+  older_steps = database.Migrations.steps[..saved_before.place]
+  test_db.run(main, older_steps, settings: first_admin, inserts: inserts, scene)
 }
 
 fn log_in(name: Str, password: Str) -> Reply {
@@ -203,10 +217,8 @@ test "an accession number is saved without the spaces at its ends, and its case 
 
 // It starts the server on four works that were saved while numbers kept their spaces.
 fn with_spaced_numbers(scene: fn(TestClient)) {
-  test_db.run(
-    main,
-    database.Migrations.steps[..15],
-    settings: ["ADMIN_NAME=admin", "ADMIN_PASSWORD=admin's password"],
+  with_upgrade(
+    saved_before: :outdate_overlaps,
     inserts: [
       "insert into museum (name, circa_years) values ('Belvedere', 5)",
       """
@@ -1004,10 +1016,8 @@ test "works with no sure owner in a period are listed, though only one of them h
 }
 
 test "so are works that were saved before there was such a list" {
-  test_db.run(
-    main,
-    database.Migrations.steps[..17],
-    settings: ["ADMIN_NAME=admin", "ADMIN_PASSWORD=admin's password"],
+  with_upgrade(
+    saved_before: :add_artwork_made,
     inserts: [
       "insert into museum (name, circa_years) values ('Belvedere', 5)",
       """
@@ -1144,10 +1154,8 @@ test "the list needs a period, and refuses by name what it doesn't take" {
 // It starts the server on two museums' works, as they were before any museum was outdated. Each has
 // a gap after C, which A's dates cover if circa reaches 20 years.
 fn with_old_records(scene: fn()) {
-  test_db.run(
-    main,
-    database.Migrations.steps[..11],
-    settings: ["ADMIN_NAME=admin", "ADMIN_PASSWORD=admin's password"],
+  with_upgrade(
+    saved_before: :add_museum_is_outdated,
     inserts: [
       "insert into museum (name, circa_years) values ('Belvedere', 5), ('Louvre', 20)",
       """
@@ -1502,11 +1510,8 @@ test "nobody else can tell that a search was saved" {
 }
 
 test "searches are listed in the order they were saved, and those with counted ids keep them" {
-  steps = database.Migrations.steps
-  test_db.run(
-    main,
-    steps[..10],
-    settings: ["ADMIN_NAME=admin", "ADMIN_PASSWORD=admin's password"],
+  with_upgrade(
+    saved_before: :random_search_ids,
     inserts: [
       "insert into st_member (id, name, login_name, stamp) values ('m', 'rita', 'rita', '')",
       "insert into saved_search (member_id, name, search) values ('m', 'A', '\{}'), ('m', 'B', '\{}')",
@@ -1601,10 +1606,8 @@ test "an overlap of holdings that aren't neighbours is found, and its report cit
 }
 
 test "so is one in a chain that was saved while only neighbours were compared" {
-  test_db.run(
-    main,
-    database.Migrations.steps[..15],
-    settings: ["ADMIN_NAME=admin", "ADMIN_PASSWORD=admin's password"],
+  with_upgrade(
+    saved_before: :outdate_overlaps,
     inserts: [
       "insert into museum (name, circa_years) values ('Belvedere', 5)",
       """
@@ -1823,10 +1826,8 @@ test "no finding rests on a possible owner, and none is hidden by one" {
 }
 
 test "nor does one after an upgrade, with nothing saved again" {
-  test_db.run(
-    main,
-    database.Migrations.steps[..20],
-    settings: ["ADMIN_NAME=admin", "ADMIN_PASSWORD=admin's password"],
+  with_upgrade(
+    saved_before: :outdate_possible_owners,
     inserts: [
       "insert into museum (name, circa_years) values ('Belvedere', 5)",
       """
@@ -1955,10 +1956,8 @@ test "both reports have possibly before a marked owner's name" {
 }
 
 test "a holding that was saved before there was a mark has none, whatever its name" {
-  test_db.run(
-    main,
-    database.Migrations.steps[..19],
-    settings: ["ADMIN_NAME=admin", "ADMIN_PASSWORD=admin's password"],
+  with_upgrade(
+    saved_before: :add_holding_possibly,
     inserts: [
       "insert into museum (name, circa_years) values ('cora''s museum', 5)",
       """
