@@ -505,8 +505,8 @@ fn found(client: TestClient, path: Str = "/findings") -> Text {
     .join(", ")
 }
 
-// Two museums' works, with three gaps and an overlap among them. It returns a researcher.
-fn with_collection() -> TestClient {
+// Two museums' works, with three gaps and an overlap among them. Their curators are cora and carl.
+fn add_collection() {
   (cora, carl) = (new_curator("cora"), new_curator("carl"))
   _ = add_work(cora, "Adele", [
     "Bloch / 1907 / 1938",
@@ -520,12 +520,12 @@ fn with_collection() -> TestClient {
     ["Vollard / 1899 / 1910", "Cassirer / 1912 / 1932", "Bührle / 1951"],
     artist: "Paul Cézanne",
   )
-  new_researcher("rita")
 }
 
 test "findings are listed across museums, in any order and a page at a time" {
   with_server(() => {
-    rita = with_collection()
+    add_collection()
+    rita = new_researcher("rita")
     expect found(rita) == "Adele gap 732, Adele overlap 1614, Bathers gap 366, Bathers gap 6575"
     first = rita.get("/findings?sort=-days&limit=3")
     expect first.text_at("items.0.earlier_owner") == "Cassirer"
@@ -563,7 +563,8 @@ test "the calendar's first and last days can be saved and searched" {
 
 test "findings are searched by artist, period and length" {
   with_server(() => {
-    rita = with_collection()
+    add_collection()
+    rita = new_researcher("rita")
     for (query, expected) in [
       ("artist=CEZANNE", "Bathers gap 366, Bathers gap 6575"),
       ("artist=%25", ""),
@@ -666,7 +667,8 @@ fn titles(client: TestClient, path: Str) -> Text {
 
 test "an artwork is found once, if one of its findings matches the whole search" {
   with_server(() => {
-    rita = with_collection()
+    add_collection()
+    rita = new_researcher("rita")
     expect titles(rita, "/artworks?sort=title") == "Adele, Bathers, Birches"
     expect titles(rita, "/artworks?artist=klimt") == "Adele, Birches"
     expect titles(rita, "/artworks?kind=gap") == "Adele, Bathers"
@@ -838,19 +840,18 @@ test "a work's date of making is shown with it, and a correction that leaves it 
   })
 }
 
-// Returns the curator of a work that has a gap, and was made circa 1500.
-fn with_old_master() -> TestClient {
-  cora = new_curator("cora")
-  path = add_work(cora, "Venus", ["A / 1900 / 1930", "B / 1950"])
-  expect set_made(cora, path, "circa 1500").status() == 200
-  cora
+// Adds a work that has a gap, and was made circa 1500.
+fn add_old_master(curator: TestClient) {
+  path = add_work(curator, "Venus", ["A / 1900 / 1930", "B / 1950"])
+  expect set_made(curator, path, "circa 1500").status() == 200
 }
 
 fn filtered(list: Str, filter: Str) -> Text { "{list}?filter={filter.percent_encode()}" }
 
 test "a filter finds a kind in any case" {
   with_server(() => {
-    cora = with_old_master()
+    cora = new_curator("cora")
+    add_old_master(cora)
     for list in ["/findings", "/artworks"] {
       expect titles(cora, filtered(list, `kind = "Gap"`)) == "Venus"
       expect titles(cora, filtered(list, `kind in ("GAP", "overlap")`)) == "Venus"
@@ -861,7 +862,8 @@ test "a filter finds a kind in any case" {
 
 test "a filter that names made is refused" {
   with_server(() => {
-    cora = with_old_master()
+    cora = new_curator("cora")
+    add_old_master(cora)
     for filter in [
       `^made > "1900"`,
       `^made < "1900"`,
@@ -887,7 +889,8 @@ test "a filter that names made is refused" {
 // This finds each field that a list shows as text, including any that are added later.
 test "a filter on any text but an accession number either ignores case or is refused by name" {
   with_server(() => {
-    cora = with_old_master()
+    cora = new_curator("cora")
+    add_old_master(cora)
     (list, prefix) = each(("/findings", ""), ("/artworks", "^"))
     first = json.parse(cora.get(list).json_at("items.0"))
     for field in first.root().entries() {
@@ -1015,7 +1018,7 @@ test "works with no sure owner in a period are listed, though only one of them h
   })
 }
 
-test "so are works that were saved before there was such a list" {
+test "an upgrade lists the unaccounted works that were saved before there was such a list" {
   with_upgrade(
     saved_before: :add_artwork_made,
     inserts: [
@@ -1094,7 +1097,7 @@ test "the days before a work can have been made aren't unaccounted" {
   })
 }
 
-test "nor are they for a new work, or once it has a chain" {
+test "a work that's added with a date of making has no unaccounted day before it, chain or not" {
   with_server(() => {
     cora = new_curator("cora")
     expect cora.post("/artworks", details("Adele", made: "circa 1942")).status() == 201
@@ -1106,7 +1109,7 @@ test "nor are they for a new work, or once it has a chain" {
   })
 }
 
-test "a chain, a date of making and circa years that are saved at once all show in the list" {
+test "a chain, a date of making and circa years saved at once all show in the unaccounted days" {
   with_server(() => {
     cora = new_curator("cora")
     path = add_work(cora, "Adele", [])
@@ -1121,7 +1124,7 @@ test "a chain, a date of making and circa years that are saved at once all show 
   })
 }
 
-test "the list needs a period, and refuses by name what it doesn't take" {
+test "the list of unaccounted works needs a period, and refuses by name what it doesn't take" {
   with_server(() => {
     rita = new_researcher("rita")
     refused: List<(Text, Text)> = [
@@ -1207,7 +1210,7 @@ test "a work is still found after a change to how names are folded" {
   })
 }
 
-test "so is one that was saved while each space in a name counted" {
+test "a work that was saved while each space in a name counted is still found" {
   with_server(() => {
     cora = new_curator("cora")
     _ = add_work(cora, "Irises", [], "Vincent van  Gogh")
@@ -1226,7 +1229,7 @@ fn saved_records() -> List<List<Text?>> {
 test "a start mends any one key that this build wouldn't have saved, and changes nothing else" {
   set_time_limit(120s)
   with_server(() => {
-    _ = with_collection()
+    add_collection()
 
     // A key that's added later has to be tried here too.
     expect test_db.rows("""
@@ -1276,7 +1279,8 @@ fn named(name: Str, search: Str) -> Text {
 
 test "a saved search follows the records, and can be changed or deleted" {
   with_server(() => {
-    rita = with_collection()
+    add_collection()
+    rita = new_researcher("rita")
     path = "/searches/{rita.post("/searches", named("War", war_gaps)).int_at("id")}"
     expect rita.get(path).json_at("search") == war_gaps
     expect found(rita, "{path}/findings") == "Adele gap 732, Bathers gap 6575"
@@ -1295,7 +1299,8 @@ const war_klimts: Str = `{"artist":"klimt","from":"1933","to":"1945"}`
 
 test "a saved search lists unaccounted works if it has a period, and no kind or filter" {
   with_server(() => {
-    (rita, rex) = (with_collection(), new_researcher("rex"))
+    add_collection()
+    (rita, rex) = (new_researcher("rita"), new_researcher("rex"))
     saved = "/searches/{rita.post("/searches", named("War", war_klimts)).int_at("id")}"
     expect titles(rita, "{saved}/unaccounted") == "Adele, Birches"
     parts = ["/unaccounted", "/unaccounted/report.csv"]
@@ -1333,7 +1338,8 @@ test "a search that couldn't be run isn't saved" {
 
 test "a parameter that a search doesn't take is refused by name" {
   with_server(() => {
-    rita = with_collection()
+    add_collection()
+    rita = new_researcher("rita")
     saved = "/searches/{rita.post("/searches", named("War", war_gaps)).int_at("id")}"
     refused: List<(Text, Text)> = [
       ("/findings?artsit=klimt", "artsit"),
@@ -1367,7 +1373,8 @@ fn draw_typed(edit rng: Rng, name: Str) -> Text {
 test "each parameter of a search either takes effect or is refused by name" (seed: u64) {
   set_time_limit(120s)
   with_server(() => {
-    rita = with_collection()
+    add_collection()
+    rita = new_researcher("rita")
     saved = "/searches/{rita.post("/searches", named("All", "\{}")).int_at("id")}"
 
     // Each of these changes the results, wherever it's taken.
@@ -1418,10 +1425,11 @@ test "each parameter of a search either takes effect or is refused by name" (see
   })
 }
 
-test "so does each on the routes for unaccounted works" (seed: u64) {
+test "each parameter of a search for unaccounted works takes effect or is refused" (seed: u64) {
   set_time_limit(120s)
   with_server(() => {
-    rita = with_collection()
+    add_collection()
+    rita = new_researcher("rita")
     search = named("War", `{"from":"1933","to":"1945"}`)
     saved = "/searches/{rita.post("/searches", search).int_at("id")}"
     of_search: List<(Text, Text)> = [
@@ -1564,7 +1572,8 @@ fn report_rows(reply: Reply) -> List<Text> {
 
 test "a report has each finding of a search, with both holdings' dates and sources" {
   with_server(() => {
-    rita = with_collection()
+    add_collection()
+    rita = new_researcher("rita")
     expect report_rows(rita.get("/findings/report.csv?artist=klimt")) == [
       "1|cora's museum|no. of Adele|Adele|Gustav Klimt|gap|1938-12-31|1941-01-01|732|Bloch|1907|1938|Bloch papers|Führer|1941|'1948-06|Führer papers|5",
       "1|cora's museum|no. of Adele|Adele|Gustav Klimt|overlap|1943-12-31|1948-06-01|1614|Führer|1941|'1948-06|Führer papers|Belvedere|1943||Belvedere papers|5",
@@ -1605,7 +1614,7 @@ test "an overlap of holdings that aren't neighbours is found, and its report cit
   })
 }
 
-test "so is one in a chain that was saved while only neighbours were compared" {
+test "an upgrade finds the overlaps in a chain that was saved while only neighbours were compared" {
   with_upgrade(
     saved_before: :outdate_overlaps,
     inserts: [
@@ -1629,7 +1638,7 @@ test "so is one in a chain that was saved while only neighbours were compared" {
   )
 }
 
-test "a report keeps every source whole, and no cell can run as a formula" {
+test "a report of findings keeps every source whole, and no cell can run as a formula" {
   with_server(() => {
     cora = new_curator("cora")
     path = add_work(cora, "Adele", [])
@@ -1672,7 +1681,7 @@ test "a report of unaccounted works has a row for each, with its stretches and i
   })
 }
 
-test "in it, a holding keeps to one line, and no cell can run as a formula" {
+test "a report of unaccounted works keeps a holding to one line, and no cell can run as a formula" {
   with_server(() => {
     cora = new_curator("cora")
     expect cora.post("/artworks", details("=1+1", made: "1903-05")).status() == 201
@@ -1697,17 +1706,16 @@ fn put_holdings(curator: TestClient, holdings: Str, version: Int) -> Reply {
   curator.put("/artworks/1/chain", "\{\"version\":{version},\"holdings\":{holdings}}")
 }
 
-// Returns the curator of work 1, whose chain is at version 1.
-fn with_usual_chain() -> TestClient {
-  cora = new_curator("cora")
-  expect cora.post("/artworks", details("Adele")).status() == 201
-  expect put_holdings(cora, usual_holdings(), 0).status() == 200
-  cora
+// Adds work 1, and leaves its chain at version 1.
+fn add_usual_work(curator: TestClient) {
+  expect curator.post("/artworks", details("Adele")).status() == 201
+  expect put_holdings(curator, usual_holdings(), 0).status() == 200
 }
 
 test "only a marked holding shows possibly, and saving the chain again keeps or clears the mark" {
   with_server(() => {
-    cora = with_usual_chain()
+    cora = new_curator("cora")
+    add_usual_work(cora)
     shown = cora.get("/artworks/1/chain").json_at("holdings")
     expect shown == usual_holdings()
     expect put_holdings(cora, shown, 1).status() == 200
@@ -1722,7 +1730,8 @@ test "only a marked holding shows possibly, and saving the chain again keeps or 
 
 test "a mark is true or false, and a marked holding's dates are checked like any other's" {
   with_server(() => {
-    cora = with_usual_chain()
+    cora = new_curator("cora")
+    add_usual_work(cora)
     expect set_made(cora, "/artworks/1", "1905").status() == 200
     before = saved_records()
     for value in [`"yes"`, `"true"`, "1", "0", "null"] {
@@ -1825,7 +1834,7 @@ test "no finding rests on a possible owner, and none is hidden by one" {
   })
 }
 
-test "nor does one after an upgrade, with nothing saved again" {
+test "no finding rests on a possible owner after an upgrade, with nothing saved again" {
   with_upgrade(
     saved_before: :outdate_possible_owners,
     inserts: [
@@ -1891,7 +1900,8 @@ fn found_with_marks(client: TestClient, path: Str) -> List<Text> {
 
 test "a finding says which of its owners are only possible, and a filter can ask" {
   with_server(() => {
-    cora = with_usual_chain()
+    cora = new_curator("cora")
+    add_usual_work(cora)
     expect found_with_marks(cora, "/findings") == [gap_before, gap_after]
     searches: List<(Text, List<Text>)> = [
       (`later_owner = "alphonse kann"`, [gap_before]),
@@ -1916,7 +1926,8 @@ test "a finding says which of its owners are only possible, and a filter can ask
 
 test "findings are sorted by an owner's plain name, or by the mark" {
   with_server(() => {
-    cora = with_usual_chain()
+    cora = new_curator("cora")
+    add_usual_work(cora)
     for (sort, first, second) in [
       ("later_owner", gap_before, gap_after),
       ("later_possibly", gap_after, gap_before),
@@ -1952,7 +1963,11 @@ fn expect_usual_reports(reader: TestClient, second: Str) {
 }
 
 test "both reports have possibly before a marked owner's name" {
-  with_server(() => expect_usual_reports(with_usual_chain(), "possibly Alphonse Kann"))
+  with_server(() => {
+    cora = new_curator("cora")
+    add_usual_work(cora)
+    expect_usual_reports(cora, "possibly Alphonse Kann")
+  })
 }
 
 test "a holding that was saved before there was a mark has none, whatever its name" {
@@ -2055,7 +2070,7 @@ test "writes that wait for a change of circa years don't hold up anyone else" {
   })
 }
 
-test "nor do they if each is from a different curator, whatever it writes" {
+test "waiting writes from twenty curators of one museum don't hold up anyone else" {
   set_time_limit(120s)
   with_server(() => {
     (cora, carl, admin) = (new_curator("cora"), new_curator("carl"), signed_in("admin"))
@@ -2139,7 +2154,8 @@ fn slow_down_first_museum() -> sql.Statement {
 
 test "reports on an empty museum come before any of another person's eight slow ones" {
   with_server(() => {
-    (rita, rex, _) = (with_collection(), new_researcher("rex"), new_curator("cleo"))
+    add_collection()
+    (rita, rex, _) = (new_researcher("rita"), new_researcher("rex"), new_curator("cleo"))
     whole = rita.get("/findings/report.csv").body
     statuses = while_locked(slow_down_first_museum(), 50s, () => {
       (reports, _) = tasks.all(
@@ -2174,7 +2190,8 @@ fn search_paths(person: TestClient, museum_id: Int) -> List<Text> {
 test "whichever search or report is slow for one person, every kind is quick for another" {
   set_time_limit(120s)
   with_server(() => {
-    (rita, rex) = (with_collection(), new_researcher("rex"))
+    add_collection()
+    (rita, rex) = (new_researcher("rita"), new_researcher("rex"))
     (slow, quick) = (search_paths(rita, 1), search_paths(rex, 2))
     path = slow[each(0..slow.size)]
     crowd(
@@ -2309,15 +2326,15 @@ test "a removed curator's write that waits for another copy of the server change
 // ## Every route
 
 // Sets the password that they already have, and returns them with the session that follows.
-fn with_password_set(person: TestClient) -> TestClient {
+fn renew_password(person: TestClient) -> TestClient {
   password = "{person.name}'s password"
   change = json.object().text("old_password", password).text("new_password", password)
   as_user(person.name).with_login(person.put("/password", change.finish()))
 }
 
 fn set_up_museum(name: Str) -> Customer {
-  curator = with_password_set(new_curator(name))
-  researcher = with_password_set(new_researcher("{name}-reader"))
+  curator = renew_password(new_curator(name))
+  researcher = renew_password(new_researcher("{name}-reader"))
   for title in ["{name}'s portrait", "{name}'s landscape"] {
     path = add_work(curator, title, ["{name} / 1907 / 1938", "{name}'s heir / 1941"])
     _ = set_made(curator, path, "circa 1905")

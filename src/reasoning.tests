@@ -215,7 +215,7 @@ fn draw_chain(edit rng: random.Rng) -> List<Tenure> {
   chain
 }
 
-test "so do chains of up to six" (seed: u64) {
+test "chains of up to six have the findings that all of their histories agree on" (seed: u64) {
   var rng = random.new(seed)
   for _ in 0..10 { check_against_histories(draw_chain(edit rng)) }
 }
