@@ -1277,11 +1277,16 @@ fn named(name: Str, search: Str) -> Text {
   `{"name":` + json.quote(name) + `,"search":` + search + "}"
 }
 
+// Returns the saved search's path.
+fn save_search(person: TestClient, name: Str, search: Str) -> Text {
+  "/searches/{person.post("/searches", named(name, search)).int_at("id")}"
+}
+
 test "a saved search follows the records, and can be changed or deleted" {
   with_server(() => {
     add_collection()
     rita = new_researcher("rita")
-    path = "/searches/{rita.post("/searches", named("War", war_gaps)).int_at("id")}"
+    path = save_search(rita, "War", war_gaps)
     expect rita.get(path).json_at("search") == war_gaps
     expect found(rita, "{path}/findings") == "Adele gap 732, Bathers gap 6575"
 
@@ -1301,7 +1306,7 @@ test "a saved search lists unaccounted works if it has a period, and no kind or 
   with_server(() => {
     add_collection()
     (rita, rex) = (new_researcher("rita"), new_researcher("rex"))
-    saved = "/searches/{rita.post("/searches", named("War", war_klimts)).int_at("id")}"
+    saved = save_search(rita, "War", war_klimts)
     expect titles(rita, "{saved}/unaccounted") == "Adele, Birches"
     parts = ["/unaccounted", "/unaccounted/report.csv"]
     for part in parts {
@@ -1328,7 +1333,7 @@ test "a saved search lists unaccounted works if it has a period, and no kind or 
 test "a search that couldn't be run isn't saved" {
   with_server(() => {
     rita = new_researcher("rita")
-    path = "/searches/{rita.post("/searches", named("War", war_gaps)).int_at("id")}"
+    path = save_search(rita, "War", war_gaps)
     for search in [`{"filter":"colour = 1"}`, `{"from":"1945","to":"1933"}`, `{"artsit":"x"}`] {
       expect rita.post("/searches", named("Bad", search)).status() == 400
       expect rita.put(path, named("Bad", search)).status() == 400
@@ -1340,7 +1345,7 @@ test "a parameter that a search doesn't take is refused by name" {
   with_server(() => {
     add_collection()
     rita = new_researcher("rita")
-    saved = "/searches/{rita.post("/searches", named("War", war_gaps)).int_at("id")}"
+    saved = save_search(rita, "War", war_gaps)
     refused: List<(Text, Text)> = [
       ("/findings?artsit=klimt", "artsit"),
       ("/artworks?artsit=klimt", "artsit"),
@@ -1353,6 +1358,7 @@ test "a parameter that a search doesn't take is refused by name" {
     }
 
     expect found(rita, "{saved}/findings?sort=-days&limit=1") == "Bathers gap 6575"
+    expect found(rita, "{saved}/findings?&limit=1") == "Adele gap 732"  // A stray & isn't one.
     expect new_researcher("rex").get("{saved}/findings?min_days=2").status() == 404
     expect anonymous().get("/findings?artsit=klimt").status() == 401
   })
@@ -1370,104 +1376,74 @@ fn draw_typed(edit rng: Rng, name: Str) -> Text {
   }
 }
 
+// A name, and a value that changes the collection's results wherever it's taken.
+type Parameter = (Text, Text)
+
+const of_any_search: List<Parameter> = [
+  ("artist", "klimt"),
+  ("title", "adele"),
+  ("museum_id", "2"),
+  ("from", "1940"),
+  ("to", "1940"),
+  ("min_days", "4000"),
+  ("max_days", "2000"),
+]
+
+const of_findings: List<Parameter> = of_any_search + [("kind", "overlap"), ("filter", "days>2000")]
+
+// The value of `after` has to come from a first page.
+const of_list: List<Parameter> = [("sort", "-title"), ("limit", "1"), ("after", "")]
+
+data SearchRoute { path: Text, takes: List<Parameter> = [], needs: List<Parameter> = [] }
+
+fn SearchRoute.url(self, sent: [Parameter]) -> Text {
+  parameters = @needs.filter(needed => not sent.any(other => other.0 == needed.0)) + sent
+  pairs: List<Text> =
+    parameters.map(((name, value)) => "{name.percent_encode()}={value.percent_encode()}")
+  "{@path}?{pairs.join("&")}"
+}
+
+fn search_routes(person: TestClient) -> List<SearchRoute> {
+  everything = save_search(person, "All", "\{}")
+  wartime = save_search(person, "War", `{"from":"1933","to":"1945"}`)
+  period: List<Parameter> = [("from", "1933"), ("to", "1945")]
+  [
+    SearchRoute { path: "/findings", takes: of_findings + of_list },
+    SearchRoute { path: "/artworks", takes: of_findings + of_list },
+    SearchRoute { path: "/findings/report.csv", takes: of_findings },
+    SearchRoute { path: "/unaccounted", takes: of_any_search + of_list, needs: period },
+    SearchRoute { path: "/unaccounted/report.csv", takes: of_any_search, needs: period },
+    SearchRoute { path: "{everything}/findings", takes: of_list },
+    SearchRoute { path: "{everything}/artworks", takes: of_list },
+    SearchRoute { path: "{everything}/report.csv" },
+    SearchRoute { path: "{wartime}/unaccounted", takes: of_list },
+    SearchRoute { path: "{wartime}/unaccounted/report.csv" },
+  ]
+}
+
 test "each parameter of a search either takes effect or is refused by name" (seed: u64) {
   set_time_limit(120s)
   with_server(() => {
     add_collection()
     rita = new_researcher("rita")
-    saved = "/searches/{rita.post("/searches", named("All", "\{}")).int_at("id")}"
-
-    // Each of these changes the results, wherever it's taken.
-    of_search: List<(Text, Text)> = [
-      ("artist", "klimt"),
-      ("title", "adele"),
-      ("museum_id", "2"),
-      ("kind", "overlap"),
-      ("from", "1950"),
-      ("to", "1911"),
-      ("min_days", "2000"),
-      ("max_days", "400"),
-      ("filter", "days>2000"),
-    ]
-    of_list: List<(Text, Text)> = [("sort", "-title"), ("limit", "1"), ("after", "")]
-    routes: List<(Text, List<(Text, Text)>)> = [
-      ("/findings", of_search + of_list),
-      ("/artworks", of_search + of_list),
-      ("/findings/report.csv", of_search),
-      ("{saved}/findings", of_list),
-      ("{saved}/artworks", of_list),
-      ("{saved}/report.csv", []),
-    ]
-
     var rng = random.new(seed)
-    for (path, taken) in routes {
-      everything = rita.get(path)
-      expect everything.status() == 200
-      for (name, value) in of_search + of_list {
+    for route in search_routes(rita) {
+      unnarrowed = rita.get(route.url([]))
+      expect unnarrowed.status() == 200
+      for (name, value) in of_findings + of_list {
         typed = draw_typed(edit rng, name)
-        is_taken = taken.any(parameter => parameter.0 == typed)
-        sent = if is_taken and name == "after" {
-          rita.get("{path}?limit=1").text_at("next")
-        } else {
-          value
-        }
+        if route.takes.any(taken => taken.0 == typed) {
+          sent = if name == "after" {
+            rita.get(route.url([("limit", "1")])).text_at("next")
+          } else {
+            value
+          }
 
-        // A good parameter in front mustn't hide a bad one.
-        front = if taken.is_empty() or is_taken { "" } else { "{taken[0].0}={taken[0].1}&" }
-        reply = rita.get("{path}?{front}{typed.percent_encode()}={sent.percent_encode()}")
-        if is_taken {
-          expect reply.status() == 200 and reply.body != everything.body
+          reply = rita.get(route.url([(typed, sent)]))
+          expect reply.status() == 200 and reply.body != unnarrowed.body
         } else {
-          expect reply.status() == 400 and reply.text_at("error").contains(typed)
-        }
-      }
-    }
-  })
-}
-
-test "each parameter of a search for unaccounted works takes effect or is refused" (seed: u64) {
-  set_time_limit(120s)
-  with_server(() => {
-    add_collection()
-    rita = new_researcher("rita")
-    search = named("War", `{"from":"1933","to":"1945"}`)
-    saved = "/searches/{rita.post("/searches", search).int_at("id")}"
-    of_search: List<(Text, Text)> = [
-      ("artist", "klimt"),
-      ("title", "adele"),
-      ("museum_id", "2"),
-      ("from", "1940"),
-      ("to", "1940"),
-      ("min_days", "4000"),
-      ("max_days", "2000"),
-    ]
-    of_list: List<(Text, Text)> = [("sort", "-title"), ("limit", "1"), ("after", "")]
-    of_findings: List<(Text, Text)> = [("kind", "gap"), ("filter", "days>1")]
-    routes: List<(Text, Text, List<(Text, Text)>)> = [
-      ("/unaccounted", war, of_search + of_list),
-      ("/unaccounted/report.csv", war, of_search),
-      ("{saved}/unaccounted", "", of_list),
-      ("{saved}/unaccounted/report.csv", "", []),
-    ]
-
-    var rng = random.new(seed)
-    for (path, period, taken) in routes {
-      everything = rita.get("{path}?{period}")
-      expect everything.status() == 200
-      for (name, value) in of_search + of_list + of_findings {
-        typed = draw_typed(edit rng, name)
-        is_taken = taken.any(parameter => parameter.0 == typed)
-        sent = if is_taken and name == "after" {
-          rita.get("{path}?{period}&limit=1").text_at("next")
-        } else {
-          value
-        }
-
-        front = period.split('&').filter(part => part.cut('=').0 != typed).join("&")
-        reply = rita.get("{path}?{front}&{typed.percent_encode()}={sent.percent_encode()}")
-        if is_taken {
-          expect reply.status() == 200 and reply.body != everything.body
-        } else {
+          // A good parameter in front mustn't hide a bad one.
+          reply = rita.get(route.url(route.takes.first_items(1) + [(typed, value)]))
           expect reply.status() == 400 and reply.text_at("error").contains(typed)
         }
       }
@@ -1478,7 +1454,7 @@ test "each parameter of a search for unaccounted works takes effect or is refuse
 test "nobody else sees or changes a saved search, not even the admin" {
   with_server(() => {
     rita = new_researcher("rita")
-    path = "/searches/{rita.post("/searches", named("War", war_gaps)).int_at("id")}"
+    path = save_search(rita, "War", war_gaps)
     for other in [new_researcher("rex"), signed_in("admin")] {
       expect other.get("/searches").int_at("items.size") == 0
       for part in ["", "/findings", "/artworks", "/unaccounted", "/unaccounted/report.csv"] {
@@ -1580,7 +1556,7 @@ test "a report has each finding of a search, with both holdings' dates and sourc
     ]
     expect report_rows(rita.get("/findings/report.csv?artist=nobody")).is_empty()
 
-    path = "/searches/{rita.post("/searches", named("War", war_gaps)).int_at("id")}/report.csv"
+    path = save_search(rita, "War", war_gaps) + "/report.csv"
     expect report_rows(rita.get(path)).size == 2
     expect signed_in("cora").get(path).status() == 404
     expect anonymous().get("/findings/report.csv").status() == 401
@@ -1915,8 +1891,7 @@ test "a finding says which of its owners are only possible, and a filter can ask
       expect found_with_marks(cora, "/findings?{query}") == expected
       expect titles(cora, "/artworks?{query}") == if expected.is_empty() { "" } else { "Adele" }
 
-      search = named("Marks", json.object().text("filter", filter).finish())
-      saved = "/searches/{cora.post("/searches", search).int_at("id")}"
+      saved = save_search(cora, "Marks", json.object().text("filter", filter).finish())
       expect found_with_marks(cora, "{saved}/findings") == expected
     }
 
@@ -2116,7 +2091,7 @@ test "a write that runs out of time as it waits gets 503, and isn't saved later"
 test "one person's slow searches don't hold up anyone else" {
   with_server(() => {
     (cora, rita, rex) = (new_curator("cora"), new_researcher("rita"), new_researcher("rex"))
-    saved = "/searches/{rita.post("/searches", named("War", war_gaps)).int_at("id")}"
+    saved = save_search(rita, "War", war_gaps)
     path = each(
       "/findings",
       "/artworks?kind=gap",
@@ -2180,7 +2155,7 @@ test "reports on an empty museum come before any of another person's eight slow 
 // Every route that runs a search, for one of this person's about one museum.
 fn search_paths(person: TestClient, museum_id: Int) -> List<Text> {
   search = json.object().text("from", "1933").text("to", "1945").int("museum_id", museum_id)
-  saved = "/searches/{person.post("/searches", named("War", search.finish())).int_at("id")}"
+  saved = save_search(person, "War", search.finish())
   parts: List<Str> = ["/findings", "/artworks", "/unaccounted", "/unaccounted/report.csv"]
   direct: List<Text> =
     (parts + ["/findings/report.csv"]).map(part => "{part}?{war}&museum_id={museum_id}")
@@ -2644,7 +2619,7 @@ test "chains, searches and reports agree with a model after each drawn change" (
     var rng = random.new(seed)
     var records = Records { circa_years: [5, 5], works: [], saved: model.Search {} }
     saved = "/searches/{rita.post("/searches", search_body(records.saved)).int_at("id")}"
-    of_period = "/searches/{rita.post("/searches", named("Drawn", war_klimts)).int_at("id")}"
+    of_period = save_search(rita, "Drawn", war_klimts)
     for _ in 0..40 {
       if rng.below(2) == 0 {
         records.saved = model.draw_search(edit rng)
