@@ -2025,6 +2025,19 @@ fn crowd(lock: sql.Statement, send: concurrent fn(Int) -> Reply, others: fn()) {
   expect statuses.all(status => status is 200 | 201 | 204)
 }
 
+type Write = addition | correction | new_chain | removal | circa_years
+
+// Sends the `i`th of several such writes. Each needs a work of its own, at version 1.
+fn Write.send(self, curator: TestClient, paths: [Text], i: Int) -> Reply {
+  match self {
+    :addition => curator.post("/artworks", details("New {i}"))
+    :correction => curator.put(paths[i], details("New {i}"))
+    :new_chain => curator.put("{paths[i]}/chain", chain(circa_chain, 1))
+    :removal => curator.delete("{paths[i]}?version=1")
+    :circa_years => set_circa(curator, i)
+  }
+}
+
 test "writes that wait for a change of circa years don't hold up anyone else" {
   with_server(() => {
     (cora, carl, rita) = (new_curator("cora"), new_curator("carl"), new_researcher("rita"))
@@ -2056,16 +2069,10 @@ test "waiting writes from twenty curators of one museum don't hold up anyone els
       signed_in("curator{i}")
     })
 
-    action = each(0..5)
+    write = each(Write.all)
     crowd(
       "select * from museum, artwork where museum.id = 1 for update",
-      i => match action {
-        0 => curators[i].post("/artworks", details("New {i}"))
-        1 => curators[i].put(paths[i], details("New {i}"))
-        2 => curators[i].put("{paths[i]}/chain", chain(circa_chain, 1))
-        3 => curators[i].delete("{paths[i]}?version=1")
-        else => set_circa(curators[i], i)
-      },
+      i => write.send(curators[i], paths, i),
       () => {
         expect carl.post("/artworks", details("Adele")).status() == 201
         expect curators[0].get("/findings").status() == 200
@@ -2239,23 +2246,26 @@ test "a session ends beside its changes of circa years, and those that wait chan
   })
 }
 
+type SlowRequest = own_write(Write) | own_read(Text) | admins_read(Text)
+
+fn slow_requests() -> List<SlowRequest> {
+  reads: List<Text> = ["/findings", "/findings/report.csv"]
+  Write.all.map(write => SlowRequest.own_write(write))
+    + reads.map(path => SlowRequest.own_read(path))
+    + reads.map(path => SlowRequest.admins_read(path))
+}
+
 test "a session ends at once in every way, whatever it or the admin is kept waiting for" {
   set_time_limit(120s)
   with_server(() => {
-    (cora, ending, action) = (Target(new_curator("cora")), each(Ending.all), each(0..9))
+    (cora, ending, slow) = (Target(new_curator("cora")), each(Ending.all), each(slow_requests()))
     paths = List.filled_by(8, i => add_work(cora.first, "Work {i}", []))
     statuses = while_locked("lock table artwork, holding, finding", 20s, () => {
       (sent, _) = tasks.all(
-        () => tasks.map_index(8, i => match action {
-          0 => cora.first.post("/artworks", details("New {i}"))
-          1 => cora.first.put(paths[i], details("New {i}"))
-          2 => cora.first.put("{paths[i]}/chain", chain(circa_chain, 1))
-          3 => cora.first.delete("{paths[i]}?version=1")
-          4 => set_circa(cora.first, i)
-          5 => cora.first.get("/findings")
-          6 => cora.first.get("/findings/report.csv")
-          7 => cora.admin.get("/findings")
-          else => cora.admin.get("/findings/report.csv")
+        () => tasks.map_index(8, i => match slow {
+          :own_write(write) => write.send(cora.first, paths, i)
+          :own_read(path) => cora.first.get(path)
+          :admins_read(path) => cora.admin.get(path)
         }),
         () => {
           wait(1s)
@@ -2267,7 +2277,7 @@ test "a session ends at once in every way, whatever it or the admin is kept wait
     })
 
     // Of the writes, only the one that was running is carried out.
-    if action <= 4 { expect statuses.count(status => status == 401) == 7 }
+    if slow is :own_write(_) { expect statuses.count(status => status == 401) == 7 }
   })
 }
 
@@ -2428,71 +2438,109 @@ fn search_body(wanted: model.Search) -> Text {
   }))
 }
 
+// Each is drawn in proportion to its weight.
+table Action  | weight: Size {
+  addition    | 1
+  correction  | 3
+  removal     | 1
+  circa_years | 3
+  new_chain   | 6
+}
+
+fn draw_action(edit rng: Rng) -> Action {
+  weighted = Action.all.flat_map(action => List.filled(action.weight, action))
+  weighted[rng.below(weighted.size)]
+}
+
+// A curator who tries to change the work at `at` in the records, or that work's museum.
+data Attempt { curator: TestClient, at: Int, is_theirs: Bool }
+
+fn draw_attempt(edit rng: Rng, records: Records, curators: [TestClient]) -> Attempt {
+  at = rng.below(records.works.size)
+  (home, is_theirs) = (records.works[at].museum_id - 1, rng.below(6) != 0)
+  Attempt { curator: curators[if is_theirs { home } else { 1 - home }], at, is_theirs }
+}
+
 // Has a curator of either museum try a drawn change, and makes it in the model if it should work.
 fn take_step(edit rng: Rng, edit records: Records, curators: [TestClient]) {
-  at = rng.below(max(records.works.size, 1))
-  home = records.works.get(at)?.museum_id else 1
-  museum_id = if rng.below(6) == 0 { 3 - home } else { home }
-  (curator, is_theirs) = (curators[museum_id - 1], museum_id == home)
-  (title, artist) = ("Work {rng.below(1 << 40)}", model.artists[rng.below(2)])
-  made = model.draw_made(edit rng)
+  if records.works.size < 3 { return add_drawn_work(edit rng, edit records, curators) }
+
+  attempt = draw_attempt(edit rng, records, curators)
+  match draw_action(edit rng) {
+    :addition => add_drawn_work(edit rng, edit records, curators)
+    :correction => try_correction(edit rng, edit records, attempt)
+    :removal => try_removal(edit rng, edit records, attempt)
+    :circa_years => try_circa_years(edit rng, edit records, attempt)
+    :new_chain => try_new_chain(edit rng, edit records, attempt)
+  }
+}
+
+// Returns a title, an artist and a date of making.
+fn draw_details(edit rng: Rng) -> (Text, Text, model.Written?) {
+  ("Work {rng.below(1 << 40)}", model.artists[rng.below(2)], model.draw_made(edit rng))
+}
+
+fn add_drawn_work(edit rng: Rng, edit records: Records, curators: [TestClient]) {
+  (title, artist, made) = draw_details(edit rng)
+  adder = rng.below(2)
+  id = curators[adder].post("/artworks", details(title, artist, made?.text)).int_at("id")
+  records.works.push(model.Work { id, museum_id: adder + 1, title, artist, made })
+}
+
+fn try_correction(edit rng: Rng, edit records: Records, attempt: Attempt) {
+  (title, artist, made) = draw_details(edit rng)
+  circa_years = records.circa_of(records.works[attempt.at])
+  edit work = records.works[attempt.at]
+  fits = model.is_made_in_time(made, work.chain, circa_years)
+  expected = if not attempt.is_theirs { 404 } else if not fits { 409 } else { 200 }
   body = details(title, artist, made?.text)
-  action = if records.works.size < 3 { 0 } else { rng.below(14) }
-  match action {
-    0 => {
-      adder = rng.below(2)
-      id = curators[adder].post("/artworks", body).int_at("id")
-      records.works.push(model.Work { id, museum_id: adder + 1, title, artist, made })
-    }
-    1 | 12 | 13 => {
-      fits = model.is_made_in_time(made, records.works[at].chain, records.circa_years[home - 1])
-      edit work = records.works[at]
-      expected = if not is_theirs { 404 } else if not fits { 409 } else { 200 }
-      expect curator.put("/artworks/{work.id}", body).status() == expected
-      if expected == 200 { (work.title, work.artist, work.made) = (title, artist, made) }
-    }
-    2 => {
-      (id, current) = (records.works[at].id, records.works[at].version)
-      version = current + [-1, 1, 0][min(rng.below(5), 2)]
-      expected = if not is_theirs { 404 } else if version != current { 409 } else { 204 }
-      expect curator.delete("/artworks/{id}?version={version}").status() == expected
-      if expected == 204 { records.works.remove(at) }
-    }
-    3..=5 => {
-      years = rng.below(6)
-      fits = records.works.filter(work => work.museum_id == home).all(work => {
-        model.can_be_true(work.chain, years) and model.is_made_in_time(work.made, work.chain, years)
-      })
+  expect attempt.curator.put("/artworks/{work.id}", body).status() == expected
+  if expected == 200 { (work.title, work.artist, work.made) = (title, artist, made) }
+}
 
-      expected = if not is_theirs { 404 } else if not fits { 409 } else { 200 }
-      expect set_circa(curator, years, home).status() == expected
-      if expected == 200 { records.circa_years[home - 1] = years }
-    }
-    else => {
-      holdings = model.draw_chain(edit rng)
-      fits = model.can_be_true(holdings, records.circa_years[home - 1])
-        and model.is_made_in_time(records.works[at].made, holdings, records.circa_years[home - 1])
-      edit work = records.works[at]
-      version = work.version + [-1, 1, 0][min(rng.below(12), 2)]
-      expected = if not is_theirs {
-        404
-      } else if version != work.version {
-        409
-      } else if not fits {
-        400
-      } else {
-        200
-      }
+fn try_removal(edit rng: Rng, edit records: Records, attempt: Attempt) {
+  (id, current) = (records.works[attempt.at].id, records.works[attempt.at].version)
+  version = current + [-1, 1, 0][min(rng.below(5), 2)]
+  expected = if not attempt.is_theirs { 404 } else if version != current { 409 } else { 204 }
+  expect attempt.curator.delete("/artworks/{id}?version={version}").status() == expected
+  if expected == 204 { records.works.remove(attempt.at) }
+}
 
-      reply = curator.put("/artworks/{work.id}/chain", chain_body(holdings, version))
-      expect reply.status() == expected
-      if expected == 200 {
-        (work.chain, work.version) = (holdings, version + 1)
-        expect reply.int_at("version") == work.version
-        expect fields(reply, "findings", finding_fields)
-          == model.findings(work.chain, records.circa_years[home - 1]).map(finding_cells)
-      }
-    }
+fn try_circa_years(edit rng: Rng, edit records: Records, attempt: Attempt) {
+  (museum_id, years) = (records.works[attempt.at].museum_id, rng.below(6))
+  fits = records.works.filter(work => work.museum_id == museum_id).all(work => {
+    model.can_be_true(work.chain, years) and model.is_made_in_time(work.made, work.chain, years)
+  })
+
+  expected = if not attempt.is_theirs { 404 } else if not fits { 409 } else { 200 }
+  expect set_circa(attempt.curator, years, museum_id).status() == expected
+  if expected == 200 { records.circa_years[museum_id - 1] = years }
+}
+
+fn try_new_chain(edit rng: Rng, edit records: Records, attempt: Attempt) {
+  holdings = model.draw_chain(edit rng)
+  circa_years = records.circa_of(records.works[attempt.at])
+  edit work = records.works[attempt.at]
+  fits = model.can_be_true(holdings, circa_years)
+    and model.is_made_in_time(work.made, holdings, circa_years)
+  version = work.version + [-1, 1, 0][min(rng.below(12), 2)]
+  expected = if not attempt.is_theirs {
+    404
+  } else if version != work.version {
+    409
+  } else if not fits {
+    400
+  } else {
+    200
+  }
+
+  reply = attempt.curator.put("/artworks/{work.id}/chain", chain_body(holdings, version))
+  expect reply.status() == expected
+  if expected == 200 {
+    (work.chain, work.version) = (holdings, version + 1)
+    expect reply.int_at("version") == work.version
+    expect fields(reply, "findings", finding_fields)
+      == model.findings(work.chain, circa_years).map(finding_cells)
   }
 }
 
