@@ -733,11 +733,9 @@ test "a chain keeps its order, however Postgres has stored its rows" {
     path = add_work(cora, "Birches", circa_chain)
 
     // This writes the first holding again, after the second.
-    with db.Pool = db.new_pool(), db.Db = test_db.of_scene() {
-      _ = db.execute(
-        "with first as (delete from holding where position = 0 returning *) insert into holding select * from first"
-      )
-    }
+    _ = run_sql(
+      "with first as (delete from holding where position = 0 returning *) insert into holding select * from first"
+    )
 
     expect cora.get("{path}/chain").text_at("holdings.0.owner") == "Bloch"
     expect set_circa(cora, 2).status() == 200 and found(cora) == "Birches gap 366"
@@ -1193,11 +1191,16 @@ test "every museum's findings and keys are worked out again at the first start" 
   })
 }
 
+// Runs a statement behind the server's back, and returns how many rows it changed.
+fn run_sql(statement: sql.Statement) -> Int {
+  with db.Pool = db.new_pool(), db.Db = test_db.of_scene() { db.execute(statement) }
+}
+
 // Leaves the rows as a build that worked keys out differently would have, and starts this one on
 // them. No migration tells it of the difference.
 fn restart_after(change: sql.Statement) {
   kill()
-  with db.Pool = db.new_pool(), db.Db = test_db.of_scene() { expect db.execute(change) > 0 }
+  expect run_sql(change) > 0
   start([])
 }
 
@@ -1502,11 +1505,9 @@ test "searches are listed in the order they were saved, and those with counted i
     ],
     () => {
       admin = signed_in("admin")
-      with db.Pool = db.new_pool(), db.Db = test_db.of_scene() {
-        _ = db.execute(
-          "update saved_search set member_id = (select id from st_member where name = 'admin')"
-        )
-      }
+      _ = run_sql(
+        "update saved_search set member_id = (select id from st_member where name = 'admin')"
+      )
 
       for name in ["C", "D", "E", "F"] {
         expect admin.post("/searches", named(name, war_gaps)).status() == 201
@@ -1526,12 +1527,10 @@ test "searches are listed in the order they were saved, and those with counted i
 test "two requests can't both take a person's last place for a search" {
   with_server(() => {
     rita = new_researcher("rita")
-    with db.Pool = db.new_pool(), db.Db = test_db.of_scene() {
-      _ = db.execute("""
-        insert into saved_search (member_id, name, search)
-        select id, 'All', '\{}' from st_member, generate_series(1, 999) where name = 'rita'
-        """)
-    }
+    _ = run_sql("""
+      insert into saved_search (member_id, name, search)
+      select id, 'All', '\{}' from st_member, generate_series(1, 999) where name = 'rita'
+      """)
 
     statuses = tasks.map_index(2, _ => rita.post("/searches", named("War", war_gaps)).status())
     expect statuses.sorted() == [201, 409]
@@ -2122,14 +2121,12 @@ test "one person's slow searches don't hold up anyone else" {
 
 // From now on, reading one of museum 1's works waits for the lock that this returns.
 fn slow_down_first_museum() -> sql.Statement {
-  with db.Pool = db.new_pool(), db.Db = test_db.of_scene() {
-    _ = db.execute("alter table artwork enable row level security, force row level security")
-    _ = db.execute("""
-      create function wait_for_lock() returns boolean language plpgsql
-      as 'begin perform pg_advisory_xact_lock_shared(1); return true; end'
-      """)
-    _ = db.execute("create policy slow on artwork using (museum_id <> 1 or wait_for_lock())")
-  }
+  _ = run_sql("alter table artwork enable row level security, force row level security")
+  _ = run_sql("""
+    create function wait_for_lock() returns boolean language plpgsql
+    as 'begin perform pg_advisory_xact_lock_shared(1); return true; end'
+    """)
+  _ = run_sql("create policy slow on artwork using (museum_id <> 1 or wait_for_lock())")
 
   "select pg_advisory_xact_lock(1)"
 }
