@@ -1,50 +1,23 @@
 // These tests run the real server beside an empty database, on a simulated network and clock.
-import csv
 import json
-import keys { FakeKeys }
 import random { Rng }
 import sql
 import tasks
 import time { Date }
 import server/access_test { Customer }
-import server/db { Schema }
 import server/scenarios { Reply, TestClient, anonymous, as_user, day, kill, start, wait }
 import server/test_db
 import server/two_worlds
-import ./model
 import ./fuzzy
-
-with scenarios
-
-// The test database accepts any client, so its password is empty.
-with Keys, KeyChecks = FakeKeys.with_keys([("DATABASE_URL", "".bytes)])
-
-const first_admin: [Str; 2] = ["ADMIN_NAME=admin", "ADMIN_PASSWORD=admin's password"]
-
-fn with_server(scene: fn()) {
-  test_db.run(main, database.Migrations.steps, settings: first_admin, scene)
+import ./model
+import ./scenes/helpers {
+  add_account, add_collection, add_museum, add_work, chain, circa_chain, details, fields,
+  finding_fields, found, log_in, named, new_curator, new_researcher, numbered, report_rows,
+  restart_after, run_sql, save_search, saved_records, set_circa, set_made, signed_in, titles,
+  unaccounted, war, war_gaps, war_klimts,
 }
 
-// The migrations that tests upgrade through, by their names and places in database.stet. A new one
-// goes at the end there, so the places never change.
-table Migration           | place: Size {
-  random_search_ids       | 10
-  add_museum_is_outdated  | 11
-  outdate_overlaps        | 15
-  add_artwork_made        | 17
-  add_holding_possibly    | 19
-  outdate_possible_owners | 20
-}
-
-// Starts the server on the rows of an older build, which had only the migrations before this one.
-fn with_upgrade(saved_before: Migration, inserts: [sql.Sql], scene: fn()) {
-  older_steps = database.Migrations.steps[..saved_before.place]
-  test_db.run(main, older_steps, settings: first_admin, inserts: inserts, scene)
-}
-
-fn log_in(name: Str, password: Str) -> Reply {
-  anonymous().post("/session", json.object().text("name", name).text("password", password).finish())
-}
+with main
 
 test "the first admin signs in, but only with their password" {
   with_server(() => {
@@ -54,15 +27,7 @@ test "the first admin signs in, but only with their password" {
   })
 }
 
-fn signed_in(name: Str) -> TestClient {
-  as_user(name).with_login(log_in(name, "{name}'s password"))
-}
-
 // ## Museums
-
-fn add_museum(admin: TestClient, name: Str, circa_years: Int = 5) -> Reply {
-  admin.post("/museums", json.object().text("name", name).int("circa_years", circa_years).finish())
-}
 
 test "the admin adds museums, each with its own name and circa years" {
   with_server(() => {
@@ -78,17 +43,6 @@ test "the admin adds museums, each with its own name and circa years" {
 }
 
 // ## Accounts
-
-fn add_account(admin: TestClient, name: Str, museum_id: Int? = none) -> Reply {
-  var body = json.object().text("name", name).text("password", "{name}'s password")
-  if museum_id is some(id) { body = body.int("museum_id", id) }
-  admin.post("/accounts", body.finish())
-}
-
-fn new_researcher(name: Str) -> TestClient {
-  expect add_account(signed_in("admin"), name).status() == 201
-  signed_in(name)
-}
 
 test "only the admin adds and lists accounts" {
   with_server(() => {
@@ -158,22 +112,6 @@ test "the admin can't remove their own account" {
 
 // ## Artworks
 
-// Each gets a museum of their own, whose circa reaches 5 years.
-fn new_curator(name: Str) -> TestClient {
-  admin = signed_in("admin")
-  expect add_account(admin, name, add_museum(admin, "{name}'s museum").int_at("id")).status() == 201
-  signed_in(name)
-}
-
-fn details(title: Str, artist: Str = "Gustav Klimt", made: Str? = none) -> Text {
-  var body = json.object()
-    .text("accession_number", "no. of {title}")
-    .text("title", title)
-    .text("artist", artist)
-  if made is some(date) { body = body.text("made", date) }
-  body.finish()
-}
-
 test "a curator adds, corrects and removes an artwork" {
   with_server(() => {
     cora = new_curator("cora")
@@ -187,14 +125,6 @@ test "a curator adds, corrects and removes an artwork" {
 
     expect cora.delete("{path}?version=0").status() == 204 and cora.get(path).status() == 404
   })
-}
-
-fn numbered(accession_number: Str) -> Text {
-  json.object()
-    .text("accession_number", accession_number)
-    .text("title", "Adele")
-    .text("artist", "Klimt")
-    .finish()
 }
 
 test "an accession number is saved without the spaces at its ends, and its case counts" {
@@ -332,44 +262,6 @@ test "a retry doesn't add an artwork twice, even if a reply is lost" {
 
 // ## Chains
 
-data SentHolding is json.Json {
-  owner: Text,
-  possibly: Bool?,
-  acquired: Text,
-  transferred: Text?,
-  sources: List<Text>,
-}
-
-// Each holding is written as "owner / acquired / transferred", and cites its owner's papers. A "?"
-// after the owner marks them as only possible.
-fn chain(holdings: [Str], version: Int = 0) -> Text {
-  sent = holdings.map(holding => {
-    parts = holding.split('/').map(part => copy part.trim())
-    owner = parts[0].trim_suffix("?")
-    SentHolding {
-      owner,
-      possibly: if parts[0].ends_with("?") { some(true) } else { none },
-      acquired: parts[1],
-      transferred: parts.get(2),
-      sources: ["{owner} papers"],
-    }
-  })
-
-  json.object().int("version", version).put("holdings", sent).finish()
-}
-
-// Returns the artwork's path.
-fn add_work(
-  curator: TestClient,
-  title: Str,
-  holdings: [Str],
-  artist: Str = "Gustav Klimt",
-) -> Text {
-  path = "/artworks/{curator.post("/artworks", details(title, artist)).int_at("id")}"
-  expect curator.put("{path}/chain", chain(holdings)).status() == 200
-  path
-}
-
 test "a chain shows its ranges, and what they prove" {
   with_server(() => {
     holdings = ["Bloch / 1907 / circa 1933", "Führer / after 1940 / 1948-06", "Belvedere / 1943"]
@@ -494,33 +386,6 @@ test "of an edit and a removal of the same version at once, just one is carried 
 }
 
 // ## Searching
-
-// Returns each finding as its title, its kind and its days.
-fn found(client: TestClient, path: Str = "/findings") -> Text {
-  page = client.get(path)
-  List
-    .filled_by(page.int_at("items.size"), i => {
-      "{page.text_at("items.{i}.title")} {page.text_at("items.{i}.kind")} {page.int_at("items.{i}.days")}"
-    })
-    .join(", ")
-}
-
-// Two museums' works, with three gaps and an overlap among them. Their curators are cora and carl.
-fn add_collection() {
-  (cora, carl) = (new_curator("cora"), new_curator("carl"))
-  _ = add_work(cora, "Adele", [
-    "Bloch / 1907 / 1938",
-    "Führer / 1941 / 1948-06",
-    "Belvedere / 1943",
-  ])
-  _ = add_work(cora, "Birches", ["Bloch / 1903 / circa 1940", "Belvedere / 1944"])
-  _ = add_work(
-    carl,
-    "Bathers",
-    ["Vollard / 1899 / 1910", "Cassirer / 1912 / 1932", "Bührle / 1951"],
-    artist: "Paul Cézanne",
-  )
-}
 
 test "findings are listed across museums, in any order and a page at a time" {
   with_server(() => {
@@ -660,11 +525,6 @@ test "a filter finds an owner in any case, with or without accents" {
   })
 }
 
-fn titles(client: TestClient, path: Str) -> Text {
-  page = client.get(path)
-  List.filled_by(page.int_at("items.size"), i => page.text_at("items.{i}.title")).join(", ")
-}
-
 test "an artwork is found once, if one of its findings matches the whole search" {
   with_server(() => {
     add_collection()
@@ -693,12 +553,6 @@ test "a search that makes no sense is refused" {
 }
 
 // ## Changing the circa years
-
-fn set_circa(curator: TestClient, years: Int, museum_id: Int = 1) -> Reply {
-  curator.put("/museums/{museum_id}/circa_years", json.object().int("circa_years", years).finish())
-}
-
-const circa_chain: [Str; 2] = ["Bloch / 1903 / circa 1940", "Belvedere / 1944"]
 
 test "new circa years change that museum's findings, and no other's" {
   with_server(() => {
@@ -809,10 +663,6 @@ test "a search during a change of circa years has all the old findings, or all t
 }
 
 // ## When a work was made
-
-fn set_made(curator: TestClient, path: Str, made: Str?) -> Reply {
-  curator.put(path, details(curator.get(path).text_at("title"), made: made))
-}
 
 test "a work's date of making is shown with it, and a correction that leaves it out clears it" {
   with_server(() => {
@@ -959,19 +809,6 @@ test "of a date of making and a chain or circa years that rule it out, just one 
 }
 
 // ## Unaccounted days
-
-const war: Str = "from=1933&to=1945"
-
-// Returns each listed work as its title, its stretches and its days.
-fn unaccounted(client: TestClient, query: Str = war, path: Str = "/unaccounted") -> List<Text> {
-  reply = client.get("{path}?{query}")
-  expect reply.status() == 200
-  json.parse(reply.body).at("items").list(f: item => {
-    runs: List<Text> = item.at("stretches")
-      .list(f: run => "{run.at("first_day").text()} to {run.at("last_day").text()}")
-    "{item.at("title").text()}: {runs.join(", ")}: {item.at("days").int()}"
-  })
-}
 
 const listed_of_seven: List<Text> = [
   "Late: 1933-01-01 to 1945-12-31: 4748",
@@ -1191,19 +1028,6 @@ test "every museum's findings and keys are worked out again at the first start" 
   })
 }
 
-// Runs a statement behind the server's back, and returns how many rows it changed.
-fn run_sql(statement: sql.Statement) -> Int {
-  with db.Pool = db.new_pool(), db.Db = test_db.of_scene() { db.execute(statement) }
-}
-
-// Leaves the rows as a build that worked keys out differently would have, and starts this one on
-// them. No migration tells it of the difference.
-fn restart_after(change: sql.Statement) {
-  kill()
-  expect run_sql(change) > 0
-  start([])
-}
-
 test "a work is still found after a change to how names are folded" {
   with_server(() => {
     cora = new_curator("cora")
@@ -1220,13 +1044,6 @@ test "a work that was saved while each space in a name counted is still found" {
     restart_after("update artwork set artist_key = 'vincent van  gogh'")
     expect titles(cora, "/artworks?artist=van+gogh") == "Irises"
   })
-}
-
-fn saved_records() -> List<List<Text?>> {
-  test_db.rows("select * from museum order by id")
-    + test_db.rows("select * from artwork order by id")
-    + test_db.rows("select * from holding order by artwork_id, position")
-    + test_db.rows("select * from finding order by artwork_id, later")
 }
 
 test "a start mends any one key that this build wouldn't have saved, and changes nothing else" {
@@ -1274,17 +1091,6 @@ test "two copies that start at once don't undo a curator's edit, or save a findi
 
 // ## Saved searches
 
-const war_gaps: Str = `{"kind":"gap","from":"1933","to":"1945","min_days":700}`
-
-fn named(name: Str, search: Str) -> Text {
-  `{"name":` + json.quote(name) + `,"search":` + search + "}"
-}
-
-// Returns the saved search's path.
-fn save_search(person: TestClient, name: Str, search: Str) -> Text {
-  "/searches/{person.post("/searches", named(name, search)).int_at("id")}"
-}
-
 test "a saved search follows the records, and can be changed or deleted" {
   with_server(() => {
     add_collection()
@@ -1302,8 +1108,6 @@ test "a saved search follows the records, and can be changed or deleted" {
     expect rita.delete(path).status() == 204 and rita.get(path).status() == 404
   })
 }
-
-const war_klimts: Str = `{"artist":"klimt","from":"1933","to":"1945"}`
 
 test "a saved search lists unaccounted works if it has a period, and no kind or filter" {
   with_server(() => {
@@ -1539,12 +1343,6 @@ test "two requests can't both take a person's last place for a search" {
 
 // ## Reports
 
-// Returns the report's rows after its header, each with its cells joined by bars.
-fn report_rows(reply: Reply) -> List<Text> {
-  expect reply.status() == 200 and reply.header("content-type") == "text/csv; charset=utf-8"
-  csv.rows(reply.body, ',')[1..].map(cells => cells.join("|"))
-}
-
 test "a report has each finding of a search, with both holdings' dates and sources" {
   with_server(() => {
     add_collection()
@@ -1672,7 +1470,9 @@ test "a report of unaccounted works keeps a holding to one line, and no cell can
 // ## Owners who are only possible
 
 const first_of_usual: Str = `{"owner":"A","acquired":"1907","transferred":"1930","sources":[]}`
+
 const kann: Str = `{"owner":"Alphonse Kann","possibly":true,"acquired":"1950","transferred":"1955","sources":["Dealer's note"]}`
+
 const last_of_usual: Str = `{"owner":"C","acquired":"1960","sources":[]}`
 
 fn usual_holdings(second: Str = kann) -> Text { "[{first_of_usual},{second},{last_of_usual}]" }
@@ -1863,6 +1663,7 @@ test "no finding rests on a possible owner after an upgrade, with nothing saved 
 }
 
 const gap_before: Str = "gap|6941|1930-12-31|1950-01-01|A|false|Alphonse Kann|true"
+
 const gap_after: Str = "gap|1462|1955-12-31|1960-01-01|Alphonse Kann|true|C|false"
 
 fn found_with_marks(client: TestClient, path: Str) -> List<Text> {
@@ -2541,19 +2342,9 @@ fn try_new_chain(edit rng: Rng, edit records: Records, attempt: Attempt) {
   }
 }
 
-const finding_fields: [Str; 6] = ["kind", "starts_on", "ends_on", "days", "earlier", "later"]
-
 fn finding_cells(found: model.Finding) -> List<Text> {
   (from, to) = (Date.from_day_number(found.from), Date.from_day_number(found.to))
   [found.kind, "{from}", "{to}", "{found.to - found.from}", "{found.earlier}", "{found.later}"]
-}
-
-// Returns these fields of each item in one of a reply's lists.
-fn fields(reply: Reply, list: Str, names: [Str]) -> List<List<Text>> {
-  expect reply.status() == 200
-  body = json.parse(reply.body)
-  body.at(list)
-    .list(f: item => names.map(name => item.at(name).as_text() else item.at(name).json()))
 }
 
 fn check_chains(reader: TestClient, records: Records) {
