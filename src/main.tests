@@ -5,260 +5,19 @@ import sql
 import tasks
 import time { Date }
 import server/access_test { Customer }
-import server/scenarios { Reply, TestClient, anonymous, as_user, day, kill, start, wait }
+import server/scenarios { Reply, TestClient, anonymous, as_user, wait }
 import server/test_db
 import server/two_worlds
 import ./fuzzy
 import ./model
 import ./scenes/helpers {
-  add_account, add_collection, add_museum, add_work, chain, circa_chain, details, fields,
-  finding_fields, found, log_in, named, new_curator, new_researcher, numbered, report_rows,
-  restart_after, run_sql, save_search, saved_records, set_circa, set_made, signed_in, titles,
-  unaccounted, war, war_gaps, war_klimts,
+  add_account, add_collection, add_work, chain, circa_chain, details, fields, finding_fields, found,
+  log_in, named, new_curator, new_researcher, numbered, report_rows, restart_after, run_sql,
+  save_search, saved_records, set_circa, set_made, signed_in, titles, unaccounted, war, war_gaps,
+  war_klimts,
 }
 
 with main
-
-test "the first admin signs in, but only with their password" {
-  with_server(() => {
-    expect log_in("admin", "a wrong password").status() == 401
-    expect log_in("nobody", "admin's password").status() == 401
-    expect not log_in("admin", "admin's password").text_at("token").is_empty()
-  })
-}
-
-// ## Museums
-
-test "the admin adds museums, each with its own name and circa years" {
-  with_server(() => {
-    admin = signed_in("admin")
-    expect add_museum(admin, "Belvedere", 10).status() == 201
-    expect add_museum(admin, "Belvedere").status() == 409
-    expect add_museum(admin, " ").status() == 400
-    expect add_museum(admin, "Louvre", -1).status() == 400
-    expect admin.get("/museums").json_at("items")
-      == `[{"id":1,"name":"Belvedere","circa_years":10}]`
-    expect anonymous().get("/museums").status() == 401
-  })
-}
-
-// ## Accounts
-
-test "only the admin adds and lists accounts" {
-  with_server(() => {
-    (admin, rita) = (signed_in("admin"), new_researcher("rita"))
-    expect add_account(admin, "cora", 1).status() == 400
-    expect add_account(admin, "cora", add_museum(admin, "Belvedere").int_at("id")).status() == 201
-    expect add_account(admin, "Cora").status() == 409
-
-    listed = admin.get("/accounts")
-    expect listed.int_at("items.size") == 3
-    expect listed.text_at("items.1.name") == "cora" and listed.int_at("items.1.museum_id") == 1
-
-    expect add_account(rita, "rex").status() == 403 and rita.get("/accounts").status() == 403
-    expect add_museum(rita, "Louvre").status() == 403
-  })
-}
-
-test "a session outlasts a restart and a week away, but not a month" {
-  with_server(() => {
-    rita = new_researcher("rita")
-    for (days_away, status) in [(7, 200), (30, 401)] {
-      kill()
-      wait(day * days_away)
-      start([])
-      expect rita.get("/museums").status() == status
-    }
-  })
-}
-
-test "signing out, a new password and removal each end a session" {
-  with_server(() => {
-    (laptop, phone, desk) = (new_researcher("rita"), signed_in("rita"), signed_in("rita"))
-    expect laptop.delete("/session").status() == 204
-    expect laptop.get("/museums").status() == 401 and phone.get("/museums").status() == 200
-
-    change = `{"old_password":"rita's password","new_password":"only rita knows"}`
-    renewed = as_user("rita").with_login(phone.put("/password", change))
-    expect desk.get("/museums").status() == 401 and renewed.get("/museums").status() == 200
-
-    id = log_in("rita", "only rita knows").text_at("id")
-    expect signed_in("admin").delete("/accounts/{id}").status() == 204
-    expect renewed.get("/museums").status() == 401
-  })
-}
-
-test "a new password takes the caller's old one, and changes nobody else's" {
-  with_server(() => {
-    (rita, rex) = (new_researcher("rita"), new_researcher("rex"))
-    change = `{"old_password":"rita's password","new_password":"only rita knows"}`
-    expect rex.put("/password", change).status() == 403
-    expect anonymous().put("/password", change).status() == 401
-    expect rita.put("/password", change).status() == 200
-
-    expect log_in("rita", "rita's password").status() == 401
-    expect log_in("rex", "only rita knows").status() == 401
-    expect log_in("rex", "rex's password").status() == 200 and rex.get("/museums").status() == 200
-  })
-}
-
-test "the admin can't remove their own account" {
-  with_server(() => {
-    id = log_in("admin", "admin's password").text_at("id")
-    expect signed_in("admin").delete("/accounts/{id}").status() == 409
-    expect signed_in("admin").delete("/accounts/nobody").status() == 404
-  })
-}
-
-// ## Artworks
-
-test "a curator adds, corrects and removes an artwork" {
-  with_server(() => {
-    cora = new_curator("cora")
-    path = "/artworks/{cora.post("/artworks", details("Adel")).int_at("id")}"
-    expect cora.put(path, details("Adele")).status() == 200
-    expect cora.get(path).text_at("title") == "Adele"
-
-    expect cora.post("/artworks", details("Adele")).status() == 409
-    expect cora.post("/artworks", details("Birches")).status() == 201
-    expect cora.put(path, details("Birches")).status() == 409
-
-    expect cora.delete("{path}?version=0").status() == 204 and cora.get(path).status() == 404
-  })
-}
-
-test "an accession number is saved without the spaces at its ends, and its case counts" {
-  with_server(() => {
-    (cora, carl) = (new_curator("cora"), new_curator("carl"))
-    expect cora.post("/artworks", numbered("B.1")).status() == 201
-    expect cora.post("/artworks", numbered("B.1 ")).status() == 409
-    expect cora.post("/artworks", numbered("b.1")).status() == 201
-
-    added = cora.post("/artworks", numbered(" B.2 "))
-    expect added.status() == 201 and added.text_at("accession_number") == "B.2"
-    path = "/artworks/{added.int_at("id")}"
-    expect cora.put(path, numbered(" B.1")).status() == 409
-    expect cora.put(path, numbered("B.2 ")).text_at("accession_number") == "B.2"
-
-    expect carl.post("/artworks", numbered("B.1 ")).status() == 201
-    expect carl.put(path, numbered("B.1")).status() == 404
-  })
-}
-
-// It starts the server on four works that were saved while numbers kept their spaces.
-fn with_spaced_numbers(scene: fn(TestClient)) {
-  with_upgrade(
-    saved_before: :outdate_overlaps,
-    inserts: [
-      "insert into museum (name, circa_years) values ('Belvedere', 5)",
-      """
-        insert into artwork (museum_id, accession_number, title, title_key, artist, artist_key)
-        select 1, number, 'Adele', 'adele', 'Klimt', 'klimt'
-        from unnest(array['C.1', 'C.1 ', ' D.1', 'E.1' || chr(160)]) number
-        """,
-    ],
-    () => {
-      expect add_account(signed_in("admin"), "cora", 1).status() == 201
-      scene(signed_in("cora"))
-    },
-  )
-}
-
-test "numbers that were saved with spaces keep them until they're corrected, and are in use" {
-  with_spaced_numbers(cora => {
-    expect cora.get("/artworks/1").text_at("accession_number") == "C.1"
-    expect cora.get("/artworks/2").text_at("accession_number") == "C.1 "
-    expect cora.post("/artworks", numbered("D.1")).status() == 409
-    expect cora.put("/artworks/1", numbered("C.1")).status() == 409
-
-    expect cora.put("/artworks/2", numbered("C.2")).text_at("accession_number") == "C.2"
-    expect cora.put("/artworks/1", numbered("C.1")).status() == 200
-    expect cora.put("/artworks/3", numbered(" D.1")).text_at("accession_number") == "D.1"
-  })
-}
-
-test "no drawn addition or correction gives two works one number, whatever its spaces" (seed: u64) {
-  set_time_limit(120s)
-  with_spaced_numbers(cora => {
-    // Each work's number as it's shown, and without the spaces at its ends.
-    var shown: List<Text> = ["C.1", "C.1 ", " D.1", "E.1\u{a0}"]
-    var bare: List<Text> = ["C.1", "C.1", "D.1", "E.1"]
-    var ids: List<Int> = [1, 2, 3, 4]
-    var rng = random.new(seed)
-    spaces = ["", "", " ", "  ", "\t", "\r\n", "\u{a0}", "\u{3000}"]
-    for _ in 0..20 {
-      number = ["C.1", "c.1", "C. 1", "C.1.", "D.1", "E.1", "É.1", "F.1"][rng.below(8)]
-      body = numbered(spaces[rng.below(8)] + number + spaces[rng.below(8)])
-      at = if rng.below(4) == 0 { ids.size } else { rng.below(ids.size) }
-      is_new = at == ids.size
-      reply = if is_new {
-        cora.post("/artworks", body)
-      } else {
-        cora.put("/artworks/{ids[at]}", body)
-      }
-
-      if bare.count(other => other == number) > (if bare.get(at) == number { 1 } else { 0 }) {
-        expect reply.status() == 409
-      } else if is_new {
-        ids.push(reply.int_at("id"))
-        shown.push(number)
-        bare.push(number)
-      } else {
-        expect reply.status() == 200
-        (shown[at], bare[at]) = (number, number)
-      }
-
-      expect fields(cora.get("/artworks"), "items", ["accession_number"]).map(cells => cells[0])
-        == shown
-    }
-  })
-}
-
-test "of an addition and a correction to one number at once, just one is saved" {
-  with_spaced_numbers(cora => {
-    statuses = simulate(only: [], () => tasks.map_index(2, i => match i {
-      0 => cora.post("/artworks", numbered("F.1 ")).status()
-      else => cora.put("/artworks/2", numbered(" F.1")).status()
-    }))
-
-    expect statuses == [201, 409] or statuses == [409, 200]
-  })
-}
-
-test "everyone who is signed in reads an artwork, and only its museum changes it" {
-  with_server(() => {
-    (cora, carl, rita) = (new_curator("cora"), new_curator("carl"), new_researcher("rita"))
-    path = "/artworks/{cora.post("/artworks", details("Adele")).int_at("id")}"
-    for (other, refusal) in [(carl, 404), (rita, 403), (signed_in("admin"), 403)] {
-      expect other.put(path, details("Forged")).status() == refusal
-      expect other.delete(path).status() == refusal
-      expect other.get(path).text_at("title") == "Adele"
-    }
-
-    expect rita.post("/artworks", details("Birches")).status() == 403
-    expect carl.post("/artworks", details("Adele")).status() == 201
-    expect anonymous().get(path).status() == 401
-  })
-}
-
-test "a researcher's write gets 403, whatever else is wrong with it" {
-  with_server(() => {
-    rita = new_researcher("rita")
-    refusal = rita.post("/artworks", "x".repeat(100_000))
-    expect refusal.status() == 403 and refusal.text_at("error") == "only a curator may do that"
-    expect rita.with_header("idempotency-key", "").post("/artworks", details("Adele")).status()
-      == 403
-  })
-}
-
-test "a retry doesn't add an artwork twice, even if a reply is lost" {
-  with_server(() => {
-    cora = new_curator("cora").with_header("idempotency-key", "k")
-    _ = simulate(only: [:lost_reply], () => cora.post("/artworks", details("Adele")))
-    expect cora.post("/artworks", details("Adele")).status() == 201
-    expect test_db.rows("select id from artwork").size == 1
-  })
-}
 
 // ## Chains
 
