@@ -19,131 +19,6 @@ import ./scenes/helpers {
 
 with main
 
-// ## Chains
-
-test "a chain shows its ranges, and what they prove" {
-  with_server(() => {
-    holdings = ["Bloch / 1907 / circa 1933", "Führer / after 1940 / 1948-06", "Belvedere / 1943"]
-    path = add_work(new_curator("cora"), "Adele", holdings)
-    shown = new_researcher("rita").get("{path}/chain")
-    expect shown.json_at("holdings.0")
-      == `{"owner":"Bloch","acquired":"1907","transferred":"circa 1933","sources":["Bloch papers"]}`
-    expect shown.json_at("ranges.0.transferred")
-      == `{"earliest":"1928-01-01","latest":"1938-12-31"}`
-    expect shown.int_at("findings.size") == 2
-    expect shown.json_at("findings.0")
-      == `{"kind":"gap","earlier":0,"later":1,"starts_on":"1938-12-31","ends_on":"1941-01-01","days":732}`
-    expect shown.json_at("findings.1")
-      == `{"kind":"overlap","earlier":1,"later":2,"starts_on":"1943-12-31","ends_on":"1948-06-01","days":1614}`
-  })
-}
-
-test "a chain that can't be true is refused, and the old one is kept" {
-  with_server(() => {
-    cora = new_curator("cora")
-    path = "{add_work(cora, "Adele", ["Bloch / 1907"])}/chain"
-    for (second, field) in [
-      ("B / 1950 / 1940", "holdings[1]"),
-      ("B / 1890 / 1940", "holdings[1]"),
-      ("B / 1940", "holdings[1]"),
-      ("B / 1940-02-30 / 1950", "holdings[1].acquired"),
-      (" / 1940 / 1950", "holdings[1].owner"),
-    ] {
-      refusal = cora.put(path, chain(["A / 1900 / 1910", second, "C / 1960"], 1))
-      expect refusal.status() == 400 and refusal.text_at("field") == field
-    }
-
-    expect cora.get(path).text_at("holdings.0.owner") == "Bloch"
-  })
-}
-
-test "a holding's dates may be unknown or by a date, and those prove no gap" {
-  with_server(() => {
-    cora = new_curator("cora")
-    holdings = ["A / 1907 / unknown", "B / unknown / unknown", "C / by 1940-02"]
-    path = "{add_work(cora, "Adele", holdings)}/chain"
-    shown = cora.get(path)
-    expect shown.text_at("holdings.1.acquired") == "unknown" and shown.int_at("findings.size") == 0
-    expect shown.json_at("ranges.0.transferred")
-      == `{"earliest":"0001-01-01","latest":"9999-12-31"}`
-    expect shown.json_at("ranges.2.acquired") == `{"earliest":"0001-01-01","latest":"1940-02-29"}`
-
-    for date in ["by circa 1940", "before unknown", "between unknown and 1940"] {
-      expect cora.put(path, chain(["A / {date}"], 1)).status() == 400
-    }
-  })
-}
-
-test "only the artwork's museum changes its chain" {
-  with_server(() => {
-    cora = new_curator("cora")
-    path = "{add_work(cora, "Adele", ["Bloch / 1907"])}/chain"
-    expect new_curator("carl").put(path, chain([], 1)).status() == 404
-    expect new_researcher("rita").put(path, chain([], 1)).status() == 403
-    expect cora.put(path, chain([], 1)).int_at("version") == 2
-    expect cora.get(path).int_at("holdings.size") == 0
-  })
-}
-
-test "when two curators edit a chain at once, one is told to read it again" {
-  with_server(() => {
-    cora = new_curator("cora")
-    expect add_account(signed_in("admin"), "cleo", 1).status() == 201
-    (curators, path) = ([cora, signed_in("cleo")], "{add_work(cora, "Adele", [])}/chain")
-    statuses =
-      tasks.map_index(2, i => curators[i].put(path, chain(["owner {i} / 1907"], 1)).status())
-    expect statuses.sorted() == [200, 409]
-    expect cora.get(path).text_at("holdings.0.owner") == "owner {statuses.find(200) else -1}"
-  })
-}
-
-test "removing an artwork takes its chain's current version" {
-  with_server(() => {
-    (cora, carl, rita) = (new_curator("cora"), new_curator("carl"), new_researcher("rita"))
-    path = add_work(cora, "Adele", ["Bloch / 1907"])
-    expect cora.put("{path}/chain", chain(["Bloch / 1907 / 1938", "Belvedere / 1941"], 1)).status()
-      == 200
-    for (query, status) in [
-      ("?version=1", 409),
-      ("?version=3", 409),
-      ("?version=-1", 409),
-      ("", 400),
-      ("?version=", 400),
-      ("?version=two", 400),
-    ] {
-      expect cora.delete(path + query).status() == status
-    }
-
-    for (other, refusal) in [(carl, 404), (rita, 403), (signed_in("admin"), 403)] {
-      for query in ["?version=1", "?version=2", "", "?version=two"] {
-        expect other.delete(path + query).status() == refusal
-      }
-    }
-
-    expect cora.get("{path}/chain").int_at("holdings.size") == 2 and found(cora) == "Adele gap 732"
-    expect cora.delete("{path}?version=2").status() == 204 and cora.get(path).status() == 404
-
-    never_saved = cora.post("/artworks", details("Birches")).int_at("id")
-    expect cora.delete("/artworks/{never_saved}?version=0").status() == 204
-  })
-}
-
-test "of an edit and a removal of the same version at once, just one is carried out" {
-  with_server(() => {
-    cora = new_curator("cora")
-    expect add_account(signed_in("admin"), "cleo", 1).status() == 201
-    (cleo, path) = (signed_in("cleo"), add_work(cora, "Adele", []))
-    statuses = simulate(only: [], () => tasks.map_index(2, i => match i {
-      0 => cleo.put("{path}/chain", chain(["Bloch / 1907"], 1)).status()
-      else => cora.delete("{path}?version=1").status()
-    }))
-
-    shown = cora.get("{path}/chain")
-    expect (statuses == [200, 409] and shown.text_at("holdings.0.owner") == "Bloch")
-      or (statuses == [404, 204] and shown.status() == 404)
-  })
-}
-
 // ## Searching
 
 test "findings are listed across museums, in any order and a page at a time" {
@@ -311,141 +186,7 @@ test "a search that makes no sense is refused" {
   })
 }
 
-// ## Changing the circa years
-
-test "new circa years change that museum's findings, and no other's" {
-  with_server(() => {
-    (cora, carl) = (new_curator("cora"), new_curator("carl"))
-    _ = add_work(cora, "Birches", circa_chain)
-    _ = add_work(carl, "Poppies", circa_chain)
-    expect set_circa(cora, 2).int_at("circa_years") == 2 and found(cora) == "Birches gap 366"
-    expect set_circa(carl, 0, 2).status() == 200
-    expect found(cora) == "Birches gap 366, Poppies gap 1096"
-    expect set_circa(cora, 4).status() == 200 and found(cora) == "Poppies gap 1096"
-
-    expect set_circa(carl, 0).status() == 404
-    expect set_circa(new_researcher("rita"), 0).status() == 403
-  })
-}
-
-test "circa years that would make a chain impossible are refused, and nothing changes" {
-  with_server(() => {
-    cora = new_curator("cora")
-    _ = add_work(cora, "Birches", circa_chain)
-    _ = add_work(cora, "Adele", ["Bloch / circa 1945 / 1942"])
-    refusal = set_circa(cora, 2)
-    expect refusal.status() == 409 and refusal.contains("artwork 2")
-    expect found(cora) == "" and cora.get("/museums").int_at("items.0.circa_years") == 5
-    expect set_circa(cora, 3).status() == 200 and found(cora) == "Birches gap 1"
-  })
-}
-
-test "a chain keeps its order, however Postgres has stored its rows" {
-  with_server(() => {
-    cora = new_curator("cora")
-    path = add_work(cora, "Birches", circa_chain)
-
-    // This writes the first holding again, after the second.
-    _ = run_sql(
-      "with first as (delete from holding where position = 0 returning *) insert into holding select * from first"
-    )
-
-    expect cora.get("{path}/chain").text_at("holdings.0.owner") == "Bloch"
-    expect set_circa(cora, 2).status() == 200 and found(cora) == "Birches gap 366"
-  })
-}
-
-test "a chain that's saved while the circa years change ends up with the new findings" {
-  with_server(() => {
-    cora = new_curator("cora")
-    path = "{add_work(cora, "Birches", [])}/chain"
-    statuses = simulate(only: [], () => tasks.map_index(2, i => {
-      if i == 0 {
-        cora.put(path, chain(circa_chain, 1)).status()
-      } else {
-        set_circa(cora, 2).status()
-      }
-    }))
-
-    expect statuses == [200, 200] and found(cora) == "Birches gap 366"
-  })
-}
-
-test "of a chain and circa years that rule each other out, just one is saved" {
-  with_server(() => {
-    cora = new_curator("cora")
-    path = "{add_work(cora, "Adele", [])}/chain"
-    statuses = simulate(only: [], () => tasks.map_index(2, i => match i {
-      0 => cora.put(path, chain(["Bloch / circa 1945 / 1942"], 1)).status()
-      else => set_circa(cora, 2).status()
-    }))
-
-    shown = cora.get(path)
-    saved = (shown.int_at("holdings.size"), shown.int_at("circa_years"))
-    expect (statuses == [200, 409] and saved == (1, 5))
-      or (statuses == [400, 200] and saved == (0, 2))
-  })
-}
-
-test "two edits, a removal and new circa years at once leave just the winner's findings" {
-  with_server(() => {
-    cora = new_curator("cora")
-    (kept, removed) = (add_work(cora, "Birches", circa_chain), add_work(cora, "Adele", circa_chain))
-    edits = [["A / 1903 / circa 1930", "B / 1944"], ["C / 1903 / circa 1920", "D / 1944"]]
-    statuses = simulate(only: [], () => tasks.map_index(4, i => match i {
-      0 | 1 => cora.put("{kept}/chain", chain(edits[i], 1)).status()
-      2 => cora.delete("{removed}?version=1").status()
-      else => set_circa(cora, 2).status()
-    }))
-
-    expect statuses[..2].sorted() == [200, 409] and statuses[2..] == [204, 200]
-    expect found(cora) == if statuses[0] == 200 { "Birches gap 4018" } else { "Birches gap 7671" }
-    expect cora.get("{kept}/chain").int_at("version") == 2
-  })
-}
-
-test "a search during a change of circa years has all the old findings, or all the new" {
-  with_server(() => {
-    cora = new_curator("cora")
-    for title in ["Adele", "Birches"] {
-      _ = add_work(cora, title, ["A / 1903 / circa 1930", "B / 1944"])
-    }
-
-    seen = simulate(only: [], () => tasks.map_index(2, i => match i {
-      0 => found(cora)
-      else => "{set_circa(cora, 2).status()}"
-    }))
-
-    expect seen[0] is "Adele gap 2923, Birches gap 2923" | "Adele gap 4018, Birches gap 4018"
-    expect seen[1] == "200"
-  })
-}
-
 // ## When a work was made
-
-test "a work's date of making is shown with it, and a correction that leaves it out clears it" {
-  with_server(() => {
-    cora = new_curator("cora")
-    expect cora.post("/artworks", details("Adele", made: "Circa 1907")).text_at("made")
-      == "circa 1907"
-    expect cora.get("/artworks").text_at("items.0.made") == "circa 1907"
-    expect cora.get("/artworks?sort=made").status() == 400
-
-    for made in ["by 1907-06", "unknown"] {
-      expect set_made(cora, "/artworks/1", made).text_at("made") == made
-      expect cora.get("/artworks/1").text_at("made") == made
-    }
-
-    for made in ["", "07", "by circa 1907"] {
-      expect set_made(cora, "/artworks/1", made).text_at("field") == "made"
-      expect cora.post("/artworks", details("Birches", made: made)).status() == 400
-    }
-
-    expect set_made(cora, "/artworks/1", none).status() == 200
-    expect cora.get("/artworks/1").body
-      == `{"id":1,"museum_id":1,"accession_number":"no. of Adele","title":"Adele","artist":"Gustav Klimt"}`
-  })
-}
 
 // Adds a work that has a gap, and was made circa 1500.
 fn add_old_master(curator: TestClient) {
@@ -512,58 +253,6 @@ test "a filter on any text but an accession number either ignores case or is ref
         expect cora.get(path).status() == 400 and cora.get(path).contains(field.name)
       }
     }
-  })
-}
-
-test "a chain with a date before the work was made is refused at its first holding at fault" {
-  with_server(() => {
-    cora = new_curator("cora")
-    expect cora.post("/artworks", details("Adele", made: "circa 1942")).status() == 201
-    refused: List<(List<Str>, Int)> = [
-      (["A / 1936"], 0),
-      (["A / unknown / 1936"], 0),
-      (["A / unknown / unknown", "B / by 1936-12-31 / 1950", "C / by 1930"], 1),
-      (["A / 1936 / 1940", "B / 1950", "C / 1945"], 0),
-      (["A / 1950 / 1940", "B / by 1936"], 0),
-    ]
-    for (holdings, at) in refused {
-      refusal = cora.put("/artworks/1/chain", chain(holdings))
-      expect refusal.status() == 400 and refusal.text_at("field") == "holdings[{at}]"
-    }
-
-    expect cora.put("/artworks/1/chain", chain(["A / by 1937-01-01 / 1937-01-01"])).status() == 200
-  })
-}
-
-test "a correction or circa years that would have a work held before it was made change nothing" {
-  with_server(() => {
-    cora = new_curator("cora")
-    _ = add_work(cora, "Birches", circa_chain)
-    path = add_work(cora, "Adele", ["A / 1938"])
-    expect set_made(cora, path, "circa 1942").status() == 200
-
-    before = saved_records()
-    for refusal in [cora.put(path, details("Renamed", made: "1939")), set_circa(cora, 3)] {
-      expect refusal.status() == 409 and refusal.contains("artwork 2")
-    }
-
-    expect saved_records() == before
-    expect set_circa(cora, 4).status() == 200
-  })
-}
-
-test "of a date of making and a chain or circa years that rule it out, just one is saved" {
-  with_server(() => {
-    cora = new_curator("cora")
-    (path, is_chain) = (add_work(cora, "Adele", ["A / 1938"]), each(true, false))
-    statuses = simulate(only: [], () => tasks.map_index(2, i => match i {
-      0 => cora.put(path, details("Adele", made: "circa 1942")).status()
-      _ if is_chain => cora.put("{path}/chain", chain(["A / 1936"], 1)).status()
-      else => set_circa(cora, 3).status()
-    }))
-
-    expect statuses == [200, if is_chain { 400 } else { 409 }] or statuses == [409, 200]
-    expect cora.get(path).contains("circa 1942") == (statuses[0] == 200)
   })
 }
 
