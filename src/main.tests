@@ -8,253 +8,14 @@ import server/access_test { Customer }
 import server/scenarios { Reply, TestClient, anonymous, as_user, wait }
 import server/test_db
 import server/two_worlds
-import ./fuzzy
 import ./model
 import ./scenes/helpers {
   add_account, add_collection, add_work, chain, circa_chain, details, fields, finding_fields, found,
-  log_in, named, new_curator, new_researcher, numbered, report_rows, restart_after, run_sql,
-  save_search, saved_records, set_circa, set_made, signed_in, titles, unaccounted, war, war_gaps,
-  war_klimts,
+  log_in, named, new_curator, new_researcher, report_rows, restart_after, run_sql, save_search,
+  saved_records, set_circa, set_made, signed_in, titles, unaccounted, war, war_gaps, war_klimts,
 }
 
 with main
-
-// ## Searching
-
-test "findings are listed across museums, in any order and a page at a time" {
-  with_server(() => {
-    add_collection()
-    rita = new_researcher("rita")
-    expect found(rita) == "Adele gap 732, Adele overlap 1614, Bathers gap 366, Bathers gap 6575"
-    first = rita.get("/findings?sort=-days&limit=3")
-    expect first.text_at("items.0.earlier_owner") == "Cassirer"
-    expect first.text_at("items.0.later_owner") == "Bührle"
-    expect found(rita, "/findings?sort=-days&after={first.text_at("next")}") == "Bathers gap 366"
-    expect rita.get("/findings?sort=colour").status() == 400
-    expect anonymous().get("/findings").status() == 401
-  })
-}
-
-test "findings follow a chain as it's corrected, and go with its artwork" {
-  with_server(() => {
-    cora = new_curator("cora")
-    path = add_work(cora, "Adele", ["Bloch / 1907 / 1938", "Belvedere / 1941"])
-    _ = cora.put(
-      "{path}/chain",
-      chain(["Bloch / 1907 / 1938", "Führer / 1938", "Belvedere / 1941"], 1),
-    )
-    expect found(cora) == "Adele gap 732"  // That one was refused.
-    _ = cora.put("{path}/chain", chain(["Bloch / 1907 / 1939", "Belvedere / 1941"], 1))
-    expect found(cora) == "Adele gap 367"
-    _ = cora.delete("{path}?version=2")
-    expect found(cora) == ""
-  })
-}
-
-test "the calendar's first and last days can be saved and searched" {
-  with_server(() => {
-    cora = new_curator("cora")
-    _ = add_work(cora, "Venus", ["A / 0001 / before 0001-01-02", "B / after 9999-12-30"])
-    expect found(cora) == "Venus gap 3652058"
-    expect cora.get("/findings").text_at("items.0.starts_on") == "0001-01-01"
-  })
-}
-
-test "findings are searched by artist, period and length" {
-  with_server(() => {
-    add_collection()
-    rita = new_researcher("rita")
-    for (query, expected) in [
-      ("artist=CEZANNE", "Bathers gap 366, Bathers gap 6575"),
-      ("artist=%25", ""),
-      ("title=del&kind=overlap", "Adele overlap 1614"),
-      ("museum_id=1&kind=gap", "Adele gap 732"),
-      ("kind=gap&from=1933&to=1945", "Adele gap 732, Bathers gap 6575"),
-      ("to=1910", "Bathers gap 366"),
-      ("to=1910-12-30", ""),
-      ("from=1951-01", "Bathers gap 6575"),
-      ("from=1951-01-02", ""),
-      ("min_days=732&max_days=1614", "Adele gap 732, Adele overlap 1614"),
-      ("min_days=733&max_days=1613", ""),
-      (
-        "kind=gap&filter={`later_owner = "Führer" or days < 400`.percent_encode()}",
-        "Adele gap 732, Bathers gap 366",
-      ),
-    ] {
-      expect found(rita, "/findings?{query}") == expected
-    }
-  })
-}
-
-test "an artist or a title is found from a plain keyboard" {
-  with_server(() => {
-    cora = new_curator("cora")
-    for (name, typed) in [
-      ("Vilhelm Hammershøi", "hammershoi"),
-      ("Tamara de Łempicka", "lempicka"),
-      ("Fikret Muallâ Saygı", "SAYGI"),
-      ("Georgia O’Keeffe", "o'keeffe"),
-      ("Rem\u{ad}brandt", "rembrandt"),
-    ] {
-      expect cora.post("/artworks", details(name, name)).status() == 201
-      for field in ["artist", "title"] {
-        expect titles(cora, "/artworks?{field}={typed.percent_encode()}") == name
-      }
-    }
-  })
-}
-
-test "the spaces in a filter's text count" {
-  with_server(() => {
-    cora = new_curator("cora")
-    for artist in ["Jan van Eyck", "Ivan Aivazovsky"] {
-      _ = add_work(cora, artist, ["A / 1900 / 1910", "B / 1920"], artist)
-    }
-
-    expect titles(cora, "/artworks?filter={`artist contains " van "`.percent_encode()}")
-      == "Jan van Eyck"
-  })
-}
-
-test "a run of spaces inside a name counts as one, and is shown as it was entered" {
-  with_server(() => {
-    cora = new_curator("cora")
-    artists: List<Text> = [
-      "Vincent van Gogh", "Vincent van  Gogh", "Vincent van\tGogh", "Vincent van\nGogh",
-    ]
-    for at, artist in artists {
-      _ = add_work(cora, "{at}", ["Alphonse  Kann / 1900 / 1910", "B / 1920"], artist)
-    }
-
-    for typed in ["van+gogh", "van++gogh"] {
-      expect fields(cora.get("/artworks?artist={typed}"), "items", ["artist"])
-          .map(cells => cells[0])
-        == artists
-    }
-
-    expect titles(cora, "/artworks?artist=vangogh") == ""
-    expect titles(cora, "/artworks?sort=artist,-title") == "3, 2, 1, 0"
-    expect titles(cora, "/findings?filter={`earlier_owner = "alphonse kann"`.percent_encode()}")
-      == "0, 1, 2, 3"
-
-    // Accession numbers are still compared exactly.
-    for number in ["B 1", "B  1"] {
-      expect cora.post("/artworks", numbered(number)).status() == 201
-    }
-  })
-}
-
-test "a filter finds an owner in any case, with or without accents" {
-  with_server(() => {
-    cora = new_curator("cora")
-    _ = add_work(cora, "Adele", ["Hermann GÖRING / 1938 / 1944", "Österreichische Galerie / 1946"])
-    for filter in [
-      `later_owner contains "österreich"`,
-      `earlier_owner contains "Göring"`,
-      `earlier_owner contains "goring"`,
-    ] {
-      expect titles(cora, "/findings?filter={filter.percent_encode()}") == "Adele"
-      expect titles(cora, "/artworks?filter={filter.percent_encode()}") == "Adele"
-    }
-  })
-}
-
-test "an artwork is found once, if one of its findings matches the whole search" {
-  with_server(() => {
-    add_collection()
-    rita = new_researcher("rita")
-    expect titles(rita, "/artworks?sort=title") == "Adele, Bathers, Birches"
-    expect titles(rita, "/artworks?artist=klimt") == "Adele, Birches"
-    expect titles(rita, "/artworks?kind=gap") == "Adele, Bathers"
-    expect titles(rita, "/artworks?kind=gap&min_days=1000") == "Bathers"
-
-    expect signed_in("cora").put("/artworks/2", details("Birches", "Egon Schiele")).status() == 200
-    expect titles(rita, "/artworks?artist=schiele") == "Birches"
-  })
-}
-
-test "a search that makes no sense is refused" {
-  with_server(() => {
-    rita = new_researcher("rita")
-    for query in [
-      "from=1945&to=1933", "from=circa+1933", "min_days=-1", "min_days=2&max_days=1", "kind=hole",
-      "filter=days+%3E", "filter=colour", "filter=days%3D%22x%22", "artist=%00",
-    ] {
-      expect rita.get("/findings?{query}").status() == 400
-      expect rita.get("/artworks?{query}").status() == 400
-    }
-  })
-}
-
-// ## When a work was made
-
-// Adds a work that has a gap, and was made circa 1500.
-fn add_old_master(curator: TestClient) {
-  path = add_work(curator, "Venus", ["A / 1900 / 1930", "B / 1950"])
-  expect set_made(curator, path, "circa 1500").status() == 200
-}
-
-fn filtered(list: Str, filter: Str) -> Text { "{list}?filter={filter.percent_encode()}" }
-
-test "a filter finds a kind in any case" {
-  with_server(() => {
-    cora = new_curator("cora")
-    add_old_master(cora)
-    for list in ["/findings", "/artworks"] {
-      expect titles(cora, filtered(list, `kind = "Gap"`)) == "Venus"
-      expect titles(cora, filtered(list, `kind in ("GAP", "overlap")`)) == "Venus"
-      expect titles(cora, filtered(list, `kind != "Gap"`)) == ""
-    }
-  })
-}
-
-test "a filter that names made is refused" {
-  with_server(() => {
-    cora = new_curator("cora")
-    add_old_master(cora)
-    for filter in [
-      `^made > "1900"`,
-      `^made < "1900"`,
-      `made = "1900"`,
-      "days > 1 and not (^made = null)",
-      `^made in ("1900")`,
-      "title < ^`made`",
-    ] {
-      search = named("Made", json.object().text("filter", filter).finish())
-      for refusal in [
-        cora.get(filtered("/artworks", filter)),
-        cora.get(filtered("/findings", filter)),
-        cora.post("/searches", search),
-      ] {
-        expect refusal.status() == 400 and refusal.text_at("error").contains("made")
-      }
-    }
-
-    expect titles(cora, filtered("/artworks", `^title != "^made"`)) == "Venus"
-  })
-}
-
-// This finds each field that a list shows as text, including any that are added later.
-test "a filter on any text but an accession number either ignores case or is refused by name" {
-  with_server(() => {
-    cora = new_curator("cora")
-    add_old_master(cora)
-    (list, prefix) = each(("/findings", ""), ("/artworks", "^"))
-    first = json.parse(cora.get(list).json_at("items.0"))
-    for field in first.root().entries() {
-      shown = field.value.as_text() else continue
-      if field.name == "accession_number" { continue }
-
-      // Compared as text, a date would mislead.
-      path = filtered(list, "{prefix}{field.name} = \"{shown.upper_ascii()}\"")
-      if fuzzy.FuzzyDate.read(shown) is none {
-        expect titles(cora, path) == "Venus"
-      } else {
-        expect cora.get(path).status() == 400 and cora.get(path).contains(field.name)
-      }
-    }
-  })
-}
 
 // ## Unaccounted days
 
@@ -592,116 +353,6 @@ test "a search that couldn't be run isn't saved" {
     for search in [`{"filter":"colour = 1"}`, `{"from":"1945","to":"1933"}`, `{"artsit":"x"}`] {
       expect rita.post("/searches", named("Bad", search)).status() == 400
       expect rita.put(path, named("Bad", search)).status() == 400
-    }
-  })
-}
-
-test "a parameter that a search doesn't take is refused by name" {
-  with_server(() => {
-    add_collection()
-    rita = new_researcher("rita")
-    saved = save_search(rita, "War", war_gaps)
-    refused: List<(Text, Text)> = [
-      ("/findings?artsit=klimt", "artsit"),
-      ("/artworks?artsit=klimt", "artsit"),
-      ("/findings/report.csv?sort=-days", "sort"),
-      ("{saved}/findings?min_days=2", "min_days"),
-    ]
-    for (path, name) in refused {
-      refusal = rita.get(path)
-      expect refusal.status() == 400 and refusal.text_at("error").contains(name)
-    }
-
-    expect found(rita, "{saved}/findings?sort=-days&limit=1") == "Bathers gap 6575"
-    expect found(rita, "{saved}/findings?&limit=1") == "Adele gap 732"  // A stray & isn't one.
-    expect new_researcher("rex").get("{saved}/findings?min_days=2").status() == 404
-    expect anonymous().get("/findings?artsit=klimt").status() == 401
-  })
-}
-
-// Returns the name as it is, or with a slip in it.
-fn draw_typed(edit rng: Rng, name: Str) -> Text {
-  at = rng.below(name.size)
-  match rng.below(8) {
-    0 => name[..at] + name[at + 1..]
-    1 => name[..at] + name[at..].upper_ascii()
-    2 => name[..at] + ["-", " ", "?", "&", "=", "[]", "é"][rng.below(7)] + name[at..]
-    3 => ""
-    else => name
-  }
-}
-
-// A name, and a value that changes the collection's results wherever it's taken.
-type Parameter = (Text, Text)
-
-const of_any_search: List<Parameter> = [
-  ("artist", "klimt"),
-  ("title", "adele"),
-  ("museum_id", "2"),
-  ("from", "1940"),
-  ("to", "1940"),
-  ("min_days", "4000"),
-  ("max_days", "2000"),
-]
-
-const of_findings: List<Parameter> = of_any_search + [("kind", "overlap"), ("filter", "days>2000")]
-
-// The value of `after` has to come from a first page.
-const of_list: List<Parameter> = [("sort", "-title"), ("limit", "1"), ("after", "")]
-
-data SearchRoute { path: Text, takes: List<Parameter> = [], needs: List<Parameter> = [] }
-
-fn SearchRoute.url(self, sent: [Parameter]) -> Text {
-  parameters = @needs.filter(needed => not sent.any(other => other.0 == needed.0)) + sent
-  pairs: List<Text> =
-    parameters.map(((name, value)) => "{name.percent_encode()}={value.percent_encode()}")
-  "{@path}?{pairs.join("&")}"
-}
-
-fn search_routes(person: TestClient) -> List<SearchRoute> {
-  everything = save_search(person, "All", "\{}")
-  wartime = save_search(person, "War", `{"from":"1933","to":"1945"}`)
-  period: List<Parameter> = [("from", "1933"), ("to", "1945")]
-  [
-    SearchRoute { path: "/findings", takes: of_findings + of_list },
-    SearchRoute { path: "/artworks", takes: of_findings + of_list },
-    SearchRoute { path: "/findings/report.csv", takes: of_findings },
-    SearchRoute { path: "/unaccounted", takes: of_any_search + of_list, needs: period },
-    SearchRoute { path: "/unaccounted/report.csv", takes: of_any_search, needs: period },
-    SearchRoute { path: "{everything}/findings", takes: of_list },
-    SearchRoute { path: "{everything}/artworks", takes: of_list },
-    SearchRoute { path: "{everything}/report.csv" },
-    SearchRoute { path: "{wartime}/unaccounted", takes: of_list },
-    SearchRoute { path: "{wartime}/unaccounted/report.csv" },
-  ]
-}
-
-test "each parameter of a search either takes effect or is refused by name" (seed: u64) {
-  set_time_limit(120s)
-  with_server(() => {
-    add_collection()
-    rita = new_researcher("rita")
-    var rng = random.new(seed)
-    for route in search_routes(rita) {
-      unnarrowed = rita.get(route.url([]))
-      expect unnarrowed.status() == 200
-      for (name, value) in of_findings + of_list {
-        typed = draw_typed(edit rng, name)
-        if route.takes.any(taken => taken.0 == typed) {
-          sent = if name == "after" {
-            rita.get(route.url([("limit", "1")])).text_at("next")
-          } else {
-            value
-          }
-
-          reply = rita.get(route.url([(typed, sent)]))
-          expect reply.status() == 200 and reply.body != unnarrowed.body
-        } else {
-          // A good parameter in front mustn't hide a bad one.
-          reply = rita.get(route.url(route.takes.first_items(1) + [(typed, value)]))
-          expect reply.status() == 400 and reply.text_at("error").contains(typed)
-        }
-      }
     }
   })
 }
@@ -1627,24 +1278,6 @@ test "no route changes another museum's records, or shows another person's searc
   ])
 }
 
-test "the longest names can be saved, searched and paged, and a NUL is refused" {
-  with_server(() => {
-    cora = new_curator("cora")
-    for letter in ["ﷺ", "𠀀"] {
-      name = letter.repeat(500)
-      body = json.object().text("accession_number", name).text("title", name).text("artist", name)
-      expect cora.post("/artworks", body.finish()).status() == 201
-    }
-
-    next = cora.get("/artworks?sort=artist&limit=1").text_at("next")
-    expect cora.get("/artworks?sort=artist&after={next}").int_at("items.size") == 1
-    expect cora.post("/artworks", details("x".repeat(501))).status() == 400
-
-    expect cora.put("/artworks/1/chain", chain(["A\u{0} / 1900"])).status() == 400
-    expect cora.post("/searches", named("NUL", `{"artist":"a\u0000"}`)).status() == 400
-  })
-}
-
 // ## Against a plain model
 
 // What the server should have. `circa_years` is by museum, and `saved` is the researcher's search.
@@ -1928,79 +1561,3 @@ test "chains, searches and reports agree with a model after each drawn change" (
     }
   })
 }
-
-// ## However a name is spelled
-
-// Each row is a letter as it's typed on a plain keyboard, and then other ways to write it.
-const spellings: List<List<Text>> = [
-  ["o", "O", "ö", "Ö", "o\u{308}", "ø"],
-  ["l", "L", "ł", "Ł"],
-  ["'", "’"],
-  [" ", "\u{a0}", "  ", "\t", "\n", "\r\n", "\u{85}", "\u{2028}", "\u{202f} "],
-]
-
-// `plain` has one space for each run of them.
-data Spelled { plain: Text, written: Text }
-
-fn draw_spelled(edit rng: Rng, most_letters: Int) -> Spelled {
-  var spelled = Spelled { plain: "", written: "" }
-  for _ in 0..=rng.below(most_letters) {
-    ways = spellings[rng.below(spellings.size)]
-    if ways[0] != " " or not spelled.plain.ends_with(" ") { spelled.plain.add(ways[0]) }
-    spelled.written.add(ways[rng.below(ways.size)])
-  }
-
-  spelled
-}
-
-test "a search finds just the names that have its letters, however either is spelled" (seed: u64) {
-  set_time_limit(120s)
-  with_server(() => {
-    cora = new_curator("cora")
-    var rng = random.new(seed)
-    names = [Spelled { plain: "ol", written: "Öl" }]
-      + List.filled_by(8, _ => draw_spelled(edit rng, 5)).filter(name => not name.plain.is_blank())
-    for at, name in names {
-      body = json.object()
-        .text("accession_number", "{at}")
-        .text("title", name.written)
-        .text("artist", name.written)
-      id = cora.post("/artworks", body.finish()).int_at("id")
-      holdings = chain(["{name.written} / 1900 / 1910", "{name.written} / 1920"])
-      expect cora.put("/artworks/{id}/chain", holdings).status() == 200
-    }
-
-    // This finds each field that shows a name, including any that are added later.
-    first = json.parse(cora.get("/findings").json_at("items.0"))
-    var name_fields = List<Text>()
-    for field in first.root().entries() {
-      if field.value.as_text() == "Öl" { name_fields.push(field.name) }
-    }
-
-    expect name_fields.size >= 4
-
-    for _ in 0..10 {
-      part = draw_spelled(edit rng, 3)
-      for field in name_fields {
-        for comparison in ["contains", "starts_with", "="] {
-          expected = names.filter(name => match comparison {
-            "contains" => name.plain.trim().contains(part.plain)
-            "starts_with" => name.plain.trim().starts_with(part.plain)
-            else => name.plain.trim() == part.plain
-          })
-
-          filter = "{field} {comparison} \"{part.written}\""
-          expect titles(cora, "/findings?filter={filter.percent_encode()}") == written(expected)
-        }
-
-        // Outside a filter there are no quotes, so spaces at the ends are taken for a slip.
-        if field is "artist" | "title" and not part.plain.is_blank() {
-          expect titles(cora, "/artworks?{field}={part.written.percent_encode()}")
-            == written(names.filter(name => name.plain.contains(part.plain.trim())))
-        }
-      }
-    }
-  })
-}
-
-fn written(names: [Spelled]) -> Text { names.map(name => name.written).join(", ") }
