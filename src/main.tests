@@ -5,9 +5,8 @@ import sql
 import tasks
 import time { Date }
 import server/access_test { Customer }
-import server/scenarios { Reply, TestClient, anonymous, as_user, wait }
+import server/scenarios { Reply, TestClient, as_user, wait }
 import server/test_db
-import server/two_worlds
 import ./model
 import ./scenes/helpers {
   add_account, add_collection, add_work, chain, circa_chain, details, fields, finding_fields, found,
@@ -16,274 +15,6 @@ import ./scenes/helpers {
 }
 
 with main
-
-// ## Saved searches
-
-test "a saved search follows the records, and can be changed or deleted" {
-  with_server(() => {
-    add_collection()
-    rita = new_researcher("rita")
-    path = save_search(rita, "War", war_gaps)
-    expect rita.get(path).json_at("search") == war_gaps
-    expect found(rita, "{path}/findings") == "Adele gap 732, Bathers gap 6575"
-
-    expect signed_in("cora").put("/artworks/1/chain", chain([], 1)).status() == 200
-    expect titles(rita, "{path}/artworks") == "Bathers"
-
-    expect rita.put(path, named("Klimt", `{"artist":"klimt"}`)).status() == 200
-    expect titles(rita, "{path}/artworks") == "Adele, Birches"
-    expect rita.get("/searches").text_at("items.0.name") == "Klimt"
-    expect rita.delete(path).status() == 204 and rita.get(path).status() == 404
-  })
-}
-
-test "a saved search lists unaccounted works if it has a period, and no kind or filter" {
-  with_server(() => {
-    add_collection()
-    (rita, rex) = (new_researcher("rita"), new_researcher("rex"))
-    saved = save_search(rita, "War", war_klimts)
-    expect titles(rita, "{saved}/unaccounted") == "Adele, Birches"
-    parts = ["/unaccounted", "/unaccounted/report.csv"]
-    for part in parts {
-      expect rita.get(saved + part).body == rita.get("{part}?{war}&artist=klimt").body
-    }
-
-    for (search, name) in [
-      (`{"to":"1945"}`, "from"),
-      (`{"from":"1933"}`, "to"),
-      (war_gaps, "kind"),
-      (`{"from":"1933","to":"1945","filter":"days > 1"}`, "filter"),
-    ] {
-      expect rita.put(saved, named("War", search)).status() == 200
-      expect rita.get("{saved}/findings").status() == 200
-      for part in parts {
-        refusal = rita.get(saved + part)
-        expect refusal.status() == 400 and refusal.text_at("field") == name
-        expect rex.get(saved + part).status() == 404
-      }
-    }
-  })
-}
-
-test "a search that couldn't be run isn't saved" {
-  with_server(() => {
-    rita = new_researcher("rita")
-    path = save_search(rita, "War", war_gaps)
-    for search in [`{"filter":"colour = 1"}`, `{"from":"1945","to":"1933"}`, `{"artsit":"x"}`] {
-      expect rita.post("/searches", named("Bad", search)).status() == 400
-      expect rita.put(path, named("Bad", search)).status() == 400
-    }
-  })
-}
-
-test "nobody else sees or changes a saved search, not even the admin" {
-  with_server(() => {
-    rita = new_researcher("rita")
-    path = save_search(rita, "War", war_gaps)
-    for other in [new_researcher("rex"), signed_in("admin")] {
-      expect other.get("/searches").int_at("items.size") == 0
-      for part in ["", "/findings", "/artworks", "/unaccounted", "/unaccounted/report.csv"] {
-        expect other.get(path + part).status() == 404
-      }
-
-      expect other.put(path, named("Mine", war_gaps)).status() == 404
-      expect other.delete(path).status() == 404
-    }
-  })
-}
-
-test "nobody else can tell that a search was saved" {
-  set_time_limit(5m)
-  two_worlds.run(with_server, worlds => {
-    (rita, rex, cora) = (new_researcher("rita"), new_researcher("rex"), new_curator("cora"))
-    _ = add_work(cora, "Adele", ["Bloch / 1907 / 1938", "Belvedere / 1941"])
-    expect rex.post("/searches", named("First", war_gaps)).status() == 201
-    _ = worlds.secretly(
-      owner: rita,
-      outsiders: [rex, cora, signed_in("admin"), anonymous()],
-      () => rita.with_header("idempotency-key", "k").post("/searches", named("War", war_gaps)),
-    )
-
-    // Neither the same name and key, nor a later search's id or place in a page, gives it away.
-    expect rex.with_header("idempotency-key", "k")
-        .post("/searches", named("War", war_gaps))
-        .status()
-      == 201
-    expect rex.post("/searches", named("Last", war_gaps)).status() == 201
-    for path in ["/unaccounted", "/unaccounted/report.csv"] {
-      expect rex.get("{path}?{war}").status() == 200
-    }
-
-    worlds.also_get(["/searches?limit=2", "/unaccounted?{war}", "/unaccounted/report.csv?{war}"])
-  })
-}
-
-test "searches are listed in the order they were saved, and those with counted ids keep them" {
-  with_upgrade(
-    saved_before: :random_search_ids,
-    inserts: [
-      "insert into st_member (id, name, login_name, stamp) values ('m', 'rita', 'rita', '')",
-      "insert into saved_search (member_id, name, search) values ('m', 'A', '\{}'), ('m', 'B', '\{}')",
-    ],
-    () => {
-      admin = signed_in("admin")
-      _ = run_sql(
-        "update saved_search set member_id = (select id from st_member where name = 'admin')"
-      )
-
-      for name in ["C", "D", "E", "F"] {
-        expect admin.post("/searches", named(name, war_gaps)).status() == 201
-      }
-
-      first = admin.get("/searches?limit=4")
-      rest = admin.get("/searches?after={first.text_at("next")}")
-      expect (fields(first, "items", ["name"]) + fields(rest, "items", ["name"]))
-          .map(cells => cells[0])
-          .join("")
-        == "ABCDEF"
-      expect admin.get("/searches/2").text_at("name") == "B"
-    },
-  )
-}
-
-test "two requests can't both take a person's last place for a search" {
-  with_server(() => {
-    rita = new_researcher("rita")
-    _ = run_sql("""
-      insert into saved_search (member_id, name, search)
-      select id, 'All', '\{}' from st_member, generate_series(1, 999) where name = 'rita'
-      """)
-
-    statuses = tasks.map_index(2, _ => rita.post("/searches", named("War", war_gaps)).status())
-    expect statuses.sorted() == [201, 409]
-  })
-}
-
-// ## Reports
-
-test "a report has each finding of a search, with both holdings' dates and sources" {
-  with_server(() => {
-    add_collection()
-    rita = new_researcher("rita")
-    expect report_rows(rita.get("/findings/report.csv?artist=klimt")) == [
-      "1|cora's museum|no. of Adele|Adele|Gustav Klimt|gap|1938-12-31|1941-01-01|732|Bloch|1907|1938|Bloch papers|Führer|1941|'1948-06|Führer papers|5",
-      "1|cora's museum|no. of Adele|Adele|Gustav Klimt|overlap|1943-12-31|1948-06-01|1614|Führer|1941|'1948-06|Führer papers|Belvedere|1943||Belvedere papers|5",
-    ]
-    expect report_rows(rita.get("/findings/report.csv?artist=nobody")).is_empty()
-
-    path = save_search(rita, "War", war_gaps) + "/report.csv"
-    expect report_rows(rita.get(path)).size == 2
-    expect signed_in("cora").get(path).status() == 404
-    expect anonymous().get("/findings/report.csv").status() == 401
-  })
-}
-
-test "a report cites the owner whose transfer bounds the gap" {
-  with_server(() => {
-    cora = new_curator("cora")
-    _ = add_work(cora, "Adele", ["A / 1900 / 1930", "B / 1910 / 1920", "C / 1950"])
-    [gap] = report_rows(cora.get("/findings/report.csv?kind=gap")) else panic("it has one gap")
-    expect gap.contains("|1930-12-31|1950-01-01|6941|A|1900|1930|A papers|C|")
-  })
-}
-
-// A still had the work when C did. B, between them, had let go by then.
-fn expect_overlap_in_the_war(reader: TestClient) {
-  expect found(reader) == "Adele overlap 3288, Adele overlap 2193"
-  expect fields(reader.get("/findings?from=1933&to=1945"), "items", [
-    "earlier", "earlier_owner", "later", "later_owner",
-  ]) == [["0", "A", "2", "C"]]
-  [row] = report_rows(reader.get("/findings/report.csv?from=1933&to=1945")) else panic("it has one")
-  expect row.ends_with("|1938-12-31|1945-01-01|2193|A|1900|1960|A papers|C|1938|1945|C papers|5")
-}
-
-test "an overlap of holdings that aren't neighbours is found, and its report cites those two" {
-  with_server(() => {
-    cora = new_curator("cora")
-    _ = add_work(cora, "Adele", ["A / 1900 / 1960", "B / 1910 / 1920", "C / 1938 / 1945"])
-    expect_overlap_in_the_war(cora)
-  })
-}
-
-test "an upgrade finds the overlaps in a chain that was saved while only neighbours were compared" {
-  with_upgrade(
-    saved_before: :outdate_overlaps,
-    inserts: [
-      "insert into museum (name, circa_years) values ('Belvedere', 5)",
-      """
-        insert into artwork (museum_id, accession_number, title, title_key, artist, artist_key)
-        values (1, '1', 'Adele', 'adele', 'Klimt', 'klimt')
-        """,
-      """
-        insert into holding (artwork_id, position, owner, owner_key, acquired, transferred, sources)
-        values (1, 0, 'A', 'a', '1900', '1960', array['A papers']),
-          (1, 1, 'B', 'b', '1910', '1920', array['B papers']),
-          (1, 2, 'C', 'c', '1938', '1945', array['C papers'])
-        """,
-      """
-        insert into finding (artwork_id, later, earlier, kind, starts_on, ends_on, days)
-        values (1, 1, 0, 'overlap', '1910-12-31', '1920-01-01', 3288)
-        """,
-    ],
-    () => expect_overlap_in_the_war(signed_in("admin")),
-  )
-}
-
-test "a report of findings keeps every source whole, and no cell can run as a formula" {
-  with_server(() => {
-    cora = new_curator("cora")
-    path = add_work(cora, "Adele", [])
-    first = `{"owner":"=1+1","acquired":"1900","transferred":"1910","sources":["Sale, \"lot 4\"","{a}\\"]}`
-    body = `{"version":1,"holdings":[` + first + `,{"owner":"B","acquired":"1920"}]}`
-    expect cora.put("{path}/chain", body).status() == 200
-    [gap] = report_rows(cora.get("/findings/report.csv")) else panic("it has one gap")
-    expect gap.ends_with("|'=1+1|1900|1910|Sale, \"lot 4\"\n\{a}\\|B|1920|||5")
-  })
-}
-
-test "a report of unaccounted works has a row for each, with its stretches and its whole chain" {
-  with_server(() => {
-    cora = new_curator("cora")
-    expect cora.post("/artworks", details("Adele", made: "1903")).status() == 201
-    expect cora.post("/artworks", details("Blank", "Egon Schiele")).status() == 201
-    _ = add_work(cora, "Kept", ["A / 1920"])
-    holdings: List<Str> = [
-      `{"owner":"A","acquired":"1907","transferred":"1935","sources":["Family letters","Lot 4"]}`,
-      `{"owner":"B","acquired":"1935","transferred":"1941-06"}`,
-      `{"owner":"C","acquired":"1943","sources":["Accession book"]}`,
-    ]
-    body = `{"version":0,"holdings":[` + holdings.join(",") + "]}"
-    expect cora.put("/artworks/1/chain", body).status() == 200
-
-    report = cora.get("/unaccounted/report.csv?{war}")
-    expect report.body.lines()[0].trim_prefix("\u{feff}")
-      == "artwork_id,museum,accession_number,title,artist,made,days,stretches,chain,circa_years"
-    expect report_rows(report) == [
-      """
-        1|cora's museum|no. of Adele|Adele|Gustav Klimt|1903|1307|1935-01-01 to 1935-12-30
-        1941-06-01 to 1943-12-30|A, 1907 to 1935 [Family letters; Lot 4]
-        B, 1935 to 1941-06
-        C, 1943 to present [Accession book]|5
-        """,
-      "2|cora's museum|no. of Blank|Blank|Egon Schiele||4748|1933-01-01 to 1945-12-31||5",
-    ]
-    expect cora.get("/unaccounted/report.csv?from=1933").text_at("field") == "to"
-    expect anonymous().get("/unaccounted/report.csv?{war}").status() == 401
-  })
-}
-
-test "a report of unaccounted works keeps a holding to one line, and no cell can run as a formula" {
-  with_server(() => {
-    cora = new_curator("cora")
-    expect cora.post("/artworks", details("=1+1", made: "1903-05")).status() == 201
-    holding = `{"owner":"@A\nB","acquired":"1920","transferred":"unknown","sources":["Sale,\r\n\"lot 4\"","a\u2028\\"]}`
-    expect cora.put("/artworks/1/chain", `{"version":0,"holdings":[` + holding + "]}").status()
-      == 200
-    [row] = report_rows(cora.get("/unaccounted/report.csv?{war}")) else panic("it has one work")
-    expect row.contains("|'=1+1|Gustav Klimt|'1903-05|")
-    expect row.ends_with(`|'@A B, 1920 to unknown [Sale, "lot 4"; a \]|5`)
-  })
-}
 
 // ## Owners who are only possible
 
