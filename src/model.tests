@@ -1,5 +1,6 @@
-// A plain model of the records, which main.tests compares with the server. It's written from
-// SPEC.md, NOTES.md and README.md, saves no findings, and calls none of the service's code.
+// A plain model of the records, which scenes/against_model.tests compares with the server.
+// It's written from SPEC.md, NOTES.md and README.md, saves no findings, and calls none of the
+// service's code.
 import random { Rng }
 import time { Date }
 

@@ -1,17 +1,16 @@
-// These tests run the real server beside an empty database, on a simulated network and clock.
+// Compares the server with the plain model in model.tests, after each of many drawn changes.
 import json
 import random { Rng }
 import time { Date }
 import server/scenarios { TestClient }
-import ./model
-import ./scenes/helpers {
+import ../model
+import ../main { with_server }
+import ./helpers {
   chain, details, fields, finding_fields, named, new_curator, new_researcher, report_rows,
   save_search, set_circa, unaccounted, war_klimts,
 }
 
 with main
-
-// ## Against a plain model
 
 // What the server should have. `circa_years` is by museum, and `saved` is the researcher's search.
 data Records { circa_years: List<Int>, works: List<model.Work>, saved: model.Search }
@@ -28,27 +27,7 @@ fn chain_body(holdings: [model.Holding], version: Int) -> Text {
   chain(lines.map(line => line[..]), version)
 }
 
-data SentSearch is json.Json {
-  artist: Text?,
-  museum_id: Int?,
-  kind: Text?,
-  from: Text?,
-  to: Text?,
-  min_days: Int?,
-  max_days: Int?,
-}
-
-fn search_body(wanted: model.Search) -> Text {
-  named("Drawn", json.encode(SentSearch {
-    artist: wanted.artist,
-    museum_id: wanted.museum_id,
-    kind: wanted.kind,
-    from: wanted.from?.text,
-    to: wanted.to?.text,
-    min_days: wanted.min_days,
-    max_days: wanted.max_days,
-  }))
-}
+// ## Drawn changes
 
 // Each is drawn in proportion to its weight.
 table Action  | weight: Size {
@@ -156,6 +135,8 @@ fn try_new_chain(edit rng: Rng, edit records: Records, attempt: Attempt) {
   }
 }
 
+// ## Comparing the replies
+
 fn finding_cells(found: model.Finding) -> List<Text> {
   (from, to) = (Date.from_day_number(found.from), Date.from_day_number(found.to))
   [found.kind, "{from}", "{to}", "{found.to - found.from}", "{found.earlier}", "{found.later}"]
@@ -260,6 +241,28 @@ fn check_unaccounted(
 
   expect unaccounted(reader, query, path) == listed
   expect report_rows(reader.get("{path}/report.csv?{query}")) == report
+}
+
+data SentSearch is json.Json {
+  artist: Text?,
+  museum_id: Int?,
+  kind: Text?,
+  from: Text?,
+  to: Text?,
+  min_days: Int?,
+  max_days: Int?,
+}
+
+fn search_body(wanted: model.Search) -> Text {
+  named("Drawn", json.encode(SentSearch {
+    artist: wanted.artist,
+    museum_id: wanted.museum_id,
+    kind: wanted.kind,
+    from: wanted.from?.text,
+    to: wanted.to?.text,
+    min_days: wanted.min_days,
+    max_days: wanted.max_days,
+  }))
 }
 
 test "chains, searches and reports agree with a model after each drawn change" (seed: u64) {
