@@ -62,6 +62,14 @@ test "of several owners who outlast the giver, the gap runs from the last to let
     .ends_with("; gap 1-3 1940-12-31 1950-01-01 3288")
 }
 
+test "of owners who let go equally late, a gap cites the giver, or else the first" {
+  for (givers_transfer, cited) in [("1920", 0), ("1940", 2)] {
+    found =
+      found_in(["1900 / 1940", "1905 / 1940", "1910 / {givers_transfer}", "1950 / 9999-12-31"])
+    expect found.count("gap") == 1 and found.ends_with("; gap {cited}-3 1940-12-31 1950-01-01 3288")
+  }
+}
+
 test "an owner who outlasts the next one may still have the work several owners later" {
   expect found_in(["1900 / between 1915 and 1960", "1910 / 1920", "1920 / 1925", "1950 / 1970"])
     == "overlap 0-1 1910-12-31 1915-01-01 1462"

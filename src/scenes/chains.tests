@@ -1,4 +1,5 @@
 // Saving and showing a chain, and its versions.
+import json
 import tasks
 import ../main { with_server }
 import ./helpers {
@@ -127,5 +128,27 @@ test "of an edit and a removal of the same version at once, just one is carried 
     shown = cora.get("{path}/chain")
     expect (statuses == [200, 409] and shown.text_at("holdings.0.owner") == "Bloch")
       or (statuses == [404, 204] and shown.status() == 404)
+  })
+}
+
+test "a holding has up to 100 sources, each of up to 2,000 characters and not blank" {
+  with_server(() => {
+    cora = new_curator("cora")
+    tries: List<(List<Text>, Int)> = [
+      (List.filled_by(100, i => "Letter {i}"), 200),
+      (List.filled_by(101, i => "Letter {i}"), 400),
+      (["é".repeat(2000)], 200),
+      (["é".repeat(2001)], 400),
+      ([" "], 400),
+    ]
+    for at, (sources, status) in tries {
+      holding = json.object().text("owner", "A").text("acquired", "1900").put("sources", sources)
+      body = `{"version":1,"holdings":[` + holding.finish() + "]}"
+      path = "{add_work(cora, "Work {at}", [])}/chain"
+      expect cora.put(path, body).status() == status
+      if status == 200 {
+        expect cora.get(path).json_at("holdings.0.sources") == json.encode(sources)
+      }
+    }
   })
 }

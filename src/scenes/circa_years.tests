@@ -1,8 +1,11 @@
 // Changing a museum's circa years.
+import json
 import tasks
+import server/scenarios { TestClient }
 import ../main { with_server }
 import ./helpers {
-  add_work, chain, circa_chain, found, new_curator, new_researcher, run_sql, set_circa,
+  set_made, war, add_work, chain, circa_chain, found, new_curator, new_researcher, run_sql,
+  set_circa,
 }
 
 with main
@@ -31,6 +34,41 @@ test "circa years that would make a chain impossible are refused, and nothing ch
     expect refusal.status() == 409 and refusal.contains("artwork 2")
     expect found(cora) == "" and cora.get("/museums").int_at("items.0.circa_years") == 5
     expect set_circa(cora, 3).status() == 200 and found(cora) == "Birches gap 1"
+  })
+}
+
+test "new circa years are refused for an impossible chain ahead of a date of making" {
+  with_server(() => {
+    cora = new_curator("cora")
+    expect set_made(cora, add_work(cora, "Adele", ["A / 1938"]), "circa 1942").status() == 200
+    _ = add_work(cora, "Birches", ["Bloch / circa 1945 / 1942"])
+    expect set_circa(cora, 2).text_at("error") == "the chain of artwork 2 couldn't then be true"
+  })
+}
+
+// Each listed work's unaccounted days.
+fn days_in_the_war(reader: TestClient) -> List<Int> {
+  json.parse(reader.get("/unaccounted?{war}").body)
+    .at("items")
+    .list(f: item => item.at("days").int())
+}
+
+test "circa years that the last of 61 works rules out change none of them, until it's removed" {
+  set_time_limit(120s)
+  with_server(() => {
+    cora = new_curator("cora")
+    for n in 0..60 { _ = add_work(cora, "Work {n}", circa_chain) }
+    last = add_work(cora, "Last", ["A / 1938"])
+    expect set_made(cora, last, "circa 1942").status() == 200
+
+    refusal = set_circa(cora, 2)
+    expect refusal.status() == 409 and refusal.text_at("code") == "impossible_chain"
+    expect refusal.contains("artwork 61") and found(cora) == ""
+    expect days_in_the_war(cora) == List.filled(60, 3652) + [729]
+
+    expect cora.delete("{last}?version=1").status() == 204 and set_circa(cora, 2).status() == 200
+    expect found(cora) == List.filled_by(60, n => "Work {n} gap 366").join(", ")
+    expect days_in_the_war(cora) == List.filled(60, 2556)
   })
 }
 

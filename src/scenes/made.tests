@@ -51,6 +51,24 @@ test "a chain with a date before the work was made is refused at its first holdi
   })
 }
 
+test "a chain with two faults is refused for a missing transfer, then impossible dates, then made" {
+  with_server(() => {
+    cora = new_curator("cora")
+    expect cora.post("/artworks", details("Adele", made: "1900")).status() == 201
+    refused: List<(List<Str>, Int, Str)> = [
+      (["A / 1950 / 1940", "B / 1960", "C / 1970"], 1, "needs a transfer"),
+      (["A / 1890 / 1880"], 0, "was transferred before it was acquired"),
+      // The chain is taken to end at A, who then needs no transfer.
+      (["A / 1890", "B / 1950"], 0, "was acquired or transferred before the work was made"),
+    ]
+    for (holdings, at, why) in refused {
+      refusal = cora.put("/artworks/1/chain", chain(holdings))
+      expect refusal.status() == 400 and refusal.text_at("field") == "holdings[{at}]"
+      expect refusal.text_at("error").contains(why)
+    }
+  })
+}
+
 test "a correction or circa years that would have a work held before it was made change nothing" {
   with_server(() => {
     cora = new_curator("cora")

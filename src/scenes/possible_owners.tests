@@ -202,6 +202,28 @@ test "no finding rests on a possible owner after an upgrade, with nothing saved 
   )
 }
 
+test "of possible owners whose dates bound a gap alike, it cites the nearest" {
+  with_server(() => {
+    cora = new_curator("cora")
+    _ = add_work(cora, "Tied transfers", [
+      "A / 1900 / between 1905 and 1940",
+      "B? / 1910 / between 1912 and 1940",
+      "C? / 1915 / 1925",
+      "D / 1950",
+    ])
+    _ = add_work(cora, "Tied acquisitions", [
+      "A / 1900 / 1930",
+      "B? / 1950 / 1955",
+      "C? / between 1940 and 1960 / 1965",
+      "D / between 1940 and 1970",
+    ])
+    expect fields(cora.get("/findings"), "items", ["title"] + finding_fields) == [
+      ["Tied transfers", "gap", "1940-12-31", "1950-01-01", "3288", "1", "3"],
+      ["Tied acquisitions", "gap", "1930-12-31", "1940-01-01", "3288", "0", "2"],
+    ]
+  })
+}
+
 const gap_before: Str = "gap|6941|1930-12-31|1950-01-01|A|false|Alphonse Kann|true"
 
 const gap_after: Str = "gap|1462|1955-12-31|1960-01-01|Alphonse Kann|true|C|false"

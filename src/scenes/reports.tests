@@ -25,6 +25,33 @@ test "a report has each finding of a search, with both holdings' dates and sourc
   })
 }
 
+test "with no works, each report is a named attachment that has just its header row" {
+  with_server(() => {
+    cora = new_curator("cora")
+    saved = save_search(cora, "War", `{"from":"1933","to":"1945"}`)
+    reports: List<(List<Text>, Str, Str)> = [
+      (
+        ["/findings/report.csv", "{saved}/report.csv"],
+        "provenance-report.csv",
+        "artwork_id,museum,accession_number,title,artist,kind,starts_on,ends_on,days,earlier_owner,earlier_acquired,earlier_transferred,earlier_sources,later_owner,later_acquired,later_transferred,later_sources,circa_years",
+      ),
+      (
+        ["/unaccounted/report.csv?{war}", "{saved}/unaccounted/report.csv"],
+        "unaccounted-report.csv",
+        "artwork_id,museum,accession_number,title,artist,made,days,stretches,chain,circa_years",
+      ),
+    ]
+    for (paths, file_name, header) in reports {
+      for path in paths {
+        report = cora.get(path)
+        expect report.header("content-disposition")
+          == "attachment; filename=\"{file_name}\"; filename*=UTF-8''{file_name}"
+        expect report.body == "\u{feff}{header}\r\n"
+      }
+    }
+  })
+}
+
 test "a report cites the owner whose transfer bounds the gap" {
   with_server(() => {
     cora = new_curator("cora")
