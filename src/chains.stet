@@ -158,26 +158,30 @@ fn record(curator: Curator, edit tx: Tx, id: Int, new: NewChain) -> Recorded {
   Recorded { version, findings }
 }
 
+// Fails with 400 for the first of these three faults that the chain has.
 fn check_chain(chain: [Dates], made: FuzzyDate?, circa_years: CircaYears) {
   claim succeeds
     == (holdings.missing_transfer(chain) is none
       and holdings.contradiction(chain, circa_years) is none
       and holdings.first_before_made(chain, made, circa_years) is none)
 
-  at = holdings.first_before_made(chain, made, circa_years)
-    else return check_holdings(chain, circa_years)
-  check_holdings(chain[..at + 1], circa_years)  // An earlier one may be at fault in another way.
-  fail bad_holding(at, "was acquired or transferred before the work was made")
-}
+  // No refusal names a holding beyond the first that's from before the work was made.
+  before_made = holdings.first_before_made(chain, made, circa_years)
+  checked = if before_made is some(at) { chain[..at + 1] } else { chain }
 
-fn check_holdings(chain: [Dates], circa_years: CircaYears) {
-  if holdings.missing_transfer(chain) is some(at) {
+  if holdings.missing_transfer(checked) is some(at) {
     fail bad_holding(at, "needs a transfer, since it isn't the last")
   }
 
-  match holdings.contradiction(chain, circa_years) else return {
-    :ends_before_it_begins(at) => fail bad_holding(at, "was transferred before it was acquired")
-    :out_of_order(at) => fail bad_holding(at, "was acquired before a holding that's listed earlier")
+  if holdings.contradiction(checked, circa_years) is some(contradiction) {
+    fail match contradiction {
+      :ends_before_it_begins(at) => bad_holding(at, "was transferred before it was acquired")
+      :out_of_order(at) => bad_holding(at, "was acquired before a holding that's listed earlier")
+    }
+  }
+
+  if before_made is some(at) {
+    fail bad_holding(at, "was acquired or transferred before the work was made")
   }
 }
 
