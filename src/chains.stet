@@ -243,18 +243,63 @@ pub fn renew_keys(edit tx: Tx, curator: Curator, artwork_ids: [Int]) {
   }
 }
 
-// ## When a museum's circa years change
+// ## Reading saved works
 
+// How many works are read at once when going through a whole museum. It's few enough that even the
+// longest chains take little memory, and don't hold up other requests.
+pub const works_in_a_batch = 25
+
+// All that a work's findings and unaccounted days depend on, besides the circa years.
+data DatedWork { id: Int, made: FuzzyDate?, chain: List<Dates> }
 data HoldingDates is Row { artwork_id: Int, dates: Dates }
+
+fn read_works(edit tx: Tx, curator: Curator, artwork_ids: [Int]) -> List<DatedWork> {
+  // It has each work that it read, with just that work's holdings, in their order.
+  claim if succeeds {
+    last Tx.all<ChainHead> returned read
+      and last Tx.all<HoldingDates> returned found
+      and result.size == read.size
+      and every at, head in read {
+        spec own = found.filter(holding => holding.artwork_id == head.id)
+        result[at].id == head.id
+          and result[at].made == head.made
+          and result[at].chain == own.map(holding => holding.dates)
+      }
+  }
+
+  heads = tx.all<ChainHead>("""
+    select id, museum_id, chain_version, made from {access.own_artworks(curator)}
+    where id = any({artwork_ids}) order by id
+    """)
+  saved = tx.all<HoldingDates>("""
+    select artwork_id, acquired, transferred, possibly from {access.holdings()}
+    where artwork_id = any({artwork_ids}) order by artwork_id, position
+    """)
+  heads.map(head => DatedWork {
+    id: head.id,
+    made: head.made,
+    chain: saved.filter(holding => holding.artwork_id == head.id).map(holding => holding.dates),
+  })
+}
+
+// ## When a museum's circa years change
 
 // Works out the findings and unaccounted days of all the museum's works again. It fails with 409 if
 // a narrower circa has left a chain that can't be true.
 pub fn reconsider_all(edit tx: Tx, curator: Curator) {
   // Each batch goes by the museum's circa years, and what's saved is what was just worked out.
-  claim before findings_of(_, _, years) {
-    any circa_years_of(_, museum_id) returned read {
-      museum_id == curator.museum_id and read == years
-    }
+  claim before findings_of(works, years) {
+    (last read_works returned batch and identical(batch, works))
+      and any circa_years_of(_, museum_id) returned read {
+        museum_id == curator.museum_id and read == years
+      }
+  }
+
+  claim before renew_unaccounted(_, _, works, years) {
+    (last read_works returned batch and identical(batch, works))
+      and any circa_years_of(_, museum_id) returned read {
+        museum_id == curator.museum_id and read == years
+      }
   }
 
   claim before Tx.insert_all<access.Findings, sql.Everyone, FindingRow>(_, _, items, _) {
@@ -265,24 +310,17 @@ pub fn reconsider_all(edit tx: Tx, curator: Curator) {
   claim if succeeds {
     any Tx.all<Int>(_, _) returned ids {
       every id in ids {
-        any findings_of(_, batch, _) returned _ { batch.has(id) }
+        any read_works(_, _, batch) returned _ { batch.has(id) }
       }
     }
   }
 
+  claim after read_works(_, _, _) returned batch {
+    fails or (findings_of(works: batch) returned _ and renew_unaccounted(works: batch) returned _)
+  }
+
   claim if succeeds {
     Tx.insert_all<access.Findings, sql.Everyone, FindingRow>.calls.size == findings_of.calls.size
-  }
-
-  // The same goes for the unaccounted days.
-  claim before reconsider_dates(_, _, _, years) {
-    any circa_years_of(_, museum_id) returned read {
-      museum_id == curator.museum_id and read == years
-    }
-  }
-
-  claim after findings_of(_, batch, _) returned _ {
-    fails or reconsider_dates(artwork_ids: batch) returned _
   }
 
   circa_years = circa_years_of(edit tx, curator.museum_id)
@@ -290,63 +328,42 @@ pub fn reconsider_all(edit tx: Tx, curator: Curator) {
   findings = access.own_findings(curator)
   tx.execute("delete from {findings} where artwork_id = any({artwork_ids})")
 
-  // A batch is small enough that even the longest chains don't hold up other requests.
-  for batch in artwork_ids.chunks(25) {
+  for batch in artwork_ids.chunks(works_in_a_batch) {
     invariant every id in artwork_ids {
-      (any findings_of(_, done, _) returned _ { done.has(id) })
+      (any read_works(_, _, done) returned _ { done.has(id) })
         or any left in _rest.remaining() { left.has(id) }
     }
 
-    rows = findings_of(edit tx, batch, circa_years)
-    _ = tx.insert_all(findings, rows)
-    reconsider_dates(edit tx, curator, batch, circa_years)
+    works = read_works(edit tx, curator, batch)
+    _ = tx.insert_all(findings, findings_of(works, circa_years))
+    renew_unaccounted(edit tx, curator, works, circa_years)
   }
 }
 
-fn findings_of(edit tx: Tx, artwork_ids: [Int], circa_years: CircaYears) -> List<FindingRow> {
-  // It has the rows of each chain that it read, and no others, and those chains can all be true.
+fn findings_of(works: [DatedWork], circa_years: CircaYears) -> List<FindingRow> {
+  // It has the rows of each work's chain, and no others, and those chains can all be true.
   claim if succeeds {
-    any Tx.all<HoldingDates>(_, _) returned found {
-      spec chains = found.chunks_by(holding => holding.artwork_id)
-      result == chains.flat_map(chain => rows_of(chain, circa_years)) and every chain in chains {
-        holdings.contradiction(chain.map(holding => holding.dates), circa_years) is none
-      }
+    result == works.flat_map(work => rows_of(work, circa_years))
+      and every work in works { holdings.contradiction(work.chain, circa_years) is none }
+  }
+
+  for work in works {
+    if holdings.contradiction(work.chain, circa_years) is not none {
+      fail error.conflict(
+        "the chain of artwork {work.id} couldn't then be true",
+        code: "impossible_chain",
+      )
     }
   }
 
-  saved = tx.all<HoldingDates>(select_dates(artwork_ids))
-  by_artwork = saved.chunks_by(holding => holding.artwork_id)
-  if by_artwork.first_where(chain => not is_possible(chain, circa_years)) is some(chain) {
-    fail error.conflict(
-      "the chain of artwork {chain[0].artwork_id} couldn't then be true",
-      code: "impossible_chain",
-    )
-  }
-
-  by_artwork.flat_map(chain => rows_of(chain, circa_years))
+  works.flat_map(work => rows_of(work, circa_years))
 }
 
-fn select_dates(artwork_ids: [Int]) -> sql.Statement<HoldingDates> {
-  """
-    select artwork_id, acquired, transferred, possibly from {access.holdings()}
-    where artwork_id = any({artwork_ids}) order by artwork_id, position
-    """
-}
+fn rows_of(work: DatedWork, circa_years: CircaYears) -> List<FindingRow> {
+  claim are_rows_of(result, work.id, holdings.findings(work.chain, circa_years))
 
-// These two take one artwork's holdings, in their order.
-fn is_possible(chain: [HoldingDates], circa_years: CircaYears) -> Bool {
-  holdings.contradiction(chain.map(holding => holding.dates), circa_years) is none
-}
-
-fn rows_of(chain: [HoldingDates], circa_years: CircaYears) -> List<FindingRow> {
-  spec dates = chain.map(holding => holding.dates)
-
-  claim if chain.first() is some(first) {
-    are_rows_of(result, first.artwork_id, holdings.findings(dates, circa_years))
-  }
-
-  holdings.findings(chain.map(holding => holding.dates), circa_years)
-    .map(finding => FindingRow { artwork_id: chain[0].artwork_id, finding })
+  holdings.findings(work.chain, circa_years)
+    .map(finding => FindingRow { artwork_id: work.id, finding })
 }
 
 // ## When a date of making changes
@@ -354,58 +371,45 @@ fn rows_of(chain: [HoldingDates], circa_years: CircaYears) -> List<FindingRow> {
 // Call this once an artwork's `made` has been saved.
 pub fn reconsider_made(edit tx: Tx, curator: Curator, id: Int) {
   claim if succeeds {
-    any reconsider_dates(_, _, ids, years) returned _ {
-      ids.has(id) and any circa_years_of(_, museum_id) returned read {
-        museum_id == curator.museum_id and read == years
-      }
+    any renew_unaccounted(_, _, renewed, years) returned _ {
+      (any read_works(_, _, ids) returned found { ids.has(id) and identical(found, renewed) })
+        and any circa_years_of(_, museum_id) returned read {
+          museum_id == curator.museum_id and read == years
+        }
     }
   }
 
   circa_years = circa_years_of(edit tx, curator.museum_id)
-  reconsider_dates(edit tx, curator, [id], circa_years)
+  works = read_works(edit tx, curator, [id])
+  renew_unaccounted(edit tx, curator, works, circa_years)
 }
 
 // Works out these works' unaccounted days again. It fails with 409 if one of them now has a holding
 // from before it was made.
-fn reconsider_dates(edit tx: Tx, curator: Curator, artwork_ids: [Int], circa_years: CircaYears) {
-  // It saves the days of each work that it read, and none of those was held before it was made.
+fn renew_unaccounted(edit tx: Tx, curator: Curator, works: [DatedWork], circa_years: CircaYears) {
+  // It saves the days of each work, and none of those was held before it was made.
   claim if succeeds { save_unaccounted called }
-  claim before save_unaccounted(_, _, works) {
-    last Tx.all<ChainHead> returned read
-      and last Tx.all<HoldingDates> returned found
-      and works.size == read.size
-      and every at, head in read {
-        spec chain = chain_of(head.id, found)
-        works[at].artwork_id == head.id
-          and works[at].runs == holdings.unaccounted(chain, head.made, circa_years)
-          and holdings.first_before_made(chain, head.made, circa_years) is none
-      }
+  claim before save_unaccounted(_, _, saved) {
+    saved.size == works.size and every at, work in works {
+      saved[at].artwork_id == work.id
+        and saved[at].runs == holdings.unaccounted(work.chain, work.made, circa_years)
+        and holdings.first_before_made(work.chain, work.made, circa_years) is none
+    }
   }
 
-  heads = tx.all<ChainHead>("""
-    select id, museum_id, chain_version, made from {access.own_artworks(curator)}
-    where id = any({artwork_ids}) order by id
-    """)
-  saved = tx.all<HoldingDates>(select_dates(artwork_ids))
-  var works = List<UnaccountedDays>()
-  for head in heads {
-    chain = chain_of(head.id, saved)
-    if holdings.first_before_made(chain, head.made, circa_years) is not none {
+  for work in works {
+    if holdings.first_before_made(work.chain, work.made, circa_years) is not none {
       fail error.conflict(
-        "artwork {head.id} would then have been acquired or transferred before it was made",
+        "artwork {work.id} would then have been acquired or transferred before it was made",
         code: "impossible_chain",
       )
     }
-
-    runs = holdings.unaccounted(chain, head.made, circa_years)
-    works.push(UnaccountedDays { artwork_id: head.id, runs })
   }
 
-  save_unaccounted(edit tx, curator, works)
-}
-
-fn chain_of(artwork_id: Int, saved: [HoldingDates]) -> List<Dates> {
-  saved.filter(holding => holding.artwork_id == artwork_id).map(holding => holding.dates)
+  save_unaccounted(edit tx, curator, works.map(work => UnaccountedDays {
+    artwork_id: work.id,
+    runs: holdings.unaccounted(work.chain, work.made, circa_years),
+  }))
 }
 
 // ## Reading a chain

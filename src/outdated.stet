@@ -20,7 +20,7 @@ pub fn update_museum(id: Int, has_stale_keys: Bool) {
   db.transaction(tx => {
     curator = access.stand_in_if_outdated(edit tx, id, has_stale_keys) else return
     artwork_ids = tx.all<Int>("select id from {access.own_artworks(curator)} order by id")
-    for batch in artwork_ids.chunks(25) {
+    for batch in artwork_ids.chunks(chains.works_in_a_batch) {
       artworks.renew_keys(edit tx, curator, batch)
       chains.renew_keys(edit tx, curator, batch)
     }
