@@ -15,6 +15,8 @@ import ./holdings { Dates, FindingView, TenureView }
 import ./words { Citation, Name, search_key }
 import ./turns
 
+part chains/showing, chains/owner_keys
+
 pub fn add_routes(edit router: http.Router<Text>) {
   router.query("GET /artworks/:id/chain", show)
   router.with(http.Options { max_body: 1 << 20 }, group => {
@@ -207,42 +209,6 @@ fn multirange(runs: [Range]) -> Text {
   "\{{ranges.join(",")}}"
 }
 
-data OwnerKey is Row { museum_id: Int, owner: Text, owner_key: Text }
-
-// The museums that have an owner whose search key this build would work out differently.
-pub fn museums_with_stale_keys() -> Set<Int> {
-  var stale = Set<Int>()
-  db.each_batch(
-    """
-      select museum_id, owner, owner_key
-      from {access.holdings()} join {access.artworks()} on artwork.id = holding.artwork_id
-      """,
-    (batch: List<OwnerKey>) => {
-      for saved in batch {
-        if saved.owner_key != search_key(saved.owner) { stale.add(saved.museum_id) }
-      }
-    },
-  )
-
-  stale
-}
-
-data HoldingOwner is Row { artwork_id: Int, position: Int, owner: Text }
-
-// Works out the search keys of these artworks' owners again.
-pub fn renew_keys(edit tx: Tx, curator: Curator, artwork_ids: [Int]) {
-  own_holdings = access.own_holdings(curator)
-  saved = tx.all<HoldingOwner>(
-    "select artwork_id, position, owner from {own_holdings} where artwork_id = any({artwork_ids})"
-  )
-  for holding in saved {
-    tx.must_change("""
-      update {own_holdings} set owner_key = {search_key(holding.owner)}
-      where artwork_id = {holding.artwork_id} and position = {holding.position}
-      """)
-  }
-}
-
 // ## Reading saved works
 
 // How many works are read at once when going through a whole museum. It's few enough that even the
@@ -410,79 +376,4 @@ fn renew_unaccounted(edit tx: Tx, curator: Curator, works: [DatedWork], circa_ye
     artwork_id: work.id,
     runs: holdings.unaccounted(work.chain, work.made, circa_years),
   }))
-}
-
-// ## Reading a chain
-
-// It leaves out `possibly` unless that's true. A Holding that did so would drop empty `sources`
-// too.
-data HoldingView {
-  owner: Name,
-  possibly: Bool = false,
-  acquired: FuzzyDate,
-  transferred: FuzzyDate?,
-  sources: Sources,
-}
-
-HoldingView is Json { omits_defaults = true }
-
-spec fn HoldingView.shows(self, holding: Holding) -> Bool {
-  @owner == holding.owner
-    and @possibly == holding.possibly
-    and @acquired == holding.acquired
-    and @transferred == holding.transferred
-    and @sources == holding.sources
-}
-
-fn Holding.view(self) -> HoldingView {
-  HoldingView {
-    owner: @owner,
-    possibly: @possibly,
-    acquired: @acquired,
-    transferred: @transferred,
-    sources: @sources,
-  }
-}
-
-// `holdings` can be edited and sent back as it is, so each one's ranges are kept apart.
-data ChainView is Json {
-  version: Int,
-  circa_years: CircaYears,
-  holdings: List<HoldingView>,
-  ranges: List<TenureView>,
-  findings: List<FindingView>,
-}
-
-fn show(_: SignedIn<Text>, edit tx: Tx, id: Int) -> ChainView {
-  // It shows the holdings that it read, with their ranges and findings.
-  claim if succeeds {
-    any Tx.all<Holding>(_, _) returned found {
-      result.holdings.size == found.size
-        and (every at, holding in found { result.holdings[at].shows(holding) })
-        and result.ranges == holdings.ranges(dates_of(found), result.circa_years)
-        and result.findings == holdings.findings(dates_of(found), result.circa_years)
-    }
-  }
-
-  // It goes by the circa years of the artwork's museum, whoever is asking.
-  claim if succeeds {
-    any Tx.find<ChainHead>(_, _, _) returned some(head) {
-      result.version == head.chain_version and any circa_years_of(_, museum_id) returned years {
-        museum_id == head.museum_id and years == result.circa_years
-      }
-    }
-  }
-
-  head = error.found(tx.find<ChainHead>(access.artworks(), id))
-  circa_years = circa_years_of(edit tx, head.museum_id)
-  saved =
-    tx.all<Holding>("select * from {access.holdings()} where artwork_id = {id} order by position")
-  chain = dates_of(saved)
-  ChainView {
-    version: head.chain_version,
-    circa_years,
-    holdings: saved.map(holding => holding.view()),
-    ranges: holdings.ranges(chain, circa_years),
-    findings: holdings.findings(chain, circa_years),
-  }
 }
