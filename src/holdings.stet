@@ -247,7 +247,7 @@ pub proof fn what_happened_bears_it_out(
   claim contradiction(chain, circa_years) is none
   claim every shown in findings(chain, circa_years) { shown.is_true_of(in_days(history), chain) }
 
-  prove reasoning.is_possible(in_days(history), tenures(chain, circa_years))
+  prove reasoning.fits(in_days(history), tenures(chain, circa_years))
 }
 
 // ## No day is passed without proof

@@ -1,4 +1,12 @@
 // What a chain of holdings proves. This works on ranges of days alone, in the chain's order.
+//
+// Two things can be in doubt, and each has its own words:
+// - The dates. A *history* is exact dates that *fit* the ranges. What *must* be so is so in every
+//   history, and what *may* be so is so in some.
+// - Whether an owner had the work at all. Such a holding is *marked* `possibly`. A *reading* is the
+//   chain with none, some or all of its marked holdings struck out.
+//
+// At a handover, the *giver* lets the work go, and the *taker* acquires it.
 import json { Json }
 import sql { Row }
 import time { DayNumber }
@@ -10,7 +18,7 @@ pub data Tenure { acquired: Range, transferred: Range, possibly: Bool = false }
 // A holding can't begin after it ends, so "after 1905" with a transfer in 1930 began by 1930.
 fn Tenure.latest_start(self) -> DayNumber { min(@acquired.latest, @transferred.latest) }
 
-fn surely_overlaps(earlier: Tenure, later: Tenure) -> Bool {
+fn dates_prove_overlap(earlier: Tenure, later: Tenure) -> Bool {
   later.latest_start() < earlier.transferred.earliest
 }
 
@@ -100,7 +108,7 @@ fn longest_overlap(chain: [Tenure], later: Size) -> Finding? {
     invariant is_longest_overlap(longest, chain, earlier, later)
 
     if chain[earlier].possibly or taker.possibly { continue }
-    if not surely_overlaps(chain[earlier], taker) { continue }
+    if not dates_prove_overlap(chain[earlier], taker) { continue }
 
     // If the taker may have passed it on at once, no whole day of the overlap is certain.
     to = max(from, min(chain[earlier].transferred.earliest, taker.transferred.earliest))
@@ -112,7 +120,7 @@ fn longest_overlap(chain: [Tenure], later: Size) -> Finding? {
 }
 
 // Returns the gap that ends at the earliest start of the holding at `later`. It has only the days
-// that are in a gap whichever possible owners are struck out.
+// that are in a gap whichever marked owners are struck out.
 fn gap_before(chain: [Tenure], later: Size) -> Finding? {
   require later < chain.size
 
@@ -133,10 +141,10 @@ fn giver_before(chain: [Tenure], later: Size) -> Size? {
   }
 
   start = chain[later].acquired.earliest
-  var sure = later
-  while chain[sure].possibly {
-    sure += 1
-    if sure == chain.size or chain[sure].acquired.earliest < start { return none }
+  var unmarked = later
+  while chain[unmarked].possibly {
+    unmarked += 1
+    if unmarked == chain.size or chain[unmarked].acquired.earliest < start { return none }
   }
 
   for giver in reverse 0..later {
@@ -152,12 +160,12 @@ fn last_of_any_to_let_go(chain: [Tenure], giver: Size) -> Size? {
   require giver < chain.size
 
   claim if result is some(last) {
-    (may_be_last_before(chain, last, giver + 1) or are_possible(chain, last + 1, giver + 1))
-      and surely_let_go_by(chain, giver + 1, chain[last].transferred.latest)
+    (may_be_last_before(chain, last, giver + 1) or are_marked(chain, last + 1, giver + 1))
+      and let_go_back_to_unmarked(chain, giver + 1, chain[last].transferred.latest)
   }
 
   claim every day: Int {
-    if surely_let_go_by(chain, giver + 1, day) {
+    if let_go_back_to_unmarked(chain, giver + 1, day) {
       result is some(last) and chain[last].transferred.latest <= day
     }
   }
@@ -179,8 +187,9 @@ fn last_of_any_to_let_go(chain: [Tenure], giver: Size) -> Size? {
   none
 }
 
-// That's normally the giver. But an owner who surely still had the work when a later one acquired
-// it didn't let go in their turn, and may have kept it for as long as their own dates allow.
+// That's normally the giver. But an owner who must still have had the work when a later one
+// acquired it didn't let go in their turn, and may have kept it for as long as their own dates
+// allow.
 fn last_to_let_go(chain: [Tenure], giver: Size) -> Size {
   require giver < chain.size
 
@@ -192,21 +201,21 @@ fn last_to_let_go(chain: [Tenure], giver: Size) -> Size {
   }
 
   var last = giver
-  var surely_first = giver  // Of the holdings after `at`, the one whose latest start is earliest.
+  var first_begun = giver  // Of the holdings after `at`, the one whose latest start is earliest.
   for at in reverse 0..giver {
-    invariant at <= surely_first <= giver and every after in at..=giver {
-      chain[surely_first].latest_start() <= chain[after].latest_start()
+    invariant at <= first_begun <= giver and every after in at..=giver {
+      chain[first_begun].latest_start() <= chain[after].latest_start()
     }
 
     // On a tie it cites the giver, or else the first in the chain.
     end = chain[at].transferred.latest
-    if surely_overlaps(chain[at], chain[surely_first])
+    if dates_prove_overlap(chain[at], chain[first_begun])
         and end > chain[giver].transferred.latest
         and end >= chain[last].transferred.latest {
       last = at
     }
 
-    if chain[at].latest_start() < chain[surely_first].latest_start() { surely_first = at }
+    if chain[at].latest_start() < chain[first_begun].latest_start() { first_begun = at }
   }
 
   last
@@ -236,7 +245,7 @@ pub proof fn gaps_follow_the_spec(chain: [Tenure], later: Size) {
       and found.to == start
   }
 
-  // If any do, there's still a gap just when they all surely ended before `start` too.
+  // If any do, there's still a gap just when they must all have ended before `start` too.
   claim if contradiction(chain) is none {
     (at_handover(chain, later) is some(found) and found.kind is :gap) == every owner in 0..later {
       if may_be_last_before(chain, owner, later) { chain[owner].transferred.latest < start }
@@ -269,18 +278,19 @@ spec fn is_longest_overlap(reported: Finding?, chain: [Tenure], count: Int, late
   require 0 <= count <= later < chain.size
 
   taker = chain[later]
-  found = reported else return every other in 0..count { not is_sure_overlap(chain[other], taker) }
+  found = reported
+    else return every other in 0..count { not is_unmarked_overlap(chain[other], taker) }
 
   // It runs from the last day on which it can have begun to the first on which it can have ended.
   // No other is longer, and none that's nearer is as long.
   found.kind is :overlap
     and found.earlier < count
     and found.later == later
-    and is_sure_overlap(chain[found.earlier], taker)
+    and is_unmarked_overlap(chain[found.earlier], taker)
     and found.from == min(taker.acquired.latest, taker.transferred.latest)
     and found.days() == overlap_days(chain[found.earlier], taker)
     and every other in 0..count {
-      if is_sure_overlap(chain[other], taker) {
+      if is_unmarked_overlap(chain[other], taker) {
         days = overlap_days(chain[other], taker)
         days < found.days() or (days == found.days() and other <= found.earlier)
       }
@@ -304,7 +314,7 @@ spec fn must_overlap(earlier: Tenure, later: Tenure) -> Bool {
     or later.transferred.latest < earlier.transferred.earliest
 }
 
-spec fn is_sure_overlap(earlier: Tenure, later: Tenure) -> Bool {
+spec fn is_unmarked_overlap(earlier: Tenure, later: Tenure) -> Bool {
   not earlier.possibly and not later.possibly and must_overlap(earlier, later)
 }
 
@@ -312,7 +322,7 @@ spec fn has_no_mark(chain: [Tenure]) -> Bool {
   every tenure in chain { not tenure.possibly }
 }
 
-spec fn are_possible(chain: [Tenure], start: Int, end: Int) -> Bool {
+spec fn are_marked(chain: [Tenure], start: Int, end: Int) -> Bool {
   0 <= start <= end <= chain.size and every at in start..end { chain[at].possibly }
 }
 
@@ -323,28 +333,30 @@ spec fn all_let_go_by(chain: [Tenure], taker: Int, day: Int) -> Bool {
   }
 }
 
-// So had everyone back to a sure owner.
-spec fn surely_let_go_by(chain: [Tenure], taker: Int, day: Int) -> Bool {
-  all_let_go_by(chain, taker, day) and any sure in 0..taker {
-    not chain[sure].possibly and every at in sure..taker { chain[at].transferred.latest <= day }
+// So had everyone back to an unmarked owner.
+spec fn let_go_back_to_unmarked(chain: [Tenure], taker: Int, day: Int) -> Bool {
+  all_let_go_by(chain, taker, day) and any unmarked in 0..taker {
+    not chain[unmarked].possibly
+      and every at in unmarked..taker { chain[at].transferred.latest <= day }
   }
 }
 
-// Nobody from `taker` up to a sure owner can have acquired the work before this day.
-spec fn surely_not_taken_before(chain: [Tenure], taker: Int, day: Int) -> Bool {
-  0 <= taker and any sure in taker..chain.size {
-    not chain[sure].possibly and every at in taker..=sure { day <= chain[at].acquired.earliest }
+// Nobody from `taker` up to an unmarked owner can have acquired the work before this day.
+spec fn not_taken_up_to_unmarked(chain: [Tenure], taker: Int, day: Int) -> Bool {
+  0 <= taker and any unmarked in taker..chain.size {
+    not chain[unmarked].possibly
+      and every at in taker..=unmarked { day <= chain[at].acquired.earliest }
   }
 }
 
-// Of the holdings after `giver` up to a sure one, `later` can have begun first, and on a tie it's
-// the nearest.
+// Of the holdings after `giver` up to an unmarked one, `later` can have begun first, and on a tie
+// it's the nearest.
 spec fn ends_gap_after(chain: [Tenure], giver: Int, later: Int) -> Bool {
   if not (0 <= giver < later < chain.size) { return false }
 
   start = chain[later].acquired.earliest
   (not chain[giver].possibly or chain[giver].acquired.earliest <= start)
-    and surely_not_taken_before(chain, later, start)
+    and not_taken_up_to_unmarked(chain, later, start)
     and every at in giver + 1..later { chain[at].possibly and start < chain[at].acquired.earliest }
 }
 
@@ -353,7 +365,7 @@ spec fn ends_gap_after(chain: [Tenure], giver: Int, later: Int) -> Bool {
 
 pub data Held { start: Int, end: Int }
 
-pub spec fn is_possible(history: [Held], chain: [Tenure]) -> Bool {
+pub spec fn fits(history: [Held], chain: [Tenure]) -> Bool {
   history.size == chain.size and every at in 0..chain.size {
     chain[at].acquired.earliest <= history[at].start <= chain[at].acquired.latest
       and chain[at].transferred.earliest <= history[at].end <= chain[at].transferred.latest
@@ -363,7 +375,7 @@ pub spec fn is_possible(history: [Held], chain: [Tenure]) -> Bool {
 }
 
 pub proof fn nobody_held_it_in_a_gap(chain: [Tenure], history: [Held], later: Size, owner: Size) {
-  require 1 <= later < chain.size and owner < chain.size and is_possible(history, chain)
+  require 1 <= later < chain.size and owner < chain.size and fits(history, chain)
 
   // The chain says that each owner let go by the time the next one acquired the work. We believe it
   // unless their dates prove that they still had it when someone after them did.
@@ -372,9 +384,9 @@ pub proof fn nobody_held_it_in_a_gap(chain: [Tenure], history: [Held], later: Si
     history[owner].end <= history[owner + 1].start
   }
 
-  // A gap may cite a holding beyond the possible owners who follow it.
+  // A gap may cite a holding beyond the marked owners who follow it.
   spec is_before = owner < later
-    and not (are_possible(chain, owner, later)
+    and not (are_marked(chain, owner, later)
       and chain[later].acquired.earliest <= chain[owner].acquired.earliest)
 
   claim if at_handover(chain, later) is some(found) and found.kind is :gap {
@@ -392,7 +404,7 @@ pub proof fn no_record_contradicts_a_gap(chain: [Tenure], later: Size, owner: Si
 
   claim if at_handover(chain, later) is some(found) and found.kind is :gap {
     chain[owner].transferred.earliest <= found.from
-      or (are_possible(chain, owner, later) and found.to <= chain[owner].acquired.earliest)
+      or (are_marked(chain, owner, later) and found.to <= chain[owner].acquired.earliest)
   }
 }
 
@@ -405,7 +417,7 @@ pub proof fn nobody_surely_has_it_in_a_gap(chain: [Tenure], found: Finding) {
 }
 
 pub proof fn both_held_it_in_an_overlap(chain: [Tenure], history: [Held], later: Size) {
-  require 1 <= later < chain.size and is_possible(history, chain)
+  require 1 <= later < chain.size and fits(history, chain)
 
   claim if at_handover(chain, later) is some(found) and found.kind is :overlap {
     found.earlier < later
@@ -421,14 +433,16 @@ pub proof fn both_held_it_in_an_overlap(chain: [Tenure], history: [Held], later:
 
 // ## No overlap is missed
 
-spec fn surely_has_it(tenure: Tenure, from: Int, to: Int) -> Bool {
+spec fn is_unmarked_and_covers(tenure: Tenure, from: Int, to: Int) -> Bool {
   not tenure.possibly and tenure.acquired.latest <= from < to <= tenure.transferred.earliest
 }
 
-// Whichever two owners surely both had the work for a time, a reported overlap covers that time.
+// Whichever two unmarked owners must both have had the work for a time, a reported overlap covers
+// that time.
 pub proof fn no_overlap_is_missed(chain: [Tenure], one: Size, other: Size, from: Int, to: Int) {
   require one < other < chain.size
-  require surely_has_it(chain[one], from, to) and surely_has_it(chain[other], from, to)
+  require is_unmarked_and_covers(chain[one], from, to)
+    and is_unmarked_and_covers(chain[other], from, to)
 
   claim any found in findings(chain) {
     found.kind is :overlap and found.later == other and found.from <= from and to <= found.to
@@ -457,8 +471,8 @@ spec fn fullest_history(chain: [Tenure]) -> [Held] {
 }
 
 pub proof fn impossible_means_no_history_fits(chain: [Tenure], history: [Held]) {
-  claim if contradiction(chain) is none { is_possible(fullest_history(chain), chain) }
-  claim if is_possible(history, chain) { contradiction(chain) is none }
+  claim if contradiction(chain) is none { fits(fullest_history(chain), chain) }
+  claim if fits(history, chain) { contradiction(chain) is none }
 }
 
 pub proof fn no_gap_is_missed(chain: [Tenure], later: Size) {
@@ -473,7 +487,8 @@ pub proof fn no_gap_is_missed(chain: [Tenure], later: Size) {
   }
 }
 
-// The same, but the owners before a gap let go in their turn wherever their dates allow it.
+// Like `fullest_history`, but the owners before a gap let go in their turn wherever their dates
+// allow it.
 spec fn history_in_turn(chain: [Tenure], later: Int) -> [Held] {
   require 1 <= later < chain.size
 
@@ -495,7 +510,7 @@ pub proof fn a_gap_can_be_that_short(chain: [Tenure], later: Size) {
   spec history = history_in_turn(chain, later)
 
   claim if at_handover(chain, later) is some(found) and found.kind is :gap {
-    is_possible(history, chain)
+    fits(history, chain)
       and (every owner in 0..later {
         may_be_last_before(chain, owner, later) or history[owner].end <= history[later - 1].start
       })
@@ -517,7 +532,7 @@ pub proof fn an_overlap_can_be_that_short(chain: [Tenure], earlier: Size, later:
 
   spec second = Held { start, end: max(start, taker.transferred.earliest) }
 
-  claim is_possible([first, second], [holder, taker])
+  claim fits([first, second], [holder, taker])
   claim if at_handover(chain, later) is some(found) and found.kind is :overlap {
     if found.earlier == earlier { min(first.end, second.end) - second.start == found.days() }
   } else {
@@ -525,10 +540,10 @@ pub proof fn an_overlap_can_be_that_short(chain: [Tenure], earlier: Size, later:
   }
 }
 
-// ## Whichever possible owners had the work
+// ## Whichever marked owners had the work
 
-// `real` is what's left when none, some or all of the possible owners are struck out, and the rest
-// turn out to be sure. `places` has the position in `chain` of each of its holdings.
+// `real` is what's left when none, some or all of the marked owners are struck out, and the rest
+// lose their marks. `places` has the position in `chain` of each of its holdings.
 spec fn is_reading(real: [Tenure], places: [Size], chain: [Tenure]) -> Bool {
   real.size == places.size
     and has_no_mark(real)
@@ -571,10 +586,10 @@ pub proof fn a_gap_is_in_every_reading(
   }
 
   giver = giver_before(chain, found.later) else return
-  a_reading_keeps_a_sure_gap(chain, real, places, giver, found.from, found.to)
+  a_reading_keeps_the_gap(chain, real, places, giver, found.from, found.to)
 }
 
-proof fn a_reading_keeps_a_sure_gap(
+proof fn a_reading_keeps_the_gap(
   chain: [Tenure],
   real: [Tenure],
   places: [Size],
@@ -583,7 +598,8 @@ proof fn a_reading_keeps_a_sure_gap(
   to: Int,
 ) {
   require contradiction(chain) is none and is_reading(real, places, chain) and from < to
-  require surely_let_go_by(chain, giver + 1, from) and surely_not_taken_before(chain, giver + 1, to)
+  require let_go_back_to_unmarked(chain, giver + 1, from)
+    and not_taken_up_to_unmarked(chain, giver + 1, to)
 
   claim any gap in findings(real) { gap.kind is :gap and gap.from <= from and to <= gap.to }
 
@@ -606,7 +622,7 @@ spec fn without(chain: [Tenure], start: Int, end: Int) -> [Tenure] {
   chain[..start] + chain[end..]
 }
 
-// With one run of possible owners struck out, or none, the two holdings that a gap cites bound it
+// With one run of marked owners struck out, or none, the two holdings that a gap cites bound it
 // by the usual rule. So `a_gap_can_be_that_short` applies to that reading.
 pub proof fn some_reading_has_no_longer_gap(chain: [Tenure], found: Finding) {
   require findings(chain).has(found) and found.kind is :gap
@@ -614,18 +630,18 @@ pub proof fn some_reading_has_no_longer_gap(chain: [Tenure], found: Finding) {
   claim found.from == chain[found.earlier].transferred.latest
     and found.to == chain[found.later].acquired.earliest
     and any start in 0..=found.later {
-      are_possible(chain, start, found.later) and may_be_last_before(chain, found.earlier, start)
+      are_marked(chain, start, found.later) and may_be_last_before(chain, found.earlier, start)
     }
 }
 
 // A day that's in a gap in every reading is reported. It's even enough to try those that strike out
-// one run of possible owners, or none.
+// one run of marked owners, or none.
 pub proof fn no_day_of_every_reading_is_missed(chain: [Tenure], taker: Size, day: Int) {
   require contradiction(chain) is none and taker < chain.size
   require all_let_go_by(chain, taker, day) and day < chain[taker].acquired.earliest
   require every start in 0..=chain.size {
     every end in start..=chain.size {
-      if are_possible(chain, start, end) { has_gap_on(without(chain, start, end), day) }
+      if are_marked(chain, start, end) { has_gap_on(without(chain, start, end), day) }
     }
   }
 
@@ -634,23 +650,21 @@ pub proof fn no_day_of_every_reading_is_missed(chain: [Tenure], taker: Size, day
   prove every at in 0..taker { chain[at].acquired.earliest <= day }
   prove every at in taker..chain.size { day < chain[at].transferred.latest }
 
-  // Striking out the possible owners on either side of the gap shows that the next is clear of it.
+  // Striking out the marked owners on either side of the gap shows that the next is clear of it.
   prove every start in 0..=taker {
-    if are_possible(chain, start, taker) {
-      start > 0 and chain[start - 1].transferred.latest <= day
-    }
+    if are_marked(chain, start, taker) { start > 0 and chain[start - 1].transferred.latest <= day }
   }
 
   prove every end in taker..=chain.size {
-    if are_possible(chain, taker, end) { end < chain.size and day < chain[end].acquired.earliest }
+    if are_marked(chain, taker, end) { end < chain.size and day < chain[end].acquired.earliest }
   } by {
     prove has_gap_on(without(chain, taker, end), day)
   }
 
-  // So everyone back to a sure owner had let go.
+  // So everyone back to an unmarked owner had let go.
   start = (chain[..taker].find_last_where(tenure => not tenure.possibly) else -1) + 1
-  prove are_possible(chain, start, taker)
-  prove surely_let_go_by(chain, taker, day)
+  prove are_marked(chain, start, taker)
+  prove let_go_back_to_unmarked(chain, taker, day)
 
   // The gap is reported at the holding that ends it, which has no overlap to take its place.
   later = first_to_acquire(chain, taker)
@@ -658,13 +672,14 @@ pub proof fn no_day_of_every_reading_is_missed(chain: [Tenure], taker: Size, day
   prove longest_overlap(chain, later) is none
 }
 
-// Of the holdings from `taker` up to a sure one, the nearest of those that can have begun first.
+// Of the holdings from `taker` up to an unmarked one, the nearest of those that can have begun
+// first.
 spec fn first_to_acquire(chain: [Tenure], taker: Int) -> Int {
-  require 0 <= taker < chain.size and not are_possible(chain, taker, chain.size)
+  require 0 <= taker < chain.size and not are_marked(chain, taker, chain.size)
   decreases chain.size - taker
 
-  claim result < chain.size and are_possible(chain, taker, result)
-  claim surely_not_taken_before(chain, taker, chain[result].acquired.earliest)
+  claim result < chain.size and are_marked(chain, taker, result)
+  claim not_taken_up_to_unmarked(chain, taker, chain[result].acquired.earliest)
   claim every at in taker..result {
     chain[result].acquired.earliest < chain[at].acquired.earliest
   }
