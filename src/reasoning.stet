@@ -50,7 +50,7 @@ pub fn contradiction(chain: [Tenure]) -> Contradiction? {
   none
 }
 
-// ## Gaps and overlaps
+// ## Findings
 
 pub type Kind = gap | overlap
 pub Kind is Json
@@ -93,6 +93,8 @@ fn at_handover(chain: [Tenure], later: Size) -> Finding? {
   longest_overlap(chain, later) else gap_before(chain, later)
 }
 
+// ## Overlaps
+
 // All of a holding's overlaps with earlier ones begin on the same day, so the longest covers the
 // rest. On a tie it cites the nearest holding.
 fn longest_overlap(chain: [Tenure], later: Size) -> Finding? {
@@ -119,20 +121,29 @@ fn longest_overlap(chain: [Tenure], later: Size) -> Finding? {
   longest
 }
 
-// Returns the gap that ends at the earliest start of the holding at `later`. It has only the days
-// that are in a gap whichever marked owners are struck out.
+// ## Gaps
+
+// Returns the gap that the holding at `later` ends. It has only the days that are in a gap in every
+// reading. So there's one if all three of these hold:
+// 1. Of those who may have taken the work from some giver, `later` can have acquired it first.
+// 2. Someone had the work before it in every reading. Of those who may have been the last,
+//    `earlier` can have let go latest.
+// 3. That day is before the first on which `later` can have acquired it.
+//
+// With no marks, the giver is the holding just before `later`. With no overlaps either, that's also
+// `earlier`, as in SPEC.md.
 fn gap_before(chain: [Tenure], later: Size) -> Finding? {
   require later < chain.size
 
-  giver = try giver_before(chain, later)
-  earlier = try last_of_any_to_let_go(chain, giver)
+  giver = try giver_of_gap_ended_by(chain, later)
+  earlier = try last_to_let_go_in_any_reading(chain, giver)
   (from, to) = (chain[earlier].transferred.latest, chain[later].acquired.earliest)
   if from < to { Finding { kind: :gap, earlier, later, from, to } } else { none }
 }
 
-// Anyone up to the next sure owner may have been a gap's taker, so the first of them who can have
-// acquired the work ends it. This returns the giver whose gap the holding at `later` would end.
-fn giver_before(chain: [Tenure], later: Size) -> Size? {
+// Anyone after a giver, up to the next unmarked owner, may have been the taker. The first of them
+// who can have acquired the work ends the gap, so this is none if that's never the one at `later`.
+fn giver_of_gap_ended_by(chain: [Tenure], later: Size) -> Size? {
   require later < chain.size
 
   claim if result is some(giver) { ends_gap_after(chain, giver, later) }
@@ -154,9 +165,10 @@ fn giver_before(chain: [Tenure], later: Size) -> Size? {
   none
 }
 
-// If `giver` is struck out, anyone back to the last sure owner may take their place. On a tie it
-// cites whoever let go last with nobody struck out, or else the nearest.
-fn last_of_any_to_let_go(chain: [Tenure], giver: Size) -> Size? {
+// If `giver` is struck out, anyone back to the last unmarked owner may take their place. It's none
+// if there's no such owner. On a tie it cites whoever let go last ignoring marks, or else the
+// nearest.
+fn last_to_let_go_in_any_reading(chain: [Tenure], giver: Size) -> Size? {
   require giver < chain.size
 
   claim if result is some(last) {
@@ -170,9 +182,9 @@ fn last_of_any_to_let_go(chain: [Tenure], giver: Size) -> Size? {
     }
   }
 
-  claim if not chain[giver].possibly { result == last_to_let_go(chain, giver) }
+  claim if not chain[giver].possibly { result == last_to_let_go_ignoring_marks(chain, giver) }
 
-  var last = last_to_let_go(chain, giver)
+  var last = last_to_let_go_ignoring_marks(chain, giver)
   spec usual = last
   for at in reverse 0..giver + 1 {
     invariant chain[usual].transferred.latest <= chain[last].transferred.latest
@@ -190,7 +202,7 @@ fn last_of_any_to_let_go(chain: [Tenure], giver: Size) -> Size? {
 // That's normally the giver. But an owner who must still have had the work when a later one
 // acquired it didn't let go in their turn, and may have kept it for as long as their own dates
 // allow.
-fn last_to_let_go(chain: [Tenure], giver: Size) -> Size {
+fn last_to_let_go_ignoring_marks(chain: [Tenure], giver: Size) -> Size {
   require giver < chain.size
 
   claim may_be_last_before(chain, result, giver + 1)
@@ -585,7 +597,7 @@ pub proof fn a_gap_is_in_every_reading(
     gap.kind is :gap and gap.from <= found.from and found.to <= gap.to
   }
 
-  giver = giver_before(chain, found.later) else return
+  giver = giver_of_gap_ended_by(chain, found.later) else return
   a_reading_keeps_the_gap(chain, real, places, giver, found.from, found.to)
 }
 
