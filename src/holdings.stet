@@ -337,6 +337,6 @@ pub proof fn a_gap_is_unaccounted(
       is_unaccounted(day, chain, made, circa_years)
     }
   } by {
-    reasoning.nobody_surely_has_it_in_a_gap(held, found)
+    reasoning.no_holding_accounts_for_a_gap(held, found)
   }
 }

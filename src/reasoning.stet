@@ -275,6 +275,22 @@ pub proof fn gaps_follow_the_spec(chain: [Tenure], later: Size) {
   }
 }
 
+spec fn has_no_mark(chain: [Tenure]) -> Bool {
+  every tenure in chain { not tenure.possibly }
+}
+
+// The owners who may have been the last to let go before `later` (NOTES.md, "Who let go last").
+spec fn may_be_last_before(chain: [Tenure], owner: Int, later: Int) -> Bool {
+  0 <= owner < later <= chain.size
+    and (owner == later - 1
+      or any after in owner + 1..later { must_overlap(chain[owner], chain[after]) })
+}
+
+spec fn must_overlap(earlier: Tenure, later: Tenure) -> Bool {
+  later.acquired.latest < earlier.transferred.earliest
+    or later.transferred.latest < earlier.transferred.earliest
+}
+
 pub proof fn overlaps_follow_the_spec(chain: [Tenure], later: Size) {
   require 1 <= later < chain.size
 
@@ -314,62 +330,8 @@ spec fn overlap_days(earlier: Tenure, later: Tenure) -> Int {
   max(0, end - min(later.acquired.latest, later.transferred.latest))
 }
 
-// The owners who may have been the last to let go before `later` (NOTES.md, "Who let go last").
-spec fn may_be_last_before(chain: [Tenure], owner: Int, later: Int) -> Bool {
-  0 <= owner < later <= chain.size
-    and (owner == later - 1
-      or any after in owner + 1..later { must_overlap(chain[owner], chain[after]) })
-}
-
-spec fn must_overlap(earlier: Tenure, later: Tenure) -> Bool {
-  later.acquired.latest < earlier.transferred.earliest
-    or later.transferred.latest < earlier.transferred.earliest
-}
-
 spec fn is_unmarked_overlap(earlier: Tenure, later: Tenure) -> Bool {
   not earlier.possibly and not later.possibly and must_overlap(earlier, later)
-}
-
-spec fn has_no_mark(chain: [Tenure]) -> Bool {
-  every tenure in chain { not tenure.possibly }
-}
-
-spec fn are_marked(chain: [Tenure], start: Int, end: Int) -> Bool {
-  0 <= start <= end <= chain.size and every at in start..end { chain[at].possibly }
-}
-
-// If every owner had the work, those before `taker` had all let go of it by this day.
-spec fn all_let_go_by(chain: [Tenure], taker: Int, day: Int) -> Bool {
-  1 <= taker <= chain.size and every owner in 0..taker {
-    if may_be_last_before(chain, owner, taker) { chain[owner].transferred.latest <= day }
-  }
-}
-
-// So had everyone back to an unmarked owner.
-spec fn let_go_back_to_unmarked(chain: [Tenure], taker: Int, day: Int) -> Bool {
-  all_let_go_by(chain, taker, day) and any unmarked in 0..taker {
-    not chain[unmarked].possibly
-      and every at in unmarked..taker { chain[at].transferred.latest <= day }
-  }
-}
-
-// Nobody from `taker` up to an unmarked owner can have acquired the work before this day.
-spec fn not_taken_up_to_unmarked(chain: [Tenure], taker: Int, day: Int) -> Bool {
-  0 <= taker and any unmarked in taker..chain.size {
-    not chain[unmarked].possibly
-      and every at in taker..=unmarked { day <= chain[at].acquired.earliest }
-  }
-}
-
-// Of the holdings after `giver` up to an unmarked one, `later` can have begun first, and on a tie
-// it's the nearest.
-spec fn ends_gap_after(chain: [Tenure], giver: Int, later: Int) -> Bool {
-  if not (0 <= giver < later < chain.size) { return false }
-
-  start = chain[later].acquired.earliest
-  (not chain[giver].possibly or chain[giver].acquired.earliest <= start)
-    and not_taken_up_to_unmarked(chain, later, start)
-    and every at in giver + 1..later { chain[at].possibly and start < chain[at].acquired.earliest }
 }
 
 // ## No false flags
@@ -410,8 +372,10 @@ pub proof fn nobody_held_it_in_a_gap(chain: [Tenure], history: [Held], later: Si
   }
 }
 
-// This needs no belief about turns.
-pub proof fn no_record_contradicts_a_gap(chain: [Tenure], later: Size, owner: Size) {
+// This needs no belief about turns, and holds even of a chain that no history fits. Each holding
+// before the one that ends a gap may have ended by its start, or is marked and must have begun
+// after it.
+pub proof fn earlier_holdings_leave_room_for_a_gap(chain: [Tenure], later: Size, owner: Size) {
   require 1 <= later < chain.size and owner < later
 
   claim if at_handover(chain, later) is some(found) and found.kind is :gap {
@@ -420,7 +384,10 @@ pub proof fn no_record_contradicts_a_gap(chain: [Tenure], later: Size, owner: Si
   }
 }
 
-pub proof fn nobody_surely_has_it_in_a_gap(chain: [Tenure], found: Finding) {
+// This covers the holdings after the gap too, but needs a chain that can be true, and says less of
+// each: only that it may have ended before the gap or begun after it.
+// `holdings.a_gap_is_unaccounted` rests on it.
+pub proof fn no_holding_accounts_for_a_gap(chain: [Tenure], found: Finding) {
   claim if contradiction(chain) is none and findings(chain).has(found) and found.kind is :gap {
     (any tenure in chain { tenure.transferred.latest == found.from }) and every tenure in chain {
       tenure.transferred.earliest <= found.from or found.to <= tenure.acquired.latest
@@ -582,6 +549,44 @@ pub proof fn an_overlap_is_in_every_reading(
     and one < other
     and must_overlap(real[one], real[other])
     and overlap_days(real[one], real[other]) == found.days()
+}
+
+spec fn are_marked(chain: [Tenure], start: Int, end: Int) -> Bool {
+  0 <= start <= end <= chain.size and every at in start..end { chain[at].possibly }
+}
+
+// If every owner had the work, those before `taker` had all let go of it by this day.
+spec fn all_let_go_by(chain: [Tenure], taker: Int, day: Int) -> Bool {
+  1 <= taker <= chain.size and every owner in 0..taker {
+    if may_be_last_before(chain, owner, taker) { chain[owner].transferred.latest <= day }
+  }
+}
+
+// So had everyone back to an unmarked owner.
+spec fn let_go_back_to_unmarked(chain: [Tenure], taker: Int, day: Int) -> Bool {
+  all_let_go_by(chain, taker, day) and any unmarked in 0..taker {
+    not chain[unmarked].possibly
+      and every at in unmarked..taker { chain[at].transferred.latest <= day }
+  }
+}
+
+// Nobody from `taker` up to an unmarked owner can have acquired the work before this day.
+spec fn not_taken_up_to_unmarked(chain: [Tenure], taker: Int, day: Int) -> Bool {
+  0 <= taker and any unmarked in taker..chain.size {
+    not chain[unmarked].possibly
+      and every at in taker..=unmarked { day <= chain[at].acquired.earliest }
+  }
+}
+
+// Of the holdings after `giver` up to an unmarked one, `later` can have begun first, and on a tie
+// it's the nearest.
+spec fn ends_gap_after(chain: [Tenure], giver: Int, later: Int) -> Bool {
+  if not (0 <= giver < later < chain.size) { return false }
+
+  start = chain[later].acquired.earliest
+  (not chain[giver].possibly or chain[giver].acquired.earliest <= start)
+    and not_taken_up_to_unmarked(chain, later, start)
+    and every at in giver + 1..later { chain[at].possibly and start < chain[at].acquired.earliest }
 }
 
 pub proof fn a_gap_is_in_every_reading(
