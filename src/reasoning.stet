@@ -1,8 +1,8 @@
 // What a chain of holdings proves. This works on ranges of days alone, in the chain's order.
 //
 // Two things can be in doubt, and each has its own words:
-// - The dates. A *history* is exact dates that *fit* the ranges. What *must* be so is so in every
-//   history, and what *may* be so is so in some.
+// - The dates. A *history* is exact dates that *fit* the ranges. What *must* be so follows from
+//   the holdings' own ranges, and what *may* be so is allowed by them.
 // - Whether an owner had the work at all. Such a holding is *marked* `possibly`. A *reading* is the
 //   chain with none, some or all of its marked holdings struck out.
 //
