@@ -219,6 +219,33 @@ test "whichever search or report is slow for one person, every kind is quick for
   })
 }
 
+test "a person's waiting reports don't hold up their own other requests, even if sent as HEAD" {
+  set_time_limit(120s)
+  with_server(() => {
+    rita = new_researcher("rita")
+    reports = search_paths(rita, 1).filter(path => path.contains("report.csv"))
+    (path, method) = (reports[each(0..reports.size)], each("GET", "HEAD"))
+    crowd(
+      "lock table finding, holding",
+      _ => rita.call(method, path, ""),
+      () => { expect rita.get("/museums").status() == 200 },
+    )
+  })
+}
+
+test "a curator's waiting writes don't hold up their own other requests" {
+  set_time_limit(120s)
+  with_server(() => {
+    (cora, write) = (new_curator("cora"), each(Write.all))
+    paths = List.filled_by(20, i => add_work(cora, "Work {i}", []))
+    crowd(
+      "lock table artwork",
+      i => write.send(cora, paths, i),
+      () => { expect cora.get("/museums").status() == 200 },
+    )
+  })
+}
+
 // ## Ending a busy session
 
 type Ending = removal | sign_out | new_password
