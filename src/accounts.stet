@@ -14,22 +14,34 @@ import server/rate
 import server/rules
 import server/verbs { Verbs }
 import ./access
+import ./turns
 
 // Research goes on for weeks, so a session does too.
 const accounts = members_sql.Accounts {
   options: members.Options { lifetime: 24h * 30, idle_timeout: 24h * 14 },
 }
 
+const password_route = "PUT /password"
+const log_out_route = "DELETE /session"
+const remove_route = "DELETE /accounts/:id"
+
+// Each of these ends a session, whose holder could fill any queue that it had to wait in.
+pub const queues: List<(Text, turns.Queue)> = [
+  (password_route, :unqueued),
+  (log_out_route, :unqueued),
+  (remove_route, :unqueued),
+]
+
 pub fn add_routes(edit router: http.Router<Text>) {
   router.with(members.slow, group => {
     group.write("POST /session", log_in)
-    group.write("PUT /password", change_password)
+    group.write(password_route, change_password)
     group.write("POST /accounts", add)
   })
 
-  router.write("DELETE /session", log_out)
+  router.write(log_out_route, log_out)
   router.query("GET /accounts", list)
-  router.change("DELETE /accounts/:id", remove)
+  router.change(remove_route, remove)
 }
 
 pub fn identify(request: http.SignInRequest) -> auth.SignIn<Text> {

@@ -14,11 +14,21 @@ import ./fuzzy { FuzzyDate }
 import ./words { Name, search_key }
 import ./turns
 
+const add_route = "POST /artworks"
+const correct_route = "PUT /artworks/:id"
+const remove_route = "DELETE /artworks/:id"
+
+pub const queues: List<(Text, turns.Queue)> = [
+  (add_route, :edits),
+  (correct_route, :edits),
+  (remove_route, :edits),
+]
+
 pub fn add_routes(edit router: http.Router<Text>) {
-  turns.change(edit router, "POST /artworks", add)
+  turns.change(edit router, add_route, add)
   router.query("GET /artworks/:id", show)
-  turns.change(edit router, "PUT /artworks/:id", correct)
-  turns.change(edit router, "DELETE /artworks/:id", remove)
+  turns.change(edit router, correct_route, correct)
+  turns.change(edit router, remove_route, remove)
 }
 
 pub data Artwork is Json, Row {

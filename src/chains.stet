@@ -17,10 +17,14 @@ import ./turns
 
 part chains/saving, chains/showing, chains/reworking, chains/owner_keys
 
+const record_route = "PUT /artworks/:id/chain"
+
+pub const queues: List<(Text, turns.Queue)> = [(record_route, :edits)]
+
 pub fn add_routes(edit router: http.Router<Text>) {
   router.query("GET /artworks/:id/chain", show)
   router.with(http.Options { max_body: 1 << 20 }, group => {
-    turns.change(edit group, "PUT /artworks/:id/chain", record)
+    turns.change(edit group, record_route, record)
   })
 }
 

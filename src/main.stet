@@ -98,6 +98,9 @@ fn add_routes(edit router: http.Router<Text>) {
   router.health("/healthz", () => true)
 }
 
+const queues: Map<Text, turns.Queue> =
+  Map.of_pairs(accounts.queues + museums.queues + artworks.queues + chains.queues + reports.queues)
+
 // HOSTS lists the names that the server answers to, and DATABASE_URL names the database.
 fn main() {
   system.private_file_modes()
@@ -129,7 +132,7 @@ fn main() {
           accounts.identify,
           http.json_errors,
           add_routes,
-          order: turns.TakingTurns {},
+          order: turns.TakingTurns { queues },
         )
       }
     })

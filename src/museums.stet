@@ -13,11 +13,16 @@ import ./fuzzy { CircaYears }
 import ./words { Name }
 import ./turns
 
+const circa_years_route = "PUT /museums/:id/circa_years"
+
+// It may wait for minutes, so it takes only its museum's turn, under its route's time limit.
+pub const queues: List<(Text, turns.Queue)> = [(circa_years_route, :unqueued)]
+
 pub fn add_routes(edit router: http.Router<Text>) {
   router.change("POST /museums", add)
   router.read("GET /museums", list)
   router.with(http.Options { time_limit: 10m }, group => {
-    turns.change(edit group, "PUT /museums/:id/circa_years", set_circa_years)
+    turns.change(edit group, circa_years_route, set_circa_years)
   })
 }
 

@@ -15,12 +15,25 @@ import ./saved_searches
 import ./search { Found, Search, Unaccounted }
 import ./turns
 
+const findings_route = "GET /findings/report.csv"
+const saved_findings_route = "GET /searches/:id/report.csv"
+const unaccounted_route = "GET /unaccounted/report.csv"
+const saved_unaccounted_route = "GET /searches/:id/unaccounted/report.csv"
+
+// These may wait for minutes, so they take their turns in `turns.report`, under their time limit.
+pub const queues: List<(Text, turns.Queue)> = [
+  (findings_route, :unqueued),
+  (saved_findings_route, :unqueued),
+  (unaccounted_route, :unqueued),
+  (saved_unaccounted_route, :unqueued),
+]
+
 pub fn add_routes(edit router: http.Router<Text>) {
   router.with(http.Options { time_limit: 5m, priority: :low }, group => {
-    group.read("GET /findings/report.csv", report)
-    group.read("GET /searches/:id/report.csv", report_saved)
-    group.read("GET /unaccounted/report.csv", report_unaccounted)
-    group.read("GET /searches/:id/unaccounted/report.csv", report_saved_unaccounted)
+    group.read(findings_route, report)
+    group.read(saved_findings_route, report_saved)
+    group.read(unaccounted_route, report_unaccounted)
+    group.read(saved_unaccounted_route, report_saved_unaccounted)
   })
 }
 

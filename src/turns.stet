@@ -25,7 +25,12 @@ fn in_turn<E>(queue: Str, most_at_once: Int, run: fn() -> http.Response fails E)
 // That's for each queue. The server has 14 connections for transactions, unless SQL_POOL says more.
 const most_for_a_person = 4
 
-pub data TakingTurns {}
+// Which of its caller's queues a request waits in, before its route runs. A module lists its routes
+// that aren't `general` in its `queues`, by the same constants that it adds them with. `edits` go
+// on to wait for their museum's turn, and mustn't hold up that curator's other requests meanwhile.
+pub type Queue = general | edits | unqueued
+
+pub data TakingTurns { queues: Map<Text, Queue> }
 
 pub TakingTurns is http.Order<Text> {
   fn answer(self, edit arrived: http.Arrived<Text>, steps: http.OrderSteps<Text>) -> http.Response {
@@ -34,21 +39,11 @@ pub TakingTurns is http.Order<Text> {
 
     // `run` refuses a stranger.
     caller = arrived.caller() else return arrived.run(steps, route)
-    queue =
-      queue_for(caller, route.writes, arrived.pattern(route)) else return arrived.run(steps, route)
-    in_turn(queue, most_for_a_person, () => arrived.run(steps, route))
+    method: Str = if route.method == "HEAD" { "GET" } else { route.method }
+    queue = @queues.get("{method} {arrived.pattern(route)}") else :general
+    if queue is :unqueued { return arrived.run(steps, route) }
+    in_turn("{queue.name} {caller}", most_for_a_person, () => arrived.run(steps, route))
   }
-}
-
-fn queue_for(caller: Str, writes: Bool, path: Str) -> Text? {
-  // Whoever has a session could fill any queue that the request to end it had to wait in.
-  if path is "/session" | "/password" | "/accounts/:id" { return none }
-
-  // These may wait for minutes, so they take their turns inside their routes.
-  if path == "/museums/:id/circa_years" or path.ends_with("/report.csv") { return none }
-
-  // Edits that wait for their museum's turn don't hold up that curator's other requests.
-  if writes and path.starts_with("/artworks") { "edits {caller}" } else { "person {caller}" }
 }
 
 // Long reads get only a quarter of the connections, which is four. So a person has one at a time.
