@@ -111,8 +111,9 @@ fn main() {
   // Check the settings first, since a migration can't be undone.
   http_config.validate(host)
 
-  // A museum's writes take turns, by the lock in `Curator.admit`. Serializable transactions would
-  // need no lock, but a long change of circa years could then lose to other writes every time.
+  // A museum's writes go one at a time: `turns.change` queues them in this copy of the server, and
+  // the lock in `Curator.admit` keeps other copies out. Serializable transactions would need no
+  // lock, but a long change of circa years could then lose to other writes every time.
   var opened = db.open_from_settings(db.all_read_committed())
   opened.migrate<database.Migrations>()
 

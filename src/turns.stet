@@ -68,19 +68,36 @@ pub inline fn change<A: record of Input, R: row_ids.Searchable + verbs.Outcome o
   use_of_keys = router.use_of_keys<R>(:optional)
   router.writes(
     route.planned,
-    call => in_turn("museum {access.museum_curated_by(call.by)}", 1, () => {
-      _ = accounts.require_session(call.by, call.request)
-      key = repeats.key_sent(call, use_of_keys)
-      db.skip_caller_check(
-        () => verbs.change_once<http.Router<Text>, Curator, A, R>(
-          call,
-          key,
-          use_of_keys,
-          (curator, tx) => handler(curator, edit tx, ..call.inputs<A>()),
-        )
-      )
-    }),
-    before_body: call => { _ = access.museum_curated_by(call.by) },
+    call => in_museums_turn(call, () => save_once<A, R>(call, use_of_keys, handler)),
+    before_body: call => { _ = access.museum_curated_by(call.by) },  // It refuses a non-curator.
+  )
+}
+
+fn in_museums_turn<E>(
+  call: http.Call<SignedIn<Text>>,
+  write: fn() -> http.Response fails E,
+) -> http.Response {
+  museum_id = access.museum_curated_by(call.by)
+  in_turn("museum {museum_id}", 1, () => {
+    _ = accounts.require_session(call.by, call.request)
+    write()
+  })
+}
+
+// Runs the handler in a transaction, unless the request is a repeat. It doesn't hold the session.
+inline fn save_once<A: record of Input, R: row_ids.Searchable + verbs.Outcome of db.Recorded>(
+  call: http.Call<SignedIn<Text>>,
+  use_of_keys: repeats.Use,
+  handler: pure fn(Curator, edit Tx, ..A) -> R fails error.Error | json.Error allowing marks.InTx,
+) -> http.Response {
+  key = repeats.key_sent(call, use_of_keys)
+  db.skip_caller_check(
+    () => verbs.change_once<http.Router<Text>, Curator, A, R>(
+      call,
+      key,
+      use_of_keys,
+      (curator, tx) => handler(curator, edit tx, ..call.inputs<A>()),
+    )
   )
 }
 
