@@ -61,21 +61,33 @@ pub Curator is verbs.Caller<Text> {
         and lock_museum(museum_id: result.museum_id) returned _
     }
 
-    museum_id = require_curator(edit tx, by)
+    museum_id = tx.one<Int>(select_museum_of(by)) else fail not_a_curator()
     lock_museum(edit tx, museum_id)
 
     // They may have been removed while another copy of the server had the lock.
-    _ = require_curator(edit tx, by)
+    if tx.one<Int>(select_museum_of(by)) is none { fail not_a_curator() }
     Curator { museum_id }
   }
 }
 
-// Returns the id of the caller's museum.
-fn require_curator(edit tx: Tx, caller: SignedIn<Text>) -> Int {
-  tx.one<Int>("select museum_id from {Curators.readable(caller.owner())}") else fail not_a_curator()
+// It has no row unless the caller is a curator.
+fn select_museum_of(caller: SignedIn<Text>) -> sql.Statement<Int> {
+  "select museum_id from {Curators.readable(caller.owner())}"
+}
+
+// This lets nobody in. It's for choosing a queue, before there's a transaction.
+pub fn museum_curated_by(caller: SignedIn<Text>) -> Int {
+  claim tables.OfMember.readable<SavedSearches> never called
+
+  db.one<Int>(select_museum_of(caller)) else {
+    // They may have been removed while the request waited.
+    fail if members_sql.get(caller.id) is none { session_ended() } else { not_a_curator() }
+  }
 }
 
 fn not_a_curator() -> error.Error { error.forbidden("only a curator may do that") }
+
+pub fn session_ended() -> error.Error { error.new(401, code: "session_ended") }
 
 // Lets the server do a curator's work as it starts. Unless the museum was found to have stale
 // keys, it's none if another copy has just done that work.
@@ -101,18 +113,6 @@ fn lock_museum(edit tx: Tx, museum_id: Int) {
   }
 
   tx.lock(owned.any_tenant<Museums>("{museum_id}"))
-}
-
-// This lets nobody in. It's for choosing a queue, before there's a transaction.
-pub fn museum_curated_by(caller: SignedIn<Text>) -> Int {
-  claim tables.OfMember.readable<SavedSearches> never called
-
-  found = db.one<Int>("select museum_id from {Curators.readable(caller.owner())}")
-  if found is some(museum_id) { return museum_id }
-
-  // They may have been removed while the request waited.
-  if members_sql.get(caller.id) is none { fail error.new(401, code: "session_ended") }
-  fail not_a_curator()
 }
 
 pub fn appoint_curator(_: Staff<Text>, member: members.NewMember, museum_id: Int) -> sql.Statement {

@@ -51,8 +51,7 @@ pub fn identify(request: http.SignInRequest) -> auth.SignIn<Text> {
 // Returns the id of the request's session, or fails with 401 if that has ended since it arrived.
 pub fn require_session(user: SignedIn<Text>, request: Request) -> Text {
   sessions = members_sql.list_sessions(request, rules.caller(user), accounts)
-  sessions.first_where(session => session.is_current)?.id
-    else fail error.new(401, code: "session_ended")
+  sessions.first_where(session => session.is_current)?.id else fail access.session_ended()
 }
 
 pub fn add_first_admin() {
