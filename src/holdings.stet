@@ -123,7 +123,8 @@ fn range_view(date: FuzzyDate, circa_years: CircaYears) -> RangeView {
 
 // ## Findings
 
-// `earlier` and `later` count the holdings from 0.
+// A `Finding` as it's saved and as a chain shows it, with dates in place of day numbers. `earlier`
+// and `later` count the holdings from 0.
 pub data FindingView is Json, Row {
   kind: Kind,
   earlier: Int,

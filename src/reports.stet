@@ -12,7 +12,7 @@ import ./access
 import ./chains { Holding }
 import ./fuzzy { FuzzyDate }
 import ./saved_searches
-import ./search { Found, Search, Unaccounted }
+import ./search { ListedFinding, Search, Unaccounted }
 import ./turns
 
 const findings_route = "GET /findings/report.csv"
@@ -69,7 +69,7 @@ fn download(wanted: Search) -> Response {
 }
 
 data Line is Row {
-  found: Found,
+  finding: ListedFinding,
   museum: Text,
   circa_years: Int,
   earlier_acquired: FuzzyDate,
@@ -92,7 +92,7 @@ fn sheet_of(wanted: Search) -> csv.Writer {
         giver.sources as earlier_sources,
         taker.acquired as later_acquired, taker.transferred as later_transferred,
         taker.sources as later_sources
-      from (select * from {wanted.findings().rows<Found>()}) found
+      from (select * from {wanted.findings().rows<ListedFinding>()}) found
       join {access.museums()} on museum.id = found.museum_id
       cross join lateral (select * from {access.holdings()}
         where artwork_id = found.artwork_id and position = found.earlier limit 1) giver
@@ -132,20 +132,20 @@ table Column          | format: csv.ColumnFormat {
 
 fn Line.cell(self, column: Column) -> Text {
   match column {
-    :artwork_id => "{@found.artwork_id}"
+    :artwork_id => "{@finding.artwork_id}"
     :museum => @museum
-    :accession_number => @found.accession_number
-    :title => @found.title
-    :artist => @found.artist
-    :kind => @found.kind.name
-    :starts_on => "{@found.starts_on}"
-    :ends_on => "{@found.ends_on}"
-    :days => "{@found.days}"
-    :earlier_owner => owner_label(@found.earlier_owner, @found.earlier_possibly)
+    :accession_number => @finding.accession_number
+    :title => @finding.title
+    :artist => @finding.artist
+    :kind => @finding.kind.name
+    :starts_on => "{@finding.starts_on}"
+    :ends_on => "{@finding.ends_on}"
+    :days => "{@finding.days}"
+    :earlier_owner => owner_label(@finding.earlier_owner, @finding.earlier_possibly)
     :earlier_acquired => "{@earlier_acquired}"
     :earlier_transferred => transfer_cell(@earlier_transferred)
     :earlier_sources => @earlier_sources.join("\n")
-    :later_owner => owner_label(@found.later_owner, @found.later_possibly)
+    :later_owner => owner_label(@finding.later_owner, @finding.later_possibly)
     :later_acquired => "{@later_acquired}"
     :later_transferred => transfer_cell(@later_transferred)
     :later_sources => @later_sources.join("\n")

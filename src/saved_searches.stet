@@ -9,7 +9,7 @@ import server/row_ids { Id }
 import server/verbs { Verbs }
 import ./access { SavedSearches }
 import ./artworks { Artwork }
-import ./search { Found, Paging, Search, Sorting, Unaccounted }
+import ./search { ListedFinding, Paging, Search, Sorting, Unaccounted }
 import ./words { Name }
 
 pub fn add_routes(edit router: http.Router<Text>) {
@@ -81,10 +81,10 @@ fn list_findings(
   id: Int,
   sorting: Sorting,
   paging: Paging,
-) -> Page<Found> {
+) -> Page<ListedFinding> {
   wanted = load(user, edit tx, id)
   search.check_parameters(request, search.list_parameters)
-  wanted.findings(sorting.sort).page_in<Found>(edit tx, paging.page())
+  wanted.findings(sorting.sort).page_in<ListedFinding>(edit tx, paging.page())
 }
 
 fn list_artworks(

@@ -161,8 +161,9 @@ pub fn Search.check(self) {
 
 // ## What can be searched
 
-// A gap or an overlap, with its artwork and the two owners whose dates prove it.
-pub data Found is Json, Row {
+// A gap or an overlap as a search lists it. That's the `FindingView` that a chain shows, along with
+// its artwork and the two owners whose dates prove it.
+pub data ListedFinding is Json, Row {
   artwork_id: Int,
   museum_id: Int,
   accession_number: Text,
@@ -180,8 +181,8 @@ pub data Found is Json, Row {
   later_possibly: Bool,
 }
 
-data KeyedFound is Row {
-  found: Found,
+data KeyedFinding is Row {
+  finding: ListedFinding,
   title_key: Text,
   artist_key: Text,
   earlier_owner_key: Text,
@@ -193,7 +194,7 @@ fn findings_table() -> db_query.Table {
 
   // Foreign keys see to it that both holdings exist. But with inner joins Postgres may first pair
   // up all of an artwork's holdings, as it does while its statistics are stale.
-  rows: sql.Rows<KeyedFound> = """
+  rows: sql.Rows<KeyedFinding> = """
     select finding.*, artwork.museum_id, artwork.accession_number, artwork.title, artwork.artist,
       artwork.title_key, artwork.artist_key,
       coalesce(giver.owner, '') as earlier_owner, coalesce(giver.owner_key, '') as earlier_owner_key,
@@ -213,18 +214,18 @@ fn findings_table() -> db_query.Table {
       column("artwork_id", :int),
       column("museum_id", :int),
       column("accession_number", :text),
-      column<KeyedFound>("title", :text).compared_by(column("title_key", :text), key_of),
-      column<KeyedFound>("artist", :text).compared_by(column("artist_key", :text), key_of),
-      column<KeyedFound>("kind", :text).compared_by(column("kind", :text), key_of),
+      column<KeyedFinding>("title", :text).compared_by(column("title_key", :text), key_of),
+      column<KeyedFinding>("artist", :text).compared_by(column("artist_key", :text), key_of),
+      column<KeyedFinding>("kind", :text).compared_by(column("kind", :text), key_of),
       column("starts_on", :date),
       column("ends_on", :date),
       column("days", :int),
       column("earlier", :int),
-      column<KeyedFound>("earlier_owner", :text)
+      column<KeyedFinding>("earlier_owner", :text)
         .compared_by(column("earlier_owner_key", :text), key_of),
       column("earlier_possibly", :bool),
       column("later", :int),
-      column<KeyedFound>("later_owner", :text)
+      column<KeyedFinding>("later_owner", :text)
         .compared_by(column("later_owner_key", :text), key_of),
       column("later_possibly", :bool),
     ],
@@ -346,9 +347,9 @@ fn list_findings(
   search: Search,
   sorting: Sorting,
   paging: Paging,
-) -> Page<Found> {
+) -> Page<ListedFinding> {
   check_parameters(request, search_parameters + list_parameters)
-  search.findings(sorting.sort).page_in<Found>(edit tx, paging.page())
+  search.findings(sorting.sort).page_in<ListedFinding>(edit tx, paging.page())
 }
 
 fn list_artworks(
