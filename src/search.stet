@@ -111,8 +111,7 @@ fn parse_filter(text: Str) -> Filter {
 pub fn Search.findings(self, sort: Str = "") -> db_query.Query {
   from constants
 
-  filter: Filter = :all_of(@artwork_terms() + @finding_terms())
-  db_query.build("findings", filter, filters.parse_sort(sort), table_for)
+  Searched.findings.query(@artwork_terms() + @finding_terms(), filters.parse_sort(sort))
 }
 
 pub fn Search.artworks(self, sort: Str) -> db_query.Query {
@@ -122,7 +121,7 @@ pub fn Search.artworks(self, sort: Str) -> db_query.Query {
   of_finding = @finding_terms()
   if not of_finding.is_empty() { terms.push(has_finding(:all_of(of_finding))) }
 
-  db_query.build("artworks", :all_of(terms), order_of_artworks(sort), table_for)
+  Searched.artworks.query(terms, order_of_artworks(sort))
 }
 
 pub fn Search.unaccounted(self, sort: Str = "") -> db_query.Query {
@@ -135,10 +134,8 @@ pub fn Search.unaccounted(self, sort: Str = "") -> db_query.Query {
   from = error.check_field("from", @from, "is needed")
   to = error.check_field("to", @to, "is needed")
   @check_bounds()
-  filter: Filter = :all_of(@artwork_terms() + @length_terms())
-  db_query.build("unaccounted", filter, order_of_artworks(sort), name => {
-    if name == "unaccounted" { unaccounted_table(from.first, to.last()) } else { table_for(name) }
-  })
+  Searched.unaccounted(from.first, to.last())
+    .query(@artwork_terms() + @length_terms(), order_of_artworks(sort))
 }
 
 // A query can sort by any field that it shows, but these are only text to it, and so "circa 1500"
@@ -160,6 +157,36 @@ pub fn Search.check(self) {
 }
 
 // ## What can be searched
+
+type Searched = findings | artworks | unaccounted(from: Date, to: Date)
+
+fn Searched.table(self) -> db_query.Table {
+  from constants
+
+  match self {
+    :findings => findings_table()
+    :artworks => table_of_works(access.artworks(), [])
+    :unaccounted(from, to) => unaccounted_table(from, to)
+  }
+}
+
+fn Searched.query(self, take terms: List<Filter>, order: [filters.Sort]) -> db_query.Query {
+  from constants
+
+  // The only relation between the tables leads from a work to its findings.
+  db_query.build(@name, :all_of(terms), order, name => {
+    if name == "findings" { findings_table() } else { @table() }
+  })
+}
+
+// A text field that's compared and sorted by the column `key`, and so ignores case and accents.
+fn folded<T>(name: sql.ColumnOf<T>, key: sql.ColumnOf<T>) -> db_query.FieldOf<T> {
+  column(name, :text).compared_by(column(key, :text), key_of)
+}
+
+fn key_of(value: filters.Value) -> filters.Value {
+  if value is :text(text) { :text(words.fold(text)) } else { value }
+}
 
 // A gap or an overlap as a search lists it. That's the `FindingView` that a chain shows, along with
 // its artwork and the two owners whose dates prove it.
@@ -214,19 +241,17 @@ fn findings_table() -> db_query.Table {
       column("artwork_id", :int),
       column("museum_id", :int),
       column("accession_number", :text),
-      column<KeyedFinding>("title", :text).compared_by(column("title_key", :text), key_of),
-      column<KeyedFinding>("artist", :text).compared_by(column("artist_key", :text), key_of),
-      column<KeyedFinding>("kind", :text).compared_by(column("kind", :text), key_of),
+      folded("title", "title_key"),
+      folded("artist", "artist_key"),
+      folded("kind", "kind"),
       column("starts_on", :date),
       column("ends_on", :date),
       column("days", :int),
       column("earlier", :int),
-      column<KeyedFinding>("earlier_owner", :text)
-        .compared_by(column("earlier_owner_key", :text), key_of),
+      folded("earlier_owner", "earlier_owner_key"),
       column("earlier_possibly", :bool),
       column("later", :int),
-      column<KeyedFinding>("later_owner", :text)
-        .compared_by(column("later_owner_key", :text), key_of),
+      folded("later_owner", "later_owner_key"),
       column("later_possibly", :bool),
     ],
     rule: filters.everything(),
@@ -234,22 +259,24 @@ fn findings_table() -> db_query.Table {
   )
 }
 
-fn artworks_table() -> db_query.Table {
-  from constants
+// Describes rows that have an artwork's fields, and `more` after those.
+fn table_of_works<T: sql.Named>(
+  take rows: sql.Rows<T>,
+  take more: List<db_query.FieldOf<T>>,
+) -> db_query.Table {
+  from rows, more
 
-  db_query.table(
-    access.artworks(),
-    fields: [
-      column("id", :int),
-      column("museum_id", :int),
-      column("accession_number", :text),
-      column<Artworks>("title", :text).compared_by(column("title_key", :text), key_of),
-      column<Artworks>("artist", :text).compared_by(column("artist_key", :text), key_of),
-      column("made", :text),
-    ],
-    rule: filters.everything(),
-    relations: [db_query.relation("findings", "id", "findings", "artwork_id")],
-  )
+  of_artwork: List<db_query.FieldOf<T>> = [
+    column("id", :int),
+    column("museum_id", :int),
+    column("accession_number", :text),
+    folded("title", "title_key"),
+    folded("artist", "artist_key"),
+    column("made", :text),
+  ]
+  db_query.table(rows, fields: of_artwork + more, rule: filters.everything(), relations: [
+    db_query.relation("findings", "id", "findings", "artwork_id"),
+  ])
 }
 
 // An unbroken run of days, with both of its ends.
@@ -280,35 +307,7 @@ fn unaccounted_table(from: Date, to: Date) -> db_query.Table {
       from unnest(artwork.unaccounted * period.days) run) total
     where artwork.unaccounted && period.days
     """
-  db_query.table(
-    rows,
-    fields: [
-      column("id", :int),
-      column("museum_id", :int),
-      column("accession_number", :text),
-      column<KeyedUnaccounted>("title", :text).compared_by(column("title_key", :text), key_of),
-      column<KeyedUnaccounted>("artist", :text).compared_by(column("artist_key", :text), key_of),
-      column("made", :text),
-      column("stretches", :text),
-      column("days", :int),
-    ],
-    rule: filters.everything(),
-    relations: [db_query.relation("findings", "id", "findings", "artwork_id")],
-  )
-}
-
-fn key_of(value: filters.Value) -> filters.Value {
-  if value is :text(text) { :text(words.fold(text)) } else { value }
-}
-
-fn table_for(name: Str) -> db_query.Table {
-  from constants
-
-  match name {
-    "artworks" => artworks_table()
-    "findings" => findings_table()
-    else => panic("only those two tables are named")
-  }
+  table_of_works(rows, [column("stretches", :text), column("days", :int)])
 }
 
 // ## The query string
