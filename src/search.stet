@@ -97,17 +97,6 @@ fn Search.finding_terms(self) -> List<Filter> {
 
 fn has_finding(take filter: Filter) -> Filter { :exists(filters.Name { text: "findings" }, filter) }
 
-// A filter is about a finding, but `^made` would reach its artwork's field, and compare that as
-// text. One that steps out any further has no paths, and `db_query.build` refuses it.
-fn parse_filter(text: Str) -> Filter {
-  filter = filters.parse(text)
-  if has_finding(filter).paths() is some(paths) {
-    error.check(not paths.any(path => path == ["made"]), "a filter can't name made")
-  }
-
-  filter
-}
-
 pub fn Search.findings(self, sort: Str = "") -> db_query.Query {
   from constants
 
@@ -127,10 +116,7 @@ pub fn Search.artworks(self, sort: Str) -> db_query.Query {
 pub fn Search.unaccounted(self, sort: Str = "") -> db_query.Query {
   from constants
 
-  // A saved search may have these, though a query string can't.
-  if @kind is not none { fail not_taken("kind") }
-  if @filter is not none { fail not_taken("filter") }
-
+  @refuse_finding_only_fields()
   from = error.check_field("from", @from, "is needed")
   to = error.check_field("to", @to, "is needed")
   @check_bounds()
@@ -138,22 +124,53 @@ pub fn Search.unaccounted(self, sort: Str = "") -> db_query.Query {
     .query(@artwork_terms() + @length_terms(), order_of_artworks(sort))
 }
 
-// A query can sort by any field that it shows, but these are only text to it, and so "circa 1500"
-// would come after "1900".
-fn order_of_artworks(sort: Str) -> List<filters.Sort> {
-  order = filters.parse_sort(sort)
-  error.check(not order.any(key => key.path == ["made"]), "a list can't be sorted by made")
-  error.check(
-    not order.any(key => key.path == ["stretches"]),
-    "a list can't be sorted by stretches",
-  )
-  order
-}
-
 // Fails with 400 if the search can't be run.
 pub fn Search.check(self) {
   _ = @findings()
   _ = @artworks("")
+}
+
+// ## Fields that a filter or a sort can't name
+
+// A query can use any field that it shows, but these dates are only text to it, and so "circa 1500"
+// would come after "1900". Each argument has the paths of the fields that were named.
+fn refuse_dates_as_text(filtered: [List<Text>] = [], sorted: [List<Text>] = []) {
+  error.check(not filtered.has(["made"]), "a filter can't name made")
+  error.check(not sorted.has(["made"]), "a list can't be sorted by made")
+  error.check(not sorted.has(["stretches"]), "a list can't be sorted by stretches")
+}
+
+// A filter is about a finding, but `^made` would reach its artwork's field. One that steps out any
+// further has no paths, and `db_query.build` refuses it.
+fn parse_filter(text: Str) -> Filter {
+  filter = filters.parse(text)
+  if has_finding(filter).paths() is some(paths) { refuse_dates_as_text(filtered: paths) }
+  filter
+}
+
+fn order_of_artworks(sort: Str) -> List<filters.Sort> {
+  order = filters.parse_sort(sort)
+  refuse_dates_as_text(sorted: order.map(key => key.path))
+  order
+}
+
+// ## Fields that a search for unaccounted works can't have
+
+type FindingOnlyField = kind | filter
+
+pub const unaccounted_parameters: List<Str> =
+  search_parameters.filter(name => FindingOnlyField.from_name(name) is none)
+
+// Only a saved search can get this far with one, since it didn't come from a query string.
+fn Search.refuse_finding_only_fields(self) {
+  for field in FindingOnlyField.all {
+    is_given = match field {
+      :kind => @kind is not none
+      :filter => @filter is not none
+    }
+
+    if is_given { fail not_taken(field.name) }
+  }
 }
 
 // ## What can be searched
@@ -316,9 +333,6 @@ pub data Sorting is http.Query { sort: Text = "" }
 pub type Paging = owned.Wanted<100>
 
 pub const search_parameters: List<Str> = format.names_of<Search, http.InQuery>()
-
-pub const unaccounted_parameters: List<Str> =
-  search_parameters.filter(name => name is not "kind" | "filter")
 
 pub const list_parameters: List<Str> =
   format.names_of<Sorting, http.InQuery>() + format.names_of<Paging, http.InQuery>()
