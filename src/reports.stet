@@ -30,20 +30,37 @@ pub const queues: List<(Text, turns.Queue)> = [
 
 pub fn add_routes(edit router: http.Router<Text>) {
   router.with(http.Options { time_limit: 5m, priority: :low }, group => {
-    group.read(findings_route, report)
-    group.read(saved_findings_route, report_saved)
+    group.read(findings_route, report_findings)
+    group.read(saved_findings_route, report_saved_findings)
     group.read(unaccounted_route, report_unaccounted)
     group.read(saved_unaccounted_route, report_saved_unaccounted)
   })
 }
 
+// ## Any report
+
 // A report is built in memory.
 const max_report_bytes = 64 << 20
 
-fn check_size(sheet: csv.Writer) {
-  if sheet.pending_bytes() > max_report_bytes {
-    fail error.new(422, "the report is too large, so narrow the search", code: "too_large")
-  }
+data Heading { name: Text, format: csv.ColumnFormat }
+
+// Returns a file that has a row of headings, and then a row for each of the query's.
+fn download<Line: Row>(
+  file_name: Str,
+  headings: [Heading],
+  query: sql.Statement<Line>,
+  cells_of: fn(Line) -> List<Text>,
+) -> Response {
+  var sheet = csv.Writer.for_people(',', headings.map(heading => heading.format))
+  sheet.write_row(headings.map(heading => heading.name))
+  db.each_batch(query, (lines: List<Line>) => {
+    for line in lines { sheet.write_row(cells_of(line)) }
+    if sheet.pending_bytes() > max_report_bytes {
+      fail error.new(422, "the report is too large, so narrow the search", code: "too_large")
+    }
+  })
+
+  sheets.download(file_name, sheet)
 }
 
 // A report has no column for the mark, so it goes before the name, as in a catalogue.
@@ -53,22 +70,18 @@ fn owner_label(owner: Str, possibly: Bool) -> Text {
 
 // ## Findings
 
-fn report(user: SignedIn<Text>, request: http.Request, wanted: Search) -> Response {
+fn report_findings(user: SignedIn<Text>, request: http.Request, wanted: Search) -> Response {
   search.check_parameters(request, search.search_parameters)
-  turns.report(user, () => download(wanted))
+  turns.report(user, () => download_findings(wanted))
 }
 
-fn report_saved(user: SignedIn<Text>, request: http.Request, id: Int) -> Response {
+fn report_saved_findings(user: SignedIn<Text>, request: http.Request, id: Int) -> Response {
   wanted = db.snapshot(tx => saved_searches.load(user, edit tx, id))
   search.check_parameters(request, [])
-  turns.report(user, () => download(wanted))
+  turns.report(user, () => download_findings(wanted))
 }
 
-fn download(wanted: Search) -> Response {
-  sheets.download("provenance-report.csv", sheet_of(wanted))
-}
-
-data Line is Row {
+data FindingLine is Row {
   finding: ListedFinding,
   museum: Text,
   circa_years: Int,
@@ -80,36 +93,35 @@ data Line is Row {
   later_sources: List<Text>,
 }
 
-// It's one statement, so that the findings, the dates and the circa years are all of one moment.
-// Each `limit 1` keeps Postgres from first pairing up all of an artwork's holdings.
-fn sheet_of(wanted: Search) -> csv.Writer {
-  var sheet = csv.Writer.for_people(',', Column.all.map(column => column.format))
-  sheet.write_row(Column.all.map(column => column.name))
-  db.each_batch(
-    """
-      select found.*, museum.name as museum, museum.circa_years,
-        giver.acquired as earlier_acquired, giver.transferred as earlier_transferred,
-        giver.sources as earlier_sources,
-        taker.acquired as later_acquired, taker.transferred as later_transferred,
-        taker.sources as later_sources
-      from (select * from {wanted.findings().rows<ListedFinding>()}) found
-      join {access.museums()} on museum.id = found.museum_id
-      cross join lateral (select * from {access.holdings()}
-        where artwork_id = found.artwork_id and position = found.earlier limit 1) giver
-      cross join lateral (select * from {access.holdings()}
-        where artwork_id = found.artwork_id and position = found.later limit 1) taker
-      order by found.artwork_id, found.later
-      """,
-    (lines: List<Line>) => {
-      for line in lines { sheet.write_row(Column.all.map(column => line.cell(column))) }
-      check_size(sheet)
-    },
+fn download_findings(wanted: Search) -> Response {
+  download(
+    "provenance-report.csv",
+    FindingColumn.all.map(column => Heading { name: column.name, format: column.format }),
+    select_findings(wanted),
+    line => FindingColumn.all.map(column => line.cell(column)),
   )
-
-  sheet
 }
 
-table Column          | format: csv.ColumnFormat {
+// It's one statement, so that the findings, the dates and the circa years are all of one moment.
+// Each `limit 1` keeps Postgres from first pairing up all of an artwork's holdings.
+fn select_findings(wanted: Search) -> sql.Statement<FindingLine> {
+  """
+    select found.*, museum.name as museum, museum.circa_years,
+      giver.acquired as earlier_acquired, giver.transferred as earlier_transferred,
+      giver.sources as earlier_sources,
+      taker.acquired as later_acquired, taker.transferred as later_transferred,
+      taker.sources as later_sources
+    from (select * from {wanted.findings().rows<ListedFinding>()}) found
+    join {access.museums()} on museum.id = found.museum_id
+    cross join lateral (select * from {access.holdings()}
+      where artwork_id = found.artwork_id and position = found.earlier limit 1) giver
+    cross join lateral (select * from {access.holdings()}
+      where artwork_id = found.artwork_id and position = found.later limit 1) taker
+    order by found.artwork_id, found.later
+    """
+}
+
+table FindingColumn   | format: csv.ColumnFormat {
   artwork_id          | :general
   museum              | :words
   accession_number    | :words
@@ -130,7 +142,7 @@ table Column          | format: csv.ColumnFormat {
   circa_years         | :general
 }
 
-fn Line.cell(self, column: Column) -> Text {
+fn FindingLine.cell(self, column: FindingColumn) -> Text {
   match column {
     :artwork_id => "{@finding.artwork_id}"
     :museum => @museum
@@ -169,54 +181,50 @@ fn report_saved_unaccounted(user: SignedIn<Text>, request: http.Request, id: Int
   turns.report(user, () => download_unaccounted(wanted))
 }
 
-data WorkLine is Row {
+data UnaccountedLine is Row {
   work: Unaccounted,
   museum: Text,
   circa_years: Int,
   chain: json.AsText<List<Holding>>,
 }
 
-// It's one statement, so that the stretches, the chains and the circa years are all of one moment.
 fn download_unaccounted(wanted: Search) -> Response {
-  var sheet = csv.Writer.for_people(',', WorkColumn.all.map(column => column.format))
-  sheet.write_row(WorkColumn.all.map(column => column.name))
-  db.each_batch(
-    """
-      select work.*, museum.name as museum, museum.circa_years,
-        array_to_json(array(
-          select json_build_object('owner', owner, 'possibly', possibly,
-            'acquired', acquired, 'transferred', transferred, 'sources', sources)
-          from {access.holdings()} where artwork_id = work.id order by position)) as chain
-      from (select * from {wanted.unaccounted().rows<Unaccounted>()}) work
-      join {access.museums()} on museum.id = work.museum_id
-      order by work.id
-      """,
-    (lines: List<WorkLine>) => {
-      for line in lines {
-        sheet.write_row(WorkColumn.all.map(column => line.cell(column)))
-      }
-
-      check_size(sheet)
-    },
+  download(
+    "unaccounted-report.csv",
+    UnaccountedColumn.all.map(column => Heading { name: column.name, format: column.format }),
+    select_unaccounted(wanted),
+    line => UnaccountedColumn.all.map(column => line.cell(column)),
   )
-
-  sheets.download("unaccounted-report.csv", sheet)
 }
 
-table WorkColumn   | format: csv.ColumnFormat {
-  artwork_id       | :general
-  museum           | :words
-  accession_number | :words
-  title            | :words
-  artist           | :words
-  made             | :words
-  days             | :general
-  stretches        | :general
-  chain            | :words
-  circa_years      | :general
+// It's one statement, so that the stretches, the chains and the circa years are all of one moment.
+fn select_unaccounted(wanted: Search) -> sql.Statement<UnaccountedLine> {
+  """
+    select work.*, museum.name as museum, museum.circa_years,
+      array_to_json(array(
+        select json_build_object('owner', owner, 'possibly', possibly,
+          'acquired', acquired, 'transferred', transferred, 'sources', sources)
+        from {access.holdings()} where artwork_id = work.id order by position)) as chain
+    from (select * from {wanted.unaccounted().rows<Unaccounted>()}) work
+    join {access.museums()} on museum.id = work.museum_id
+    order by work.id
+    """
 }
 
-fn WorkLine.cell(self, column: WorkColumn) -> Text {
+table UnaccountedColumn | format: csv.ColumnFormat {
+  artwork_id            | :general
+  museum                | :words
+  accession_number      | :words
+  title                 | :words
+  artist                | :words
+  made                  | :words
+  days                  | :general
+  stretches             | :general
+  chain                 | :words
+  circa_years           | :general
+}
+
+fn UnaccountedLine.cell(self, column: UnaccountedColumn) -> Text {
   artwork = @work.artwork.value
   match column {
     :artwork_id => "{artwork.id.value}"
