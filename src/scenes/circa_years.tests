@@ -37,7 +37,7 @@ test "circa years that would make a chain impossible are refused, and nothing ch
   })
 }
 
-test "new circa years are refused for an impossible chain ahead of a date of making" {
+test "in one batch of works, an impossible chain is named ahead of one that predates its work" {
   with_server(() => {
     cora = new_curator("cora")
     expect set_made(cora, add_work(cora, "Adele", ["A / 1938"]), "circa 1942").status() == 200
